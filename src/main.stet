@@ -1,0 +1,46 @@
+// A service that hands out a game's test keys to cover pairs of phone, language and network.
+// NOTES.md lists the rules that must always hold, and `State.rules` in state.stet enforces them.
+
+import cores
+import settings
+import system
+import server/auth
+import server/config
+import server/http
+import server/saved_state
+import ./public_routes
+import ./state { database, studio_role }
+import ./studio_routes
+
+fn add_routes(edit router: http.Router<Text>) {
+  public_routes.add_routes(edit router)
+  studio_routes.add_routes(edit router)
+}
+
+fn sign_in(studio_tokens: config.Tokens, request: http.SignInRequest) -> auth.SignIn<Text> {
+  auth.by_proof(auth.verify_token(request.bearer(), studio_tokens), studio_role)
+}
+
+fn main() {
+  system.private_file_modes()  // so that this machine's other users can't read what it saves
+  host = settings.host("HOST") else "127.0.0.1"
+  port = settings.port("PORT") else 8080
+  studio_tokens = config.tokens_from_env("STUDIO_TOKENS")
+  http_config = http.Config { max_body: 65_536, staff_role: studio_role }
+
+  // Check the settings first, since opening the data may upgrade it, and that can't be undone.
+  http_config.validate(host)
+  with saved_state.Store = database.open() {
+    cores.each(config.core_count(port), _ => {
+      http.serve(
+        host,
+        port,
+        http_config,
+        request => sign_in(studio_tokens, request),
+        http.coded_errors,
+        add_routes,
+        store: database.upkeep(),
+      )
+    })
+  }
+}
