@@ -1,6 +1,7 @@
 // A service that hands out a game's test keys to cover pairs of phone, language and network.
 // NOTES.md lists the rules that must always hold, and `State.rules` in state.stet enforces them.
 
+import codec
 import cores
 import settings
 import system
@@ -9,16 +10,26 @@ import server/config
 import server/http
 import server/saved_state
 import ./public_routes
-import ./state { database, studio_role }
+import ./state { database, studio_role, volunteer_role }
 import ./studio_routes
+import ./volunteer_routes
 
 fn add_routes(edit router: http.Router<Text>) {
   public_routes.add_routes(edit router)
   studio_routes.add_routes(edit router)
+  volunteer_routes.add_routes(edit router)
 }
 
 fn sign_in(studio_tokens: config.Tokens, request: http.SignInRequest) -> auth.SignIn<Text> {
-  auth.by_proof(auth.verify_token(request.bearer(), studio_tokens), studio_role)
+  if auth.verify_token(request.bearer(), studio_tokens) is some(proof) {
+    return auth.by_proof(proof, studio_role)
+  }
+
+  auth.by_hash(request.bearer(), hash => {
+    saved = database.state()
+    (id, _) = saved.volunteers.find(it => it.token_hash, codec.hex(hash)) else return :unknown
+    :found(id, volunteer_role)
+  })
 }
 
 fn main() {

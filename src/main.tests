@@ -1,5 +1,6 @@
 // These tests run the real server on a simulated network, disk and clock.
-import server/scenarios { TestClient, anonymous, as_user, kill, start }
+import json
+import server/scenarios { Reply, TestClient, anonymous, as_user, kill, start }
 
 const studio_token = "the-token-of-the-studio"
 
@@ -17,6 +18,25 @@ fn with_server(scene: fn()) {
   })
 }
 
+// `traits` is a phone, a language and a network, with spaces between them.
+fn profile(traits: Str, hours: List<Int> = [20]) -> Text {
+  [phone, language, network] = traits.words().list() else panic("three traits are needed")
+  json.object()
+    .put("phone", phone)
+    .put("language", language)
+    .put("network", network)
+    .put("hours", hours)
+    .finish()
+}
+
+fn try_to_enroll(contact: Str, description: Str) -> Reply {
+  studio().post("/volunteers", "\{\"contact\":{json.quote(contact)},\"profile\":{description}}")
+}
+
+fn enroll(name: Str, traits: Str, hours: List<Int> = [20]) -> TestClient {
+  as_user(name).with_login(try_to_enroll(name, profile(traits, hours)))
+}
+
 test "the studio sets the catalog, and anyone can read it" with scenarios {
   with_server(() => {
     expect anonymous().put("/catalog", catalog).status() == 401
@@ -27,5 +47,47 @@ test "the studio sets the catalog, and anyone can read it" with scenarios {
     kill()
     start([])
     expect anonymous().get("/catalog").body == catalog
+  })
+}
+
+test "a volunteer describes themselves, and can leave" with scenarios {
+  with_server(() => {
+    (asha, bala) = (enroll("asha", "redmi hi jio"), enroll("bala", "redmi hi jio"))
+    expect asha.put("/me/profile", profile("galaxy ta wifi", [23, 0])).status() == 204
+    expect asha.get("/me").json_at("profile") == profile("galaxy ta wifi", [23, 0])
+    expect bala.get("/me").json_at("profile") == profile("redmi hi jio")
+    expect asha.put("/catalog", catalog).status() == 403
+    expect studio().get("/me").status() == 404
+
+    expect asha.delete("/me").status() == 204
+    expect asha.get("/me").status() == 401
+  })
+}
+
+test "a profile needs listed traits and real hours" with scenarios {
+  with_server(() => {
+    asha = enroll("asha", "redmi hi jio")
+    for bad in [
+      profile("nokia hi jio"),
+      profile("redmi jio hi"),
+      profile("galaxy hi jio", []),
+      profile("galaxy hi jio", [24]),
+      profile("galaxy hi jio", [9, 9]),
+    ] {
+      expect try_to_enroll("bala", bad).status() == 400
+      expect asha.put("/me/profile", bad).status() == 400
+    }
+  })
+}
+
+test "a contact is enrolled once, and a lost token is replaced" with scenarios {
+  with_server(() => {
+    asha = enroll("asha", "redmi hi jio")
+    expect try_to_enroll("Asha", profile("galaxy ta wifi")).status() == 409
+    expect studio().post("/tokens", `{"contact":"bala"}`).status() == 404
+
+    asha_again = as_user("asha").with_login(studio().post("/tokens", `{"contact":"ASHA"}`))
+    expect asha.get("/me").status() == 401
+    expect asha_again.get("/me").text_at("contact") == "asha"
   })
 }

@@ -1,10 +1,18 @@
 // The routes that the studio calls.
+import codec
+import json { Json }
+import server/auth
 import server/http { Request, Response, Staff }
 import server/verbs { Verbs }
-import ./state { database }
+import ./state { Contact, Volunteer, database }
 import ./traits { Catalog }
+import ./volunteer_routes { Profile }
+import ./volunteers
 
 pub fn add_routes(edit router: http.Router<Text>) {
+  router.write("POST /volunteers", enroll)
+  router.write("POST /tokens", replace_token)
+
   // These bodies may name every phone.
   router.with(http.Options { max_body: 1 << 20 }, group => {
     // allow(mass-assignment): the studio sets the whole catalog.
@@ -17,4 +25,36 @@ fn set_catalog(studio: Staff<Text>, request: Request, catalog: Catalog) -> Respo
     state.set_catalog(catalog)
     http.empty(204)
   })
+}
+
+data Enrolment is Json { contact: Contact, profile: Profile }
+data Enrolled is Json { id: Text }
+
+fn enroll(studio: Staff<Text>, request: Request, sent: Enrolment) -> Response {
+  token = auth.new_token()
+  volunteer = Volunteer {
+    contact: sent.contact,
+    token_hash: codec.hex(token.hash),
+    traits: sent.profile.traits(),
+    hours: sent.profile.hours,
+  }
+
+  database
+    .write(request, studio, (state, tx) => {
+      http.json_of(201, Enrolled { id: volunteers.enroll(edit state, edit tx, volunteer) })
+    })
+    .with_token("token", token)
+}
+
+data LostToken is Json { contact: Contact }
+
+fn replace_token(studio: Staff<Text>, request: Request, lost: LostToken) -> Response {
+  token = auth.new_token()
+  token_hash = codec.hex(token.hash)
+  database
+    .write(request, studio, (state, _) => {
+      id = volunteers.replace_token(edit state, lost.contact, token_hash)
+      http.json_of(201, Enrolled { id })
+    })
+    .with_token("token", token)
 }

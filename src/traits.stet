@@ -15,3 +15,10 @@ fn has_no_repeats(names: [Name]) -> Bool { Set.of(names).size == names.size }
 
 // The traits that the studio wants tested.
 pub data Catalog is Json { phones: Phones, languages: Names, networks: Names }
+
+// What one person plays with.
+pub data Traits { phone: Name, language: Name, network: Name }
+
+pub fn Catalog.lists(self, traits: Traits) -> Bool {
+  @phones.has(traits.phone) and @languages.has(traits.language) and @networks.has(traits.network)
+}

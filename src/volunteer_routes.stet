@@ -1,0 +1,49 @@
+// The routes that a volunteer calls. None takes an id, so each reaches only the caller's own rows.
+import error
+import json { Json }
+import server/http { Request, Response, SignedIn }
+import server/verbs { Verbs }
+import ./hours { Hours }
+import ./state { State, database }
+import ./traits { Name, Traits }
+import ./volunteers
+
+pub fn add_routes(edit router: http.Router<Text>) {
+  router.read("GET /me", show_me)
+  router.write("PUT /me/profile", set_profile)
+  router.write("DELETE /me", leave)
+}
+
+pub data Profile is Json { phone: Name, language: Name, network: Name, hours: Hours }
+
+pub fn Profile.of(traits: Traits, hours: Hours) -> Profile {
+  Profile { phone: traits.phone, language: traits.language, network: traits.network, hours }
+}
+
+pub fn Profile.traits(self) -> Traits {
+  Traits { phone: @phone, language: @language, network: @network }
+}
+
+data Me is Json { id: Text, contact: Text, profile: Profile }
+
+fn me(state: State, id: Str) -> Me {
+  volunteer = error.found(state.volunteers.get(id))
+  Me { id, contact: volunteer.contact, profile: Profile.of(volunteer.traits, volunteer.hours) }
+}
+
+fn show_me(caller: SignedIn<Text>) -> Me { me(database.state(), caller.id) }
+
+fn set_profile(caller: SignedIn<Text>, request: Request, profile: Profile) -> Response {
+  database.write(request, caller, (state, tx) => {
+    volunteers.describe(edit state, tx, profile.traits(), profile.hours)
+    http.empty(204)
+  })
+}
+
+fn leave(caller: SignedIn<Text>, request: Request) -> Response {
+  database.write(request, caller, (state, tx) => {
+    _ = error.found(state.volunteers.get(tx.user_id))
+    volunteers.leave(edit state, tx)
+    http.empty(204)
+  })
+}

@@ -1,0 +1,49 @@
+// Enrolling volunteers, and keeping what they say about themselves.
+import error
+import server/saved_state { Tx }
+import ./hours { Hours }
+import ./state { Contact, State, Volunteer }
+import ./traits { Traits }
+
+// Rounds were timed with this many.
+const max_volunteers = 100_000
+
+// Returns the new volunteer's id. Ids sort in the order of enrolment.
+pub fn enroll(edit state: State, edit tx: Tx, take volunteer: Volunteer) -> Text {
+  check_listed(state, volunteer.traits)
+  id = tx.new_id()
+  if state.volunteers.has_conflict(id, volunteer) {
+    fail error.conflict("That contact is already enrolled.", code: "already_enrolled")
+  }
+
+  if state.volunteers.size() >= max_volunteers {
+    fail error.conflict("There is no room for more volunteers.", code: "too_many_volunteers")
+  }
+
+  state.volunteers.insert(id, volunteer)
+  id
+}
+
+// The volunteer's old token stops working. Returns their id.
+pub fn replace_token(edit state: State, contact: Contact, token_hash: Str) -> Text {
+  (id, _) = error.found(state.volunteers.find(it => it.contact, contact.lower_ascii()))
+  _ = state.volunteers.update(id, volunteer => { volunteer.token_hash = token_hash })
+  id
+}
+
+pub fn describe(edit state: State, tx: Tx, traits: Traits, hours: Hours) {
+  volunteer = error.found(state.volunteers.get(tx.user_id))
+  if traits != volunteer.traits { check_listed(state, traits) }
+  state.volunteers.put(tx.user_id, Volunteer { ..volunteer, traits, hours })
+}
+
+pub fn leave(edit state: State, tx: Tx) { state.volunteers.remove(tx.user_id) }
+
+fn check_listed(state: State, traits: Traits) {
+  if not state.catalog().lists(traits) {
+    fail error.bad_request(
+      "The phone, language and network have to be in the catalog.",
+      code: "unknown_trait",
+    )
+  }
+}
