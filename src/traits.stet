@@ -22,3 +22,78 @@ pub data Traits { phone: Name, language: Name, network: Name }
 pub fn Catalog.lists(self, traits: Traits) -> Bool {
   @phones.has(traits.phone) and @languages.has(traits.language) and @networks.has(traits.network)
 }
+
+pub type Kind = phone | language | network
+pub data Trait { kind: Kind, name: Name }
+
+// Two traits of different kinds, in the order of `Kind`.
+pub data Pair { first: Trait, second: Trait }
+
+spec fn is_pair(pair: Pair) -> Bool { Int(pair.first.kind) < Int(pair.second.kind) }
+
+spec fn has_trait(traits: Traits, item: Trait) -> Bool {
+  match item.kind {
+    :phone => traits.phone == item.name
+    :language => traits.language == item.name
+    :network => traits.network == item.name
+  }
+}
+
+pub spec fn has_both(traits: Traits, pair: Pair) -> Bool {
+  is_pair(pair) and has_trait(traits, pair.first) and has_trait(traits, pair.second)
+}
+
+pub fn Traits.pairs(self) -> List<Pair> {
+  claim every pair: Pair { result.has(pair) == has_both(self, pair) }
+
+  phone = Trait { kind: :phone, name: @phone }
+  language = Trait { kind: :language, name: @language }
+  network = Trait { kind: :network, name: @network }
+  [
+    Pair { first: phone, second: language },
+    Pair { first: phone, second: network },
+    Pair { first: language, second: network },
+  ]
+}
+
+spec fn is_listed(catalog: Catalog, item: Trait) -> Bool {
+  match item.kind {
+    :phone => catalog.phones.has(item.name)
+    :language => catalog.languages.has(item.name)
+    :network => catalog.networks.has(item.name)
+  }
+}
+
+pub spec fn is_wanted(catalog: Catalog, pair: Pair) -> Bool {
+  is_pair(pair) and is_listed(catalog, pair.first) and is_listed(catalog, pair.second)
+}
+
+pub fn Catalog.pairs(self) -> List<Pair> {
+  claim every pair: Pair { result.has(pair) == is_wanted(self, pair) }
+
+  phones = of_kind(:phone, @phones)
+  languages = of_kind(:language, @languages)
+  networks = of_kind(:network, @networks)
+  all_pairs(phones, languages) + all_pairs(phones, networks) + all_pairs(languages, networks)
+}
+
+fn of_kind(kind: Kind, names: [Name]) -> List<Trait> {
+  claim every item: Trait {
+    result.has(item) == (item.kind == kind and names.has(item.name))
+  }
+
+  names.map(name => Trait { kind, name })
+}
+
+fn all_pairs(firsts: [Trait], seconds: [Trait]) -> List<Pair> {
+  claim every pair: Pair {
+    result.has(pair) == (firsts.has(pair.first) and seconds.has(pair.second))
+  }
+
+  var pairs = List<Pair>()
+  for first in firsts {
+    for second in seconds { pairs.push(Pair { first, second }) }
+  }
+
+  pairs
+}
