@@ -5,3 +5,26 @@ pub type Hour = Int where 0 <= it <= 23
 
 pub type Hours = List<Hour>
   where not it.is_empty() and Set.of(it).size == it.size, "must be one or more different hours"
+
+// How many possible opponents each tester needs.
+pub type Opponents = Int where 1 <= it <= 10
+
+// How many of a group of people play at each hour.
+pub type Crowd { counts: [Int; 24] }
+
+pub fn Crowd.of(people: [Hours]) -> Crowd {
+  var crowd = Crowd { counts: [0; 24] }
+  for usual in people { crowd.add(usual) }
+  crowd
+}
+
+pub fn Crowd.add(edit self, usual: [Hour]) {
+  for hour in usual { @counts[hour] += 1 }
+}
+
+pub fn Crowd.at(self, hour: Hour) -> Int { @counts[hour] }
+
+// Whether a member of the crowd who plays at these hours shares one with enough of the others.
+pub fn Crowd.has_opponents_for(self, usual: [Hour], opponents: Opponents) -> Bool {
+  usual.any(hour => @at(hour) > opponents)
+}
