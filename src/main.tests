@@ -91,3 +91,17 @@ test "a contact is enrolled once, and a lost token is replaced" with scenarios {
     expect asha_again.get("/me").text_at("contact") == "asha"
   })
 }
+
+test "a build needs a higher number than the last, and can only change listed traits"
+    with scenarios {
+  with_server(() => {
+    asha = enroll("asha", "redmi hi jio")
+    expect asha.post("/builds", `{"number":7}`).status() == 403
+    expect studio().post("/builds", `{"number":7}`).status() == 204
+    expect studio().post("/builds", `{"number":7}`).status() == 409
+    expect studio().post("/builds", `{"number":6}`).status() == 409
+    expect studio().post("/builds", `{"number":10,"changes":{"phones":["hi"]}}`).status() == 400
+    expect studio().post("/builds", `{"number":10,"changes":{"languages":["hi"]}}`).status() == 204
+    expect asha.get("/me").int_at("newest_build") == 10
+  })
+}

@@ -2,6 +2,7 @@
 import error
 import server/saved_state { Tx }
 import server/store
+import ./coverage { BuildNumber, Changes }
 import ./hours { Hours }
 import ./traits { Catalog, Traits }
 
@@ -21,12 +22,15 @@ pub VolunteerIndexes is store.Indexes<Text, Volunteer> {
   }
 }
 
+pub data Published { changes: Changes, at: Moment }
+
 // The catalog is a table's only row, because every change would copy a plain field.
 const catalog_key = "current"
 
 pub type State {
   catalogs: store.Table<Text, Catalog> = store.Table(),
   pub volunteers: store.Table<Text, Volunteer, store.InMemory, VolunteerIndexes> = store.Table(),
+  pub builds: store.Table<Int, Published> = store.Table(),  // by number
 }
 
 pub State is store.Tables
@@ -42,13 +46,21 @@ pub fn State.catalog(self) -> Catalog {
 
 pub fn State.set_catalog(edit self, take catalog: Catalog) { @catalogs.put(catalog_key, catalog) }
 
+pub fn State.newest_build(self) -> Int? { @builds.all().reversed().limit(1).keys().first() }
+
 pub State is saved_state.Stored {
   fn rules(before: State, after: State, edit tx: Tx) {
     // A new table won't compile until it's listed here.
-    State { catalogs, volunteers } = after
+    State { catalogs, volunteers, builds } = after
 
     keeps_catalog = catalogs.all_changes(before.catalogs, (_, _, _) => false)
     tx.guard_rule("only the studio sets the catalog", tx.role == studio_role or keeps_catalog)
+
+    only_adds_builds = builds.all_changes(before.builds, (_, old_build, _) => {
+      old_build is none and tx.role == studio_role
+    })
+
+    tx.guard_rule("only the studio publishes a build, and none is ever changed", only_adds_builds)
 
     only_own_details = volunteers.all_changes(before.volunteers, (id, _, _) => id == tx.user_id)
     tx.guard_rule(

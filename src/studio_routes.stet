@@ -4,8 +4,10 @@ import json { Json }
 import server/auth
 import server/http { Request, Response, Staff }
 import server/verbs { Verbs }
+import ./builds
+import ./coverage { BuildNumber, Changes }
 import ./state { Contact, Volunteer, database }
-import ./traits { Catalog }
+import ./traits { Catalog, Names, Phones }
 import ./volunteer_routes { Profile }
 import ./volunteers
 
@@ -17,6 +19,7 @@ pub fn add_routes(edit router: http.Router<Text>) {
   router.with(http.Options { max_body: 1 << 20 }, group => {
     // allow(mass-assignment): the studio sets the whole catalog.
     group.write("PUT /catalog", set_catalog)
+    group.write("POST /builds", publish_build)
   })
 }
 
@@ -57,4 +60,25 @@ fn replace_token(studio: Staff<Text>, request: Request, lost: LostToken) -> Resp
       http.json_of(201, Enrolled { id })
     })
     .with_token("token", token)
+}
+
+data Changed is Json { phones: Phones = [], languages: Names = [], networks: Names = [] }
+
+// A build that doesn't say what it changes is taken to change everything.
+data NewBuild is Json { number: BuildNumber, changes: Changed? }
+
+fn NewBuild.changed_traits(self) -> Changes {
+  changed = @changes else return :everything
+  :only(
+    traits.of_kind(:phone, changed.phones)
+      + traits.of_kind(:language, changed.languages)
+      + traits.of_kind(:network, changed.networks)
+  )
+}
+
+fn publish_build(studio: Staff<Text>, request: Request, build: NewBuild) -> Response {
+  database.write(request, studio, (state, tx) => {
+    builds.publish(edit state, build.number, build.changed_traits(), tx.now)
+    http.empty(204)
+  })
 }

@@ -64,6 +64,14 @@ spec fn is_listed(catalog: Catalog, item: Trait) -> Bool {
   }
 }
 
+pub fn Catalog.has(self, item: Trait) -> Bool {
+  match item.kind {
+    :phone => @phones.has(item.name)
+    :language => @languages.has(item.name)
+    :network => @networks.has(item.name)
+  }
+}
+
 pub spec fn is_wanted(catalog: Catalog, pair: Pair) -> Bool {
   is_pair(pair) and is_listed(catalog, pair.first) and is_listed(catalog, pair.second)
 }
@@ -77,7 +85,7 @@ pub fn Catalog.pairs(self) -> List<Pair> {
   all_pairs(phones, languages) + all_pairs(phones, networks) + all_pairs(languages, networks)
 }
 
-fn of_kind(kind: Kind, names: [Name]) -> List<Trait> {
+pub fn of_kind(kind: Kind, names: [Name]) -> List<Trait> {
   claim every item: Trait {
     result.has(item) == (item.kind == kind and names.has(item.name))
   }

@@ -24,11 +24,16 @@ pub fn Profile.traits(self) -> Traits {
   Traits { phone: @phone, language: @language, network: @network }
 }
 
-data Me is Json { id: Text, contact: Text, profile: Profile }
+data Me is Json { id: Text, contact: Text, profile: Profile, newest_build: Int? }
 
 fn me(state: State, id: Str) -> Me {
   volunteer = error.found(state.volunteers.get(id))
-  Me { id, contact: volunteer.contact, profile: Profile.of(volunteer.traits, volunteer.hours) }
+  Me {
+    id,
+    contact: volunteer.contact,
+    profile: Profile.of(volunteer.traits, volunteer.hours),
+    newest_build: state.newest_build(),
+  }
 }
 
 fn show_me(caller: SignedIn<Text>) -> Me { me(database.state(), caller.id) }
