@@ -1,6 +1,6 @@
 // These tests run the real server on a simulated network, disk and clock.
 import json
-import server/scenarios { Reply, TestClient, anonymous, as_user, kill, start }
+import server/scenarios { Reply, TestClient, anonymous, as_user, kill, start, wait }
 
 const studio_token = "the-token-of-the-studio"
 
@@ -35,6 +35,20 @@ fn try_to_enroll(contact: Str, description: Str) -> Reply {
 
 fn enroll(name: Str, traits: Str, hours: List<Int> = [20]) -> TestClient {
   as_user(name).with_login(try_to_enroll(name, profile(traits, hours)))
+}
+
+fn publish(build: Str) { expect studio().post("/builds", build).status() == 204 }
+
+fn set_policy(changes: Str) { expect studio().patch("/policy", changes).status() == 200 }
+
+fn run_round() { expect studio().post("/rounds", "").status() == 200 }
+
+// The contacts of those who have seats, in the order of enrolment.
+fn seated() -> Text {
+  reply = studio().get("/testers")
+  List
+    .filled_by(reply.int_at("testers.size"), at => reply.text_at("testers.{at}.contact"))
+    .join(" ")
 }
 
 test "the studio sets the catalog, and anyone can read it" with scenarios {
@@ -103,5 +117,75 @@ test "a build needs a higher number than the last, and can only change listed tr
     expect studio().post("/builds", `{"number":10,"changes":{"phones":["hi"]}}`).status() == 400
     expect studio().post("/builds", `{"number":10,"changes":{"languages":["hi"]}}`).status() == 204
     expect asha.get("/me").int_at("newest_build") == 10
+  })
+}
+
+test "invitations begin with the first build, and go to those who cover the most" with scenarios {
+  with_server(() => {
+    set_policy(`{"key_limit":2,"opponents":1}`)
+    _ = enroll("asha", "redmi hi jio")
+    _ = enroll("bala", "redmi hi wifi")
+    _ = enroll("chitra", "galaxy ta wifi")
+    _ = enroll("dev", "redmi hi jio")
+    wait(6m)
+    expect seated() == ""
+
+    publish(`{"number":1}`)
+    wait(6m)
+    expect seated() == "asha chitra"
+
+    // Dev would add nothing, so the fourth seat stays free.
+    set_policy(`{"key_limit":4}`)
+    run_round()
+    expect seated() == "asha bala chitra"
+  })
+}
+
+test "nobody is invited without opponents, and a lost opponent is replaced" with scenarios {
+  with_server(() => {
+    publish(`{"number":1}`)
+    asha = enroll("asha", "redmi hi jio", [2, 3])
+    _ = enroll("bala", "redmi hi jio", [3])
+    _ = enroll("chitra", "galaxy ta wifi", [4])
+    run_round()
+    expect seated() == ""
+
+    _ = enroll("dev", "redmi hi jio", [3, 4])
+    run_round()
+    expect seated() == "asha bala dev"
+
+    expect asha.delete("/me").status() == 204
+    expect studio().get("/testers").json_at("testers.0.has_opponents") == "false"
+    _ = enroll("esha", "redmi hi jio", [3])
+    run_round()
+    expect seated() == "bala dev esha"
+    expect studio().get("/testers").json_at("testers.0.has_opponents") == "true"
+  })
+}
+
+test "the limit can't go below what is out, and a pause stops invitations" with scenarios {
+  with_server(() => {
+    set_policy(`{"opponents":1,"is_paused":true}`)
+    publish(`{"number":1}`)
+    for name in ["asha", "bala"] { _ = enroll(name, "redmi hi jio") }
+    run_round()
+    expect seated() == ""
+
+    set_policy(`{"is_paused":false}`)
+    run_round()
+    expect studio().patch("/policy", `{"key_limit":1}`).status() == 409
+    expect studio().get("/policy").int_at("key_limit") == 500
+    set_policy(`{"key_limit":2}`)
+    expect seated() == "asha bala"
+  })
+}
+
+test "nobody is invited for a phone that has left the catalog" with scenarios {
+  with_server(() => {
+    for name in ["asha", "bala", "chitra"] { _ = enroll(name, "redmi hi jio") }
+    expect studio().put("/catalog", catalog.replace("redmi", "nokia")).status() == 204
+    publish(`{"number":1}`)
+    run_round()
+    expect seated() == ""
   })
 }

@@ -6,7 +6,10 @@ import server/http { Request, Response, Staff }
 import server/verbs { Verbs }
 import ./builds
 import ./coverage { BuildNumber, Changes }
-import ./state { Contact, Volunteer, database }
+import ./overview { Testers }
+import ./rounds
+import ./seats
+import ./state { Contact, Policy, Volunteer, database }
 import ./traits { Catalog, Names, Phones }
 import ./volunteer_routes { Profile }
 import ./volunteers
@@ -14,6 +17,11 @@ import ./volunteers
 pub fn add_routes(edit router: http.Router<Text>) {
   router.write("POST /volunteers", enroll)
   router.write("POST /tokens", replace_token)
+  router.read("GET /policy", show_policy)
+
+  router.write("PATCH /policy", change_policy)
+  router.read("GET /testers", list_testers)
+  router.with(http.Options { cpu: 5s }, group => group.write("POST /rounds", run_round))
 
   // These bodies may name every phone.
   router.with(http.Options { max_body: 1 << 20 }, group => {
@@ -81,4 +89,22 @@ fn publish_build(studio: Staff<Text>, request: Request, build: NewBuild) -> Resp
     builds.publish(edit state, build.number, build.changed_traits(), tx.now)
     http.empty(204)
   })
+}
+
+fn show_policy(_: Staff<Text>) -> Policy { database.state().policy }
+
+// allow(mass-assignment): the studio may set all of the policy.
+fn change_policy(studio: Staff<Text>, request: Request, patch: http.Patch<Policy>) -> Response {
+  database.write(request, studio, (state, _) => {
+    seats.set_policy(edit state, patch.applied_to(state.policy))
+    http.json_of(200, state.policy)
+  })
+}
+
+fn list_testers(_: Staff<Text>, request: Request) -> Testers {
+  database.read(request, overview.testers)
+}
+
+fn run_round(studio: Staff<Text>, request: Request) -> Response {
+  database.write(request, studio, (state, tx) => http.json_of(200, rounds.run(edit state, tx.now)))
 }

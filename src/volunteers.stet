@@ -37,7 +37,10 @@ pub fn describe(edit state: State, tx: Tx, traits: Traits, hours: Hours) {
   state.volunteers.put(tx.user_id, Volunteer { ..volunteer, traits, hours })
 }
 
-pub fn leave(edit state: State, tx: Tx) { state.volunteers.remove(tx.user_id) }
+pub fn leave(edit state: State, tx: Tx) {
+  state.seats.remove(tx.user_id)
+  state.volunteers.remove(tx.user_id)
+}
 
 fn check_listed(state: State, traits: Traits) {
   if not state.catalog().lists(traits) {

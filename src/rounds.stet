@@ -1,0 +1,41 @@
+// A round invites the most useful volunteers to whatever seats are free.
+import json { Json }
+import ./planner { Candidate }
+import ./state { Seat, State, Volunteer }
+
+pub const round_interval = 5m
+
+// The ids of the volunteers whom a round affected.
+pub data Round is Json { invited: List<Text> }
+
+pub fn run(edit state: State, now: Moment) -> Round {
+  invited = choose_invitees(state)
+  until = now + state.policy.invitation_time()
+  for id in invited { state.seats.insert(id, Seat { until }) }
+  Round { invited }
+}
+
+fn choose_invitees(state: State) -> List<Text> {
+  room = Size(state.policy.key_limit - state.seats.size())
+  if room == 0 or state.policy.is_paused or state.newest_build() is none { return [] }
+
+  holders = state.seats.all().keys().map(id => state.holder(id))
+  waiting = waiting_volunteers(state)
+  taken_care_of = Set.of(holders.flat_map(holder => holder.traits.pairs()))
+  candidates = waiting.map(((_, volunteer)) => Candidate {
+    hours: volunteer.hours,
+    gaps: volunteer.traits.pairs().filter(pair => not taken_care_of.has(pair)),
+  })
+
+  picks =
+    planner.choose(holders.map(holder => holder.hours), candidates, room, state.policy.opponents)
+  picks.map(at => waiting[at].0)
+}
+
+// Those who may be invited, in the order that settles ties.
+fn waiting_volunteers(state: State) -> List<(Text, Volunteer)> {
+  catalog = state.catalog()
+  var waiting = state.volunteers.all().to_list()
+  waiting.retain(((id, volunteer)) => not state.seats.has(id) and catalog.lists(volunteer.traits))
+  waiting
+}
