@@ -1,6 +1,8 @@
 // These tests run the real server on a simulated network, disk and clock.
 import json
-import server/scenarios { Reply, TestClient, anonymous, as_user, kill, start, wait }
+import server/scenarios {
+  Reply, TestClient, anonymous, as_user, day, kill, move_clock, start, wait,
+}
 
 const studio_token = "the-token-of-the-studio"
 
@@ -49,6 +51,30 @@ fn seated() -> Text {
   List
     .filled_by(reply.int_at("testers.size"), at => reply.text_at("testers.{at}.contact"))
     .join(" ")
+}
+
+// Returns the key.
+fn accept(volunteer: TestClient) -> Text { volunteer.post("/me/key", "").text_at("key") }
+
+fn status(volunteer: TestClient) -> Text { volunteer.get("/me").text_at("status") }
+
+fn is_live(key: Str) -> Bool {
+  anonymous().post("/keys/check", json.object().put("key", key).finish()).json_at("is_live")
+    == "true"
+}
+
+// Publishes build 1, and fills both of two seats. Chitra has the same traits as Asha, and waits.
+fn invite_two() -> (TestClient, TestClient, TestClient) {
+  set_policy(`{"key_limit":2,"opponents":1}`)
+  people = (
+    enroll("asha", "redmi hi jio"),
+    enroll("bala", "galaxy ta wifi"),
+    enroll("chitra", "redmi hi jio"),
+  )
+  publish(`{"number":1}`)
+  run_round()
+  expect seated() == "asha bala"
+  people
 }
 
 test "the studio sets the catalog, and anyone can read it" with scenarios {
@@ -187,5 +213,50 @@ test "nobody is invited for a phone that has left the catalog" with scenarios {
     publish(`{"number":1}`)
     run_round()
     expect seated() == ""
+  })
+}
+
+test "an invitation becomes one key, which works until it's given back" with scenarios {
+  with_server(() => {
+    (asha, _, chitra) = invite_two()
+    expect status(asha) == "invited" and status(chitra) == "waiting"
+    expect chitra.post("/me/key", "").status() == 409
+
+    key = accept(asha)
+    expect accept(asha) == key and status(asha) == "testing"
+    expect is_live(key) and not is_live("") and not is_live("0".repeat(60_000))
+    testers = studio().get("/testers")
+    expect testers.int_at("live_keys") == 1 and testers.int_at("open_invitations") == 1
+    expect not testers.contains(key)
+
+    expect asha.delete("/me/key").status() == 204
+    expect not is_live(key)
+    expect asha.delete("/me/key").status() == 409
+  })
+}
+
+test "someone who declines is replaced, and rests for two weeks" with scenarios {
+  with_server(() => {
+    (asha, _, _) = invite_two()
+    expect asha.delete("/me/key").status() == 204
+    expect status(asha) == "resting" and asha.get("/me").is_time_near("until", day * 14)
+    run_round()
+    expect seated() == "bala chitra"
+
+    move_clock(day * 14)
+    expect status(asha) == "waiting"
+  })
+}
+
+test "new traits end an invitation, and are refused with a key" with scenarios {
+  with_server(() => {
+    (asha, bala, _) = invite_two()
+    _ = accept(asha)
+    expect asha.put("/me/profile", profile("galaxy hi jio")).status() == 409
+    expect asha.put("/me/profile", profile("redmi hi jio", [20, 21])).status() == 204
+    expect bala.put("/me/profile", profile("galaxy ta wifi", [21])).status() == 204
+    expect seated() == "asha bala"
+    expect bala.put("/me/profile", profile("galaxy hi wifi")).status() == 204
+    expect seated() == "asha"
   })
 }

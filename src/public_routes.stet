@@ -1,4 +1,5 @@
 // The routes that need no token.
+import json { Json }
 import server/http { Anyone }
 import server/verbs { Verbs }
 import ./state { database }
@@ -6,7 +7,16 @@ import ./traits { Catalog }
 
 pub fn add_routes(edit router: http.Router<Text>) {
   router.read("GET /catalog", show_catalog)
+  router.read("POST /keys/check", check_key)  // A POST keeps the key out of URLs and logs.
   router.health("/healthz", () => true)
 }
 
 fn show_catalog(_: Anyone) -> Catalog { database.state().catalog() }
+
+data KeyToCheck is Json { key: Text }
+data KeyCheck is Json { is_live: Bool }
+
+// The game asks this before it lets someone play.
+fn check_key(_: Anyone, sent: KeyToCheck) -> KeyCheck {
+  KeyCheck { is_live: database.state().seats.count_by(it => it.key, sent.key) > 0 }
+}

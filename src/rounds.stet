@@ -9,18 +9,18 @@ pub const round_interval = 5m
 pub data Round is Json { invited: List<Text> }
 
 pub fn run(edit state: State, now: Moment) -> Round {
-  invited = choose_invitees(state)
+  invited = choose_invitees(state, now)
   until = now + state.policy.invitation_time()
   for id in invited { state.seats.insert(id, Seat { until }) }
   Round { invited }
 }
 
-fn choose_invitees(state: State) -> List<Text> {
+fn choose_invitees(state: State, now: Moment) -> List<Text> {
   room = Size(state.policy.key_limit - state.seats.size())
   if room == 0 or state.policy.is_paused or state.newest_build() is none { return [] }
 
   holders = state.seats.all().keys().map(id => state.holder(id))
-  waiting = waiting_volunteers(state)
+  waiting = waiting_volunteers(state, now)
   taken_care_of = Set.of(holders.flat_map(holder => holder.traits.pairs()))
   candidates = waiting.map(((_, volunteer)) => Candidate {
     hours: volunteer.hours,
@@ -33,9 +33,12 @@ fn choose_invitees(state: State) -> List<Text> {
 }
 
 // Those who may be invited, in the order that settles ties.
-fn waiting_volunteers(state: State) -> List<(Text, Volunteer)> {
+fn waiting_volunteers(state: State, now: Moment) -> List<(Text, Volunteer)> {
   catalog = state.catalog()
   var waiting = state.volunteers.all().to_list()
-  waiting.retain(((id, volunteer)) => not state.seats.has(id) and catalog.lists(volunteer.traits))
+  waiting.retain(((id, volunteer)) => {
+    not volunteer.is_resting(now) and not state.seats.has(id) and catalog.lists(volunteer.traits)
+  })
+
   waiting
 }

@@ -1,6 +1,33 @@
 // What happens to a seat, which is an open invitation or a live key, between rounds.
 import error
-import ./state { Policy, State }
+import server/saved_state { Tx }
+import ./state { Policy, Seat, State }
+
+// Without a rest, the next round would invite the same person again.
+const rest_time = 24h * 14
+
+// Turns the caller's invitation into this key. Someone who already has a key keeps it as it is.
+pub fn accept(edit state: State, tx: Tx, key: Str) {
+  seat = state.seats.get(tx.user_id) else fail no_invitation()
+  if seat.key is not none { return }
+  if tx.now >= seat.until { fail no_invitation() }
+  state.seats.put(tx.user_id, Seat { until: tx.now + state.policy.silence_time(), key })
+}
+
+fn no_invitation() -> error.Error {
+  error.conflict("You have no open invitation.", code: "not_invited")
+}
+
+// Declines the caller's invitation, or gives back their key.
+pub fn give_up(edit state: State, tx: Tx) {
+  if not state.seats.has(tx.user_id) { fail no_invitation() }
+  release(edit state, tx.user_id, tx.now)
+}
+
+fn release(edit state: State, id: Str, now: Moment) {
+  state.seats.remove(id)
+  _ = state.volunteers.update(id, volunteer => { volunteer.rests_until = now + rest_time })
+}
 
 pub fn set_policy(edit state: State, policy: Policy) {
   if policy.key_limit < state.seats.size() {

@@ -12,7 +12,15 @@ pub type Contact = Text
   where 1 <= it.size <= 254 and it == it.trim(),
     "must have 1 to 254 bytes, and no space at either end"
 
-pub data Volunteer { contact: Contact, token_hash: Text, traits: Traits, hours: Hours }
+pub data Volunteer {
+  contact: Contact,
+  token_hash: Text,
+  traits: Traits,
+  hours: Hours,
+  rests_until: Moment? = none,  // They aren't invited before then.
+}
+
+pub fn Volunteer.is_resting(self, now: Moment) -> Bool { @rests_until is some(end) and now < end }
 
 pub data VolunteerIndexes { contact: store.Index<Text>, token_hash: store.Index<Text> }
 
@@ -25,20 +33,38 @@ pub VolunteerIndexes is store.Indexes<Text, Volunteer> {
 
 pub data Published { changes: Changes, at: Moment }
 
-// One place under the limit, which is an invitation that's open until that time.
-pub data Seat { until: Moment }
+// One place under the limit. Without a key, it's an invitation that's open until that time. With
+// one, its tester is active until then.
+pub data Seat { until: Moment, key: Text? = none }
+
+pub type Status = waiting | invited | testing | resting
+
+pub fn Seat.status(self) -> Status {
+  if @key is none { :invited } else { :testing }
+}
+
+pub data SeatIndexes { key: store.Index<Text> }
+
+pub SeatIndexes is store.Indexes<Text, Seat> {
+  fn add_keys(edit self, _id: Text, seat: Seat) {
+    if seat.key is some(key) { @key.add_unique(key) }
+  }
+}
 
 pub type KeyLimit = Int where 0 <= it <= 5_000
 pub type InvitationHours = Int where 1 <= it <= 720
+pub type SilenceDays = Int where 1 <= it <= 365
 
 pub data Policy is Json {
   key_limit: KeyLimit = 500,
   opponents: Opponents = 2,
   invitation_hours: InvitationHours = 48,
+  silence_days: SilenceDays = 7,
   is_paused: Bool = false,  // stops new invitations
 }
 
 pub fn Policy.invitation_time(self) -> Duration { 1h * @invitation_hours }
+pub fn Policy.silence_time(self) -> Duration { 24h * @silence_days }
 
 // The catalog is a table's only row, because every change would copy a plain field.
 const catalog_key = "current"
@@ -46,8 +72,8 @@ const catalog_key = "current"
 pub type State {
   catalogs: store.Table<Text, Catalog> = store.Table(),
   pub volunteers: store.Table<Text, Volunteer, store.InMemory, VolunteerIndexes> = store.Table(),
-  pub builds: store.Table<Int, Published> = store.Table(),  // by number
-  pub seats: store.Table<Text, Seat> = store.Table(),       // by volunteer
+  pub builds: store.Table<Int, Published> = store.Table(),                          // by number
+  pub seats: store.Table<Text, Seat, store.InMemory, SeatIndexes> = store.Table(),  // by volunteer
   pub policy: Policy = Policy {},
 }
 
@@ -94,6 +120,29 @@ pub State is saved_state.Stored {
       "live keys and open invitations never exceed the limit",
       seats.size() <= policy.key_limit,
     )
+
+    // This spells out who is active, so that it doesn't share a mistake with the code.
+    keeps_active_testers = seats.all_changes(before.seats, (id, old_seat, new_seat) => {
+      was = old_seat else return true
+      if was.key is none or was.until <= tx.now or id == tx.user_id { return true }
+      new_seat is some(seat) and seat.key == was.key and seat.until >= was.until
+    })
+
+    tx.guard_rule("an active tester is never dropped", keeps_active_testers)
+
+    keys_are_accepted = seats.all_changes(before.seats, (id, old_seat, new_seat) => {
+      if new_seat?.key is none or new_seat?.key == old_seat?.key { return true }
+      id == tx.user_id and old_seat is some(was) and was.key is none and tx.now < was.until
+    })
+
+    tx.guard_rule("a key only comes from accepting an open invitation", keys_are_accepted)
+
+    // Otherwise one tester could go through the catalog, and cover every pair.
+    keeps_traits = volunteers.all_changes(before.volunteers, (id, was, volunteer) => {
+      was?.traits == volunteer?.traits or seats.get(id)?.key is none
+    })
+
+    tx.guard_rule("a tester's traits stay the same while they have a key", keeps_traits)
 
     seats_are_held = seats.all_changes(
       before.seats,

@@ -1,16 +1,20 @@
 // The routes that a volunteer calls. None takes an id, so each reaches only the caller's own rows.
+import codec
 import error
 import json { Json }
 import server/http { Request, Response, SignedIn }
 import server/verbs { Verbs }
 import ./hours { Hours }
-import ./state { State, database }
+import ./seats
+import ./state { State, Status, database }
 import ./traits { Name, Traits }
 import ./volunteers
 
 pub fn add_routes(edit router: http.Router<Text>) {
   router.read("GET /me", show_me)
   router.write("PUT /me/profile", set_profile)
+  router.write("POST /me/key", accept_invitation)
+  router.write("DELETE /me/key", give_up_seat)
   router.write("DELETE /me", leave)
 }
 
@@ -24,23 +28,51 @@ pub fn Profile.traits(self) -> Traits {
   Traits { phone: @phone, language: @language, network: @network }
 }
 
-data Me is Json { id: Text, contact: Text, profile: Profile, newest_build: Int? }
+data Me is Json {
+  id: Text,
+  contact: Text,
+  profile: Profile,
+  status: Status,
+  until: Moment?,
+  key: Text?,
+  newest_build: Int?,
+}
 
-fn me(state: State, id: Str) -> Me {
+fn me(state: State, id: Str, now: Moment) -> Me {
   volunteer = error.found(state.volunteers.get(id))
+  seat = state.seats.get(id)
+  rest_end = if volunteer.is_resting(now) { volunteer.rests_until } else { none }
   Me {
     id,
     contact: volunteer.contact,
     profile: Profile.of(volunteer.traits, volunteer.hours),
+    status: seat?.status() else (if rest_end is none { :waiting } else { :resting }),
+    until: seat?.until else rest_end,
+    key: seat?.key,
     newest_build: state.newest_build(),
   }
 }
 
-fn show_me(caller: SignedIn<Text>) -> Me { me(database.state(), caller.id) }
+fn show_me(caller: SignedIn<Text>) -> Me { me(database.state(), caller.id, Clock.now()) }
 
 fn set_profile(caller: SignedIn<Text>, request: Request, profile: Profile) -> Response {
   database.write(request, caller, (state, tx) => {
     volunteers.describe(edit state, tx, profile.traits(), profile.hours)
+    http.empty(204)
+  })
+}
+
+fn accept_invitation(caller: SignedIn<Text>, request: Request) -> Response {
+  key = codec.hex(Random.bytes(16))
+  database.write(request, caller, (state, tx) => {
+    seats.accept(edit state, tx, key)
+    http.json_of(200, me(state, tx.user_id, tx.now))
+  })
+}
+
+fn give_up_seat(caller: SignedIn<Text>, request: Request) -> Response {
+  database.write(request, caller, (state, tx) => {
+    seats.give_up(edit state, tx)
     http.empty(204)
   })
 }

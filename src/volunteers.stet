@@ -33,7 +33,15 @@ pub fn replace_token(edit state: State, contact: Contact, token_hash: Str) -> Te
 
 pub fn describe(edit state: State, tx: Tx, traits: Traits, hours: Hours) {
   volunteer = error.found(state.volunteers.get(tx.user_id))
-  if traits != volunteer.traits { check_listed(state, traits) }
+  if traits != volunteer.traits {
+    check_listed(state, traits)
+    if state.seats.get(tx.user_id)?.key is not none {
+      fail error.conflict("Give back your key to change anything but your hours.", code: "has_key")
+    }
+
+    state.seats.remove(tx.user_id)  // Any invitation was for the old traits.
+  }
+
   state.volunteers.put(tx.user_id, Volunteer { ..volunteer, traits, hours })
 }
 
