@@ -63,6 +63,13 @@ fn is_live(key: Str) -> Bool {
     == "true"
 }
 
+fn report(tester: TestClient, build: Int, outcome: Str = "played") -> Int {
+  tester.post("/me/reports", json.object().put("build", build).put("outcome", outcome).finish())
+    .status()
+}
+
+fn tested_count() -> Int { studio().get("/coverage").int_at("tested") }
+
 // Publishes build 1, and fills both of two seats. Chitra has the same traits as Asha, and waits.
 fn invite_two() -> (TestClient, TestClient, TestClient) {
   set_policy(`{"key_limit":2,"opponents":1}`)
@@ -258,5 +265,94 @@ test "new traits end an invitation, and are refused with a key" with scenarios {
     expect seated() == "asha bala"
     expect bala.put("/me/profile", profile("galaxy hi wifi")).status() == 204
     expect seated() == "asha"
+  })
+}
+
+test "a pair is tested only once someone with a key has played" with scenarios {
+  with_server(() => {
+    (asha, _, chitra) = invite_two()
+    expect report(asha, 1) == 409 and report(chitra, 1) == 409
+    _ = accept(asha)
+    expect report(asha, 2) == 400
+    expect report(asha, 1, "could_not_play") == 204
+    expect studio().get("/testers").text_at("testers.0.last_report.outcome") == "could_not_play"
+    expect tested_count() == 0
+
+    expect report(asha, 1) == 204
+    expect tested_count() == 3
+    expect asha.delete("/me").status() == 204
+    expect tested_count() == 3
+  })
+}
+
+test "every uncovered pair is reported, even one that nobody has" with scenarios {
+  with_server(() => {
+    (asha, _, _) = invite_two()
+    _ = accept(asha)
+    expect report(asha, 1) == 204
+    publish(`{"number":2,"changes":{"phones":["redmi"]}}`)
+
+    gaps = [
+      `{"phone":"redmi","language":"hi","is_stale":true,"volunteers":2,"testers":1}`,
+      `{"phone":"redmi","language":"ta","is_stale":false,"volunteers":0,"testers":0}`,
+      `{"phone":"galaxy","language":"hi","is_stale":false,"volunteers":0,"testers":0}`,
+      `{"phone":"galaxy","language":"ta","is_stale":false,"volunteers":1,"testers":1}`,
+      `{"phone":"redmi","network":"jio","is_stale":true,"volunteers":2,"testers":1}`,
+      `{"phone":"redmi","network":"wifi","is_stale":false,"volunteers":0,"testers":0}`,
+      `{"phone":"galaxy","network":"jio","is_stale":false,"volunteers":0,"testers":0}`,
+      `{"phone":"galaxy","network":"wifi","is_stale":false,"volunteers":1,"testers":1}`,
+      `{"language":"hi","network":"wifi","is_stale":false,"volunteers":0,"testers":0}`,
+      `{"language":"ta","network":"jio","is_stale":false,"volunteers":0,"testers":0}`,
+      `{"language":"ta","network":"wifi","is_stale":false,"volunteers":1,"testers":1}`,
+    ]
+    expect studio().get("/coverage").body
+      == "\{\"pairs\":12,\"tested\":1,\"uncovered\":[{gaps.join(",")}]}"
+  })
+}
+
+test "a late report of an old build neither covers a pair nor uncovers it" with scenarios {
+  with_server(() => {
+    (asha, _, _) = invite_two()
+    _ = accept(asha)
+    publish(`{"number":2}`)
+    expect report(asha, 1) == 204 and tested_count() == 0
+    expect report(asha, 2) == 204 and tested_count() == 3
+    expect report(asha, 1) == 204 and tested_count() == 3
+  })
+}
+
+test "nobody is invited for a tested pair until a build makes it stale" with scenarios {
+  with_server(() => {
+    (asha, bala, _) = invite_two()
+    _ = (accept(asha), accept(bala))
+    expect report(asha, 1) == 204 and asha.delete("/me").status() == 204
+    expect report(bala, 1) == 204 and bala.delete("/me").status() == 204
+    _ = enroll("dev", "galaxy ta wifi")
+    publish(`{"number":2,"changes":{}}`)
+    run_round()
+    expect seated() == ""
+
+    publish(`{"number":3,"changes":{"networks":["jio"]}}`)
+    run_round()
+    expect seated() == "chitra dev"
+  })
+}
+
+test "a tester who doesn't update keeps their key, and another is invited for their pairs"
+    with scenarios {
+  with_server(() => {
+    (asha, bala, _) = invite_two()
+    _ = (accept(asha), accept(bala))
+    set_policy(`{"key_limit":3}`)
+    publish(`{"number":2}`)
+    wait(71h)
+    expect report(asha, 1) == 204
+    run_round()
+    expect seated() == "asha bala"
+
+    wait(1h)
+    expect report(asha, 1) == 204
+    run_round()
+    expect seated() == "asha bala chitra"
   })
 }

@@ -1,6 +1,8 @@
-// What the studio is shown of its testers.
+// What the studio is shown of its testers and its coverage.
 import json { Json }
-import ./state { State, Status }
+import ./coverage
+import ./state { Report, State, Status }
+import ./traits { Kind, Pair, Traits }
 import ./volunteer_routes { Profile }
 
 pub data Tester is Json {
@@ -9,6 +11,7 @@ pub data Tester is Json {
   profile: Profile,
   status: Status,
   until: Moment,
+  last_report: Report?,
   has_opponents: Bool,
 }
 
@@ -29,6 +32,7 @@ pub fn testers(state: State) -> Testers {
       profile: Profile.of(holder.traits, holder.hours),
       status: seat.status(),
       until: seat.until,
+      last_report: seat.last_report,
       has_opponents: crowd.has_opponents_for(holder.hours, state.policy.opponents),
     }
   })
@@ -39,4 +43,48 @@ pub fn testers(state: State) -> Testers {
     open_invitations: listed.count(tester => tester.status is :invited),
     testers: listed,
   }
+}
+
+// An uncovered pair, which has two of the three traits.
+pub data Gap is Json {
+  phone: Text?,
+  language: Text?,
+  network: Text?,
+  is_stale: Bool,   // It was played, but on no build that still qualifies.
+  volunteers: Int,  // How many have both traits.
+  testers: Int,     // How many of those have a key or an invitation.
+}
+
+pub data CoverageReport is Json { pairs: Int, tested: Int, uncovered: List<Gap> }
+
+pub fn coverage_report(state: State) -> CoverageReport {
+  (catalog, plays) = (state.catalog(), state.all_plays())
+  played = count_pairs(plays.map(play => play.traits))
+  volunteers = count_pairs(state.volunteers.all().values().map(volunteer => volunteer.traits))
+  holders = count_pairs(state.seats.all().keys().map(id => state.holder(id).traits))
+  uncovered = coverage.uncovered_pairs(catalog, state.all_builds(), plays).map(pair => Gap {
+    phone: name_in(pair, :phone),
+    language: name_in(pair, :language),
+    network: name_in(pair, :network),
+    is_stale: played.has(pair),
+    volunteers: volunteers.get(pair) else 0,
+    testers: holders.get(pair) else 0,
+  })
+
+  pairs = catalog.pairs().size
+  CoverageReport { pairs, tested: pairs - uncovered.size, uncovered }
+}
+
+fn name_in(pair: Pair, kind: Kind) -> Text? {
+  if pair.first.kind == kind { return pair.first.name }
+  if pair.second.kind == kind { pair.second.name } else { none }
+}
+
+fn count_pairs(people: [Traits]) -> Map<Pair, Int> {
+  var counts = Map<Pair, Int>()
+  for person in people {
+    for pair in person.pairs() { counts.increment(pair) }
+  }
+
+  counts
 }

@@ -1,9 +1,12 @@
 // A round invites the most useful volunteers to whatever seats are free.
 import json { Json }
 import ./planner { Candidate }
-import ./state { Seat, State, Volunteer }
+import ./coverage
+import ./state { Report, Seat, State, Volunteer }
+import ./traits { Pair }
 
 pub const round_interval = 5m
+const time_to_update = 72h
 
 // The ids of the volunteers whom a round affected.
 pub data Round is Json { invited: List<Text> }
@@ -21,7 +24,7 @@ fn choose_invitees(state: State, now: Moment) -> List<Text> {
 
   holders = state.seats.all().keys().map(id => state.holder(id))
   waiting = waiting_volunteers(state, now)
-  taken_care_of = Set.of(holders.flat_map(holder => holder.traits.pairs()))
+  taken_care_of = pairs_taken_care_of(state)
   candidates = waiting.map(((_, volunteer)) => Candidate {
     hours: volunteer.hours,
     gaps: volunteer.traits.pairs().filter(pair => not taken_care_of.has(pair)),
@@ -30,6 +33,23 @@ fn choose_invitees(state: State, now: Moment) -> List<Text> {
   picks =
     planner.choose(holders.map(holder => holder.hours), candidates, room, state.policy.opponents)
   picks.map(at => waiting[at].0)
+}
+
+// The pairs that are tested, or that someone who has a seat can be expected to test.
+fn pairs_taken_care_of(state: State) -> Set<Pair> {
+  var pairs = coverage.tested_pairs(state.all_builds(), state.all_plays())
+  for row in state.seats.all() {
+    if row.value().last_report is some(report) and is_behind(state, report) { continue }
+    pairs.extend(state.holder(row.key()).traits.pairs())
+  }
+
+  pairs
+}
+
+// A tester who never updates keeps their key, so they mustn't keep others from their pairs.
+fn is_behind(state: State, report: Report) -> Bool {
+  next_builds = state.builds.all().after(report.build).limit(1).values()
+  next_builds.any(build => report.at >= build.at + time_to_update)
 }
 
 // Those who may be invited, in the order that settles ties.

@@ -1,7 +1,8 @@
 // What happens to a seat, which is an open invitation or a live key, between rounds.
 import error
 import server/saved_state { Tx }
-import ./state { Policy, Seat, State }
+import ./coverage { BuildNumber }
+import ./state { Outcome, Policy, Report, Seat, State }
 
 // Without a rest, the next round would invite the same person again.
 const rest_time = 24h * 14
@@ -17,6 +18,29 @@ pub fn accept(edit state: State, tx: Tx, key: Str) {
 fn no_invitation() -> error.Error {
   error.conflict("You have no open invitation.", code: "not_invited")
 }
+
+// Any report shows that the caller is active, but only a play is evidence for their pairs.
+pub fn report(edit state: State, tx: Tx, build: BuildNumber, outcome: Outcome) {
+  seat = state.seats.get(tx.user_id) else fail no_key()
+  if seat.key is none { fail no_key() }
+  if not state.builds.has(build) {
+    fail error.bad_request("That build hasn't been published.", code: "unknown_build")
+  }
+
+  until = tx.now + state.policy.silence_time()
+  state.seats.put(tx.user_id, Seat {
+    ..seat,
+    until,
+    last_report: Report { build, outcome, at: tx.now },
+  })
+
+  traits = state.holder(tx.user_id).traits
+  if outcome is :played and build > (state.plays.get(traits) else 0) {
+    state.plays.put(traits, build)
+  }
+}
+
+fn no_key() -> error.Error { error.conflict("You have no live key.", code: "no_key") }
 
 // Declines the caller's invitation, or gives back their key.
 pub fn give_up(edit state: State, tx: Tx) {

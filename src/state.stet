@@ -3,7 +3,7 @@ import error
 import json { Json }
 import server/saved_state { Tx }
 import server/store
-import ./coverage { BuildNumber, Changes }
+import ./coverage { Build, BuildNumber, Changes, Play }
 import ./hours { Crowd, Hours, Opponents }
 import ./traits { Catalog, Traits }
 
@@ -33,9 +33,12 @@ pub VolunteerIndexes is store.Indexes<Text, Volunteer> {
 
 pub data Published { changes: Changes, at: Moment }
 
+pub type Outcome = played | could_not_play
+pub data Report is Json { build: BuildNumber, outcome: Outcome, at: Moment }
+
 // One place under the limit. Without a key, it's an invitation that's open until that time. With
 // one, its tester is active until then.
-pub data Seat { until: Moment, key: Text? = none }
+pub data Seat { until: Moment, key: Text? = none, last_report: Report? = none }
 
 pub type Status = waiting | invited | testing | resting
 
@@ -72,7 +75,8 @@ const catalog_key = "current"
 pub type State {
   catalogs: store.Table<Text, Catalog> = store.Table(),
   pub volunteers: store.Table<Text, Volunteer, store.InMemory, VolunteerIndexes> = store.Table(),
-  pub builds: store.Table<Int, Published> = store.Table(),                          // by number
+  pub builds: store.Table<BuildNumber, Published> = store.Table(),  // by number
+  pub plays: store.Table<Traits, BuildNumber> = store.Table(),  // the newest played with each
   pub seats: store.Table<Text, Seat, store.InMemory, SeatIndexes> = store.Table(),  // by volunteer
   pub policy: Policy = Policy {},
 }
@@ -91,6 +95,14 @@ pub fn State.catalog(self) -> Catalog {
 pub fn State.set_catalog(edit self, take catalog: Catalog) { @catalogs.put(catalog_key, catalog) }
 
 pub fn State.newest_build(self) -> Int? { @builds.all().reversed().limit(1).keys().first() }
+
+pub fn State.all_builds(self) -> List<Build> {
+  @builds.all().to_list().map(((number, build)) => Build { number, changes: build.changes })
+}
+
+pub fn State.all_plays(self) -> List<Play> {
+  @plays.all().to_list().map(((traits, build)) => Play { traits, build })
+}
 
 pub fn State.holder(self, id: Str) -> Volunteer {
   @volunteers.get(id) else panic("a rule says that every seat has a volunteer")
@@ -114,7 +126,7 @@ pub State is saved_state.Stored {
 
   fn rules(before: State, after: State, edit tx: Tx) {
     // A new table won't compile until it's listed here.
-    State { catalogs, volunteers, builds, seats, policy } = after
+    State { catalogs, volunteers, builds, plays, seats, policy } = after
 
     tx.guard_rule(
       "live keys and open invitations never exceed the limit",
@@ -136,6 +148,20 @@ pub State is saved_state.Stored {
     })
 
     tx.guard_rule("a key only comes from accepting an open invitation", keys_are_accepted)
+
+    plays_are_real = plays.all_changes(before.plays, (traits, old_build, new_build) => {
+      build = new_build else return false
+      seat = seats.get(tx.user_id) else return false
+      report = seat.last_report else return false
+      seat.key is not none
+        and volunteers.get(tx.user_id)?.traits == traits
+        and builds.has(build)
+        and report.build == build
+        and report.outcome is :played
+        and build >= (old_build else 0)
+    })
+
+    tx.guard_rule("a play is saved only when a tester with those traits reports it", plays_are_real)
 
     // Otherwise one tester could go through the catalog, and cover every pair.
     keeps_traits = volunteers.all_changes(before.volunteers, (id, was, volunteer) => {

@@ -6,7 +6,7 @@ import server/http { Request, Response, Staff }
 import server/verbs { Verbs }
 import ./builds
 import ./coverage { BuildNumber, Changes }
-import ./overview { Testers }
+import ./overview { CoverageReport, Testers }
 import ./rounds
 import ./seats
 import ./state { Contact, Policy, Volunteer, database }
@@ -21,7 +21,12 @@ pub fn add_routes(edit router: http.Router<Text>) {
 
   router.write("PATCH /policy", change_policy)
   router.read("GET /testers", list_testers)
-  router.with(http.Options { cpu: 5s }, group => group.write("POST /rounds", run_round))
+
+  // These go through every volunteer.
+  router.with(http.Options { cpu: 5s }, group => {
+    group.write("POST /rounds", run_round)
+    group.read("GET /coverage", show_coverage)
+  })
 
   // These bodies may name every phone.
   router.with(http.Options { max_body: 1 << 20 }, group => {
@@ -103,6 +108,10 @@ fn change_policy(studio: Staff<Text>, request: Request, patch: http.Patch<Policy
 
 fn list_testers(_: Staff<Text>, request: Request) -> Testers {
   database.read(request, overview.testers)
+}
+
+fn show_coverage(_: Staff<Text>, request: Request) -> CoverageReport {
+  database.read(request, overview.coverage_report)
 }
 
 fn run_round(studio: Staff<Text>, request: Request) -> Response {

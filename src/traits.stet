@@ -18,6 +18,7 @@ pub data Catalog is Json { phones: Phones, languages: Names, networks: Names }
 
 // What one person plays with.
 pub data Traits { phone: Name, language: Name, network: Name }
+pub Traits is Ordered
 
 pub fn Catalog.lists(self, traits: Traits) -> Bool {
   @phones.has(traits.phone) and @languages.has(traits.language) and @networks.has(traits.network)

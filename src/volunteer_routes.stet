@@ -4,9 +4,10 @@ import error
 import json { Json }
 import server/http { Request, Response, SignedIn }
 import server/verbs { Verbs }
+import ./coverage { BuildNumber }
 import ./hours { Hours }
 import ./seats
-import ./state { State, Status, database }
+import ./state { Outcome, State, Status, database }
 import ./traits { Name, Traits }
 import ./volunteers
 
@@ -15,6 +16,7 @@ pub fn add_routes(edit router: http.Router<Text>) {
   router.write("PUT /me/profile", set_profile)
   router.write("POST /me/key", accept_invitation)
   router.write("DELETE /me/key", give_up_seat)
+  router.write("POST /me/reports", add_report)
   router.write("DELETE /me", leave)
 }
 
@@ -73,6 +75,15 @@ fn accept_invitation(caller: SignedIn<Text>, request: Request) -> Response {
 fn give_up_seat(caller: SignedIn<Text>, request: Request) -> Response {
   database.write(request, caller, (state, tx) => {
     seats.give_up(edit state, tx)
+    http.empty(204)
+  })
+}
+
+data NewReport is Json { build: BuildNumber, outcome: Outcome }
+
+fn add_report(caller: SignedIn<Text>, request: Request, sent: NewReport) -> Response {
+  database.write(request, caller, (state, tx) => {
+    seats.report(edit state, tx, sent.build, sent.outcome)
     http.empty(204)
   })
 }
