@@ -356,3 +356,61 @@ test "a tester who doesn't update keeps their key, and another is invited for th
     expect seated() == "asha bala chitra"
   })
 }
+
+test "an unanswered invitation goes to someone else after 48 hours" with scenarios {
+  with_server(() => {
+    (asha, bala, _) = invite_two()
+    wait(47h)
+    _ = accept(bala)
+    expect seated() == "asha bala"
+
+    wait(66m)
+    expect seated() == "bala chitra" and status(asha) == "resting"
+    expect asha.post("/me/key", "").status() == 409
+  })
+}
+
+test "a silent tester's key is reclaimed, and an active one's isn't" with scenarios {
+  with_server(() => {
+    (asha, bala, _) = invite_two()
+    (silent_key, active_key) = (accept(asha), accept(bala))
+    wait(day * 6)
+    expect report(bala, 1, "could_not_play") == 204
+    expect accept(asha) == silent_key  // Accepting again isn't a report.
+    wait(23h)
+    expect is_live(silent_key)
+
+    wait(66m)
+    expect not is_live(silent_key) and is_live(active_key)
+    expect report(asha, 1) == 409
+    expect seated() == "bala chitra"
+  })
+}
+
+test "an active tester isn't dropped for someone more useful, or by a stricter policy"
+    with scenarios {
+  with_server(() => {
+    (asha, bala, _) = invite_two()
+    _ = (accept(asha), accept(bala))
+    expect report(asha, 1) == 204 and report(bala, 1) == 204
+    _ = enroll("dev", "redmi ta jio")
+    set_policy(`{"silence_days":1,"opponents":3}`)
+    wait(day * 6)
+    expect seated() == "asha bala"
+  })
+}
+
+test "time that the service was down doesn't count as silence" with scenarios {
+  with_server(() => {
+    (asha, bala, _) = invite_two()
+    key = accept(asha)
+    kill()
+    move_clock(day * 10)
+    start([])
+    wait(47h)
+    expect is_live(key) and status(bala) == "invited"
+
+    wait(day * 5 + 2h)
+    expect not is_live(key)
+  })
+}

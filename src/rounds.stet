@@ -1,21 +1,52 @@
-// A round invites the most useful volunteers to whatever seats are free.
+// A round withdraws the seats that aren't being used, and invites the most useful volunteers to
+// those that are free.
 import json { Json }
 import ./planner { Candidate }
 import ./coverage
+import ./seats
 import ./state { Report, Seat, State, Volunteer }
 import ./traits { Pair }
 
 pub const round_interval = 5m
 const time_to_update = 72h
 
+// A longer gap between rounds means that the service was down, or couldn't save.
+const outage_time = 6h
+
 // The ids of the volunteers whom a round affected.
-pub data Round is Json { invited: List<Text> }
+pub data Round is Json { withdrawn: List<Text>, invited: List<Text> }
 
 pub fn run(edit state: State, now: Moment) -> Round {
+  allow_for_outage(edit state, now)
+  withdrawn = withdraw_unused(edit state, now)
   invited = choose_invitees(state, now)
   until = now + state.policy.invitation_time()
   for id in invited { state.seats.insert(id, Seat { until }) }
-  Round { invited }
+  Round { withdrawn, invited }
+}
+
+// Nobody could report or accept during an outage, so that time doesn't count against them.
+fn allow_for_outage(edit state: State, now: Moment) {
+  gap = now - (state.last_round else now)
+  state.last_round = now
+  if gap <= outage_time { return }
+  for id in state.seats.all().keys() {
+    _ = state.seats.update(id, seat => { seat.until += gap })
+  }
+}
+
+// Withdraws the keys of silent testers, and the invitations that nobody answered.
+fn withdraw_unused(edit state: State, now: Moment) -> List<Text> {
+  var withdrawn = List<Text>()
+  for id in state.seats.all().keys() {
+    seat = state.seats.get(id) else panic("it was just listed")
+    if now < seat.until { continue }
+    seats.release(edit state, id, now)
+    _ = state.volunteers.update(id, volunteer => { volunteer.has_lapsed = true })
+    withdrawn.push(id)
+  }
+
+  withdrawn
 }
 
 fn choose_invitees(state: State, now: Moment) -> List<Text> {
@@ -52,7 +83,8 @@ fn is_behind(state: State, report: Report) -> Bool {
   next_builds.any(build => report.at >= build.at + time_to_update)
 }
 
-// Those who may be invited, in the order that settles ties.
+// Those who may be invited, in the order that settles ties: by enrolment, but with anyone who has
+// let a seat go unused at the end.
 fn waiting_volunteers(state: State, now: Moment) -> List<(Text, Volunteer)> {
   catalog = state.catalog()
   var waiting = state.volunteers.all().to_list()
@@ -60,5 +92,6 @@ fn waiting_volunteers(state: State, now: Moment) -> List<(Text, Volunteer)> {
     not volunteer.is_resting(now) and not state.seats.has(id) and catalog.lists(volunteer.traits)
   })
 
+  waiting.sort_by(((_, volunteer)) => volunteer.has_lapsed)
   waiting
 }

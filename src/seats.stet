@@ -48,7 +48,7 @@ pub fn give_up(edit state: State, tx: Tx) {
   release(edit state, tx.user_id, tx.now)
 }
 
-fn release(edit state: State, id: Str, now: Moment) {
+pub fn release(edit state: State, id: Str, now: Moment) {
   state.seats.remove(id)
   _ = state.volunteers.update(id, volunteer => { volunteer.rests_until = now + rest_time })
 }

@@ -18,9 +18,15 @@ pub data Volunteer {
   traits: Traits,
   hours: Hours,
   rests_until: Moment? = none,  // They aren't invited before then.
+  has_lapsed: Bool = false,     // whether a key or an invitation of theirs has ever gone unused
 }
 
 pub fn Volunteer.is_resting(self, now: Moment) -> Bool { @rests_until is some(end) and now < end }
+
+// All that a round has no business changing.
+fn Volunteer.details(self) -> Volunteer {
+  Volunteer { ..self, rests_until: none, has_lapsed: false }
+}
 
 pub data VolunteerIndexes { contact: store.Index<Text>, token_hash: store.Index<Text> }
 
@@ -73,12 +79,13 @@ pub fn Policy.silence_time(self) -> Duration { 24h * @silence_days }
 const catalog_key = "current"
 
 pub type State {
-  catalogs: store.Table<Text, Catalog> = store.Table(),
+  pub catalogs: store.Table<Text, Catalog> = store.Table(),
   pub volunteers: store.Table<Text, Volunteer, store.InMemory, VolunteerIndexes> = store.Table(),
   pub builds: store.Table<BuildNumber, Published> = store.Table(),  // by number
   pub plays: store.Table<Traits, BuildNumber> = store.Table(),  // the newest played with each
   pub seats: store.Table<Text, Seat, store.InMemory, SeatIndexes> = store.Table(),  // by volunteer
   pub policy: Policy = Policy {},
+  pub last_round: Moment? = none,
 }
 
 pub State is store.Tables
@@ -126,7 +133,7 @@ pub State is saved_state.Stored {
 
   fn rules(before: State, after: State, edit tx: Tx) {
     // A new table won't compile until it's listed here.
-    State { catalogs, volunteers, builds, plays, seats, policy } = after
+    State { catalogs, volunteers, builds, plays, seats, policy, last_round: _ } = after
 
     tx.guard_rule(
       "live keys and open invitations never exceed the limit",
@@ -196,10 +203,16 @@ pub State is saved_state.Stored {
 
     tx.guard_rule("only the studio publishes a build, and none is ever changed", only_adds_builds)
 
-    only_own_details = volunteers.all_changes(before.volunteers, (id, _, _) => id == tx.user_id)
+    only_own_rows = volunteers.all_changes(before.volunteers, (id, _, _) => id == tx.user_id)
+      and seats.all_changes(before.seats, (id, _, _) => id == tx.user_id)
+    is_round = tx.user_id == ""
+      and volunteers.all_changes(before.volunteers, (_, was, volunteer) => {
+        was?.details() == volunteer?.details()
+      })
+
     tx.guard_rule(
-      "a volunteer changes only their own details",
-      tx.role == studio_role or only_own_details,
+      "a volunteer changes only their own details and seat",
+      tx.role == studio_role or is_round or only_own_rows,
     )
   }
 
