@@ -1,0 +1,114 @@
+// The rules that every change has to pass, whichever route or job makes it. One that breaks a rule
+// saves nothing.
+part of state
+
+pub State is saved_state.Stored {
+  keeps_jobs = true
+
+  fn rules(before: State, after: State, edit tx: Tx) {
+    // A new table won't compile until it's listed here.
+    State { catalogs: _, volunteers: _, builds: _, plays: _, seats, policy, last_round: _ } = after
+
+    tx.guard_rule("keys and invitations never exceed the limit", seats.size() <= policy.key_limit)
+    tx.guard_rule("an active tester is never dropped", keeps_active_testers(before, after, tx))
+    tx.guard_rule("a key comes from an open invitation", keys_are_accepted(before, after, tx))
+    tx.guard_rule("a play comes from a tester's report", plays_are_reported(before, after, tx))
+    tx.guard_rule("a tester's traits stay the same", keeps_testers_traits(before, after))
+    tx.guard_rule("a published build stays as it is", keeps_builds(before, after))
+    tx.guard_rule("only the studio may change that", is_callers_to_change(before, after, tx))
+
+    are_held = seats_are_held(before, after)
+    tx.guard_rule("every seat has a volunteer", are_held)
+    if are_held {
+      tx.guard_rule("nobody is invited without opponents", newcomers_have_opponents(before, after))
+    }
+  }
+
+  // A token may be replaced while a request that used it is still running.
+  fn check_caller(self, user: saved_state.AppUser, _now: Moment) {
+    token_hash = user.key_hash else return
+    if @volunteers.get(user.id)?.token_hash != token_hash {
+      fail error.new(401, code: "token_revoked")
+    }
+  }
+}
+
+fn keeps_active_testers(before: State, after: State, tx: Tx) -> Bool {
+  after.seats.all_changes(before.seats, (id, old_seat, new_seat) => {
+    was = old_seat else return true
+    if was.key is none or was.until <= tx.now or id == tx.user_id { return true }
+    new_seat is some(seat) and seat.key == was.key and seat.until >= was.until
+  })
+}
+
+fn keys_are_accepted(before: State, after: State, tx: Tx) -> Bool {
+  after.seats.all_changes(before.seats, (id, old_seat, new_seat) => {
+    if new_seat?.key is none or new_seat?.key == old_seat?.key { return true }
+    id == tx.user_id and old_seat is some(was) and was.key is none and tx.now < was.until
+  })
+}
+
+// The caller has a key and these traits, and says that they played this published build.
+fn plays_are_reported(before: State, after: State, tx: Tx) -> Bool {
+  after.plays.all_changes(before.plays, (traits, old_build, new_build) => {
+    build = new_build else return false
+    seat = after.seats.get(tx.user_id) else return false
+    report = seat.last_report else return false
+    seat.key is not none
+      and after.volunteers.get(tx.user_id)?.traits == traits
+      and after.builds.has(build)
+      and report.build == build
+      and report.outcome is :played
+      and build >= (old_build else 0)
+  })
+}
+
+// Otherwise one tester could go through the catalog, and cover every pair.
+fn keeps_testers_traits(before: State, after: State) -> Bool {
+  after.volunteers.all_changes(before.volunteers, (id, was, volunteer) => {
+    was?.traits == volunteer?.traits or after.seats.get(id)?.key is none
+  })
+}
+
+fn keeps_builds(before: State, after: State) -> Bool {
+  after.builds.all_old_rows(before.builds, _ => false)
+}
+
+// The studio may change anything that the other rules allow. A volunteer may only change their own
+// details and seat, and a scheduled round, which has no caller, changes nobody's details.
+fn is_callers_to_change(before: State, after: State, tx: Tx) -> Bool {
+  if tx.role == studio_role { return true }
+
+  keeps_setup = after.policy == before.policy
+    and after.catalogs.all_changes(before.catalogs, (_, _, _) => false)
+    and after.builds.all_changes(before.builds, (_, _, _) => false)
+  keeps_others_details = after.volunteers.all_changes(before.volunteers, (id, was, volunteer) => {
+    id == tx.user_id or was?.details() == volunteer?.details()
+  })
+
+  keeps_others_seats = after.seats.all_changes(before.seats, (id, _, _) => id == tx.user_id)
+  keeps_setup and keeps_others_details and (keeps_others_seats or tx.user_id == "")
+}
+
+fn Volunteer.details(self) -> (Text, Text, Traits, Hours) {
+  (@contact, @token_hash, @traits, @hours)
+}
+
+fn seats_are_held(before: State, after: State) -> Bool {
+  after.seats.all_changes(before.seats, (id, _, _) => is_held_or_free(after, id))
+    and after.volunteers.all_changes(before.volunteers, (id, _, _) => is_held_or_free(after, id))
+}
+
+fn is_held_or_free(state: State, id: Str) -> Bool {
+  state.volunteers.has(id) or not state.seats.has(id)
+}
+
+fn newcomers_have_opponents(before: State, after: State) -> Bool {
+  // Counting the crowd reads every seat, and most changes add none.
+  if after.seats.all_changes(before.seats, (_, old_seat, _) => old_seat is not none) { return true }
+
+  crowd = after.crowd()
+  after.seats.all_changes(before.seats, (id, old_seat, _) => {
+    old_seat is not none or crowd.has_opponents_for(after.holder(id).hours, after.policy.opponents)
+  })
+}

@@ -1,0 +1,123 @@
+// These tests break each rule on purpose. The routes never do, so nothing else would notice if a
+// rule were weakened or removed.
+
+const now = Moment.epoch() + 100h
+const redmi = Traits { phone: "redmi", language: "hi", network: "jio" }
+const galaxy = Traits { ..redmi, phone: "galaxy" }
+
+// Three of four seats are taken. "night" is the only volunteer who doesn't play at 20:00.
+fn sample_state() -> State {
+  var state = State { policy: Policy { key_limit: 4 } }
+  for id in ["active", "silent", "invited", "waiting", "spare", "night"] {
+    hours: Hours = if id == "night" { [3] } else { [20] }
+    state.volunteers.insert(id, Volunteer { contact: id, token_hash: id, traits: redmi, hours })
+  }
+
+  state.seats.insert("active", Seat { until: now + 1ms, key: "a" })
+  state.seats.insert("silent", Seat { until: now, key: "s" })
+  state.seats.insert("invited", Seat { until: now + 1ms })
+  state.builds.insert(1, Published { changes: :everything, at: now })
+  state
+}
+
+// Returns the name of the rule that this caller's edit breaks, or "".
+fn broken_by(caller: Str, make_edit: fn(edit State)) -> Text {
+  role = if caller == "studio" { studio_role } else { volunteer_role }
+  before = sample_state()
+  var after = copy before, tx = saved_state.fake_tx(caller, now, role)
+  make_edit(edit after)
+  saved_state.run_rules(before, after, edit tx)
+  tx.broken_rule?.text() else ""
+}
+
+fn invite(edit state: State, ids: [Str]) {
+  for id in ids { state.seats.insert(id, Seat { until: now + 1h }) }
+}
+
+fn set_seat(edit state: State, id: Str, until: Moment, key: Text?) {
+  state.seats.put(id, Seat { until, key })
+}
+
+fn save_play(edit state: State, id: Str, traits: Traits, build: BuildNumber, outcome: Outcome) {
+  _ = state.seats.update(id, seat => { seat.last_report = Report { build, outcome, at: now } })
+  state.plays.put(traits, build)
+}
+
+test "the limit" {
+  rule = "keys and invitations never exceed the limit"
+  expect broken_by("", state => invite(edit state, ["waiting"])) == ""
+  expect broken_by("", state => invite(edit state, ["waiting", "spare"])) == rule
+  expect broken_by("studio", state => { state.policy.key_limit = 2 }) == rule
+}
+
+test "active testers" {
+  rule = "an active tester is never dropped"
+  expect broken_by("", state => state.seats.remove("silent")) == ""
+  expect broken_by("active", state => state.seats.remove("active")) == ""
+  for caller in ["", "studio", "waiting"] {
+    expect broken_by(caller, state => state.seats.remove("active")) == rule
+    expect broken_by(caller, state => set_seat(edit state, "active", now, "a")) == rule
+    expect broken_by(caller, state => set_seat(edit state, "active", now + 1h, none)) == rule
+  }
+}
+
+test "new keys" {
+  rule = "a key comes from an open invitation"
+  expect broken_by("invited", state => set_seat(edit state, "invited", now, "k")) == ""
+  expect broken_by("studio", state => set_seat(edit state, "invited", now, "k")) == rule
+  for id in ["waiting", "active"] {
+    expect broken_by(id, state => set_seat(edit state, id, now, "k")) == rule
+  }
+}
+
+test "plays" {
+  rule = "a play comes from a tester's report"
+  expect broken_by("active", state => save_play(edit state, "active", redmi, 1, :played)) == ""
+  expect broken_by("active", state => save_play(edit state, "active", galaxy, 1, :played)) == rule
+  expect broken_by("active", state => save_play(edit state, "active", redmi, 2, :played)) == rule
+  expect broken_by("active", state => save_play(edit state, "active", redmi, 1, :could_not_play))
+    == rule
+  for id in ["invited", "waiting", "studio"] {
+    expect broken_by(id, state => save_play(edit state, id, redmi, 1, :played)) == rule
+  }
+}
+
+test "volunteers' details" {
+  for (caller, id, rule) in [
+    ("waiting", "waiting", ""),
+    ("active", "active", "a tester's traits stay the same"),
+    ("active", "waiting", "only the studio may change that"),
+    ("", "waiting", "only the studio may change that"),
+  ] {
+    expect broken_by(caller, state => {
+      _ = state.volunteers.update(id, it => { it.traits = galaxy })
+    }) == rule
+  }
+}
+
+test "the studio's setup, and other people's seats" {
+  rule = "only the studio may change that"
+  expect broken_by("active", state => { state.policy.key_limit = 9 }) == rule
+  expect broken_by("active", state => state.set_catalog(state.catalog())) == rule
+  expect broken_by("active", state => state.seats.remove("invited")) == rule
+  expect broken_by("", state => state.builds.insert(2, Published { changes: :everything, at: now }))
+    == rule
+  expect broken_by("studio", state => state.builds.remove(1)) == "a published build stays as it is"
+}
+
+test "who holds a seat" {
+  rule = "every seat has a volunteer"
+  expect broken_by("", state => invite(edit state, ["nobody"])) == rule
+  expect broken_by("invited", state => state.volunteers.remove("invited")) == rule
+}
+
+test "opponents" {
+  rule = "nobody is invited without opponents"
+  expect broken_by("", state => invite(edit state, ["night"])) == rule
+  for (opponents, expected) in [(3, ""), (4, rule)] {
+    expect broken_by("studio", state => {
+      state.policy.opponents = opponents
+      invite(edit state, ["waiting"])
+    }) == expected
+  }
+}
