@@ -1,5 +1,8 @@
 // These tests run the real server on a simulated network, disk and clock.
 import json
+import tasks
+import server/access_test { Customer }
+import server/request_search
 import server/scenarios {
   Reply, TestClient, anonymous, as_user, day, kill, move_clock, start, wait,
 }
@@ -413,4 +416,107 @@ test "time that the service was down doesn't count as silence" with scenarios {
     wait(day * 5 + 2h)
     expect not is_live(key)
   })
+}
+
+test "rounds and answers at the same time never go over the limit, or drop a tester"
+    with scenarios {
+  with_server(() => {
+    (asha, bala, _) = invite_two()
+    _ = enroll("dev", "galaxy hi wifi")
+    replies = simulate(only: [], () => tasks.map_index(5, at => match at {
+      0 | 1 => asha.post("/me/key", "")
+      2 => bala.delete("/me/key")
+      else => studio().post("/rounds", "")
+    }))
+
+    expect replies.map(reply => reply.status()) == [200, 200, 204, 200, 200]
+    key = replies[0].text_at("key")
+    expect replies[1].text_at("key") == key and is_live(key)
+    run_round()
+    expect seated() == "asha dev"
+  })
+}
+
+test "a round and a lower limit at the same time leave no more seats than the limit"
+    with scenarios {
+  with_server(() => {
+    _ = invite_two()
+    _ = enroll("dev", "galaxy hi wifi")
+    set_policy(`{"key_limit":3}`)
+    replies = simulate(only: [], () => tasks.map_index(2, at => {
+      if at == 0 {
+        studio().patch("/policy", `{"key_limit":2}`)
+      } else {
+        studio().post("/rounds", "")
+      }
+    }))
+
+    expect replies[1].status() == 200
+    outcome = (replies[0].status(), seated())
+    expect outcome == (200, "asha bala") or outcome == (409, "asha bala dev")
+  })
+}
+
+test "whatever fails, a key that was given and a play that was reported are kept" with scenarios {
+  with_server(() => {
+    (asha, bala, _) = invite_two()
+    _ = accept(bala)
+    replies = simulate(() => tasks.map_index(3, at => match at {
+      0 => asha.post("/me/key", "")
+      1 => bala.post("/me/reports", `{"build":1,"outcome":"played"}`)
+      else => studio().post("/rounds", "")
+    }))
+
+    if replies[0].end is :status(200) { expect is_live(replies[0].text_at("key")) }
+    if replies[1].end is :status(204) { expect tested_count() == 3 }
+
+    // Whoever got no reply tries again.
+    expect is_live(accept(asha)) and report(bala, 1) == 204
+    expect tested_count() == 3 and seated() == "asha bala"
+  })
+}
+
+fn with_build(scene: fn()) {
+  with_server(() => {
+    set_policy(`{"key_limit":4,"opponents":1}`)
+    publish(`{"number":1}`)
+    scene()
+  })
+}
+
+// A volunteer who has a key, a spare who is invited, and the studio. Each such group has its own
+// hour, so that the spare is needed as an opponent.
+fn set_up_volunteer(name: Str) -> Customer {
+  usual: List<Int> = [access_test.names.find_where(it => it == name) else panic("an unknown name")]
+  traits = if usual == [0] { "redmi hi jio" } else { "galaxy ta wifi" }
+  (tester, spare) = (enroll(name, traits, usual), enroll("{name}-spare", traits, usual))
+  run_round()
+  _ = accept(tester)
+  expect report(tester, 1) == 204
+    and tester.put("/me/profile", profile(traits, usual)).status() == 204
+  Customer {
+    people: [tester, spare],
+    staff: [studio()],
+    staff_only: [
+      "/volunteers", "/tokens", "/policy", "/rounds", "/testers", "/coverage",
+      "PUT /catalog",
+    ],
+  }
+}
+
+test "each route keeps volunteers apart" with scenarios {
+  set_time_limit(5m)
+
+  // The catalog's names are public, and any volunteer may choose them.
+  access_test.run(with_build, set_up_volunteer, [
+    :shared_input("PUT /me/profile", "phone"),
+    :shared_input("PUT /me/profile", "language"),
+    :shared_input("PUT /me/profile", "network"),
+    // A number works only once. The test of builds tries it as a volunteer.
+    :untested("POST /builds"),
+  ])
+}
+
+test "no sequence of requests breaks a rule" (seed: request_search.Seed) with scenarios {
+  request_search.run(with_build, seed, set_up_volunteer)
 }
