@@ -10,8 +10,8 @@ pub fn publish(edit state: State, number: BuildNumber, take changes: Changes, no
 
   // A misspelled name would leave the real trait's coverage looking fresh.
   if changes is :only(changed) {
-    catalog = state.catalog()
-    if not changed.all(item => catalog.has(item)) {
+    listed = state.catalog().listed()
+    if not changed.all(item => listed.has(item)) {
       fail error.bad_request("A changed trait isn't in the catalog.", code: "unknown_trait")
     }
   }

@@ -53,17 +53,31 @@ fn choose_invitees(state: State, now: Moment) -> List<Text> {
   room = Size(state.policy.key_limit - state.seats.size())
   if room == 0 or state.policy.is_paused or state.newest_build() is none { return [] }
 
-  holders = state.seats.all().keys().map(id => state.holder(id))
-  waiting = waiting_volunteers(state, now)
-  taken_care_of = pairs_taken_care_of(state)
-  candidates = waiting.map(((_, volunteer)) => Candidate {
-    hours: volunteer.hours,
-    gaps: volunteer.traits.pairs().filter(pair => not taken_care_of.has(pair)),
-  })
+  (ids, candidates) = find_candidates(state, now)
+  picks = planner.choose(state.holders_hours(), candidates, room, state.policy.opponents)
+  picks.map(at => ids[at])
+}
 
-  picks =
-    planner.choose(holders.map(holder => holder.hours), candidates, room, state.policy.opponents)
-  picks.map(at => waiting[at].0)
+// Those who may be invited, with their ids. They come in the order that settles ties: by enrolment,
+// but with anyone who has let a seat go unused at the end.
+fn find_candidates(state: State, now: Moment) -> (List<Text>, List<Candidate>) {
+  listed = state.catalog().listed()
+  taken_care_of = pairs_taken_care_of(state)
+  var ids = List<Text>(), candidates = List<Candidate>()
+  for has_lapsed in [false, true] {
+    for row in state.volunteers.all() {
+      volunteer = row.value()
+      if volunteer.has_lapsed != has_lapsed or volunteer.is_resting(now) { continue }
+      if state.seats.has(row.key()) or not listed.has_all(volunteer.traits) { continue }
+
+      var gaps = volunteer.traits.pairs()
+      gaps.retain(pair => not taken_care_of.has(pair))
+      ids.push(row.key())
+      candidates.push(Candidate { hours: volunteer.hours, gaps })
+    }
+  }
+
+  (ids, candidates)
 }
 
 // The pairs that are tested, or that someone who has a seat can be expected to test.
@@ -81,17 +95,4 @@ fn pairs_taken_care_of(state: State) -> Set<Pair> {
 fn is_behind(state: State, report: Report) -> Bool {
   next_builds = state.builds.all().after(report.build).limit(1).values()
   next_builds.any(build => report.at >= build.at + time_to_update)
-}
-
-// Those who may be invited, in the order that settles ties: by enrolment, but with anyone who has
-// let a seat go unused at the end.
-fn waiting_volunteers(state: State, now: Moment) -> List<(Text, Volunteer)> {
-  catalog = state.catalog()
-  var waiting = state.volunteers.all().to_list()
-  waiting.retain(((id, volunteer)) => {
-    not volunteer.is_resting(now) and not state.seats.has(id) and catalog.lists(volunteer.traits)
-  })
-
-  waiting.sort_by(((_, volunteer)) => volunteer.has_lapsed)
-  waiting
 }

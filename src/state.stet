@@ -112,5 +112,6 @@ pub fn State.holder(self, id: Str) -> Volunteer {
   @volunteers.get(id) else panic("a rule says that every seat has a volunteer")
 }
 
-// When those who have seats play.
-pub fn State.crowd(self) -> Crowd { Crowd.of(@seats.all().keys().map(id => @holder(id).hours)) }
+pub fn State.holders_hours(self) -> List<Hours> { @seats.all().keys().map(id => @holder(id).hours) }
+
+pub fn State.crowd(self) -> Crowd { Crowd.of(@holders_hours()) }

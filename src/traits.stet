@@ -20,7 +20,14 @@ pub data Catalog is Json { phones: Phones, languages: Names, networks: Names }
 pub data Traits { phone: Name, language: Name, network: Name }
 pub Traits is Ordered
 
-pub fn Catalog.lists(self, traits: Traits) -> Bool {
+// A catalog that's quick to search, since a round looks up every volunteer.
+pub type Listed { phones: Set<Name>, languages: Set<Name>, networks: Set<Name> }
+
+pub fn Catalog.listed(self) -> Listed {
+  Listed { phones: Set.of(@phones), languages: Set.of(@languages), networks: Set.of(@networks) }
+}
+
+pub fn Listed.has_all(self, traits: Traits) -> Bool {
   @phones.has(traits.phone) and @languages.has(traits.language) and @networks.has(traits.network)
 }
 
@@ -65,7 +72,7 @@ spec fn is_listed(catalog: Catalog, item: Trait) -> Bool {
   }
 }
 
-pub fn Catalog.has(self, item: Trait) -> Bool {
+pub fn Listed.has(self, item: Trait) -> Bool {
   match item.kind {
     :phone => @phones.has(item.name)
     :language => @languages.has(item.name)

@@ -51,7 +51,7 @@ pub fn leave(edit state: State, tx: Tx) {
 }
 
 fn check_listed(state: State, traits: Traits) {
-  if not state.catalog().lists(traits) {
+  if not state.catalog().listed().has_all(traits) {
     fail error.bad_request(
       "The phone, language and network have to be in the catalog.",
       code: "unknown_trait",
