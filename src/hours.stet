@@ -13,13 +13,30 @@ pub type Opponents = Int where 1 <= it <= 10
 pub type Crowd { counts: [Int; 24] }
 
 pub fn Crowd.of(people: [Hours]) -> Crowd {
+  claim every hour: Hour { result.at(hour) == people.count(usual => usual.has(hour)) }
+
   var crowd = Crowd { counts: [0; 24] }
-  for usual in people { crowd.add(usual) }
+  for done, usual in people {
+    invariant every hour: Hour { crowd.at(hour) == people[..done].count(it => it.has(hour)) }
+
+    crowd.add(usual)
+  }
+
   crowd
 }
 
 pub fn Crowd.add(edit self, usual: [Hour]) {
-  for hour in usual { @counts[hour] += 1 }
+  claim every hour: Hour {
+    @at(hour) == (old self).at(hour) + (if usual.has(hour) { 1 } else { 0 })
+  }
+
+  for next in 0..24 {
+    invariant every hour: Hour {
+      @at(hour) == (old self).at(hour) + (if hour < next and usual.has(hour) { 1 } else { 0 })
+    }
+
+    if usual.has(next) { @counts[next] += 1 }
+  }
 }
 
 pub fn Crowd.at(self, hour: Hour) -> Int { @counts[hour] }

@@ -2,7 +2,7 @@
 import json { Json }
 import ./coverage
 import ./state { Report, State, Status }
-import ./traits { Kind, Pair, Traits }
+import ./traits { Kind, Pair, Trait, Traits }
 import ./volunteer_routes { Profile }
 
 pub data Tester is Json {
@@ -57,7 +57,25 @@ pub data Gap is Json {
 
 pub data CoverageReport is Json { pairs: Int, tested: Int, uncovered: List<Gap> }
 
+spec fn names(gap: Gap, item: Trait) -> Bool {
+  match item.kind {
+    :phone => gap.phone == item.name
+    :language => gap.language == item.name
+    :network => gap.network == item.name
+  }
+}
+
+spec fn lists(gaps: [Gap], pair: Pair) -> Bool {
+  traits.is_pair(pair) and any gap in gaps { names(gap, pair.first) and names(gap, pair.second) }
+}
+
 pub fn coverage_report(state: State) -> CoverageReport {
+  claim every pair: Pair {
+    lists(result.uncovered, pair)
+      == (traits.is_wanted(state.catalog(), pair)
+        and not coverage.is_tested(state.all_builds(), state.all_plays(), pair))
+  }
+
   (catalog, plays) = (state.catalog(), state.all_plays())
   played = count_pairs(plays.map(play => play.traits))
   volunteers = count_pairs(state.volunteers.all().values().map(volunteer => volunteer.traits))

@@ -16,30 +16,48 @@ pub fn choose(
   room: Size,
   opponents: Opponents,
 ) -> List<Size> {
+  claim result.size <= room
+  claim are_different(result)
+  claim every at in result {
+    any hour in candidates[at].hours { playing_at(holders, candidates, result, hour) > opponents }
+  }
+
   var draft = Draft.new(holders, candidates, room, opponents)
   for usual in holders {
-    if draft.best_hour(usual) is some(hour) and draft.lacking(hour) <= draft.room_left() {
-      draft.fill(hour)
-    }
+    invariant draft.is_sound() and draft.is_for(holders, candidates, room, opponents)
+
+    draft.find_opponents_for(usual)
   }
 
   // A pick never raises another's gain, or makes room for someone who didn't fit, so one pass for
   // each gain finds the same people as a new search after every pick.
-  for gain in reverse 1..=3 {
+  for gain in reverse 1..4 {
+    invariant draft.is_sound() and draft.is_for(holders, candidates, room, opponents)
+
     for at, candidate in candidates {
-      if draft.is_picked[at] or draft.gain(candidate) < gain { continue }
-      hour = draft.best_hour(candidate.hours) else continue
-      if max(draft.lacking(hour), 1) <= draft.room_left() {
-        draft.pick(at)
-        draft.fill(hour)
-      }
+      invariant draft.is_sound() and draft.is_for(holders, candidates, room, opponents)
+
+      if not draft.is_picked[at] and draft.gain(candidate) >= gain { draft.try_to_pick(at) }
     }
   }
 
   draft.picks
 }
 
+spec fn are_different(picks: [Size]) -> Bool {
+  every i in 0..picks.size {
+    every j in 0..i { picks[i] != picks[j] }
+  }
+}
+
+// How many of the holders and the picked candidates usually play at this hour.
+spec fn playing_at(holders: [Hours], candidates: [Candidate], picks: [Size], hour: Hour) -> Int {
+  holders.count(usual => usual.has(hour))
+    + picks.count(at => at < candidates.size and candidates[at].hours.has(hour))
+}
+
 type Draft {
+  holders: [Hours],
   candidates: [Candidate],
   room: Size,
   opponents: Opponents,
@@ -49,13 +67,56 @@ type Draft {
   is_picked: List<Bool>,
   filled: Set<Pair>,
 }
+  claim @is_picked.size == @candidates.size
+  claim every at in @picks { at < @is_picked.size and @is_picked[at] }
+  claim are_different(@picks)
+  claim every hour: Hour {
+    @seated.at(hour) == playing_at(@holders, @candidates, @picks, hour)
+  }
+
+spec fn Draft.is_for(
+  self,
+  holders: [Hours],
+  candidates: [Candidate],
+  room: Size,
+  opponents: Opponents,
+) -> Bool {
+  @holders == holders and @candidates == candidates and @room == room and @opponents == opponents
+}
+
+spec fn Draft.continues(self, earlier: Draft) -> Bool {
+  @is_for(earlier.holders, earlier.candidates, earlier.room, earlier.opponents)
+}
+
+spec fn Draft.has_opponents(self, at: Size) -> Bool {
+  any hour in @candidates[at].hours { @seated.at(hour) > @opponents }
+}
+
+spec fn Draft.is_sound(self) -> Bool {
+  @picks.size <= @room and every at in @picks { @has_opponents(at) }
+}
+
+// Every pick has opponents, or will have once this hour is filled.
+spec fn Draft.waits_only_for(self, hour: Hour) -> Bool {
+  every at in @picks { @has_opponents(at) or @candidates[at].hours.has(hour) }
+}
 
 fn Draft.new(holders: [Hours], candidates: [Candidate], room: Size, opponents: Opponents) -> Draft {
   seated = Crowd.of(holders)
   var everyone = seated
   for candidate in candidates { everyone.add(candidate.hours) }
   is_picked = List.filled(candidates.size, false)
-  Draft { candidates, room, opponents, everyone, seated, picks: [], is_picked, filled: Set() }
+  Draft {
+    holders,
+    candidates,
+    room,
+    opponents,
+    everyone,
+    seated,
+    picks: [],
+    is_picked,
+    filled: Set(),
+  }
 }
 
 fn Draft.room_left(self) -> Int { @room - @picks.size }
@@ -69,24 +130,62 @@ fn Draft.lacking(self, hour: Hour) -> Int { max(@opponents + 1 - @seated.at(hour
 
 // The hour that lacks the fewest people, among those that could ever have enough.
 fn Draft.best_hour(self, usual: [Hour]) -> Hour? {
+  claim if result is some(hour) { usual.has(hour) }
+
   usual.filter(hour => @everyone.at(hour) > @opponents).min_by(hour => @lacking(hour))
 }
 
-fn Draft.pick(edit self, at: Size) {
+fn Draft.find_opponents_for(edit self, usual: [Hour]) {
+  proved require @is_sound()
+  claim @is_sound() and @continues(old self)
+
+  hour = @best_hour(usual) else return
+  if @lacking(hour) <= @room_left() { @fill(hour) }
+}
+
+// Picks this candidate if there's room for them and the opponents whom they need.
+fn Draft.try_to_pick(edit self, at: Size) {
+  proved require @is_sound() and at < @is_picked.size and not @is_picked[at]
+  claim @is_sound() and @continues(old self)
+
+  hour = @best_hour(@candidates[at].hours) else return
+  if max(@lacking(hour), 1) > @room_left() { return }
+  @pick_for(hour, at)
+  @fill(hour)
+}
+
+// Picks people who play at this hour until it has enough.
+fn Draft.fill(edit self, hour: Hour) {
+  proved require @waits_only_for(hour) and @lacking(hour) <= @room_left()
+  claim @is_sound() and @continues(old self)
+
+  while @lacking(hour) > 0 {
+    invariant @waits_only_for(hour) and @lacking(hour) <= @room_left() and @continues(old self)
+
+    @pick_for(
+      hour,
+      @most_useful_at(hour) else panic("best_hour only gives an hour that can be filled"),
+    )
+  }
+}
+
+fn Draft.pick_for(edit self, hour: Hour, at: Size) {
+  proved require at < @is_picked.size and not @is_picked[at] and @candidates[at].hours.has(hour)
+  proved require @waits_only_for(hour)
+  claim @waits_only_for(hour) and @continues(old self)
+  claim @picks.size == old @picks.size + 1 and @seated.at(hour) == (old @seated).at(hour) + 1
+
   @picks.push(at)
   @is_picked[at] = true
   @seated.add(@candidates[at].hours)
   @filled.extend(@candidates[at].gaps)
 }
 
-// Picks people who play at this hour until it has enough.
-fn Draft.fill(edit self, hour: Hour) {
-  while @lacking(hour) > 0 {
-    @pick(@most_useful_at(hour) else panic("best_hour only gives an hour that can be filled"))
-  }
-}
-
 fn Draft.most_useful_at(self, hour: Hour) -> Size? {
+  claim if result is some(at) {
+    at < @candidates.size and not @is_picked[at] and @candidates[at].hours.has(hour)
+  }
+
   var best: Size? = none, best_gain = -1
   for at, candidate in @candidates {
     if @is_picked[at] or candidate.gaps.size <= best_gain or not candidate.hours.has(hour) {

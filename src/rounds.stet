@@ -21,7 +21,12 @@ pub fn run(edit state: State, now: Moment) -> Round {
   withdrawn = withdraw_unused(edit state, now)
   invited = choose_invitees(state, now)
   until = now + state.policy.invitation_time()
-  for id in invited { state.seats.insert(id, Seat { until }) }
+  for done, id in invited {
+    invariant state.seats.size() + (invited.size - done) <= state.policy.key_limit
+
+    state.seats.insert(id, Seat { until })
+  }
+
   Round { withdrawn, invited }
 }
 
@@ -50,6 +55,8 @@ fn withdraw_unused(edit state: State, now: Moment) -> List<Text> {
 }
 
 fn choose_invitees(state: State, now: Moment) -> List<Text> {
+  claim state.seats.size() + result.size <= state.policy.key_limit
+
   room = Size(state.policy.key_limit - state.seats.size())
   if room == 0 or state.policy.is_paused or state.newest_build() is none { return [] }
 

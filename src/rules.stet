@@ -9,12 +9,32 @@ pub State is saved_state.Stored {
     // A new table won't compile until it's listed here.
     State { catalogs: _, volunteers: _, builds: _, plays: _, seats, policy, last_round: _ } = after
 
-    tx.guard_rule("keys and invitations never exceed the limit", seats.size() <= policy.key_limit)
-    tx.guard_rule("an active tester is never dropped", keeps_active_testers(before, after, tx))
-    tx.guard_rule("a key comes from an open invitation", keys_are_accepted(before, after, tx))
-    tx.guard_rule("a play comes from a tester's report", plays_are_reported(before, after, tx))
-    tx.guard_rule("a tester's traits stay the same", keeps_testers_traits(before, after))
-    tx.guard_rule("a published build stays as it is", keeps_builds(before, after))
+    // With `starts_within_limit`, this proves the limit for every state that can be reached.
+    is_within_limit = seats.size() <= policy.key_limit
+    tx.guard_rule("keys and invitations never exceed the limit", is_within_limit)
+    if not tx.skips_proof {
+      proved require if before.seats.size() <= before.policy.key_limit { is_within_limit }
+    }
+
+    kept_testers =
+      tx.keeps_rule("an active tester is never dropped", keeps_active_testers(before, after, tx))
+    proved require kept_testers
+
+    kept_keys =
+      tx.keeps_rule("a key comes from an open invitation", keys_are_accepted(before, after, tx))
+    proved require kept_keys
+
+    kept_plays =
+      tx.keeps_rule("a play comes from a tester's report", plays_are_reported(before, after, tx))
+    proved require kept_plays
+
+    kept_traits =
+      tx.keeps_rule("a tester's traits stay the same", keeps_testers_traits(before, after))
+    proved require kept_traits
+
+    kept_builds = tx.keeps_rule("a published build stays as it is", keeps_builds(before, after))
+    proved require kept_builds
+
     tx.guard_rule("only the studio may change that", is_callers_to_change(before, after, tx))
 
     are_held = seats_are_held(before, after)
@@ -32,6 +52,8 @@ pub State is saved_state.Stored {
     }
   }
 }
+
+pub proof fn starts_within_limit() { claim State {}.seats.size() <= State {}.policy.key_limit }
 
 fn keeps_active_testers(before: State, after: State, tx: Tx) -> Bool {
   after.seats.all_changes(before.seats, (id, old_seat, new_seat) => {
@@ -66,7 +88,7 @@ fn plays_are_reported(before: State, after: State, tx: Tx) -> Bool {
 // Otherwise one tester could go through the catalog, and cover every pair.
 fn keeps_testers_traits(before: State, after: State) -> Bool {
   after.volunteers.all_changes(before.volunteers, (id, was, volunteer) => {
-    was?.traits == volunteer?.traits or after.seats.get(id)?.key is none
+    was is none or was?.traits == volunteer?.traits or after.seats.get(id)?.key is none
   })
 }
 

@@ -21,6 +21,12 @@ fn no_invitation() -> error.Error {
 
 // Any report shows that the caller is active, but only a play is evidence for their pairs.
 pub fn report(edit state: State, tx: Tx, build: BuildNumber, outcome: Outcome) {
+  claim if succeeds {
+    state.seats.row(tx.user_id) is some(seat)
+      and seat.key is not none
+      and seat.until == tx.now + 24h * state.policy.silence_days
+  }
+
   seat = state.seats.get(tx.user_id) else fail no_key()
   if seat.key is none { fail no_key() }
   if not state.builds.has(build) {

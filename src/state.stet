@@ -101,10 +101,16 @@ pub fn State.set_catalog(edit self, take catalog: Catalog) { @catalogs.put(catal
 pub fn State.newest_build(self) -> Int? { @builds.all().reversed().limit(1).keys().first() }
 
 pub fn State.all_builds(self) -> List<Build> {
+  claim every build: Build {
+    result.has(build) == (@builds.row(build.number)?.changes == build.changes)
+  }
+
   @builds.all().to_list().map(((number, build)) => Build { number, changes: build.changes })
 }
 
 pub fn State.all_plays(self) -> List<Play> {
+  claim every play: Play { result.has(play) == (@plays.row(play.traits) == play.build) }
+
   @plays.all().to_list().map(((traits, build)) => Play { traits, build })
 }
 

@@ -37,7 +37,7 @@ pub data Trait { kind: Kind, name: Name }
 // Two traits of different kinds, in the order of `Kind`.
 pub data Pair { first: Trait, second: Trait }
 
-spec fn is_pair(pair: Pair) -> Bool { Int(pair.first.kind) < Int(pair.second.kind) }
+pub spec fn is_pair(pair: Pair) -> Bool { Int(pair.first.kind) < Int(pair.second.kind) }
 
 spec fn has_trait(traits: Traits, item: Trait) -> Bool {
   match item.kind {
