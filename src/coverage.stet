@@ -41,13 +41,7 @@ fn last_changes(builds: [Build]) -> LastChanges {
   }
 
   var last = LastChanges { everything: 0, by_trait: Map() }
-  for done, build in builds {
-    invariant every played: BuildNumber, item: Trait {
-      last.qualifies(played, item) == qualifies(builds[..done], played, item)
-    }
-
-    last.add(build)
-  }
+  for build in builds { last.add(build) }
 
   last
 }

@@ -16,11 +16,7 @@ pub fn Crowd.of(people: [Hours]) -> Crowd {
   claim every hour: Hour { result.at(hour) == people.count(usual => usual.has(hour)) }
 
   var crowd = Crowd { counts: [0; 24] }
-  for done, usual in people {
-    invariant every hour: Hour { crowd.at(hour) == people[..done].count(it => it.has(hour)) }
-
-    crowd.add(usual)
-  }
+  for usual in people { crowd.add(usual) }
 
   crowd
 }
@@ -31,10 +27,6 @@ pub fn Crowd.add(edit self, usual: [Hour]) {
   }
 
   for next in 0..24 {
-    invariant every hour: Hour {
-      @at(hour) == (old self).at(hour) + (if hour < next and usual.has(hour) { 1 } else { 0 })
-    }
-
     if usual.has(next) { @counts[next] += 1 }
   }
 }

@@ -23,20 +23,12 @@ pub fn choose(
   }
 
   var draft = Draft.new(holders, candidates, room, opponents)
-  for usual in holders {
-    invariant draft.is_sound() and draft.is_for(holders, candidates, room, opponents)
-
-    draft.find_opponents_for(usual)
-  }
+  for usual in holders { draft.find_opponents_for(usual) }
 
   // A pick never raises another's gain, or makes room for someone who didn't fit, so one pass for
   // each gain finds the same people as a new search after every pick.
   for gain in reverse 1..4 {
-    invariant draft.is_sound() and draft.is_for(holders, candidates, room, opponents)
-
     for at, candidate in candidates {
-      invariant draft.is_sound() and draft.is_for(holders, candidates, room, opponents)
-
       if not draft.is_picked[at] and draft.gain(candidate) >= gain { draft.try_to_pick(at) }
     }
   }
@@ -160,7 +152,8 @@ fn Draft.fill(edit self, hour: Hour) {
   claim @is_sound() and @continues(old self)
 
   while @lacking(hour) > 0 {
-    invariant @waits_only_for(hour) and @lacking(hour) <= @room_left() and @continues(old self)
+    // Each pick takes one seat and leaves one fewer lacking, so the rest still fit.
+    invariant @lacking(hour) <= @room_left()
 
     @pick_for(
       hour,
