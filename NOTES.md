@@ -21,3 +21,24 @@
 4. Every uncovered pair is reported, even one that no volunteer has.
 5. Nobody is invited without possible opponents.
 6. No volunteer can see or change another's details or key.
+
+## Other rules
+- Nobody is invited for a pair that a tester or an invitee already has. The exception is a tester
+  whose last report was of a build that had been replaced for 72 hours. They keep their key.
+- Of equally useful volunteers, the one who enrolled first is invited. Anyone who has ever let a key
+  or an invitation go unused comes after the others.
+- Someone who declines, gives back a key, or lets either go unused isn't invited for 14 days.
+- A tester who loses their opponents keeps their key or invitation, and the next round with enough
+  free seats and volunteers finds them others.
+- A `could_not_play` report keeps a tester active. It neither covers a pair nor uncovers one.
+- A silent tester's key works until a round withdraws it, and a report before then keeps it. An
+  invitation can't be accepted once its deadline has come.
+- If over 6 hours pass between rounds, as in an outage, every deadline moves by that long.
+- A change of policy doesn't move a deadline that's already set.
+- The limit can't be set below the keys and invitations that are out. Pause invitations first.
+- A volunteer who has a key can change only their hours. One who is invited loses the invitation if
+  they change their phone, language or network.
+- Removing a name from the catalog stops invitations to those who have it, and takes nobody's key.
+- A contact can be enrolled once, ignoring ASCII case. The catalog's names have to match exactly.
+- What a volunteer tested still counts after they leave.
+- Build numbers only go up, and a published build can't be changed or recalled.
