@@ -1,14 +1,58 @@
 // Publishing builds.
 import error
+import json { Json }
 import ./coverage { BuildNumber, Changes }
 import ./state { Published, State }
+import ./traits { Names, Pair, Phones, Trait }
 
-pub fn publish(edit state: State, number: BuildNumber, take changes: Changes, now: Moment) {
-  if state.newest_build() is some(newest) and number <= newest {
+pub data Changed is Json { phones: Phones = [], languages: Names = [], networks: Names = [] }
+
+// A build as the studio sends it. One that doesn't say what it changes is taken to change
+// everything.
+pub data NewBuild is Json { number: BuildNumber, changes: Changed? }
+
+spec fn says_it_changes(sent: NewBuild, item: Trait) -> Bool {
+  changed = sent.changes else return true
+  match item.kind {
+    :phone => changed.phones.has(item.name)
+    :language => changed.languages.has(item.name)
+    :network => changed.networks.has(item.name)
+  }
+}
+
+spec fn is_acceptable(state: State, sent: NewBuild) -> Bool {
+  (every number: BuildNumber {
+    if state.builds.row(number) is not none { number < sent.number }
+  })
+    and (sent.changes is none or every item: Trait {
+      if says_it_changes(sent, item) { traits.is_listed(state.catalog(), item) }
+    })
+}
+
+pub fn publish(edit state: State, sent: NewBuild, now: Moment) {
+  claim succeeds == is_acceptable(old state, sent)
+  claim if succeeds {
+    state.builds.row(sent.number) is some(saved) and saved.at == now and every item: Trait {
+      coverage.includes(saved.changes, item) == says_it_changes(sent, item)
+    }
+  }
+
+  // It makes stale every pair with a trait that the studio named, and no other.
+  claim if succeeds and (old state).plays_are_of_published_builds() {
+    every pair: Pair {
+      state.is_tested(pair)
+        == ((old state).is_tested(pair)
+          and not says_it_changes(sent, pair.first)
+          and not says_it_changes(sent, pair.second))
+    }
+  }
+
+  if state.newest_build() is some(newest) and sent.number <= newest {
     fail error.conflict("A build needs a higher number than the last.", code: "not_newer")
   }
 
   // A misspelled name would leave the real trait's coverage looking fresh.
+  changes = sent.changed_traits()
   if changes is :only(changed) {
     listed = state.catalog().listed()
     if not changed.all(item => listed.has(item)) {
@@ -16,5 +60,18 @@ pub fn publish(edit state: State, number: BuildNumber, take changes: Changes, no
     }
   }
 
-  state.builds.insert(number, Published { changes, at: now })
+  state.builds.insert(sent.number, Published { changes, at: now })
+}
+
+fn NewBuild.changed_traits(self) -> Changes {
+  claim every item: Trait {
+    coverage.includes(result, item) == says_it_changes(self, item)
+  }
+
+  changed = @changes else return :everything
+  :only(
+    traits.of_kind(:phone, changed.phones)
+      + traits.of_kind(:language, changed.languages)
+      + traits.of_kind(:network, changed.networks)
+  )
 }

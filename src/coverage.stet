@@ -10,8 +10,8 @@ pub data Build { number: BuildNumber, changes: Changes }
 // Someone who has these traits played this build.
 pub data Play { traits: Traits, build: BuildNumber }
 
-spec fn affects(build: Build, item: Trait) -> Bool {
-  match build.changes {
+pub spec fn includes(changes: Changes, item: Trait) -> Bool {
+  match changes {
     :everything => true
     :only(changed) => changed.has(item)
   }
@@ -20,7 +20,7 @@ spec fn affects(build: Build, item: Trait) -> Bool {
 // A build qualifies for a trait until a later one changes that trait.
 spec fn qualifies(builds: [Build], played: Int, item: Trait) -> Bool {
   every build in builds {
-    if affects(build, item) { build.number <= played }
+    if includes(build.changes, item) { build.number <= played }
   }
 }
 
@@ -50,7 +50,7 @@ fn LastChanges.add(edit self, build: Build) {
   claim every played: BuildNumber, item: Trait {
     @qualifies(played, item)
       == ((old self).qualifies(played, item)
-        and (build.number <= played or not affects(build, item)))
+        and (build.number <= played or not includes(build.changes, item)))
   }
 
   match build.changes {
@@ -102,11 +102,10 @@ pub fn tested_pairs(builds: [Build], plays: [Play]) -> Set<Pair> {
   tested
 }
 
-pub fn uncovered_pairs(catalog: Catalog, builds: [Build], plays: [Play]) -> List<Pair> {
+pub fn uncovered_pairs(catalog: Catalog, tested: Set<Pair>) -> List<Pair> {
   claim every pair: Pair {
-    result.has(pair) == (traits.is_wanted(catalog, pair) and not is_tested(builds, plays, pair))
+    result.has(pair) == (traits.is_wanted(catalog, pair) and not tested.has(pair))
   }
 
-  tested = tested_pairs(builds, plays)
   catalog.pairs().filter(pair => not tested.has(pair))
 }

@@ -1,7 +1,7 @@
 const catalog = Catalog { phones: ["redmi", "galaxy"], languages: ["hi"], networks: ["jio"] }
 
 fn uncovered(builds: [Build], plays: [Play]) -> Text {
-  pairs = uncovered_pairs(catalog, builds, plays)
+  pairs = uncovered_pairs(catalog, tested_pairs(builds, plays))
   pairs.map(pair => "{pair.first.name}+{pair.second.name}").join(" ")
 }
 

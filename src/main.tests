@@ -6,6 +6,7 @@ import server/request_search
 import server/scenarios {
   Reply, TestClient, anonymous, as_user, day, kill, move_clock, start, wait,
 }
+import ./overview { CoverageReport }
 
 const studio_token = "the-token-of-the-studio"
 
@@ -72,6 +73,14 @@ fn report(tester: TestClient, build: Int, outcome: Str = "played") -> Int {
 }
 
 fn tested_count() -> Int { studio().get("/coverage").int_at("tested") }
+
+fn stale_pairs() -> Text {
+  report = json.decode<CoverageReport>(studio().get("/coverage").body)
+  report.uncovered
+    .filter(gap => gap.is_stale)
+    .map(gap => [gap.phone, gap.language, gap.network].filter_map(name => name).join("+"))
+    .join(" ")
+}
 
 // Publishes build 1, and fills both of two seats. Chitra has the same traits as Asha, and waits.
 fn invite_two() -> (TestClient, TestClient, TestClient) {
@@ -310,6 +319,25 @@ test "every uncovered pair is reported, even one that nobody has" with scenarios
     ]
     expect studio().get("/coverage").body
       == "\{\"pairs\":12,\"tested\":1,\"uncovered\":[{gaps.join(",")}]}"
+  })
+}
+
+test "a build makes stale the pairs of each kind of trait that it names" with scenarios {
+  with_server(() => {
+    (asha, bala, _) = invite_two()
+    _ = (accept(asha), accept(bala))
+    expect report(asha, 1) == 204 and report(bala, 1) == 204
+    (changes, stale) = each(
+      (`{"phones":["redmi"]}`, "redmi+hi redmi+jio"),
+      (`{"languages":["hi"]}`, "redmi+hi hi+jio"),
+      (`{"networks":["jio"]}`, "redmi+jio hi+jio"),
+      (`{"languages":["ta"],"networks":["jio"]}`, "galaxy+ta redmi+jio hi+jio ta+wifi"),
+      ("\{}", ""),
+      ("null", "redmi+hi galaxy+ta redmi+jio galaxy+wifi hi+jio ta+wifi"),
+    )
+
+    publish("\{\"number\":2,\"changes\":{changes}}")
+    expect stale_pairs() == stale
   })
 }
 

@@ -72,15 +72,14 @@ spec fn lists(gaps: [Gap], pair: Pair) -> Bool {
 pub fn coverage_report(state: State) -> CoverageReport {
   claim every pair: Pair {
     lists(result.uncovered, pair)
-      == (traits.is_wanted(state.catalog(), pair)
-        and not coverage.is_tested(state.all_builds(), state.all_plays(), pair))
+      == (traits.is_wanted(state.catalog(), pair) and not state.is_tested(pair))
   }
 
-  (catalog, plays) = (state.catalog(), state.all_plays())
-  played = count_pairs(plays.map(play => play.traits))
+  catalog = state.catalog()
+  played = count_pairs(state.plays.all().keys())
   volunteers = count_pairs(state.volunteers.all().values().map(volunteer => volunteer.traits))
   holders = count_pairs(state.seats.all().keys().map(id => state.holder(id).traits))
-  uncovered = coverage.uncovered_pairs(catalog, state.all_builds(), plays).map(pair => Gap {
+  uncovered = coverage.uncovered_pairs(catalog, state.tested_pairs()).map(pair => Gap {
     phone: name_in(pair, :phone),
     language: name_in(pair, :language),
     network: name_in(pair, :network),

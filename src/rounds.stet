@@ -2,7 +2,6 @@
 // those that are free.
 import json { Json }
 import ./planner { Candidate }
-import ./coverage
 import ./seats
 import ./state { Report, Seat, State, Volunteer }
 import ./traits { Pair }
@@ -89,7 +88,7 @@ fn find_candidates(state: State, now: Moment) -> (List<Text>, List<Candidate>) {
 
 // The pairs that are tested, or that someone who has a seat can be expected to test.
 fn pairs_taken_care_of(state: State) -> Set<Pair> {
-  var pairs = coverage.tested_pairs(state.all_builds(), state.all_plays())
+  var pairs = state.tested_pairs()
   for row in state.seats.all() {
     if row.value().last_report is some(report) and is_behind(state, report) { continue }
     pairs.extend(state.holder(row.key()).traits.pairs())

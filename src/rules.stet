@@ -34,6 +34,11 @@ pub State is saved_state.Stored {
 
     kept_builds = tx.keeps_rule("a published build stays as it is", keeps_builds(before, after))
     proved require kept_builds
+    if not tx.skips_proof {
+      proved require if before.plays_are_of_published_builds() {
+        after.plays_are_of_published_builds()
+      }
+    }
 
     tx.guard_rule("only the studio may change that", is_callers_to_change(before, after, tx))
 
@@ -54,6 +59,8 @@ pub State is saved_state.Stored {
 }
 
 pub proof fn starts_within_limit() { claim State {}.seats.size() <= State {}.policy.key_limit }
+
+pub proof fn starts_with_no_plays() { claim State {}.plays_are_of_published_builds() }
 
 fn keeps_active_testers(before: State, after: State, tx: Tx) -> Bool {
   after.seats.all_changes(before.seats, (id, old_seat, new_seat) => {

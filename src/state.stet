@@ -7,7 +7,7 @@ import server/saved_state { Tx }
 import server/store
 import ./coverage { Build, BuildNumber, Changes, Play }
 import ./hours { Crowd, Hours, Opponents }
-import ./traits { Catalog, Traits }
+import ./traits { Catalog, Pair, Traits }
 
 // How the studio reaches a volunteer, such as an email address or a phone number.
 pub type Contact = Text
@@ -98,9 +98,16 @@ pub fn State.catalog(self) -> Catalog {
 
 pub fn State.set_catalog(edit self, take catalog: Catalog) { @catalogs.put(catalog_key, catalog) }
 
-pub fn State.newest_build(self) -> Int? { @builds.all().reversed().limit(1).keys().first() }
+pub fn State.newest_build(self) -> BuildNumber? {
+  claim if result is some(newest) { @builds.row(newest) is not none }
+  claim every number: BuildNumber {
+    if @builds.row(number) is not none { result is some(newest) and number <= newest }
+  }
 
-pub fn State.all_builds(self) -> List<Build> {
+  @builds.all().reversed().limit(1).keys().first()
+}
+
+fn State.all_builds(self) -> List<Build> {
   claim every build: Build {
     result.has(build) == (@builds.row(build.number)?.changes == build.changes)
   }
@@ -108,10 +115,59 @@ pub fn State.all_builds(self) -> List<Build> {
   @builds.all().to_list().map(((number, build)) => Build { number, changes: build.changes })
 }
 
-pub fn State.all_plays(self) -> List<Play> {
+fn State.all_plays(self) -> List<Play> {
   claim every play: Play { result.has(play) == (@plays.row(play.traits) == play.build) }
 
   @plays.all().to_list().map(((traits, build)) => Play { traits, build })
+}
+
+// Someone with both traits has played a build, and no later build changes either trait.
+pub spec fn State.is_tested(self, pair: Pair) -> Bool {
+  any player: Traits {
+    @plays.row(player) is some(played)
+      and traits.has_both(player, pair)
+      and every number: BuildNumber {
+        if number > played and @builds.row(number) is some(later) {
+          not coverage.includes(later.changes, pair.first)
+            and not coverage.includes(later.changes, pair.second)
+        }
+      }
+  }
+}
+
+// coverage.stet says the same of lists.
+proof fn State.is_tested_as_listed(self, builds: [Build], plays: [Play], pair: Pair) {
+  require every build: Build {
+    builds.has(build) == (@builds.row(build.number)?.changes == build.changes)
+  }
+
+  require every play: Play { plays.has(play) == (@plays.row(play.traits) == play.build) }
+  claim @is_tested(pair) == coverage.is_tested(builds, plays, pair)
+
+  prove every player: Traits {
+    if @plays.row(player) is some(build) { plays.has(Play { traits: player, build }) }
+  }
+
+  prove every number: BuildNumber {
+    if @builds.row(number) is some(build) { builds.has(Build { number, changes: build.changes }) }
+  }
+}
+
+pub fn State.tested_pairs(self) -> Set<Pair> {
+  claim every pair: Pair { result.has(pair) == @is_tested(pair) }
+
+  (builds, plays) = (@all_builds(), @all_plays())
+  prove every pair: Pair { @is_tested(pair) == coverage.is_tested(builds, plays, pair) } by {
+    @is_tested_as_listed(builds, plays, pair)
+  }
+
+  coverage.tested_pairs(builds, plays)
+}
+
+pub spec fn State.plays_are_of_published_builds(self) -> Bool {
+  every player: Traits {
+    if @plays.row(player) is some(played) { @builds.row(played) is not none }
+  }
 }
 
 pub fn State.holder(self, id: Str) -> Volunteer {

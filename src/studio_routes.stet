@@ -4,13 +4,12 @@ import json { Json }
 import server/auth
 import server/http { Request, Response, Staff }
 import server/verbs { Verbs }
-import ./builds
-import ./coverage { BuildNumber, Changes }
+import ./builds { NewBuild }
 import ./overview { CoverageReport, Testers }
 import ./rounds
 import ./seats
 import ./state { Contact, Policy, Volunteer, database }
-import ./traits { Catalog, Names, Phones }
+import ./traits { Catalog }
 import ./volunteer_routes { Profile }
 import ./volunteers
 
@@ -75,23 +74,11 @@ fn replace_token(studio: Staff<Text>, request: Request, lost: LostToken) -> Resp
     .with_token("token", token)
 }
 
-data Changed is Json { phones: Phones = [], languages: Names = [], networks: Names = [] }
+fn publish_build(studio: Staff<Text>, request: Request, sent: NewBuild) -> Response {
+  claim before builds.publish(_, build, _) { build == sent }
 
-// A build that doesn't say what it changes is taken to change everything.
-data NewBuild is Json { number: BuildNumber, changes: Changed? }
-
-fn NewBuild.changed_traits(self) -> Changes {
-  changed = @changes else return :everything
-  :only(
-    traits.of_kind(:phone, changed.phones)
-      + traits.of_kind(:language, changed.languages)
-      + traits.of_kind(:network, changed.networks)
-  )
-}
-
-fn publish_build(studio: Staff<Text>, request: Request, build: NewBuild) -> Response {
   database.write(request, studio, (state, tx) => {
-    builds.publish(edit state, build.number, build.changed_traits(), tx.now)
+    builds.publish(edit state, sent, tx.now)
     http.empty(204)
   })
 }

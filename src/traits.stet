@@ -64,7 +64,7 @@ pub fn Traits.pairs(self) -> List<Pair> {
   ]
 }
 
-spec fn is_listed(catalog: Catalog, item: Trait) -> Bool {
+pub spec fn is_listed(catalog: Catalog, item: Trait) -> Bool {
   match item.kind {
     :phone => catalog.phones.has(item.name)
     :language => catalog.languages.has(item.name)
