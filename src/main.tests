@@ -128,6 +128,8 @@ test "a profile needs listed traits and real hours" with scenarios {
     asha = enroll("asha", "redmi hi jio")
     for bad in [
       profile("nokia hi jio"),
+      profile("redmi bn jio"),
+      profile("redmi hi airtel"),
       profile("redmi jio hi"),
       profile("galaxy hi jio", []),
       profile("galaxy hi jio", [24]),
@@ -225,13 +227,18 @@ test "the limit can't go below what is out, and a pause stops invitations" with 
   })
 }
 
-test "nobody is invited for a phone that has left the catalog" with scenarios {
+test "nobody is invited for a phone, language or network that has left the catalog" with scenarios {
   with_server(() => {
     for name in ["asha", "bala", "chitra"] { _ = enroll(name, "redmi hi jio") }
-    expect studio().put("/catalog", catalog.replace("redmi", "nokia")).status() == 204
+    expect studio().put("/catalog", catalog.replace(each("redmi", "hi", "jio"), "new")).status()
+      == 204
     publish(`{"number":1}`)
     run_round()
     expect seated() == ""
+
+    expect studio().put("/catalog", catalog).status() == 204
+    run_round()
+    expect seated() == "asha bala chitra"
   })
 }
 

@@ -25,6 +25,15 @@ pub fn report(edit state: State, tx: Tx, build: BuildNumber, outcome: Outcome) {
     state.seats.row(tx.user_id) is some(seat)
       and seat.key is not none
       and seat.until == tx.now + 24h * state.policy.silence_days
+      and seat.last_report == Report { build, outcome, at: tx.now }
+  }
+
+  claim succeeds
+    == ((old state).seats.row(tx.user_id)?.key is not none and state.builds.row(build) is not none)
+  claim if succeeds and outcome is :played {
+    state.volunteers.row(tx.user_id) is some(tester)
+      and state.plays.row(tester.traits) is some(newest)
+      and newest >= build
   }
 
   seat = state.seats.get(tx.user_id) else fail no_key()

@@ -96,7 +96,11 @@ pub fn State.catalog(self) -> Catalog {
   @catalogs.get(catalog_key) else Catalog { phones: [], languages: [], networks: [] }
 }
 
-pub fn State.set_catalog(edit self, take catalog: Catalog) { @catalogs.put(catalog_key, catalog) }
+pub fn State.set_catalog(edit self, take catalog: Catalog) {
+  claim @catalog() == old catalog
+
+  @catalogs.put(catalog_key, catalog)
+}
 
 pub fn State.newest_build(self) -> BuildNumber? {
   claim if result is some(newest) { @builds.row(newest) is not none }

@@ -8,7 +8,7 @@ import ./builds { NewBuild }
 import ./overview { CoverageReport, Testers }
 import ./rounds
 import ./seats
-import ./state { Contact, Policy, Volunteer, database }
+import ./state { Contact, Policy, State, Volunteer, database }
 import ./traits { Catalog }
 import ./volunteer_routes { Profile }
 import ./volunteers
@@ -36,6 +36,8 @@ pub fn add_routes(edit router: http.Router<Text>) {
 }
 
 fn set_catalog(studio: Staff<Text>, request: Request, catalog: Catalog) -> Response {
+  claim before State.set_catalog(_, saved) { saved == catalog }
+
   database.write(request, studio, (state, _) => {
     state.set_catalog(catalog)
     http.empty(204)
@@ -46,6 +48,10 @@ data Enrolment is Json { contact: Contact, profile: Profile }
 data Enrolled is Json { id: Text }
 
 fn enroll(studio: Staff<Text>, request: Request, sent: Enrolment) -> Response {
+  claim before volunteers.enroll(_, _, saved) {
+    saved.contact == sent.contact and sent.profile.describes(saved.traits, saved.hours)
+  }
+
   token = auth.new_token()
   volunteer = Volunteer {
     contact: sent.contact,

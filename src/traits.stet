@@ -23,7 +23,16 @@ pub Traits is Ordered
 // A catalog that's quick to search, since a round looks up every volunteer.
 pub type Listed { phones: Set<Name>, languages: Set<Name>, networks: Set<Name> }
 
+pub spec fn lists_all(catalog: Catalog, traits: Traits) -> Bool {
+  catalog.phones.has(traits.phone)
+    and catalog.languages.has(traits.language)
+    and catalog.networks.has(traits.network)
+}
+
 pub fn Catalog.listed(self) -> Listed {
+  claim every traits: Traits { result.has_all(traits) == lists_all(self, traits) }
+  claim every item: Trait { result.has(item) == is_listed(self, item) }
+
   Listed { phones: Set.of(@phones), languages: Set.of(@languages), networks: Set.of(@networks) }
 }
 

@@ -22,7 +22,16 @@ pub fn add_routes(edit router: http.Router<Text>) {
 
 pub data Profile is Json { phone: Name, language: Name, network: Name, hours: Hours }
 
+pub spec fn Profile.describes(self, traits: Traits, hours: Hours) -> Bool {
+  @phone == traits.phone
+    and @language == traits.language
+    and @network == traits.network
+    and @hours == hours
+}
+
 pub fn Profile.of(traits: Traits, hours: Hours) -> Profile {
+  claim result.describes(traits, hours)
+
   Profile { phone: traits.phone, language: traits.language, network: traits.network, hours }
 }
 
@@ -58,6 +67,8 @@ fn me(state: State, id: Str, now: Moment) -> Me {
 fn show_me(caller: SignedIn<Text>) -> Me { me(database.state(), caller.id, Clock.now()) }
 
 fn set_profile(caller: SignedIn<Text>, request: Request, profile: Profile) -> Response {
+  claim before volunteers.describe(_, _, traits, hours) { profile.describes(traits, hours) }
+
   database.write(request, caller, (state, tx) => {
     volunteers.describe(edit state, tx, profile.traits(), profile.hours)
     http.empty(204)
@@ -82,6 +93,10 @@ fn give_up_seat(caller: SignedIn<Text>, request: Request) -> Response {
 data NewReport is Json { build: BuildNumber, outcome: Outcome }
 
 fn add_report(caller: SignedIn<Text>, request: Request, sent: NewReport) -> Response {
+  claim before seats.report(_, _, build, outcome) {
+    build == sent.build and outcome == sent.outcome
+  }
+
   database.write(request, caller, (state, tx) => {
     seats.report(edit state, tx, sent.build, sent.outcome)
     http.empty(204)

@@ -3,13 +3,18 @@ import error
 import server/saved_state { Tx }
 import ./hours { Hours }
 import ./state { Contact, State, Volunteer }
-import ./traits { Traits }
+import ./traits { Traits, lists_all }
 
 // Rounds were timed with this many.
 const max_volunteers = 100_000
 
 // Returns the new volunteer's id. Ids sort in the order of enrolment.
 pub fn enroll(edit state: State, edit tx: Tx, take volunteer: Volunteer) -> Text {
+  claim if succeeds {
+    state.volunteers.row(result) == old volunteer
+      and lists_all(state.catalog(), (old volunteer).traits)
+  }
+
   check_listed(state, volunteer.traits)
   id = tx.new_id()
   if state.volunteers.has_conflict(id, volunteer) {
@@ -32,6 +37,16 @@ pub fn replace_token(edit state: State, contact: Contact, token_hash: Str) -> Te
 }
 
 pub fn describe(edit state: State, tx: Tx, traits: Traits, hours: Hours) {
+  spec was = (old state).volunteers.row(tx.user_id)
+  spec seat = (old state).seats.row(tx.user_id)
+  claim succeeds
+    == (was is not none
+      and (was?.traits == traits or (lists_all(state.catalog(), traits) and seat?.key is none)))
+  claim if succeeds and was is some(earlier) {
+    state.volunteers.row(tx.user_id) == Volunteer { ..earlier, traits, hours }
+      and state.seats.row(tx.user_id) == if earlier.traits == traits { seat } else { none }
+  }
+
   volunteer = error.found(state.volunteers.get(tx.user_id))
   if traits != volunteer.traits {
     check_listed(state, traits)
