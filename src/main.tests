@@ -408,6 +408,19 @@ test "an unanswered invitation goes to someone else after 48 hours" with scenari
   })
 }
 
+test "an invitation is open for as long as the studio says" with scenarios {
+  with_server(() => {
+    hours = each(2, 100)
+    set_policy(json.object().put("invitation_hours", hours).finish())
+    (asha, _, _) = invite_two()
+    wait(1h * hours - 1m)
+    expect status(asha) == "invited"
+
+    wait(7m)
+    expect status(asha) == "resting"
+  })
+}
+
 test "a silent tester's key is reclaimed, and an active one's isn't" with scenarios {
   with_server(() => {
     (asha, bala, _) = invite_two()
@@ -443,7 +456,7 @@ test "time that the service was down doesn't count as silence" with scenarios {
     (asha, bala, _) = invite_two()
     key = accept(asha)
     kill()
-    move_clock(day * 10)
+    move_clock(each(7h, day * 3, day * 10))
     start([])
     wait(47h)
     expect is_live(key) and status(bala) == "invited"

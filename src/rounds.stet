@@ -1,6 +1,7 @@
 // A round withdraws the seats that aren't being used, and invites the most useful volunteers to
 // those that are free.
 import json { Json }
+import server/saved_state { ChangeTime }
 import ./planner { Candidate }
 import ./seats
 import ./state { Report, Seat, State, Volunteer }
@@ -15,7 +16,49 @@ const outage_time = 6h
 // The ids of the volunteers whom a round affected.
 pub data Round is Json { withdrawn: List<Text>, invited: List<Text> }
 
-pub fn run(edit state: State, now: Moment) -> Round {
+// How long the service was down before a round at this time.
+spec fn downtime(state: State, now: Moment) -> Duration {
+  if state.last_round is some(last) and now - last > 6h { now - last } else { 0s }
+}
+
+spec fn postponed(seat: Seat?, delay: Duration) -> Seat? {
+  was = try seat
+  Seat { ..was, until: was.until + delay }
+}
+
+spec fn may_be_invited(state: State, id: Text, now: Moment) -> Bool {
+  state.volunteers.row(id) is some(volunteer)
+    and state.seats.row(id) is none
+    and (volunteer.rests_until else now) <= now
+    and traits.lists_all(state.catalog(), volunteer.traits)
+}
+
+pub fn run(edit state: State, now: ChangeTime) -> Round {
+  // It withdraws just the seats whose time is up, and an outage doesn't count towards that.
+  claim every id: Text {
+    result.withdrawn.has(id)
+      == ((old state).seats.row(id) is some(seat) and seat.until + downtime(old state, now) <= now)
+  }
+
+  claim every id: Text {
+    if not result.invited.has(id) {
+      state.seats.row(id)
+        == if result.withdrawn.has(id) {
+          none
+        } else {
+          postponed((old state).seats.row(id), downtime(old state, now))
+        }
+    }
+  }
+
+  claim every id in result.invited { may_be_invited(old state, id, now) }
+  claim every id in result.invited {
+    state.seats.row(id) == Seat { until: now + 1h * state.policy.invitation_hours }
+  }
+
+  claim if state.policy.is_paused or state.newest_build() is none { result.invited.is_empty() }
+  claim state.last_round == now
+
   allow_for_outage(edit state, now)
   withdrawn = withdraw_unused(edit state, now)
   invited = choose_invitees(state, now)
@@ -31,6 +74,12 @@ pub fn run(edit state: State, now: Moment) -> Round {
 
 // Nobody could report or accept during an outage, so that time doesn't count against them.
 fn allow_for_outage(edit state: State, now: Moment) {
+  claim every id: Text {
+    state.seats.row(id) == postponed((old state).seats.row(id), downtime(old state, now))
+  }
+
+  claim state.last_round == now and state.seats.size() == (old state).seats.size()
+
   gap = now - (state.last_round else now)
   state.last_round = now
   if gap <= outage_time { return }
@@ -41,6 +90,23 @@ fn allow_for_outage(edit state: State, now: Moment) {
 
 // Withdraws the keys of silent testers, and the invitations that nobody answered.
 fn withdraw_unused(edit state: State, now: Moment) -> List<Text> {
+  claim every id: Text {
+    result.has(id) == ((old state).seats.row(id) is some(seat) and seat.until <= now)
+  }
+
+  claim every id: Text {
+    state.seats.row(id) == if result.has(id) { none } else { (old state).seats.row(id) }
+  }
+
+  claim every id: Text {
+    if result.has(id) and (old state).volunteers.row(id) is some(volunteer) {
+      state.volunteers.row(id)
+        == Volunteer { ..volunteer, rests_until: now + 24h * 14, has_lapsed: true }
+    } else {
+      state.volunteers.row(id) == (old state).volunteers.row(id)
+    }
+  }
+
   var withdrawn = List<Text>()
   for id in state.seats.all().keys() {
     seat = state.seats.get(id) else panic("it was just listed")
@@ -55,6 +121,7 @@ fn withdraw_unused(edit state: State, now: Moment) -> List<Text> {
 
 fn choose_invitees(state: State, now: Moment) -> List<Text> {
   claim state.seats.size() + result.size <= state.policy.key_limit
+  claim every id in result { may_be_invited(state, id, now) }
 
   room = Size(state.policy.key_limit - state.seats.size())
   if room == 0 or state.policy.is_paused or state.newest_build() is none { return [] }
@@ -67,6 +134,8 @@ fn choose_invitees(state: State, now: Moment) -> List<Text> {
 // Those who may be invited, with their ids. They come in the order that settles ties: by enrolment,
 // but with anyone who has let a seat go unused at the end.
 fn find_candidates(state: State, now: Moment) -> (List<Text>, List<Candidate>) {
+  claim every id in result.0 { may_be_invited(state, id, now) }
+
   listed = state.catalog().listed()
   taken_care_of = pairs_taken_care_of(state)
   var ids = List<Text>(), candidates = List<Candidate>()

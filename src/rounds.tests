@@ -45,6 +45,15 @@ test "after a rest, someone who let a seat go unused comes after those who haven
   expect run_at(edit state, start + 48h + 24h * 14).invited == ["c", "a"]
 }
 
+test "a gap between rounds moves the deadlines only if it is over six hours" {
+  var state = state_with(["a", "b"])
+  _ = run(edit state, start)
+  _ = run(edit state, start + 6h)
+  expect state.seats.get("a")?.until == start + 48h
+  _ = run(edit state, start + 12h + 1ms)
+  expect state.seats.get("a")?.until == start + 54h + 1ms
+}
+
 test "a clock that is set back withdraws nothing" {
   var state = state_with(["a", "b"])
   _ = run(edit state, start + 24h * 30)
