@@ -395,6 +395,23 @@ test "a tester who doesn't update keeps their key, and another is invited for th
   })
 }
 
+test "with a build every day, a tester who never updates still falls behind" with scenarios {
+  with_server(() => {
+    (asha, bala, _) = invite_two()
+    _ = (accept(asha), accept(bala))
+    set_policy(`{"key_limit":3}`)
+    for number in 2..=4 {
+      expect seated() == "asha bala"
+      publish(json.object().put("number", number).finish())
+      wait(day)
+      expect report(asha, 1) == 204
+      run_round()
+    }
+
+    expect seated() == "asha bala chitra"
+  })
+}
+
 test "an unanswered invitation goes to someone else after 48 hours" with scenarios {
   with_server(() => {
     (asha, bala, _) = invite_two()

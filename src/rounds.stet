@@ -3,6 +3,7 @@
 import json { Json }
 import server/saved_state { ChangeTime }
 import ./planner { Candidate }
+import ./coverage { BuildNumber }
 import ./seats
 import ./state { Report, Seat, State, Volunteer }
 import ./traits { Pair }
@@ -131,16 +132,47 @@ fn choose_invitees(state: State, now: Moment) -> List<Text> {
   picks.map(at => ids[at])
 }
 
+spec fn describes(state: State, id: Text, candidate: Candidate) -> Bool {
+  state.volunteers.row(id) is some(volunteer)
+    and candidate.hours == volunteer.hours
+    and every pair: Pair {
+      candidate.gaps.has(pair)
+        == (traits.has_both(volunteer.traits, pair) and not is_taken_care_of(state, pair))
+    }
+}
+
+// Which of the two passes of `find_candidates` finds this volunteer.
+spec fn pass_of(state: State, id: Text) -> Int {
+  if state.volunteers.row(id)?.has_lapsed == true { 1 } else { 0 }
+}
+
 // Those who may be invited, with their ids. They come in the order that settles ties: by enrolment,
 // but with anyone who has let a seat go unused at the end.
 fn find_candidates(state: State, now: Moment) -> (List<Text>, List<Candidate>) {
-  claim every id in result.0 { may_be_invited(state, id, now) }
+  claim every id: Text { result.0.has(id) == may_be_invited(state, id, now) }
+  claim result.0.size == result.1.size
+  claim every at in 0..result.0.size { describes(state, result.0[at], result.1[at]) }
 
   listed = state.catalog().listed()
   taken_care_of = pairs_taken_care_of(state)
   var ids = List<Text>(), candidates = List<Candidate>()
-  for has_lapsed in [false, true] {
+  for pass, has_lapsed in [false, true] {
+    invariant ids.size == candidates.size
+    invariant every at in 0..ids.size { describes(state, ids[at], candidates[at]) }
+    invariant every id: Text {
+      ids.has(id) == (may_be_invited(state, id, now) and pass_of(state, id) < pass)
+    }
+
     for row in state.volunteers.all() {
+      invariant ids.size == candidates.size
+      invariant every at in 0..ids.size { describes(state, ids[at], candidates[at]) }
+      invariant every id: Text {
+        ids.has(id)
+          == (may_be_invited(state, id, now)
+            and (pass_of(state, id) < pass
+              or (pass_of(state, id) == pass and _rest.rows_left().get(id) is none)))
+      }
+
       volunteer = row.value()
       if volunteer.has_lapsed != has_lapsed or volunteer.is_resting(now) { continue }
       if state.seats.has(row.key()) or not listed.has_all(volunteer.traits) { continue }
@@ -157,8 +189,17 @@ fn find_candidates(state: State, now: Moment) -> (List<Text>, List<Candidate>) {
 
 // The pairs that are tested, or that someone who has a seat can be expected to test.
 fn pairs_taken_care_of(state: State) -> Set<Pair> {
+  claim every pair: Pair { result.has(pair) == is_taken_care_of(state, pair) }
+
   var pairs = state.tested_pairs()
   for row in state.seats.all() {
+    invariant every pair: Pair {
+      pairs.has(pair)
+        == (state.is_tested(pair) or any id: Text {
+          _rest.rows_left().get(id) is none and is_expected_to_test(state, id, pair)
+        })
+    }
+
     if row.value().last_report is some(report) and is_behind(state, report) { continue }
     pairs.extend(state.holder(row.key()).traits.pairs())
   }
@@ -166,8 +207,34 @@ fn pairs_taken_care_of(state: State) -> Set<Pair> {
   pairs
 }
 
+spec fn is_taken_care_of(state: State, pair: Pair) -> Bool {
+  state.is_tested(pair) or any id: Text { is_expected_to_test(state, id, pair) }
+}
+
+spec fn is_expected_to_test(state: State, id: Text, pair: Pair) -> Bool {
+  state.seats.row(id) is some(seat)
+    and state.volunteers.row(id) is some(holder)
+    and traits.has_both(holder.traits, pair)
+    and not (seat.last_report is some(report) and was_long_replaced(state, report))
+}
+
+// When the report was made, the build that came next after the reported one had been out for 72
+// hours.
+spec fn was_long_replaced(state: State, report: Report) -> Bool {
+  any next: BuildNumber {
+    next > report.build
+      and state.builds.row(next) is some(build)
+      and report.at >= build.at + 72h
+      and every other: BuildNumber {
+        if report.build < other < next { state.builds.row(other) is none }
+      }
+  }
+}
+
 // A tester who never updates keeps their key, so they mustn't keep others from their pairs.
 fn is_behind(state: State, report: Report) -> Bool {
-  next_builds = state.builds.all().after(report.build).limit(1).values()
-  next_builds.any(build => report.at >= build.at + time_to_update)
+  claim result == was_long_replaced(state, report)
+
+  next = state.builds.all().after(report.build).limit(1).keys().first() else return false
+  state.builds.get(next) is some(build) and report.at >= build.at + time_to_update
 }
