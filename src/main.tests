@@ -455,6 +455,20 @@ test "a silent tester's key is reclaimed, and an active one's isn't" with scenar
   })
 }
 
+test "a new key lasts as long as the studio says" with scenarios {
+  with_server(() => {
+    days = each(1, 9)
+    set_policy(json.object().put("silence_days", days).finish())
+    (asha, _, _) = invite_two()
+    key = accept(asha)
+    wait(day * days - 1m)
+    expect is_live(key)
+
+    wait(7m)
+    expect not is_live(key)
+  })
+}
+
 test "an active tester isn't dropped for someone more useful, or by a stricter policy"
     with scenarios {
   with_server(() => {

@@ -16,17 +16,21 @@ pub State is saved_state.Stored {
       proved require if before.seats.size() <= before.policy.key_limit { is_within_limit }
     }
 
-    kept_testers =
-      tx.keeps_rule("an active tester is never dropped", keeps_active_testers(before, after, tx))
-    proved require kept_testers
-
     kept_keys =
       tx.keeps_rule("a key comes from an open invitation", keys_are_accepted(before, after, tx))
     proved require kept_keys
 
+    kept_testers =
+      tx.keeps_rule("an active tester is never dropped", keeps_active_testers(before, after, tx))
+    proved require kept_testers
+
     kept_plays =
       tx.keeps_rule("a play comes from a tester's report", plays_are_reported(before, after, tx))
     proved require kept_plays
+
+    kept_deadlines =
+      tx.keeps_rule("a deadline follows the policy", deadlines_follow_policy(before, after, tx))
+    proved require kept_deadlines
 
     kept_traits =
       tx.keeps_rule("a tester's traits stay the same", keeps_testers_traits(before, after))
@@ -65,8 +69,29 @@ pub proof fn starts_with_no_plays() { claim State {}.plays_are_of_published_buil
 fn keeps_active_testers(before: State, after: State, tx: Tx) -> Bool {
   after.seats.all_changes(before.seats, (id, old_seat, new_seat) => {
     was = old_seat else return true
-    if was.key is none or was.until <= tx.now or id == tx.user_id { return true }
-    new_seat is some(seat) and seat.key == was.key and seat.until >= was.until
+    if was.key is none or was.until <= tx.now { return true }
+    seat = new_seat else return id == tx.user_id and has_stepped_down(after, id, tx.now)
+    seat.key == was.key and (seat.until >= was.until or id == tx.user_id)
+  })
+}
+
+// Someone who gives back their key begins a rest, unless they leave for good.
+fn has_stepped_down(state: State, id: Str, now: Moment) -> Bool {
+  volunteer = state.volunteers.get(id) else return true
+  volunteer.is_resting(now)
+}
+
+// This doesn't call `invitation_time` or `silence_time`, or a slip there would change the rule too.
+fn deadlines_follow_policy(before: State, after: State, tx: Tx) -> Bool {
+  since_last_round = tx.now - (before.last_round else tx.now)
+  after.seats.all_changes(before.seats, (id, old_seat, new_seat) => {
+    seat = new_seat else return true
+    was = old_seat else return seat.until == tx.now + 1h * after.policy.invitation_hours
+    is_renewed = id == tx.user_id
+      and seat.key is not none
+      and seat.until == tx.now + 24h * after.policy.silence_days
+    if seat.key != was.key or seat.last_report != was.last_report { return is_renewed }
+    is_renewed or (since_last_round > 6h and seat.until == was.until + since_last_round)
   })
 }
 

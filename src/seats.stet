@@ -9,6 +9,17 @@ const rest_time = 24h * 14
 
 // Turns the caller's invitation into this key. Someone who already has a key keeps it as it is.
 pub fn accept(edit state: State, tx: Tx, key: Str) {
+  spec was = (old state).seats.row(tx.user_id)
+  claim succeeds == (was is some(seat) and (seat.key is not none or tx.now < seat.until))
+  claim if succeeds {
+    state.seats.row(tx.user_id)
+      == if was?.key is none {
+        Seat { until: tx.now + 24h * state.policy.silence_days, key }
+      } else {
+        was
+      }
+  }
+
   seat = state.seats.get(tx.user_id) else fail no_invitation()
   if seat.key is not none { return }
   if tx.now >= seat.until { fail no_invitation() }
@@ -59,6 +70,9 @@ fn no_key() -> error.Error { error.conflict("You have no live key.", code: "no_k
 
 // Declines the caller's invitation, or gives back their key.
 pub fn give_up(edit state: State, tx: Tx) {
+  claim succeeds == ((old state).seats.row(tx.user_id) is not none)
+  claim state.seats.row(tx.user_id) is none
+
   if not state.seats.has(tx.user_id) { fail no_invitation() }
   release(edit state, tx.user_id, tx.now)
 }

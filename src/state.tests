@@ -2,6 +2,7 @@
 // rule were weakened or removed.
 
 const now = Moment.epoch() + 100h
+const week = 24h * 7
 const redmi = Traits { phone: "redmi", language: "hi", network: "jio" }
 const galaxy = Traits { ..redmi, phone: "galaxy" }
 
@@ -31,15 +32,24 @@ fn broken_by(caller: Str, make_edit: fn(edit State)) -> Text {
 }
 
 fn invite(edit state: State, ids: [Str]) {
-  for id in ids { state.seats.insert(id, Seat { until: now + 1h }) }
+  for id in ids { state.seats.insert(id, Seat { until: now + 48h }) }
 }
 
 fn set_seat(edit state: State, id: Str, until: Moment, key: Text?) {
   state.seats.put(id, Seat { until, key })
 }
 
+fn give_back(edit state: State, id: Str) {
+  state.seats.remove(id)
+  _ = state.volunteers.update(id, volunteer => { volunteer.rests_until = now + week })
+}
+
 fn save_play(edit state: State, id: Str, traits: Traits, build: BuildNumber, outcome: Outcome) {
-  _ = state.seats.update(id, seat => { seat.last_report = Report { build, outcome, at: now } })
+  _ = state.seats.update(id, seat => {
+    seat.last_report = Report { build, outcome, at: now }
+    seat.until = now + week
+  })
+
   state.plays.put(traits, build)
 }
 
@@ -53,8 +63,11 @@ test "the limit" {
 test "active testers" {
   rule = "an active tester is never dropped"
   expect broken_by("", state => state.seats.remove("silent")) == ""
-  expect broken_by("active", state => state.seats.remove("active")) == ""
+  expect broken_by("active", state => give_back(edit state, "active")) == ""
+  expect broken_by("active", state => state.seats.remove("active")) == rule
+  expect broken_by("active", state => set_seat(edit state, "active", now + week, none)) == rule
   for caller in ["", "studio", "waiting"] {
+    expect broken_by(caller, state => give_back(edit state, "active")) == rule
     expect broken_by(caller, state => state.seats.remove("active")) == rule
     expect broken_by(caller, state => set_seat(edit state, "active", now, "a")) == rule
     expect broken_by(caller, state => set_seat(edit state, "active", now + 1h, none)) == rule
@@ -63,10 +76,27 @@ test "active testers" {
 
 test "new keys" {
   rule = "a key comes from an open invitation"
-  expect broken_by("invited", state => set_seat(edit state, "invited", now, "k")) == ""
+  expect broken_by("invited", state => set_seat(edit state, "invited", now + week, "k")) == ""
   expect broken_by("studio", state => set_seat(edit state, "invited", now, "k")) == rule
   for id in ["waiting", "active"] {
     expect broken_by(id, state => set_seat(edit state, id, now, "k")) == rule
+  }
+}
+
+test "deadlines" {
+  rule = "a deadline follows the policy"
+  for (off_by, expected) in [(0ms, ""), (1ms, rule), (-1ms, rule)] {
+    (answer_by, report_by) = (now + 48h + off_by, now + week + off_by)
+    expect broken_by("", state => set_seat(edit state, "waiting", answer_by, none)) == expected
+    expect broken_by("invited", state => set_seat(edit state, "invited", report_by, "k"))
+      == expected
+    expect broken_by("active", state => set_seat(edit state, "active", report_by, "a")) == expected
+  }
+
+  // Nobody else can renew a key, and nobody can put off an invitation.
+  expect broken_by("studio", state => set_seat(edit state, "active", now + week, "a")) == rule
+  for until in [now, now + 48h, now + week] {
+    expect broken_by("invited", state => set_seat(edit state, "invited", until, none)) == rule
   }
 }
 
