@@ -251,6 +251,7 @@ test "an invitation becomes one key, which works until it's given back" with sce
     key = accept(asha)
     expect accept(asha) == key and status(asha) == "testing"
     expect is_live(key) and not is_live("") and not is_live("0".repeat(60_000))
+    expect not is_live(key[1..]) and not is_live(key[..31]) and not is_live("{key}0")
     testers = studio().get("/testers")
     expect testers.int_at("live_keys") == 1 and testers.int_at("open_invitations") == 1
     expect not testers.contains(key)
@@ -258,6 +259,25 @@ test "an invitation becomes one key, which works until it's given back" with sce
     expect asha.delete("/me/key").status() == 204
     expect not is_live(key)
     expect asha.delete("/me/key").status() == 409
+  })
+}
+
+test "an old key stays dead when its holder gets another, and leaving ends that one"
+    with scenarios {
+  with_server(() => {
+    (asha, bala, chitra) = invite_two()
+    (first_key, other_key) = (accept(asha), accept(bala))
+    expect asha.delete("/me/key").status() == 204 and chitra.delete("/me").status() == 204
+    wait(day * 6)
+    expect report(bala, 1) == 204
+    wait(day * 6)
+    expect report(bala, 1) == 204
+    wait(day * 2 + 6m)
+    second_key = accept(asha)
+    expect is_live(second_key) and not is_live(first_key)
+
+    expect asha.delete("/me").status() == 204
+    expect not is_live(second_key) and is_live(other_key)
   })
 }
 

@@ -1,8 +1,9 @@
 // The routes that need no token.
 import json { Json }
 import server/http { Anyone }
+import server/saved_state
 import server/verbs { Verbs }
-import ./state { database }
+import ./state { State, database }
 import ./traits { Catalog }
 
 pub fn add_routes(edit router: http.Router<Text>) {
@@ -18,5 +19,9 @@ data KeyCheck is Json { is_live: Bool }
 
 // The game asks this before it lets someone play.
 fn check_key(_: Anyone, sent: KeyToCheck) -> KeyCheck {
-  KeyCheck { is_live: database.state().seats.count_by(it => it.key, sent.key) > 0 }
+  claim any saved_state.Database<State>.state(_) returned saved {
+    result.is_live == saved.is_held(sent.key)
+  }
+
+  KeyCheck { is_live: database.state().is_live(sent.key) }
 }

@@ -174,6 +174,26 @@ pub spec fn State.plays_are_of_published_builds(self) -> Bool {
   }
 }
 
+pub spec fn State.is_held(self, key: Text) -> Bool {
+  any id: Text { @seats.row(id)?.key == key }
+}
+
+pub fn State.is_live(self, key: Text) -> Bool {
+  claim result == @is_held(key)
+
+  @seats.count_by(it => it.key, key) > 0
+}
+
+// The rule on the limit counts seats. This says that it also limits the keys that work.
+pub proof fn State.live_keys_fit_in_seats(self, keys: [Text]) {
+  require keys.all_distinct(key => key), every key in keys { @is_held(key) }
+  claim keys.size + @seats.entries().count(((_, seat)) => seat.key is none) <= @seats.size()
+
+  spec held =
+    @seats.entries().filter(((_, seat)) => seat.key is not none).map(((_, seat)) => seat.key)
+  pigeonhole(keys, key => some(key), held)
+}
+
 pub fn State.holder(self, id: Str) -> Volunteer {
   @volunteers.get(id) else panic("a rule says that every seat has a volunteer")
 }
