@@ -17,6 +17,13 @@ import ./studio_routes
 import ./volunteer_routes
 
 fn add_routes(edit router: http.Router<Text>) {
+  // Each of these has claims about what its routes may show, and to whom.
+  claim never uses http.Router.adds except [
+    public_routes.add_routes,
+    studio_routes.add_routes,
+    volunteer_routes.add_routes,
+  ]
+
   public_routes.add_routes(edit router)
   studio_routes.add_routes(edit router)
   volunteer_routes.add_routes(edit router)

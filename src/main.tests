@@ -6,6 +6,7 @@ import server/request_search
 import server/scenarios {
   Reply, TestClient, anonymous, as_user, day, kill, move_clock, start, wait,
 }
+import server/two_worlds
 import ./overview { CoverageReport }
 
 const studio_token = "the-token-of-the-studio"
@@ -614,6 +615,41 @@ test "each route keeps volunteers apart" with scenarios {
     // A number works only once. The test of builds tries it as a volunteer.
     :untested("POST /builds"),
   ])
+}
+
+// A key can't be the secret here, since the outsiders would be given it to try at /keys/check.
+test "nobody can tell that another volunteer has played" with scenarios {
+  two_worlds.run(with_server, worlds => {
+    (asha, bala, chitra) = invite_two()
+    _ = accept(asha)
+    _ = worlds.secretly(
+      owner: asha,
+      outsiders: [bala, chitra, anonymous()],
+      () => asha.post("/me/reports", `{"build":1,"outcome":"played"}`),
+    )
+  })
+}
+
+test "nobody can tell that another volunteer has declined" with scenarios {
+  two_worlds.run(with_server, worlds => {
+    (asha, bala, chitra) = invite_two()
+    _ = worlds.secretly(
+      owner: asha,
+      outsiders: [bala, chitra, anonymous()],
+      () => asha.delete("/me/key"),
+    )
+  })
+}
+
+test "nobody can tell what another volunteer plays with, or when" with scenarios {
+  two_worlds.run(with_server, worlds => {
+    (asha, bala, chitra) = invite_two()
+    _ = worlds.secretly(
+      owner: chitra,
+      outsiders: [asha, bala, anonymous()],
+      () => chitra.put("/me/profile", profile("galaxy hi wifi", [3])),
+    )
+  })
 }
 
 test "no sequence of requests breaks a rule" (seed: request_search.Seed) with scenarios {

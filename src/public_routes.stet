@@ -7,12 +7,18 @@ import ./state { State, database }
 import ./traits { Catalog }
 
 pub fn add_routes(edit router: http.Router<Text>) {
+  claim never uses saved_state.Store except [show_catalog, check_key]
+
   router.read("GET /catalog", show_catalog)
   router.read("POST /keys/check", check_key)  // A POST keeps the key out of URLs and logs.
   router.health("/healthz", () => true)
 }
 
-fn show_catalog(_: Anyone) -> Catalog { database.state().catalog() }
+fn show_catalog(_: Anyone) -> Catalog {
+  claim any saved_state.Database<State>.state(_) returned saved { result == saved.catalog() }
+
+  database.state().catalog()
+}
 
 data KeyToCheck is Json { key: Text }
 data KeyCheck is Json { is_live: Bool }

@@ -14,6 +14,8 @@ import ./volunteer_routes { Profile }
 import ./volunteers
 
 pub fn add_routes(edit router: http.Router<Text>) {
+  claim before http.Router.adds(_, route, _) { route.entry is :staff }
+
   router.write("POST /volunteers", enroll)
   router.write("POST /tokens", replace_token)
   router.read("GET /policy", show_policy)

@@ -1,8 +1,11 @@
 // The routes that a volunteer calls. None takes an id, so each reaches only the caller's own rows.
+part privacy
+
 import codec
 import error
 import json { Json }
 import server/http { Request, Response, SignedIn }
+import server/saved_state { Tx }
 import server/verbs { Verbs }
 import ./coverage { BuildNumber }
 import ./hours { Hours }
@@ -12,6 +15,9 @@ import ./traits { Name, Traits }
 import ./volunteers
 
 pub fn add_routes(edit router: http.Router<Text>) {
+  // privacy.stet covers what these two send, so a new write needs a case in `Action`.
+  claim never uses saved_state.Store except [show_me, save]
+
   router.read("GET /me", show_me)
   router.write("PUT /me/profile", set_profile)
   router.write("POST /me/key", accept_invitation)
@@ -64,30 +70,25 @@ fn me(state: State, id: Str, now: Moment) -> Me {
   }
 }
 
-fn show_me(caller: SignedIn<Text>) -> Me { me(database.state(), caller.id, Clock.now()) }
+fn show_me(caller: SignedIn<Text>) -> Me {
+  claim before me(_, id, _) { id == caller.id }
+  claim if succeeds { last me returned shown and shown == result }
+
+  me(database.state(), caller.id, Clock.now())
+}
 
 fn set_profile(caller: SignedIn<Text>, request: Request, profile: Profile) -> Response {
   claim before volunteers.describe(_, _, traits, hours) { profile.describes(traits, hours) }
 
-  database.write(request, caller, (state, tx) => {
-    volunteers.describe(edit state, tx, profile.traits(), profile.hours)
-    http.empty(204)
-  })
+  save(caller, request, :describe(profile))
 }
 
 fn accept_invitation(caller: SignedIn<Text>, request: Request) -> Response {
-  key = codec.hex(Random.bytes(16))
-  database.write(request, caller, (state, tx) => {
-    seats.accept(edit state, tx, key)
-    http.json_of(200, me(state, tx.user_id, tx.now))
-  })
+  save(caller, request, :accept(key: codec.hex(Random.bytes(16))))
 }
 
 fn give_up_seat(caller: SignedIn<Text>, request: Request) -> Response {
-  database.write(request, caller, (state, tx) => {
-    seats.give_up(edit state, tx)
-    http.empty(204)
-  })
+  save(caller, request, :give_up)
 }
 
 data NewReport is Json { build: BuildNumber, outcome: Outcome }
@@ -97,16 +98,36 @@ fn add_report(caller: SignedIn<Text>, request: Request, sent: NewReport) -> Resp
     build == sent.build and outcome == sent.outcome
   }
 
-  database.write(request, caller, (state, tx) => {
-    seats.report(edit state, tx, sent.build, sent.outcome)
-    http.empty(204)
-  })
+  save(caller, request, :report(sent))
 }
 
-fn leave(caller: SignedIn<Text>, request: Request) -> Response {
-  database.write(request, caller, (state, tx) => {
-    _ = error.found(state.volunteers.get(tx.user_id))
-    volunteers.leave(edit state, tx)
-    http.empty(204)
-  })
+fn leave(caller: SignedIn<Text>, request: Request) -> Response { save(caller, request, :leave) }
+
+// Every change that a volunteer can ask for.
+type Action = describe(Profile) | accept(key: Text) | give_up | report(NewReport) | leave
+
+fn save(caller: SignedIn<Text>, request: Request, action: Action) -> Response {
+  database.write(request, caller, (state, tx) => act(edit state, tx, action))
+}
+
+fn act(edit state: State, tx: Tx, action: Action) -> Response {
+  claim every other: Text {
+    if other != tx.user_id { look_alike(state, old state, other) }
+  }
+
+  match action {
+    :describe(profile) => volunteers.describe(edit state, tx, profile.traits(), profile.hours)
+    :accept(key) => {
+      seats.accept(edit state, tx, key)
+      return http.json_of(200, me(state, tx.user_id, tx.now))
+    }
+    :give_up => seats.give_up(edit state, tx)
+    :report(sent) => seats.report(edit state, tx, sent.build, sent.outcome)
+    :leave => {
+      _ = error.found(state.volunteers.get(tx.user_id))
+      volunteers.leave(edit state, tx)
+    }
+  }
+
+  http.empty(204)
 }
