@@ -1,4 +1,5 @@
 import random
+import ./slow_planner
 import ./traits { Traits }
 
 fn person(described: Str, usual: Hours = [20]) -> Candidate {
@@ -33,54 +34,6 @@ test "a holder who has lost an opponent gets one before any gap is filled" {
   expect choose(holders, [person("a hi jio"), no_use([3])], 1, 2) == [1]
 }
 
-// The slow way to choose, which counts everything again for each pick.
-type Model { holders: List<Hours>, people: List<Candidate>, picks: List<Size> = [] }
-
-fn Model.seated(self, hour: Hour) -> Int {
-  @holders.count(usual => usual.has(hour)) + @picks.count(at => @people[at].hours.has(hour))
-}
-
-fn Model.gain(self, at: Size) -> Int {
-  @people[at].gaps.count(gap => @picks.all(other => not @people[other].gaps.has(gap)))
-}
-
-// Those who are still waiting, the most useful first.
-fn Model.waiting(self) -> List<Size> {
-  var waiting = List<Size>()
-  for at in 0..@people.size {
-    if not @picks.has(at) { waiting.push(at) }
-  }
-
-  waiting.sorted_by(at => -@gain(at))
-}
-
-// Adds `first`, and the fewest others that give someone with these hours opponents, if they fit.
-fn Model.add_group(edit self, first: [Size], usual: [Hour], room: Int, opponents: Int) -> Bool {
-  var options = List<Model>()
-  for hour in usual.sorted_by(hour => -min(@seated(hour), opponents + 1)) {
-    var option = Model { ..self, picks: @picks + first }
-    while option.seated(hour) <= opponents {
-      waiting = option.waiting()
-      option.picks.push(waiting.first_where(at => @people[at].hours.has(hour)) else break)
-    }
-
-    if option.seated(hour) > opponents and option.picks.size <= room { options.push(option) }
-  }
-
-  best = options.min_by(option => option.picks.size) else return false
-  @picks = best.picks
-  true
-}
-
-fn Model.add_most_useful(edit self, room: Int, opponents: Int) -> Bool {
-  for at in @waiting() {
-    usual = copy @people[at].hours
-    if @gain(at) > 0 and @add_group([at], usual, room, opponents) { return true }
-  }
-
-  false
-}
-
 fn draw_hours(edit rng: random.Rng) -> Hours {
   Set.of(List.filled_by(1 + rng.below(3), _ => Hour(rng.below(8)))).keys()
 }
@@ -95,9 +48,6 @@ test "it picks the same people as a new search after every pick" (seed: u64) {
 
   (room, opponents) = (rng.below(15), 1 + rng.below(3))
 
-  var model = Model { holders, people }
-  for usual in holders { _ = model.add_group([], usual, room, opponents) }
-  while model.add_most_useful(room, opponents) {}
-
-  expect choose(holders, people, room, opponents) == model.picks
+  expect choose(holders, people, room, opponents)
+    == slow_planner.choose(holders, people, room, opponents)
 }

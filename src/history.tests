@@ -1,0 +1,224 @@
+// Takes the service and the model through the same drawn history, in which weeks pass, and compares
+// them after every request and every round.
+import error
+import random
+import server/saved_state { Tx }
+import ./builds { Changed, NewBuild }
+import ./hours { Hour, Hours }
+import ./model { Model, Person, Release }
+import ./overview
+import ./rounds { Round }
+import ./seats
+import ./state { Policy, State, Volunteer, studio_role, volunteer_role }
+import ./traits { Catalog, Kind, Name, Trait, Traits }
+import ./volunteers
+
+// The kinds share their names, so that one could be mistaken for another.
+const names: List<Name> = ["a", "b", "c"]
+
+type History {
+  rng: random.Rng,
+  now: Moment = Moment.from_seconds(1_800_000_000),
+  state: State = State {},
+  model: Model = Model { policy: Policy {}, catalog: [] },
+  keys: List<Text> = [],  // every key that was ever offered
+  enrolled: Int = 0,
+}
+
+fn History.pick<T: Copy>(edit self, choices: [T]) -> T { choices[@rng.below(choices.size)] }
+
+fn History.draw_traits(edit self) -> Traits {
+  Traits { phone: @pick(names), language: @pick(names[..2]), network: @pick(names[..2]) }
+}
+
+fn History.draw_hours(edit self) -> Hours {
+  Set.of(List.filled_by(1 + @rng.below(2), _ => Hour(@rng.below(3)))).keys()
+}
+
+// Each name is in the list this many times in ten.
+fn History.draw_names(edit self, chance: Int) -> List<Name> {
+  names.filter(_ => @rng.below(10) < chance)
+}
+
+fn as_traits(phones: [Name], languages: [Name], networks: [Name]) -> List<Trait> {
+  phones.map(name => Trait { kind: :phone, name })
+    + languages.map(name => Trait { kind: :language, name })
+    + networks.map(name => Trait { kind: :network, name })
+}
+
+// Makes a change as the store would, and returns whether it was accepted.
+fn History.change(edit self, caller: Str, make: fn(edit State, edit Tx) fails error.Error) -> Bool {
+  role = if caller == "studio" { studio_role } else { volunteer_role }
+  var after = copy @state, tx = saved_state.fake_tx(caller, @now, role)
+  make(edit after, edit tx) catch _ { return false }
+  saved_state.run_rules(@state, after, edit tx)
+  expect tx.broken_rule is none
+  @state = after
+  true
+}
+
+fn History.compare(self) {
+  listed = overview.testers(@state).testers
+  holders = @model.holders()
+  expect listed.map(it => (it.id, it.until, it.status is :testing))
+    == holders.map(it => (it.id, it.deadline else panic("a holder has one"), it.key is not none))
+  expect @keys.all(key => @state.is_live(key) == holders.any(it => it.key == key))
+
+  for at, tester in listed {
+    expect tester.has_opponents == holders[at].hours.any(hour => {
+      holders.count(other => other.id != tester.id and other.hours.has(hour))
+        >= @model.policy.opponents
+    })
+  }
+
+  uncovered = overview.coverage_report(@state).uncovered
+  expected = @model.uncovered()
+  expect uncovered.size == expected.size
+  for pair in expected {
+    name_of = [pair.first, pair.second]
+    expect uncovered.any(
+      gap => name_of.all(
+        item => item.name == match item.kind {
+          :phone => gap.phone
+          :language => gap.language
+          :network => gap.network
+        }
+      )
+    )
+  }
+}
+
+fn History.run_round(edit self) {
+  var round = Round { withdrawn: [], invited: [] }
+  expect @change("", (state, tx) => { round = rounds.run(edit state, tx.now) })
+  expect (round.withdrawn, round.invited) == @model.round(@now)
+}
+
+// Rounds come as seldom as they can without it being an outage.
+fn History.wait_until(edit self, end: Moment) {
+  while @now < end {
+    @now = min(end, @now + 6h)
+    @run_round()
+  }
+}
+
+fn History.pass_time(edit self) {
+  ends = @model.people.filter_map(it => it.deadline)
+    + @model.people.filter_map(it => it.gave_up_at.map(at => at + 24h * 14))
+    + @model.releases.map(it => it.at + 72h)
+  match @rng.below(10) {
+    0 => @now += @pick([1h, 6h, 6h + 1ms, 72h, 24h * 20])  // with no rounds
+    1 => @now -= @pick([1ms, 2h])                          // The clock is set back.
+    2..=4 => if ends.filter(end => end > @now).min() is some(next) {
+      @wait_until(next - @pick([0ms, 1ms]))
+    }
+    else => @wait_until(@now + @pick([5m, 1h, 7h, 24h, 48h]))
+  }
+}
+
+fn History.set_catalog(edit self) {
+  catalog = Catalog { phones: @draw_names(9), languages: @draw_names(9), networks: @draw_names(9) }
+  expect @change("studio", (state, _) => state.set_catalog(catalog))
+  @model.catalog = as_traits(catalog.phones, catalog.languages, catalog.networks)
+}
+
+fn History.set_policy(edit self) {
+  policy = Policy {
+    key_limit: 2 + @rng.below(7),
+    opponents: 1 + @rng.below(2),
+    invitation_hours: @pick([5, 48, 100]),
+    silence_days: @pick([2, 7, 10]),
+    is_paused: @rng.below(8) == 0,
+  }
+
+  expect @change("studio", (state, _) => seats.set_policy(edit state, policy))
+    == @model.set_policy(policy)
+}
+
+fn History.publish(edit self) {
+  number = max((@model.releases.last()?.number else 0) + @pick([-1, 0, 1, 1, 1, 2]), 1)
+  changed = Changed { phones: @draw_names(2), languages: @draw_names(2), networks: @draw_names(2) }
+  changes = if @rng.below(4) == 0 { none } else { some(changed) }
+  release = Release {
+    number,
+    at: @now,
+    changes: changes.map(it => as_traits(it.phones, it.languages, it.networks)),
+  }
+
+  expect @change(
+    "studio",
+    (state, tx) => builds.publish(edit state, NewBuild { number, changes }, tx.now),
+  ) == @model.publish(release)
+}
+
+// A fake change can't make ids that sort by enrolment, so this makes its own.
+fn History.enroll(edit self) {
+  @enrolled += 1
+  (id, traits, hours) = (@enrolled.zero_pad(3), @draw_traits(), @draw_hours())
+  if @model.enroll(Person { id, traits, hours }) {
+    volunteer = Volunteer { contact: id, token_hash: id, traits, hours }
+    expect @change("studio", (state, _) => state.volunteers.insert(id, volunteer))
+  }
+}
+
+// It's mostly those who have a seat who do anything.
+fn History.act_as_volunteer(edit self) {
+  callers = @model.people + @model.holders().flat_map(it => List.filled(6, it))
+  if callers.is_empty() { return }
+  Person { id, traits, .. } = @pick(callers)
+  at = @model.people.find_where(it => it.id == id) else panic("they were just picked")
+  match @rng.below(20) {
+    0..=6 => {
+      key = "key {@keys.size}"
+      @keys.push(key)
+      expect @change(id, (state, tx) => seats.accept(edit state, tx, key))
+        == @model.accept(at, key, @now)
+    }
+    7..=15 => {
+      numbers = @model.releases.map(it => it.number)
+      build = @pick(numbers + numbers.last_items(1) + [99])
+      has_played = @rng.below(3) == 0
+      expect @change(
+        id,
+        (state, tx) => seats.report(
+          edit state,
+          tx,
+          build,
+          if has_played { :played } else { :could_not_play },
+        ),
+      ) == @model.report(at, build, has_played, @now)
+    }
+    16..=17 => {
+      (new_traits, hours) = (@pick([traits, @draw_traits()]), @draw_hours())
+      expect @change(id, (state, tx) => volunteers.describe(edit state, tx, new_traits, hours))
+        == @model.describe(at, new_traits, hours)
+    }
+    18 => expect @change(id, (state, tx) => seats.give_up(edit state, tx))
+      == @model.give_up(at, @now)
+    else => {
+      expect @change(id, (state, tx) => volunteers.leave(edit state, tx))
+      @model.people.remove(at)
+    }
+  }
+}
+
+test "requests and rounds follow the rules through a drawn history" (seed: u64) {
+  var history = History { rng: random.new(seed) }
+  history.set_catalog()
+  history.set_policy()
+  for _ in 0..12 { history.enroll() }
+
+  for _ in 0..150 {
+    match history.rng.below(40) {
+      0 => history.set_catalog()
+      1 => history.set_policy()
+      2..=3 => history.enroll()
+      4..=7 => history.publish()
+      8..=9 => history.run_round()
+      10..=19 => history.pass_time()
+      else => history.act_as_volunteer()
+    }
+
+    history.compare()
+  }
+}

@@ -1,0 +1,168 @@
+// The rules in NOTES.md, written the slow and plain way. It shares only types with the service.
+import ./hours { Hours }
+import ./planner { Candidate }
+import ./slow_planner
+import ./state { Policy }
+import ./traits { Pair, Trait, Traits }
+
+pub data Person {
+  id: Text,
+  traits: Traits,
+  hours: Hours,
+  deadline: Moment? = none,  // They have one while they have a key or an invitation.
+  key: Text? = none,
+  is_behind: Bool = false,
+  gave_up_at: Moment? = none,
+  has_lapsed: Bool = false,
+}
+
+// Without `changes`, it changes everything.
+pub data Release { number: Int, at: Moment, changes: List<Trait>? }
+
+pub data Model {
+  policy: Policy,
+  catalog: List<Trait>,
+  people: List<Person> = [],  // in the order of enrolment
+  releases: List<Release> = [],
+  tested: List<Pair> = [],
+  last_round: Moment? = none,
+}
+
+fn each_trait(traits: Traits) -> List<Trait> {
+  [
+    Trait { kind: :phone, name: traits.phone },
+    Trait { kind: :language, name: traits.language },
+    Trait { kind: :network, name: traits.network },
+  ]
+}
+
+fn pairs_among(items: [Trait]) -> List<Pair> {
+  items.flat_map(first => {
+    items.filter(second => Int(first.kind) < Int(second.kind)).map(second => Pair { first, second })
+  })
+}
+
+fn Person.pairs(self) -> List<Pair> { pairs_among(each_trait(@traits)) }
+
+fn Person.lose_seat(edit self) {
+  @deadline = none
+  @key = none
+  @is_behind = false
+}
+
+fn Release.makes_stale(self, pair: Pair) -> Bool {
+  changed = @changes else return true
+  changed.has(pair.first) or changed.has(pair.second)
+}
+
+fn Model.lists(self, traits: Traits) -> Bool { each_trait(traits).all(item => @catalog.has(item)) }
+
+pub fn Model.holders(self) -> List<Person> { @people.filter(person => person.deadline is not none) }
+
+pub fn Model.uncovered(self) -> List<Pair> {
+  pairs_among(@catalog).filter(pair => not @tested.has(pair))
+}
+
+// Each request returns whether it's accepted. `at` is a position in `people`.
+
+pub fn Model.enroll(edit self, take person: Person) -> Bool {
+  if not @lists(person.traits) { return false }
+  @people.push(person)
+  true
+}
+
+pub fn Model.describe(edit self, at: Size, traits: Traits, hours: Hours) -> Bool {
+  if traits != @people[at].traits {
+    if @people[at].key is not none or not @lists(traits) { return false }
+    @people[at].lose_seat()
+  }
+
+  @people[at].traits = traits
+  @people[at].hours = hours
+  true
+}
+
+pub fn Model.accept(edit self, at: Size, key: Str, now: Moment) -> Bool {
+  if @people[at].key is not none { return true }
+  if (@people[at].deadline else now) <= now { return false }
+  @people[at].key = key
+  @people[at].deadline = now + 24h * @policy.silence_days
+  true
+}
+
+pub fn Model.give_up(edit self, at: Size, now: Moment) -> Bool {
+  if @people[at].deadline is none { return false }
+  @people[at].lose_seat()
+  @people[at].gave_up_at = now
+  true
+}
+
+pub fn Model.report(edit self, at: Size, build: Int, has_played: Bool, now: Moment) -> Bool {
+  if @people[at].key is none or not @releases.any(it => it.number == build) { return false }
+  later = @releases.filter(it => it.number > build)
+  @people[at].deadline = now + 24h * @policy.silence_days
+  @people[at].is_behind = later.first() is some(replacement) and now - replacement.at >= 72h
+  for pair in @people[at].pairs() {
+    if has_played and not later.any(it => it.makes_stale(pair)) { @tested.push_unique(pair) }
+  }
+
+  true
+}
+
+pub fn Model.publish(edit self, take release: Release) -> Bool {
+  if @releases.any(it => it.number >= release.number) { return false }
+  if release.changes is some(changed) and changed.any(item => not @catalog.has(item)) {
+    return false
+  }
+
+  @tested.retain(pair => not release.makes_stale(pair))
+  @releases.push(release)
+  true
+}
+
+pub fn Model.set_policy(edit self, policy: Policy) -> Bool {
+  if policy.key_limit < @holders().size { return false }
+  @policy = policy
+  true
+}
+
+// Returns the ids of those who are withdrawn, and of those who are invited.
+pub fn Model.round(edit self, now: Moment) -> (List<Text>, List<Text>) {
+  gap = now - (@last_round else now)
+  @last_round = now
+  var withdrawn = List<Text>()
+  for edit person in @people {
+    deadline = (person.deadline else continue) + (if gap > 6h { gap } else { 0s })
+    person.deadline = deadline
+    if now < deadline { continue }
+    person.lose_seat()
+    person.gave_up_at = now
+    person.has_lapsed = true
+    withdrawn.push(person.id)
+  }
+
+  invited = @invitees(now)
+  for edit person in @people {
+    if invited.has(person.id) { person.deadline = now + 1h * @policy.invitation_hours }
+  }
+
+  (withdrawn, invited)
+}
+
+fn Model.invitees(self, now: Moment) -> List<Text> {
+  if @policy.is_paused or @releases.is_empty() { return [] }
+  holders = @holders()
+  taken_care_of = @tested + holders.filter(it => not it.is_behind).flat_map(it => it.pairs())
+  waiting = @people
+    .filter(it => it.deadline is none and @lists(it.traits))
+    .filter(it => not (it.gave_up_at is some(then) and now - then < 24h * 14))
+    .sorted_by(it => it.has_lapsed)
+  candidates = waiting.map(it => Candidate {
+    hours: it.hours,
+    gaps: it.pairs().filter(pair => not taken_care_of.has(pair)),
+  })
+
+  room = @policy.key_limit - holders.size
+  slow_planner.choose(holders.map(it => it.hours), candidates, room, @policy.opponents)
+    .map(at => waiting[at].id)
+}
