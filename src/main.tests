@@ -617,6 +617,17 @@ test "each route keeps volunteers apart" with scenarios {
   ])
 }
 
+// The store repeats a reply without running the change, so the proof of privacy doesn't see this.
+test "repeating another volunteer's idempotency key doesn't give their key away" with scenarios {
+  with_server(() => {
+    (asha, bala, chitra) = invite_two()
+    key = accept(asha.with_header("idempotency-key", "the-same-for-everyone"))
+    expect accept(bala.with_header("idempotency-key", "the-same-for-everyone")) != key
+    reply = chitra.with_header("idempotency-key", "the-same-for-everyone").post("/me/key", "")
+    expect reply.status() == 409 and not reply.contains(key)
+  })
+}
+
 // A key can't be the secret here, since the outsiders would be given it to try at /keys/check.
 test "nobody can tell that another volunteer has played" with scenarios {
   two_worlds.run(with_server, worlds => {
