@@ -35,5 +35,7 @@ pub fn Crowd.at(self, hour: Hour) -> Int { @counts[hour] }
 
 // Whether a member of the crowd who plays at these hours shares one with enough of the others.
 pub fn Crowd.has_opponents_for(self, usual: [Hour], opponents: Opponents) -> Bool {
+  claim result == any hour in usual { @at(hour) - 1 >= opponents }
+
   usual.any(hour => @at(hour) > opponents)
 }

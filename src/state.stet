@@ -6,7 +6,7 @@ import json { Json }
 import server/saved_state { Tx }
 import server/store
 import ./coverage { Build, BuildNumber, Changes, Play }
-import ./hours { Crowd, Hours, Opponents }
+import ./hours { Crowd, Hour, Hours, Opponents }
 import ./traits { Catalog, Pair, Traits }
 
 // How the studio reaches a volunteer, such as an email address or a phone number.
@@ -200,4 +200,12 @@ pub fn State.holder(self, id: Str) -> Volunteer {
 
 pub fn State.holders_hours(self) -> List<Hours> { @seats.all().keys().map(id => @holder(id).hours) }
 
-pub fn State.crowd(self) -> Crowd { Crowd.of(@holders_hours()) }
+// The rule on opponents counts with this, so it mustn't share a mistake with the planner's input.
+pub fn State.crowd(self) -> Crowd {
+  claim every hour: Hour {
+    result.at(hour) == @seats.entries()
+      .count(((id, _)) => @volunteers.row(id) is some(holder) and holder.hours.has(hour))
+  }
+
+  Crowd.of(@holders_hours())
+}
