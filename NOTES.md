@@ -13,6 +13,13 @@
   to someone who adds nothing would be missing when the next build needs it.
 - **Who signs volunteers up?** The studio, which already has them. It also passes on their tokens
   and tells them of invitations, since the service sends no mail.
+- **Should the studio be able to undo an outage that never happened?** Taken as no. A clock that
+  jumps a year ahead looks like an outage, so every deadline moves by a year, and stays there when
+  the clock is put right. Those who then go silent keep their seats for that year. Moving deadlines
+  back could drop an active tester.
+- **Should a tester who can't play keep others from their pairs?** Taken as yes. While they keep
+  reporting `could_not_play` on a current build, nobody else is invited for those pairs, which stay
+  in the coverage report.
 
 ## Rules that must always hold
 1. Live keys and open invitations together never exceed the limit.

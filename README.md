@@ -64,27 +64,57 @@ Bodies are JSON, and tokens are sent as `Authorization: Bearer`. A profile has a
 ## What's proved, and what's tested
 
 Proved, for every route and for scheduled rounds:
-- Live keys and open invitations together never exceed the limit.
-- Until a tester's deadline, nothing but their own request can take their key or bring the deadline
-  forward. Each report sets that deadline `silence_days` ahead.
+- Live keys and open invitations together never exceed the limit. `POST /keys/check` says that a key
+  is live exactly when a tester holds it, so the limit is also on the keys that work.
+- Until a tester's deadline, only their own request can bring it forward or take their key, and it
+  can take the key only if they leave or begin a rest.
+- A new invitation lasts `invitation_hours`. A new key, and each report, sets the deadline
+  `silence_days` ahead. Nobody else can move a deadline, except by the length of an outage.
 - A key only comes from accepting one's own open invitation.
 - A play is saved only for the traits of the caller, who has a key, and whose last report says that
   they played that published build. Their traits can't change while they have the key.
+- A published build is never changed or removed.
 
-Proved of single functions:
+Proved of the function that does each job. That its route calls it and sends its answer is only
+tested, but a build, a profile, a report or a catalog can only reach it as it was sent.
+- A build is accepted exactly when its number is the highest and the traits that it names are in the
+  catalog. It makes stale every pair with one of those traits, and no other. Without `changes`, it
+  makes them all stale.
 - The coverage report lists a pair exactly when both traits are in the catalog, and no saved play
-  with both is of a build that still qualifies. The counts beside each pair are only tested.
-- The planner picks nobody twice, and gives each pick an hour with enough opponents. That it's
-  given the right people's hours isn't proved, so every new invitation is checked again as it's saved.
+  with both is of a build that still qualifies. The counts and `is_stale` are only tested.
+- Someone is enrolled, or takes new traits, only if all three are in the catalog. An open invitation
+  can always be accepted or declined, and a tester can always report a published build.
+- A round withdraws exactly the keys and invitations whose time is up, not counting a gap of over six
+  hours since the last round.
+- A round invites nobody during a pause or before the first build. Those whom it considers are
+  exactly those who have no key or invitation, aren't resting, and have traits in the catalog. Each
+  counts for just those of their pairs that are neither tested nor held by an invitee or a tester who
+  keeps up with the builds. Which of them it then picks is only tested.
+- The planner picks nobody twice, and gives each pick an hour with enough opponents. That a round
+  passes it the right hours and number isn't proved, so that is checked again as it's saved.
 
-Checked on every change: a volunteer changes nobody else's profile or seat, and only the studio sets
-the catalog, the policy and the builds.
+Proved about privacy (src/privacy.stet):
+- No reply or refusal to a volunteer depends on anyone else's details, key or plays, or on who else
+  is enrolled. No request of theirs changes another's details, key or invitation.
+- The studio's routes are all for staff. The public ones show only the catalog, and whether a key
+  that the caller already knows is live.
+- The proof stops at signing in, at replies that are repeated for an idempotency key, and at the few
+  lines of `save` and `show_me` that send its answers, which are all only tested. It says nothing of
+  timing. Whether someone is invited does depend on the others, and an id hints at how many enrolled
+  earlier.
 
-Only tested: that the most useful people are picked (against a slow model), that lost opponents are
-replaced, that unused keys and invitations are withdrawn, that requests are saved as they were sent,
-that volunteers can't see each other's data, and what survives races and crashes. The picking is
-greedy, so another set of people might cover more. Whether someone really owns a phone, or really
-played, is taken on their word.
+The proofs assume that the store's tables work as documented, and that the data began empty.
+
+Checked on every change: every new invitation has enough opponents (the count that this uses is
+proved), every key or invitation has a volunteer, and only the studio sets the catalog, the policy
+and the builds.
+
+Only tested: that the most useful people are picked, and in what order of ties, that lost opponents
+are replaced, that rounds run every five minutes, that a policy is saved as it was sent, and what
+survives races and crashes. src/history.tests takes requests and whole rounds through drawn histories
+of several weeks, with outages and changes of policy, and compares each step with a slow model of
+NOTES.md. The picking is greedy, so another set of people might cover more. Whether someone really
+owns a phone, or really played, is taken on their word.
 
 test/full_size.py runs the built server with 40,000 volunteers and 500 keys, where a round takes about
 0.1 s. At the largest sizes (slow/largest.sh), a round takes 0.4 s, and the server 240 MB.
