@@ -518,6 +518,25 @@ test "time that the service was down doesn't count as silence" with scenarios {
   })
 }
 
+test "unused seats are still reclaimed after a clock that was a year wrong is put right"
+    with scenarios {
+  with_server(() => {
+    (asha, bala, _) = invite_two()
+    key = accept(asha)
+    wrong_by = each(365, -365)
+    move_clock(day * wrong_by)
+    wait(11m)
+    move_clock(day * -wrong_by)
+    wait(47h)
+    expect is_live(key) and status(bala) == "invited"
+
+    wait(2h)
+    expect status(bala) == "resting"
+    wait(day * 5)
+    expect not is_live(key)
+  })
+}
+
 test "rounds and answers at the same time never go over the limit, or drop a tester"
     with scenarios {
   with_server(() => {
