@@ -13,10 +13,6 @@
   to someone who adds nothing would be missing when the next build needs it.
 - **Who signs volunteers up?** The studio, which already has them. It also passes on their tokens
   and tells them of invitations, since the service sends no mail.
-- **Should the studio be able to undo an outage that never happened?** Taken as no. A clock that
-  jumps a year ahead looks like an outage, so every deadline moves by a year, and stays there when
-  the clock is put right. Those who then go silent keep their seats for that year. Moving deadlines
-  back could drop an active tester.
 - **Should a tester who can't play keep others from their pairs?** Taken as yes. While they keep
   reporting `could_not_play` on a current build, nobody else is invited for those pairs, which stay
   in the coverage report.
@@ -41,6 +37,8 @@
 - A silent tester's key works until a round withdraws it, and a report before then keeps it. An
   invitation can't be accepted once its deadline has come.
 - If over 6 hours pass between rounds, as in an outage, every deadline moves by that long.
+- If a wrong clock leaves a deadline over 6 hours further off than the time that its holder was
+  given, the next round starts that time again. A rest isn't corrected.
 - A change of policy doesn't move a deadline that's already set.
 - The limit can't be set below the keys and invitations that are out. Pause invitations first.
 - A volunteer who has a key can change only their hours. One who is invited loses the invitation if

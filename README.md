@@ -66,10 +66,11 @@ Bodies are JSON, and tokens are sent as `Authorization: Bearer`. A profile has a
 Proved, for every route and for scheduled rounds:
 - Live keys and open invitations together never exceed the limit. `POST /keys/check` says that a key
   is live exactly when a tester holds it, so the limit is also on the keys that work.
-- Until a tester's deadline, only their own request can bring it forward or take their key, and it
-  can take the key only if they leave or begin a rest.
+- Until a tester's deadline, only their own request can take their key, and only if they leave or
+  begin a rest.
 - A new invitation lasts `invitation_hours`. A new key, and each report, sets the deadline
-  `silence_days` ahead. Nobody else can move a deadline, except by the length of an outage.
+  `silence_days` ahead. Nobody else can move a deadline, except to put it off by the length of an
+  outage, or to start its full time again if a wrong clock has left it too far off.
 - A key only comes from accepting one's own open invitation.
 - A play is saved only for the traits of the caller, who has a key, and whose last report says that
   they played that published build. Their traits can't change while they have the key.
@@ -85,7 +86,8 @@ tested, but a build, a profile, a report or a catalog can only reach it as it wa
 - Someone is enrolled, or takes new traits, only if all three are in the catalog. An open invitation
   can always be accepted or declined, and a tester can always report a published build.
 - A round withdraws exactly the keys and invitations whose time is up, not counting a gap of over six
-  hours since the last round.
+  hours since the last round. Whatever the clock has done, it leaves nobody over six hours more than
+  the time that they were given.
 - A round invites nobody during a pause or before the first build. Those whom it considers are
   exactly those who have no key or invitation, aren't resting, and have traits in the catalog. Each
   counts for just those of their pairs that are neither tested nor held by an invitee or a tester who

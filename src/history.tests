@@ -108,7 +108,7 @@ fn History.pass_time(edit self) {
     + @model.releases.map(it => it.at + 72h)
   match @rng.below(10) {
     0 => @now += @pick([1h, 6h, 6h + 1ms, 72h, 24h * 20])  // with no rounds
-    1 => @now -= @pick([1ms, 2h])                          // The clock is set back.
+    1 => @now -= @pick([1ms, 2h, 6h, 6h + 1ms, 24h * 20])  // The clock is set back.
     2..=4 => if ends.filter(end => end > @now).min() is some(next) {
       @wait_until(next - @pick([0ms, 1ms]))
     }

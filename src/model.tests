@@ -10,6 +10,7 @@ pub data Person {
   traits: Traits,
   hours: Hours,
   deadline: Moment? = none,  // They have one while they have a key or an invitation.
+  time_given: Duration = 0s,
   key: Text? = none,
   is_behind: Bool = false,
   gave_up_at: Moment? = none,
@@ -43,6 +44,11 @@ fn pairs_among(items: [Trait]) -> List<Pair> {
 }
 
 fn Person.pairs(self) -> List<Pair> { pairs_among(each_trait(@traits)) }
+
+fn Person.give_time(edit self, time: Duration, now: Moment) {
+  @deadline = now + time
+  @time_given = time
+}
 
 fn Person.lose_seat(edit self) {
   @deadline = none
@@ -86,7 +92,7 @@ pub fn Model.accept(edit self, at: Size, key: Str, now: Moment) -> Bool {
   if @people[at].key is not none { return true }
   if (@people[at].deadline else now) <= now { return false }
   @people[at].key = key
-  @people[at].deadline = now + 24h * @policy.silence_days
+  @people[at].give_time(24h * @policy.silence_days, now)
   true
 }
 
@@ -100,7 +106,7 @@ pub fn Model.give_up(edit self, at: Size, now: Moment) -> Bool {
 pub fn Model.report(edit self, at: Size, build: Int, has_played: Bool, now: Moment) -> Bool {
   if @people[at].key is none or not @releases.any(it => it.number == build) { return false }
   later = @releases.filter(it => it.number > build)
-  @people[at].deadline = now + 24h * @policy.silence_days
+  @people[at].give_time(24h * @policy.silence_days, now)
   @people[at].is_behind = later.first() is some(replacement) and now - replacement.at >= 72h
   for pair in @people[at].pairs() {
     if has_played and not later.any(it => it.makes_stale(pair)) { @tested.push_unique(pair) }
@@ -133,7 +139,8 @@ pub fn Model.round(edit self, now: Moment) -> (List<Text>, List<Text>) {
   var withdrawn = List<Text>()
   for edit person in @people {
     deadline = (person.deadline else continue) + (if gap > 6h { gap } else { 0s })
-    person.deadline = deadline
+    is_too_far = deadline - now > person.time_given + 6h
+    person.deadline = if is_too_far { now + person.time_given } else { deadline }
     if now < deadline { continue }
     person.lose_seat()
     person.gave_up_at = now
@@ -143,7 +150,7 @@ pub fn Model.round(edit self, now: Moment) -> (List<Text>, List<Text>) {
 
   invited = @invitees(now)
   for edit person in @people {
-    if invited.has(person.id) { person.deadline = now + 1h * @policy.invitation_hours }
+    if invited.has(person.id) { person.give_time(1h * @policy.invitation_hours, now) }
   }
 
   (withdrawn, invited)

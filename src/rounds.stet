@@ -22,9 +22,10 @@ spec fn downtime(state: State, now: Moment) -> Duration {
   if state.last_round is some(last) and now - last > 6h { now - last } else { 0s }
 }
 
-spec fn postponed(seat: Seat?, delay: Duration) -> Seat? {
+spec fn rescheduled(seat: Seat?, delay: Duration, now: Moment) -> Seat? {
   was = try seat
-  Seat { ..was, until: was.until + delay }
+  is_too_far = was.until + delay > now + was.term + 6h
+  Seat { ..was, until: if is_too_far { now + was.term } else { was.until + delay } }
 }
 
 spec fn may_be_invited(state: State, id: Text, now: Moment) -> Bool {
@@ -47,45 +48,56 @@ pub fn run(edit state: State, now: ChangeTime) -> Round {
         == if result.withdrawn.has(id) {
           none
         } else {
-          postponed((old state).seats.row(id), downtime(old state, now))
+          rescheduled((old state).seats.row(id), downtime(old state, now), now)
         }
     }
   }
 
+  // Whatever the clock has done, nobody can sit on a seat for much longer than they were given.
+  claim every id: Text {
+    if state.seats.row(id) is some(seat) { seat.until <= now + seat.term + 6h }
+  }
+
+  spec invitation = 1h * (old state).policy.invitation_hours
   claim every id in result.invited { may_be_invited(old state, id, now) }
   claim every id in result.invited {
-    state.seats.row(id) == Seat { until: now + 1h * state.policy.invitation_hours }
+    state.seats.row(id) == Seat { until: now + invitation, term: invitation }
   }
 
   claim if state.policy.is_paused or state.newest_build() is none { result.invited.is_empty() }
   claim state.last_round == now
 
-  allow_for_outage(edit state, now)
+  reschedule(edit state, now)
   withdrawn = withdraw_unused(edit state, now)
   invited = choose_invitees(state, now)
-  until = now + state.policy.invitation_time()
+  term = state.policy.invitation_time()
   for done, id in invited {
     invariant state.seats.size() + (invited.size - done) <= state.policy.key_limit
 
-    state.seats.insert(id, Seat { until })
+    state.seats.insert(id, Seat { until: now + term, term })
   }
 
   Round { withdrawn, invited }
 }
 
-// Nobody could report or accept during an outage, so that time doesn't count against them.
-fn allow_for_outage(edit state: State, now: Moment) {
+// Nobody could report or accept during an outage, so that time doesn't count against them. A clock
+// that was wrong looks like an outage too, so a deadline that's well beyond a full term from now is
+// brought back to that.
+fn reschedule(edit state: State, now: Moment) {
   claim every id: Text {
-    state.seats.row(id) == postponed((old state).seats.row(id), downtime(old state, now))
+    state.seats.row(id) == rescheduled((old state).seats.row(id), downtime(old state, now), now)
   }
 
   claim state.last_round == now and state.seats.size() == (old state).seats.size()
 
   gap = now - (state.last_round else now)
   state.last_round = now
-  if gap <= outage_time { return }
+  delay = if gap > outage_time { gap } else { 0s }
   for id in state.seats.all().keys() {
-    _ = state.seats.update(id, seat => { seat.until += gap })
+    seat = state.seats.get(id) else panic("it was just listed")
+    var until = seat.until + delay
+    if until > now + seat.term + outage_time { until = now + seat.term }
+    if until != seat.until { state.seats.put(id, Seat { ..seat, until }) }
   }
 }
 

@@ -54,6 +54,16 @@ test "a gap between rounds moves the deadlines only if it is over six hours" {
   expect state.seats.get("a")?.until == start + 54h + 1ms
 }
 
+test "a clock that is set back by over six hours leaves each seat the time that it was given" {
+  var state = state_with(["a", "b"])
+  _ = run(edit state, start + 24h)
+  state.policy.invitation_hours = 1
+  _ = run(edit state, start + 18h)
+  expect state.seats.get("a")?.until == start + 72h
+  _ = run(edit state, start + 18h - 1ms)
+  expect state.seats.get("a")?.until == start + 66h - 1ms
+}
+
 test "a clock that is set back withdraws nothing" {
   var state = state_with(["a", "b"])
   _ = run(edit state, start + 24h * 30)

@@ -71,7 +71,7 @@ fn keeps_active_testers(before: State, after: State, tx: Tx) -> Bool {
     was = old_seat else return true
     if was.key is none or was.until <= tx.now { return true }
     seat = new_seat else return id == tx.user_id and has_stepped_down(after, id, tx.now)
-    seat.key == was.key and (seat.until >= was.until or id == tx.user_id)
+    seat.key == was.key and (seat.until >= min(was.until, tx.now + was.term) or id == tx.user_id)
   })
 }
 
@@ -84,14 +84,20 @@ fn has_stepped_down(state: State, id: Str, now: Moment) -> Bool {
 // This doesn't call `invitation_time` or `silence_time`, or a slip there would change the rule too.
 fn deadlines_follow_policy(before: State, after: State, tx: Tx) -> Bool {
   since_last_round = tx.now - (before.last_round else tx.now)
+  downtime = if since_last_round > 6h { since_last_round } else { 0s }
   after.seats.all_changes(before.seats, (id, old_seat, new_seat) => {
     seat = new_seat else return true
-    was = old_seat else return seat.until == tx.now + 1h * after.policy.invitation_hours
+    has_full_term = seat.until == tx.now + seat.term
+    was = old_seat else return has_full_term and seat.term == 1h * after.policy.invitation_hours
     is_renewed = id == tx.user_id
       and seat.key is not none
-      and seat.until == tx.now + 24h * after.policy.silence_days
-    if seat.key != was.key or seat.last_report != was.last_report { return is_renewed }
-    is_renewed or (since_last_round > 6h and seat.until == was.until + since_last_round)
+      and has_full_term
+      and seat.term == 24h * after.policy.silence_days
+    if is_renewed { return true }
+
+    postponed = was.until + downtime
+    is_too_far = postponed > tx.now + was.term + 6h
+    seat == Seat { ..was, until: if is_too_far { tx.now + was.term } else { postponed } }
   })
 }
 

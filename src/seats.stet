@@ -10,20 +10,18 @@ const rest_time = 24h * 14
 // Turns the caller's invitation into this key. Someone who already has a key keeps it as it is.
 pub fn accept(edit state: State, tx: Tx, key: Str) {
   spec was = (old state).seats.row(tx.user_id)
+  spec silence = 24h * (old state).policy.silence_days
   claim succeeds == (was is some(seat) and (seat.key is not none or tx.now < seat.until))
   claim if succeeds {
     state.seats.row(tx.user_id)
-      == if was?.key is none {
-        Seat { until: tx.now + 24h * state.policy.silence_days, key }
-      } else {
-        was
-      }
+      == if was?.key is none { Seat { until: tx.now + silence, key, term: silence } } else { was }
   }
 
   seat = state.seats.get(tx.user_id) else fail no_invitation()
   if seat.key is not none { return }
   if tx.now >= seat.until { fail no_invitation() }
-  state.seats.put(tx.user_id, Seat { until: tx.now + state.policy.silence_time(), key })
+  term = state.policy.silence_time()
+  state.seats.put(tx.user_id, Seat { until: tx.now + term, key, term })
 }
 
 fn no_invitation() -> error.Error {
@@ -53,10 +51,11 @@ pub fn report(edit state: State, tx: Tx, build: BuildNumber, outcome: Outcome) {
     fail error.bad_request("That build hasn't been published.", code: "unknown_build")
   }
 
-  until = tx.now + state.policy.silence_time()
+  term = state.policy.silence_time()
   state.seats.put(tx.user_id, Seat {
     ..seat,
-    until,
+    until: tx.now + term,
+    term,
     last_report: Report { build, outcome, at: tx.now },
   })
 

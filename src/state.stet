@@ -39,9 +39,17 @@ pub data Published { changes: Changes, at: Moment }
 pub type Outcome = played | could_not_play
 pub data Report is Json { build: BuildNumber, outcome: Outcome, at: Moment }
 
+pub type Term = Duration where it > 0s
+
 // One place under the limit. Without a key, it's an invitation that's open until that time. With
 // one, its tester is active until then.
-pub data Seat { until: Moment, key: Text? = none, last_report: Report? = none }
+pub data Seat {
+  until: Moment,
+  key: Text? = none,
+  last_report: Report? = none,
+  // The time that they were last given. A seat that was saved without it has the longest allowed.
+  term: Term = 24h * 365,
+}
 
 pub type Status = waiting | invited | testing | resting
 
@@ -69,8 +77,8 @@ pub data Policy is Json {
   is_paused: Bool = false,  // stops new invitations
 }
 
-pub fn Policy.invitation_time(self) -> Duration { 1h * @invitation_hours }
-pub fn Policy.silence_time(self) -> Duration { 24h * @silence_days }
+pub fn Policy.invitation_time(self) -> Term { 1h * @invitation_hours }
+pub fn Policy.silence_time(self) -> Term { 24h * @silence_days }
 
 // The catalog is a table's only row, because every change would copy a plain field.
 const catalog_key = "current"

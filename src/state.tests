@@ -14,17 +14,20 @@ fn sample_state() -> State {
     state.volunteers.insert(id, Volunteer { contact: id, token_hash: id, traits: redmi, hours })
   }
 
-  state.seats.insert("active", Seat { until: now + 1ms, key: "a" })
-  state.seats.insert("silent", Seat { until: now, key: "s" })
-  state.seats.insert("invited", Seat { until: now + 1ms })
+  state.seats.insert("active", Seat { until: now + 1ms, key: "a", term: week })
+  state.seats.insert("silent", Seat { until: now, key: "s", term: week })
+  state.seats.insert("invited", Seat { until: now + 1ms, term: 48h })
   state.builds.insert(1, Published { changes: :everything, at: now })
   state
 }
 
 // Returns the name of the rule that this caller's edit breaks, or "".
 fn broken_by(caller: Str, make_edit: fn(edit State)) -> Text {
+  broken_from(sample_state(), caller, make_edit)
+}
+
+fn broken_from(before: State, caller: Str, make_edit: fn(edit State)) -> Text {
   role = if caller == "studio" { studio_role } else { volunteer_role }
-  before = sample_state()
   var after = copy before, tx = saved_state.fake_tx(caller, now, role)
   make_edit(edit after)
   saved_state.run_rules(before, after, edit tx)
@@ -32,11 +35,11 @@ fn broken_by(caller: Str, make_edit: fn(edit State)) -> Text {
 }
 
 fn invite(edit state: State, ids: [Str]) {
-  for id in ids { state.seats.insert(id, Seat { until: now + 48h }) }
+  for id in ids { state.seats.insert(id, Seat { until: now + 48h, term: 48h }) }
 }
 
 fn set_seat(edit state: State, id: Str, until: Moment, key: Text?) {
-  state.seats.put(id, Seat { until, key })
+  state.seats.put(id, Seat { until, key, term: if key is none { 48h } else { week } })
 }
 
 fn give_back(edit state: State, id: Str) {
@@ -98,6 +101,27 @@ test "deadlines" {
   for until in [now, now + 48h, now + week] {
     expect broken_by("invited", state => set_seat(edit state, "invited", until, none)) == rule
   }
+}
+
+test "a deadline that's too far off" {
+  (dropped, off_policy) = ("an active tester is never dropped", "a deadline follows the policy")
+  for (time_left, new_time_left, expected) in [
+    (week + 6h + 1ms, week, ""),
+    (week + 6h + 1ms, week - 1ms, dropped),
+    (week + 6h + 1ms, week + 1ms, off_policy),
+    (week + 6h, week, off_policy),
+  ] {
+    var before = sample_state()
+    set_seat(edit before, "active", now + time_left, "a")
+    expect broken_from(before, "", state => {
+      set_seat(edit state, "active", now + new_time_left, "a")
+    }) == expected
+  }
+
+  // A shorter term would let the next round bring the deadline forward.
+  expect broken_by("", state => {
+    _ = state.seats.update("active", seat => { seat.term = 1h })
+  }) == off_policy
 }
 
 test "plays" {
