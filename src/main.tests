@@ -537,6 +537,24 @@ test "unused seats are still reclaimed after a clock that was a year wrong is pu
   })
 }
 
+test "a tester who accepts or reports while the clock is briefly behind keeps their key"
+    with scenarios {
+  with_server(() => {
+    (asha, bala, _) = invite_two()
+    reporters_key = accept(asha)
+    wait(6m)
+    kill()
+    move_clock(day * -365)
+    start([])
+    wait(30s)
+    expect report(asha, 1) == 204
+    new_key = accept(bala)
+    move_clock(day * 365)
+    wait(day * 6)
+    expect is_live(reporters_key) and is_live(new_key)
+  })
+}
+
 test "rounds and answers at the same time never go over the limit, or drop a tester"
     with scenarios {
   with_server(() => {
