@@ -63,11 +63,11 @@ fn World.pass_time(edit self) {
   }
 }
 
-// To the service, an outage is a jump ahead.
+// To the service, an outage is a jump ahead. Requests and other jumps may come before the next
+// round.
 fn World.jump(edit self) {
   @clock += 24h * @pick([-365, -3, -1, 1, 3, 365])
   @last_jump = @uptime
-  @run_round()
 }
 
 fn World.accept_or_report(edit self) {
@@ -91,7 +91,8 @@ test "a seat lasts for the time that it was given, whatever the clock does" (see
         world.state.policy.silence_days = world.pick([1, 7, 10])
       }
       1..=2 => world.jump()
-      3..=5 => world.pass_time()
+      3 => world.run_round()
+      4..=5 => world.pass_time()
       else => world.accept_or_report()
     }
   }
