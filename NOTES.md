@@ -39,6 +39,7 @@
 - If over 6 hours pass between rounds, as in an outage, every deadline moves by that long.
 - If a wrong clock leaves a deadline over 6 hours further off than the time that its holder was
   given, the next round starts that time again. A rest isn't corrected.
+- While the clock is behind the last round, a new key or a report counts its time from that round.
 - A change of policy doesn't move a deadline that's already set.
 - The limit can't be set below the keys and invitations that are out. Pause invitations first.
 - A volunteer who has a key can change only their hours. One who is invited loses the invitation if

@@ -69,7 +69,7 @@ Proved, for every route and for scheduled rounds:
 - Until a tester's deadline, only their own request can take their key, and only if they leave or
   begin a rest.
 - A new invitation lasts `invitation_hours`. A new key, and each report, sets the deadline
-  `silence_days` ahead. Nobody else can move a deadline, except to put it off by the length of an
+  at least `silence_days` ahead. Nobody else can move a deadline, except to put it off by the length of an
   outage, or to start its full time again if a wrong clock has left it too far off.
 - A key only comes from accepting one's own open invitation.
 - A play is saved only for the traits of the caller, who has a key, and whose last report says that

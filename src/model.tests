@@ -61,6 +61,11 @@ fn Release.makes_stale(self, pair: Pair) -> Bool {
   changed.has(pair.first) or changed.has(pair.second)
 }
 
+fn Model.renew(edit self, at: Size, now: Moment) {
+  start = if @last_round is some(last) and last > now { last } else { now }
+  @people[at].give_time(24h * @policy.silence_days, start)
+}
+
 fn Model.lists(self, traits: Traits) -> Bool { each_trait(traits).all(item => @catalog.has(item)) }
 
 pub fn Model.holders(self) -> List<Person> { @people.filter(person => person.deadline is not none) }
@@ -92,7 +97,7 @@ pub fn Model.accept(edit self, at: Size, key: Str, now: Moment) -> Bool {
   if @people[at].key is not none { return true }
   if (@people[at].deadline else now) <= now { return false }
   @people[at].key = key
-  @people[at].give_time(24h * @policy.silence_days, now)
+  @renew(at, now)
   true
 }
 
@@ -106,7 +111,7 @@ pub fn Model.give_up(edit self, at: Size, now: Moment) -> Bool {
 pub fn Model.report(edit self, at: Size, build: Int, has_played: Bool, now: Moment) -> Bool {
   if @people[at].key is none or not @releases.any(it => it.number == build) { return false }
   later = @releases.filter(it => it.number > build)
-  @people[at].give_time(24h * @policy.silence_days, now)
+  @renew(at, now)
   @people[at].is_behind = later.first() is some(replacement) and now - replacement.at >= 72h
   for pair in @people[at].pairs() {
     if has_played and not later.any(it => it.makes_stale(pair)) { @tested.push_unique(pair) }

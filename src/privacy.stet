@@ -2,14 +2,16 @@
 // calls this code.
 part of volunteer_routes
 
-// The states have the same details and seat for this volunteer, and the same setup from the studio.
-// They may differ in everything else, such as who else is enrolled.
+// The states have the same details and seat for this volunteer, the same setup from the studio, and
+// the same time of the last round. They may differ in everything else, such as who else is
+// enrolled.
 spec fn look_alike(first: State, second: State, id: Text) -> Bool {
   first.volunteers.row(id) == second.volunteers.row(id)
     and first.seats.row(id) == second.seats.row(id)
     and identical(first.catalogs, second.catalogs)
     and identical(first.builds, second.builds)
     and first.policy == second.policy
+    and first.last_round == second.last_round
 }
 
 // A refusal can give something away too.

@@ -83,16 +83,18 @@ fn has_stepped_down(state: State, id: Str, now: Moment) -> Bool {
 
 // This doesn't call `invitation_time` or `silence_time`, or a slip there would change the rule too.
 fn deadlines_follow_policy(before: State, after: State, tx: Tx) -> Bool {
-  since_last_round = tx.now - (before.last_round else tx.now)
-  downtime = if since_last_round > 6h { since_last_round } else { 0s }
+  last_round = before.last_round else tx.now
+  downtime = if tx.now - last_round > 6h { tx.now - last_round } else { 0s }
   after.seats.all_changes(before.seats, (id, old_seat, new_seat) => {
     seat = new_seat else return true
-    has_full_term = seat.until == tx.now + seat.term
-    was = old_seat else return has_full_term and seat.term == 1h * after.policy.invitation_hours
+    was = old_seat
+      else return seat.term == 1h * after.policy.invitation_hours
+        and seat.until == tx.now + seat.term
+
     is_renewed = id == tx.user_id
       and seat.key is not none
-      and has_full_term
       and seat.term == 24h * after.policy.silence_days
+      and seat.until == max(tx.now, last_round) + seat.term
     if is_renewed { return true }
 
     postponed = was.until + downtime

@@ -7,21 +7,33 @@ import ./state { Outcome, Policy, Report, Seat, State }
 // Without a rest, the next round would invite the same person again.
 const rest_time = 24h * 14
 
+// A clock that's behind the last round may be about to jump forward again, and no round would have
+// seen that it was wrong.
+fn term_start(state: State, now: Moment) -> Moment { max(now, state.last_round else now) }
+
+spec fn is_full_term(seat: Seat, state: State, now: Moment) -> Bool {
+  seat.term == 24h * state.policy.silence_days
+    and seat.until == max(now, state.last_round else now) + seat.term
+}
+
 // Turns the caller's invitation into this key. Someone who already has a key keeps it as it is.
 pub fn accept(edit state: State, tx: Tx, key: Str) {
   spec was = (old state).seats.row(tx.user_id)
-  spec silence = 24h * (old state).policy.silence_days
   claim succeeds == (was is some(seat) and (seat.key is not none or tx.now < seat.until))
   claim if succeeds {
-    state.seats.row(tx.user_id)
-      == if was?.key is none { Seat { until: tx.now + silence, key, term: silence } } else { was }
+    state.seats.row(tx.user_id) is some(seat)
+      and if was?.key is none {
+        seat.key == key and seat.last_report is none and is_full_term(seat, state, tx.now)
+      } else {
+        was == seat
+      }
   }
 
   seat = state.seats.get(tx.user_id) else fail no_invitation()
   if seat.key is not none { return }
   if tx.now >= seat.until { fail no_invitation() }
   term = state.policy.silence_time()
-  state.seats.put(tx.user_id, Seat { until: tx.now + term, key, term })
+  state.seats.put(tx.user_id, Seat { until: term_start(state, tx.now) + term, key, term })
 }
 
 fn no_invitation() -> error.Error {
@@ -33,7 +45,7 @@ pub fn report(edit state: State, tx: Tx, build: BuildNumber, outcome: Outcome) {
   claim if succeeds {
     state.seats.row(tx.user_id) is some(seat)
       and seat.key is not none
-      and seat.until == tx.now + 24h * state.policy.silence_days
+      and is_full_term(seat, state, tx.now)
       and seat.last_report == Report { build, outcome, at: tx.now }
   }
 
@@ -54,7 +66,7 @@ pub fn report(edit state: State, tx: Tx, build: BuildNumber, outcome: Outcome) {
   term = state.policy.silence_time()
   state.seats.put(tx.user_id, Seat {
     ..seat,
-    until: tx.now + term,
+    until: term_start(state, tx.now) + term,
     term,
     last_report: Report { build, outcome, at: tx.now },
   })

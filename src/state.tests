@@ -103,6 +103,15 @@ test "deadlines" {
   }
 }
 
+test "a deadline that's set while the clock is behind the last round" {
+  var before = sample_state()
+  before.last_round = now + 1h
+  for (until, expected) in [(now + 1h + week, ""), (now + week, "a deadline follows the policy")] {
+    expect broken_from(before, "active", state => set_seat(edit state, "active", until, "a"))
+      == expected
+  }
+}
+
 test "a deadline that's too far off" {
   (dropped, off_policy) = ("an active tester is never dropped", "a deadline follows the policy")
   for (time_left, new_time_left, expected) in [
