@@ -1,6 +1,9 @@
+import tasks
 import server/saved_state
+import ./coverage { Changes }
+import ./overview
 import ./state { Published }
-import ./traits { Catalog, Traits }
+import ./traits { Catalog, Kind, Name, Traits }
 
 const start = Moment.epoch()
 
@@ -68,4 +71,28 @@ test "a clock that is set back withdraws nothing" {
   var state = state_with(["a", "b"])
   _ = run(edit state, start + 24h * 30)
   expect run(edit state, start) == Round { withdrawn: [], invited: [] }
+}
+
+// Builds are never removed, so whatever reads them mustn't hold them all at once.
+test "the memory that rounds and reports need doesn't grow with the number of builds" {
+  names = List.filled_by(8, number => Name("{number}".pad_start(80, 'x')))
+  kind = each(none, some(Kind.phone), some(Kind.language), some(Kind.network))
+  changes = kind.map(it => Changes.only(traits.of_kind(it, names))) else :everything
+  var state = state_with(["a", "b", "c"])
+  for number in 2..=10_000 {
+    state.builds.insert(number, Published { changes, at: start })
+  }
+
+  state.seats.insert("a", Seat {
+    until: start + 1h,
+    key: "key",
+    last_report: Report { build: 1, outcome: :played, at: start },
+  })
+
+  state.plays.put(state.holder("a").traits, 10_000)
+  tasks.isolated(limits: tasks.Limits { memory: 128 << 10 }, () => {
+    expect choose_invitees(state, start) == ["b"]
+    expect overview.coverage_report(state).tested == 3
+    expect overview.testers(state).live_keys == 1
+  })
 }
