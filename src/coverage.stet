@@ -5,7 +5,6 @@ import ./traits { Catalog, Pair, Trait, Traits }
 pub type BuildNumber = Int where 1 <= it
 
 pub type Changes = everything | only(List<Trait>)
-pub data Build { number: BuildNumber, changes: Changes }
 
 // Someone who has these traits played this build.
 pub data Play { traits: Traits, build: BuildNumber }
@@ -17,62 +16,42 @@ pub spec fn includes(changes: Changes, item: Trait) -> Bool {
   }
 }
 
-// A build qualifies for a trait until a later one changes that trait.
-spec fn qualifies(builds: [Build], played: Int, item: Trait) -> Bool {
-  every build in builds {
-    if includes(build.changes, item) { build.number <= played }
-  }
-}
-
-pub spec fn is_tested(builds: [Build], plays: [Play], pair: Pair) -> Bool {
-  any play in plays {
-    traits.has_both(play.traits, pair)
-      and qualifies(builds, play.build, pair.first)
-      and qualifies(builds, play.build, pair.second)
-  }
-}
-
 // The newest build that changed everything, or 0, and the newest that named each trait.
-type LastChanges { everything: Int, by_trait: Map<Trait, Int> }
+pub type LastChanges { everything: Int, by_trait: Map<Trait, Int> }
 
-fn last_changes(builds: [Build]) -> LastChanges {
-  claim every played: BuildNumber, item: Trait {
-    result.qualifies(played, item) == qualifies(builds, played, item)
-  }
+pub fn LastChanges.new() -> LastChanges {
+  claim every played: BuildNumber, item: Trait { result.qualifies(played, item) }
 
-  var last = LastChanges { everything: 0, by_trait: Map() }
-  for build in builds { last.add(build) }
-
-  last
+  LastChanges { everything: 0, by_trait: Map() }
 }
 
-fn LastChanges.add(edit self, build: Build) {
+pub fn LastChanges.add(edit self, number: BuildNumber, changes: Changes) {
   claim every played: BuildNumber, item: Trait {
     @qualifies(played, item)
-      == ((old self).qualifies(played, item)
-        and (build.number <= played or not includes(build.changes, item)))
+      == ((old self).qualifies(played, item) and (number <= played or not includes(changes, item)))
   }
 
-  match build.changes {
-    :everything => @everything = max(@everything, build.number)
+  match changes {
+    :everything => @everything = max(@everything, number)
     :only(changed) => for done, item in changed {
       invariant every other: Trait {
         @newest_naming(other)
           == if changed[..done].has(other) {
-            max((old self).newest_naming(other), build.number)
+            max((old self).newest_naming(other), number)
           } else {
             (old self).newest_naming(other)
           }
       }
 
-      @by_trait[item] = max(@newest_naming(item), build.number)
+      @by_trait[item] = max(@newest_naming(item), number)
     }
   }
 }
 
 fn LastChanges.newest_naming(self, item: Trait) -> Int { @by_trait.get(item) else 0 }
 
-fn LastChanges.qualifies(self, played: Int, item: Trait) -> Bool {
+// A build qualifies for a trait until a later one changes that trait.
+pub fn LastChanges.qualifies(self, played: Int, item: Trait) -> Bool {
   @everything <= played and @newest_naming(item) <= played
 }
 
@@ -88,13 +67,20 @@ fn LastChanges.pairs_tested_by(self, play: Play) -> List<Pair> {
     .filter(pair => @qualifies(play.build, pair.first) and @qualifies(play.build, pair.second))
 }
 
-pub fn tested_pairs(builds: [Build], plays: [Play]) -> Set<Pair> {
-  claim every pair: Pair { result.has(pair) == is_tested(builds, plays, pair) }
+pub spec fn is_tested(last: LastChanges, plays: [Play], pair: Pair) -> Bool {
+  any play in plays {
+    traits.has_both(play.traits, pair)
+      and last.qualifies(play.build, pair.first)
+      and last.qualifies(play.build, pair.second)
+  }
+}
 
-  last = last_changes(builds)
+pub fn tested_pairs(last: LastChanges, plays: [Play]) -> Set<Pair> {
+  claim every pair: Pair { result.has(pair) == is_tested(last, plays, pair) }
+
   var tested = Set<Pair>()
   for done, play in plays {
-    invariant every pair: Pair { tested.has(pair) == is_tested(builds, plays[..done], pair) }
+    invariant every pair: Pair { tested.has(pair) == is_tested(last, plays[..done], pair) }
 
     tested.extend(last.pairs_tested_by(play))
   }

@@ -1,7 +1,12 @@
 const catalog = Catalog { phones: ["redmi", "galaxy"], languages: ["hi"], networks: ["jio"] }
 
+data Build { number: BuildNumber, changes: Changes }
+
 fn uncovered(builds: [Build], plays: [Play]) -> Text {
-  pairs = uncovered_pairs(catalog, tested_pairs(builds, plays))
+  var last = LastChanges()
+  for build in builds { last.add(build.number, build.changes) }
+
+  pairs = uncovered_pairs(catalog, tested_pairs(last, plays))
   pairs.map(pair => "{pair.first.name}+{pair.second.name}").join(" ")
 }
 

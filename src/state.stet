@@ -5,9 +5,9 @@ import error
 import json { Json }
 import server/saved_state { Tx }
 import server/store
-import ./coverage { Build, BuildNumber, Changes, Play }
+import ./coverage { BuildNumber, Changes, LastChanges, Play }
 import ./hours { Crowd, Hour, Hours, Opponents }
-import ./traits { Catalog, Pair, Traits }
+import ./traits { Catalog, Pair, Trait, Traits }
 
 // How the studio reaches a volunteer, such as an email address or a phone number.
 pub type Contact = Text
@@ -119,12 +119,36 @@ pub fn State.newest_build(self) -> BuildNumber? {
   @builds.all().reversed().limit(1).keys().first()
 }
 
-fn State.all_builds(self) -> List<Build> {
-  claim every build: Build {
-    result.has(build) == (@builds.row(build.number)?.changes == build.changes)
+spec fn State.qualifies(self, played: Int, item: Trait) -> Bool {
+  every number: BuildNumber {
+    if number > played and @builds.row(number) is some(later) {
+      not coverage.includes(later.changes, item)
+    }
+  }
+}
+
+// Builds are never removed, so a copy of them all might not fit in a request's memory.
+fn State.last_changes(self) -> LastChanges {
+  claim every played: BuildNumber, item: Trait {
+    result.qualifies(played, item) == @qualifies(played, item)
   }
 
-  @builds.all().to_list().map(((number, build)) => Build { number, changes: build.changes })
+  var last = LastChanges()
+  for row in @builds.all() {
+    invariant every played: BuildNumber, item: Trait {
+      last.qualifies(played, item) == every number: BuildNumber {
+        if number > played
+            and _rest.rows_left().get(number) is none
+            and @builds.row(number) is some(later) {
+          not coverage.includes(later.changes, item)
+        }
+      }
+    }
+
+    last.add(row.key(), row.value().changes)
+  }
+
+  last
 }
 
 fn State.all_plays(self) -> List<Play> {
@@ -147,33 +171,15 @@ pub spec fn State.is_tested(self, pair: Pair) -> Bool {
   }
 }
 
-// coverage.stet says the same of lists.
-proof fn State.is_tested_as_listed(self, builds: [Build], plays: [Play], pair: Pair) {
-  require every build: Build {
-    builds.has(build) == (@builds.row(build.number)?.changes == build.changes)
-  }
+pub fn State.tested_pairs(self) -> Set<Pair> {
+  claim every pair: Pair { result.has(pair) == @is_tested(pair) }
 
-  require every play: Play { plays.has(play) == (@plays.row(play.traits) == play.build) }
-  claim @is_tested(pair) == coverage.is_tested(builds, plays, pair)
-
+  plays = @all_plays()
   prove every player: Traits {
     if @plays.row(player) is some(build) { plays.has(Play { traits: player, build }) }
   }
 
-  prove every number: BuildNumber {
-    if @builds.row(number) is some(build) { builds.has(Build { number, changes: build.changes }) }
-  }
-}
-
-pub fn State.tested_pairs(self) -> Set<Pair> {
-  claim every pair: Pair { result.has(pair) == @is_tested(pair) }
-
-  (builds, plays) = (@all_builds(), @all_plays())
-  prove every pair: Pair { @is_tested(pair) == coverage.is_tested(builds, plays, pair) } by {
-    @is_tested_as_listed(builds, plays, pair)
-  }
-
-  coverage.tested_pairs(builds, plays)
+  coverage.tested_pairs(@last_changes(), plays)
 }
 
 pub spec fn State.plays_are_of_published_builds(self) -> Bool {
