@@ -1,4 +1,5 @@
 import random
+import tasks
 import ./slow_planner
 import ./traits { Traits }
 
@@ -50,4 +51,17 @@ test "it picks the same people as a new search after every pick" (seed: u64) {
 
   expect choose(holders, people, room, opponents)
     == slow_planner.choose(holders, people, room, opponents)
+}
+
+// With opponents to find for every hour, the planner searches the candidates 240 times.
+test "it's quick when everyone who could be an opponent has the same few gaps" {
+  (language, network) = ("l".repeat(80), "n".repeat(80))
+  people = List.filled_by(100_000, at => {
+    usual: Hours = if at < 300 { [at % 24] } else { List.filled_by(24, hour => Hour(hour)) }
+    person("{min(at, 24)} {language} {network}", usual)
+  })
+
+  picks =
+    tasks.isolated(limits: tasks.Limits { cpu: :total(3s) }, () => choose([], people, 5_000, 10))
+  expect picks.size == 24 * 11
 }
