@@ -65,3 +65,20 @@ test "it's quick when everyone who could be an opponent has the same few gaps" {
     tasks.isolated(limits: tasks.Limits { cpu: :total(3s) }, () => choose([], people, 5_000, 10))
   expect picks.size == 24 * 11
 }
+
+test "its work for each candidate is small, whatever their traits and hours" {
+  (phone_count, hour_count) = (each(1, 100, 2_000), each(1, 4, 12, 24))
+  (language, network) = ("l".repeat(80), "n".repeat(80))
+  people = List.filled_by(5_000, at => {
+    usual: Hours = List.filled_by(if at < 300 { 1 } else { hour_count }, n => Hour((at + n) % 24))
+    person("{at % phone_count} {language} {network}", usual)
+  })
+
+  // Each hour has one holder, who needs ten opponents.
+  holders: List<Hours> = List.filled_by(24, hour => [Hour(hour)])
+  picks = tasks.isolated(
+    limits: tasks.Limits { cpu: :total(150ms) },
+    () => choose(holders, people, 5_000, 10),
+  )
+  expect Crowd.of(picks.map(at => people[at].hours)).at(23) >= 10
+}
