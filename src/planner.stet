@@ -58,8 +58,9 @@ type Draft {
   picks: List<Size>,
   is_picked: List<Bool>,
   filled: Set<Pair>,
+  last_gains: List<Int>,  // each candidate's gain when it was last counted, which can only fall
 }
-  claim @is_picked.size == @candidates.size
+  claim @is_picked.size == @candidates.size and @last_gains.size == @candidates.size
   claim every at in @picks { at < @is_picked.size and @is_picked[at] }
   claim are_different(@picks)
   claim every hour: Hour {
@@ -108,6 +109,7 @@ fn Draft.new(holders: [Hours], candidates: [Candidate], room: Size, opponents: O
     picks: [],
     is_picked,
     filled: Set(),
+    last_gains: candidates.map(candidate => candidate.gaps.size),
   }
 }
 
@@ -155,10 +157,8 @@ fn Draft.fill(edit self, hour: Hour) {
     // Each pick takes one seat and leaves one fewer lacking, so the rest still fit.
     invariant @lacking(hour) <= @room_left()
 
-    @pick_for(
-      hour,
-      @most_useful_at(hour) else panic("best_hour only gives an hour that can be filled"),
-    )
+    at = @most_useful_at(hour) else panic("best_hour only gives an hour that can be filled")
+    @pick_for(hour, at)
   }
 }
 
@@ -174,18 +174,17 @@ fn Draft.pick_for(edit self, hour: Hour, at: Size) {
   @filled.extend(@candidates[at].gaps)
 }
 
-fn Draft.most_useful_at(self, hour: Hour) -> Size? {
+fn Draft.most_useful_at(edit self, hour: Hour) -> Size? {
   claim if result is some(at) {
     at < @candidates.size and not @is_picked[at] and @candidates[at].hours.has(hour)
   }
 
   var best: Size? = none, best_gain = -1
   for at, candidate in @candidates {
-    if @is_picked[at] or candidate.gaps.size <= best_gain or not candidate.hours.has(hour) {
-      continue
-    }
+    if @last_gains[at] <= best_gain or @is_picked[at] or not candidate.hours.has(hour) { continue }
 
     gain = @gain(candidate)
+    @last_gains[at] = gain
     if gain > best_gain {
       best = at
       best_gain = gain
