@@ -15,7 +15,17 @@
   and tells them of invitations, since the service sends no mail.
 - **Should a tester who can't play keep others from their pairs?** Taken as yes. While they keep
   reporting `could_not_play` on a current build, nobody else is invited for those pairs, which stay
-  in the coverage report.
+  in the coverage report. So it is with a tester who always plays a build that was replaced less than
+  72 hours ago. Inviting others could spend every key on a phone that the game doesn't run on.
+- **Should an invitee who adds nothing be found opponents?** Taken as yes. So if such invitees go
+  unanswered at different times, each is replaced for the sake of the others, and that goes on even
+  when every pair is tested. It takes up to three seats for each hour, with two opponents each. The
+  alternative is to find opponents only for those who have a key or an untested pair.
+- **Should a name that returns to the catalog bring its coverage back?** Taken as yes. A build can't
+  name it while it's out, so its old plays count until a build names it or changes everything.
+- **Should the studio be able to recall a build, or take back a leaked key?** Taken as no. After a
+  mistyped build number, every later build needs a higher one still. A new token leaves the key as
+  it is.
 
 ## Rules that must always hold
 1. Live keys and open invitations together never exceed the limit.
@@ -38,7 +48,8 @@
   invitation can't be accepted once its deadline has come.
 - If over 6 hours pass between rounds, as in an outage, every deadline moves by that long.
 - If a wrong clock leaves a deadline over 6 hours further off than the time that its holder was
-  given, the next round starts that time again. A rest isn't corrected.
+  given, the next round starts that time again. A rest isn't corrected, and nor is a seat from a
+  release that didn't save that time, until it's accepted or reported on.
 - While the clock is behind the last round, a new key or a report counts its time from that round.
 - A change of policy doesn't move a deadline that's already set.
 - The limit can't be set below the keys and invitations that are out. Pause invitations first.

@@ -68,9 +68,9 @@ Proved, for every route and for scheduled rounds:
   is live exactly when a tester holds it, so the limit is also on the keys that work.
 - Until a tester's deadline, only their own request can take their key, and only if they leave or
   begin a rest.
-- A new invitation lasts `invitation_hours`. A new key, and each report, sets the deadline
-  at least `silence_days` ahead. Nobody else can move a deadline, except to put it off by the length of an
-  outage, or to start its full time again if a wrong clock has left it too far off.
+- A new invitation lasts `invitation_hours`. A new key, and each report, gives the tester
+  `silence_days`. Nobody else can move a deadline, except to put it off by the length of an outage,
+  or to start its full time again if a wrong clock has left it too far off.
 - A key only comes from accepting one's own open invitation.
 - A play is saved only for the traits of the caller, who has a key, and whose last report says that
   they played that published build. Their traits can't change while they have the key.
@@ -86,8 +86,8 @@ tested, but a build, a profile, a report or a catalog can only reach it as it wa
 - Someone is enrolled, or takes new traits, only if all three are in the catalog. An open invitation
   can always be accepted or declined, and a tester can always report a published build.
 - A round withdraws exactly the keys and invitations whose time is up, not counting a gap of over six
-  hours since the last round. Whatever the clock has done, it leaves nobody over six hours more than
-  the time that they were given.
+  hours since the last round. Whatever the clock has done, nobody then has longer left than the
+  time that they were given, plus six hours.
 - A round invites nobody during a pause or before the first build. Those whom it considers are
   exactly those who have no key or invitation, aren't resting, and have traits in the catalog. Each
   counts for just those of their pairs that are neither tested nor held by an invitee or a tester who
@@ -105,7 +105,9 @@ Proved about privacy (src/privacy.stet):
   timing. Whether someone is invited does depend on the others, and an id hints at how many enrolled
   earlier.
 
-The proofs assume that the store's tables work as documented, and that the data began empty.
+The proofs assume that the store's tables work as documented, that the data began empty, and that a
+request doesn't run out of time or memory. Their deadlines are by the machine's clock. That a seat
+lasts for its real time when that clock jumps by days is only tested (src/clock.tests).
 
 Checked on every change: every new invitation has enough opponents (the count that this uses is
 proved), every key or invitation has a volunteer, and only the studio sets the catalog, the policy
@@ -119,4 +121,6 @@ NOTES.md. The picking is greedy, so another set of people might cover more. Whet
 owns a phone, or really played, is taken on their word.
 
 test/full_size.py runs the built server with 40,000 volunteers and 500 keys, where a round takes about
-0.1 s. At the largest sizes (slow/largest.sh), a round takes 0.4 s, and the server 240 MB.
+0.1 s. At the largest sizes (slow/largest.sh), a round takes under a second, and the server 240 MB.
+Builds are kept for good, and rounds and the coverage report read them all. Each thousand that name
+1,800 phones add about 0.15 s to both, and 140 MB to the server.
