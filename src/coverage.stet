@@ -79,11 +79,7 @@ pub fn tested_pairs(last: LastChanges, plays: [Play]) -> Set<Pair> {
   claim every pair: Pair { result.has(pair) == is_tested(last, plays, pair) }
 
   var tested = Set<Pair>()
-  for done, play in plays {
-    invariant every pair: Pair { tested.has(pair) == is_tested(last, plays[..done], pair) }
-
-    tested.extend(last.pairs_tested_by(play))
-  }
+  for play in plays { tested.extend(last.pairs_tested_by(play)) }
 
   tested
 }

@@ -174,12 +174,7 @@ pub spec fn State.is_tested(self, pair: Pair) -> Bool {
 pub fn State.tested_pairs(self) -> Set<Pair> {
   claim every pair: Pair { result.has(pair) == @is_tested(pair) }
 
-  plays = @all_plays()
-  prove every player: Traits {
-    if @plays.row(player) is some(build) { plays.has(Play { traits: player, build }) }
-  }
-
-  coverage.tested_pairs(@last_changes(), plays)
+  coverage.tested_pairs(@last_changes(), @all_plays())
 }
 
 pub spec fn State.plays_are_of_published_builds(self) -> Bool {
