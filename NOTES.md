@@ -1,18 +1,6 @@
 # Notes
 
 ## Open questions about the spec
-- **Are playing hours one of the paired traits?** Taken as no. The pairs are phone and language,
-  phone and network, and language and network. Hours only decide who can play whom.
-- **What is a qualifying build?** Each build says which traits it changes, or else changes
-  everything. It qualifies for a pair until a later build changes either of the pair's traits.
-- **When is a tester silent?** After 7 days without a report. An invitation is open for 48 hours.
-  The studio can change both.
-- **How many opponents are enough?** Two other people with a key or an invitation, who share one
-  hour of the day with the tester. The studio can change the number.
-- **Should every key be handed out?** Taken as no. Active testers can't be dropped, so a key given
-  to someone who adds nothing would be missing when the next build needs it.
-- **Who signs volunteers up?** The studio, which already has them. It also passes on their tokens
-  and tells them of invitations, since the service sends no mail.
 - **Should a tester who can't play keep others from their pairs?** Taken as yes. While they keep
   reporting `could_not_play` on a current build, nobody else is invited for those pairs, which stay
   in the coverage report. So it is with a tester who always plays a build that was replaced less than
@@ -21,11 +9,6 @@
   unanswered at different times, each is replaced for the sake of the others, and that goes on even
   when every pair is tested. It takes up to three seats for each hour, with two opponents each. The
   alternative is to find opponents only for those who have a key or an untested pair.
-- **Should a name that returns to the catalog bring its coverage back?** Taken as yes. A build can't
-  name it while it's out, so its old plays count until a build names it or changes everything.
-- **Should the studio be able to recall a build, or take back a leaked key?** Taken as no. After a
-  mistyped build number, every later build needs a higher one still. A new token leaves the key as
-  it is.
 
 ## Rules that must always hold
 1. Live keys and open invitations together never exceed the limit.
@@ -36,6 +19,14 @@
 6. No volunteer can see or change another's details or key.
 
 ## Other rules
+- The pairs are phone and language, phone and network, and language and network. Hours only decide
+  who can play whom.
+- A build qualifies for a pair until a later build changes either of the pair's traits.
+- A tester is silent after `silence_days` without a report.
+- Someone has enough opponents if `opponents` other people with a key or an invitation all share one
+  hour of the day with them.
+- Keys that would add nothing stay free. Active testers can't be dropped, so such a key would be
+  missing when the next build needs it.
 - Nobody is invited for a pair that a tester or an invitee already has. The exception is a tester
   whose last report was of a build that had been replaced for 72 hours. They keep their key.
 - Of equally useful volunteers, the one who enrolled first is invited. Anyone who has ever let a key
@@ -59,3 +50,4 @@
 - A contact can be enrolled once, ignoring ASCII case. The catalog's names have to match exactly.
 - What a volunteer tested still counts after they leave.
 - Build numbers only go up, and a published build can't be changed or recalled.
+- The studio can't take back a key, even one that has leaked. A new token leaves the key as it is.

@@ -7,6 +7,10 @@ The studio lists the traits that it cares about, enrolls its volunteers and publ
 five minutes, a *round* withdraws silent testers' keys and unanswered invitations. It finds opponents
 for anyone who has lost theirs, and then invites whoever adds the most untested pairs, along with
 the opponents whom they need. Nobody is invited before the first build, so enroll people first.
+The service sends no mail, so the studio passes on volunteers' tokens and tells them of invitations.
+
+A name that returns to the catalog brings its coverage back, and builds can't name it while it's
+out. So if it changed meanwhile, name it in the `changes` of the next build after it returns.
 
 ## Running it
 
