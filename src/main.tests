@@ -7,7 +7,8 @@ import server/scenarios {
   Reply, TestClient, anonymous, as_user, day, kill, move_clock, start, wait,
 }
 import server/two_worlds
-import ./overview { CoverageReport }
+import ./overview { CoverageReport, Testers }
+import ./rounds { Round }
 
 const studio_token = "the-token-of-the-studio"
 
@@ -55,6 +56,15 @@ fn seated() -> Text {
   reply = studio().get("/testers")
   List
     .filled_by(reply.int_at("testers.size"), at => reply.text_at("testers.{at}.contact"))
+    .join(" ")
+}
+
+// Runs a round, and returns the contacts of those whom it invited.
+fn invited_by_round() -> Text {
+  round = json.decode<Round>(studio().post("/rounds", "").body)
+  json.decode<Testers>(studio().get("/testers").body).testers
+    .filter(tester => round.invited.has(tester.id))
+    .map(tester => tester.contact)
     .join(" ")
 }
 
@@ -430,6 +440,62 @@ test "with a build every day, a tester who never updates still falls behind" wit
     }
 
     expect seated() == "asha bala chitra"
+  })
+}
+
+// Asha and Bala have keys, and Bala has played build 1. Eight seats are free, and Chitra and Dev,
+// who have Asha's traits, wait.
+fn start_two_testers() -> (TestClient, TestClient, TestClient) {
+  (asha, bala, chitra) = invite_two()
+  _ = enroll("dev", "redmi hi jio")
+  set_policy(`{"key_limit":10}`)
+  expect invited_by_round() == ""
+  _ = (accept(asha), accept(bala))
+  expect report(bala, 1) == 204
+  (asha, bala, chitra)
+}
+
+// Publishes this build. An hour later, the tester reports playing the one before it.
+fn play_one_behind(tester: TestClient, newest: Int) {
+  publish(json.object().put("number", newest).finish())
+  wait(1h)
+  expect seated() == "asha bala"
+  expect report(tester, newest - 1) == 204
+}
+
+test "another is invited for the pairs of a tester who is always one build behind" with scenarios {
+  with_server(() => {
+    (asha, _, _) = start_two_testers()
+    key = accept(asha)
+    restarts = each(false, true)
+    for newest in 2..=4 {
+      play_one_behind(asha, newest)
+      wait(1h)
+      if restarts and newest == 4 {
+        kill()
+        start([])
+      }
+
+      wait(22h)
+    }
+
+    play_one_behind(asha, 5)
+    expect invited_by_round() == "chitra" and is_live(key)
+  })
+}
+
+test "a tester who reports the newest build has 72 hours again" with scenarios {
+  with_server(() => {
+    (asha, _, _) = start_two_testers()
+    for newest in 2..=4 {
+      play_one_behind(asha, newest)
+      if newest == 4 { expect report(asha, 4) == 204 }
+      wait(23h)
+    }
+
+    play_one_behind(asha, 5)
+    run_round()
+    expect seated() == "asha bala"
   })
 }
 
