@@ -9,7 +9,7 @@ import ./model { Model, Person, Release }
 import ./overview
 import ./rounds { Round }
 import ./seats
-import ./state { Policy, State, Volunteer, studio_role, volunteer_role }
+import ./state { Outcome, Policy, State, Volunteer, studio_role, volunteer_role }
 import ./traits { Catalog, Kind, Name, Trait, Traits }
 import ./volunteers
 
@@ -161,32 +161,35 @@ fn History.enroll(edit self) {
   }
 }
 
+fn History.position_of(self, id: Str) -> Size {
+  @model.people.find_where(it => it.id == id) else panic("only those who are enrolled are picked")
+}
+
+fn History.accept(edit self, id: Str) {
+  key = "key {@keys.size}"
+  @keys.push(key)
+  expect @change(id, (state, tx) => seats.accept(edit state, tx, key))
+    == @model.accept(@position_of(id), key, @now)
+}
+
+fn History.report(edit self, id: Str, build: Int, has_played: Bool) {
+  outcome: Outcome = if has_played { :played } else { :could_not_play }
+  expect @change(id, (state, tx) => seats.report(edit state, tx, build, outcome))
+    == @model.report(@position_of(id), build, has_played, @now)
+}
+
 // It's mostly those who have a seat who do anything.
 fn History.act_as_volunteer(edit self) {
   callers = @model.people + @model.holders().flat_map(it => List.filled(6, it))
   if callers.is_empty() { return }
   Person { id, traits, .. } = @pick(callers)
-  at = @model.people.find_where(it => it.id == id) else panic("they were just picked")
+  at = @position_of(id)
   match @rng.below(20) {
-    0..=6 => {
-      key = "key {@keys.size}"
-      @keys.push(key)
-      expect @change(id, (state, tx) => seats.accept(edit state, tx, key))
-        == @model.accept(at, key, @now)
-    }
+    0..=6 => @accept(id)
     7..=15 => {
       numbers = @model.releases.map(it => it.number)
       build = @pick(numbers + numbers.last_items(1) + [99])
-      has_played = @rng.below(3) == 0
-      expect @change(
-        id,
-        (state, tx) => seats.report(
-          edit state,
-          tx,
-          build,
-          if has_played { :played } else { :could_not_play },
-        ),
-      ) == @model.report(at, build, has_played, @now)
+      @report(id, build, @rng.below(3) == 0)
     }
     16..=17 => {
       (new_traits, hours) = (@pick([traits, @draw_traits()]), @draw_hours())
@@ -219,6 +222,31 @@ test "requests and rounds follow the rules through a drawn history" (seed: u64) 
       else => history.act_as_volunteer()
     }
 
+    history.compare()
+  }
+}
+
+// Above, seats are scarce and few testers report often. Here it's their reports that decide who is
+// invited.
+test "rounds follow the rules while testers struggle to keep up with the builds" (seed: u64) {
+  var history = History { rng: random.new(seed) }
+  history.set_catalog()
+  for _ in 0..20 { history.enroll() }
+
+  for _ in 0..12 {
+    history.publish()
+    history.wait_until(history.now + history.pick([1h, 24h, 36h]))
+    if history.rng.below(4) == 0 { history.pass_time() }
+    recent = history.model.releases.last_items(3).map(it => it.number)
+    if recent.is_empty() { continue }
+
+    for holder in history.model.holders() {
+      if history.rng.below(4) == 0 { continue }
+      history.accept(holder.id)
+      history.report(holder.id, history.pick(recent), history.rng.below(4) == 0)
+    }
+
+    history.run_round()
     history.compare()
   }
 }

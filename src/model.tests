@@ -12,10 +12,12 @@ pub data Person {
   deadline: Moment? = none,  // They have one while they have a key or an invitation.
   time_given: Duration = 0s,
   key: Text? = none,
-  is_behind: Bool = false,
+  reports: List<Reported> = [],  // all that were made with this key
   gave_up_at: Moment? = none,
   has_lapsed: Bool = false,
 }
+
+pub data Reported { build: Int, was_newest: Bool, at: Moment }
 
 // Without `changes`, it changes everything.
 pub data Release { number: Int, at: Moment, changes: List<Trait>? }
@@ -53,7 +55,7 @@ fn Person.give_time(edit self, time: Duration, now: Moment) {
 fn Person.lose_seat(edit self) {
   @deadline = none
   @key = none
-  @is_behind = false
+  @reports = []
 }
 
 fn Release.makes_stale(self, pair: Pair) -> Bool {
@@ -64,6 +66,15 @@ fn Release.makes_stale(self, pair: Pair) -> Bool {
 fn Model.renew(edit self, at: Size, now: Moment) {
   start = if @last_round is some(last) and last > now { last } else { now }
   @people[at].give_time(24h * @policy.silence_days, start)
+}
+
+fn Model.is_behind(self, person: Person) -> Bool {
+  last = person.reports.last() else return false
+  caught_up = person.reports.find_last_where(it => it.was_newest) else -1
+  person.reports[caught_up + 1..].any(report => {
+    @releases.first_where(it => it.number > report.build) is some(replacement)
+      and last.at - replacement.at >= 72h
+  })
 }
 
 fn Model.lists(self, traits: Traits) -> Bool { each_trait(traits).all(item => @catalog.has(item)) }
@@ -112,7 +123,7 @@ pub fn Model.report(edit self, at: Size, build: Int, has_played: Bool, now: Mome
   if @people[at].key is none or not @releases.any(it => it.number == build) { return false }
   later = @releases.filter(it => it.number > build)
   @renew(at, now)
-  @people[at].is_behind = later.first() is some(replacement) and now - replacement.at >= 72h
+  @people[at].reports.push(Reported { build, was_newest: later.is_empty(), at: now })
   for pair in @people[at].pairs() {
     if has_played and not later.any(it => it.makes_stale(pair)) { @tested.push_unique(pair) }
   }
@@ -164,7 +175,7 @@ pub fn Model.round(edit self, now: Moment) -> (List<Text>, List<Text>) {
 fn Model.invitees(self, now: Moment) -> List<Text> {
   if @policy.is_paused or @releases.is_empty() { return [] }
   holders = @holders()
-  taken_care_of = @tested + holders.filter(it => not it.is_behind).flat_map(it => it.pairs())
+  taken_care_of = @tested + holders.filter(it => not @is_behind(it)).flat_map(it => it.pairs())
   waiting = @people
     .filter(it => it.deadline is none and @lists(it.traits))
     .filter(it => not (it.gave_up_at is some(then) and now - then < 24h * 14))
