@@ -3,8 +3,8 @@
 ## Open questions about the spec
 - **Should a tester who can't play keep others from their pairs?** Taken as yes. While they keep
   reporting `could_not_play` on a current build, nobody else is invited for those pairs, which stay
-  in the coverage report. So it is with a tester who always plays a build that was replaced less than
-  72 hours ago. Inviting others could spend every key on a phone that the game doesn't run on.
+  in the coverage report. Inviting others could spend every key on a phone that the game doesn't
+  run on.
 - **Should an invitee who adds nothing be found opponents?** Taken as yes. So if such invitees go
   unanswered at different times, each is replaced for the sake of the others, and that goes on even
   when every pair is tested. It takes up to three seats for each hour, with two opponents each. The
@@ -28,7 +28,11 @@
 - Keys that would add nothing stay free. Active testers can't be dropped, so such a key would be
   missing when the next build needs it.
 - Nobody is invited for a pair that a tester or an invitee already has. The exception is a tester
-  whose last report was of a build that had been replaced for 72 hours. They keep their key.
+  who is behind. They keep their key.
+- Take the reports made with a tester's present key after they last reported the build that was then
+  newest, or all of them if they never did. The tester is *behind* if the last of those came 72 hours
+  or more after any build in them was replaced, whatever their outcomes. A key from a release that
+  didn't keep track of this starts from its last report.
 - Of equally useful volunteers, the one who enrolled first is invited. Anyone who has ever let a key
   or an invitation go unused comes after the others.
 - Someone who declines, gives back a key, or lets either go unused isn't invited for 14 days.

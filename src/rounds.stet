@@ -3,13 +3,12 @@
 import json { Json }
 import server/saved_state { ChangeTime }
 import ./planner { Candidate }
-import ./coverage { BuildNumber }
 import ./seats
-import ./state { Report, Seat, State, Volunteer }
+import ./standing
+import ./state { Seat, State, Volunteer }
 import ./traits { Pair }
 
 pub const round_interval = 5m
-const time_to_update = 72h
 
 // A longer gap between rounds means that the service was down, or couldn't save.
 const outage_time = 6h
@@ -212,7 +211,7 @@ fn pairs_taken_care_of(state: State) -> Set<Pair> {
         })
     }
 
-    if row.value().last_report is some(report) and is_behind(state, report) { continue }
+    if standing.is_behind(state, row.value()) { continue }
     pairs.extend(state.holder(row.key()).traits.pairs())
   }
 
@@ -227,26 +226,5 @@ spec fn is_expected_to_test(state: State, id: Text, pair: Pair) -> Bool {
   state.seats.row(id) is some(seat)
     and state.volunteers.row(id) is some(holder)
     and traits.has_both(holder.traits, pair)
-    and not (seat.last_report is some(report) and was_long_replaced(state, report))
-}
-
-// When the report was made, the build that came next after the reported one had been out for 72
-// hours.
-spec fn was_long_replaced(state: State, report: Report) -> Bool {
-  any next: BuildNumber {
-    next > report.build
-      and state.builds.row(next) is some(build)
-      and report.at >= build.at + 72h
-      and every other: BuildNumber {
-        if report.build < other < next { state.builds.row(other) is none }
-      }
-  }
-}
-
-// A tester who never updates keeps their key, so they mustn't keep others from their pairs.
-fn is_behind(state: State, report: Report) -> Bool {
-  claim result == was_long_replaced(state, report)
-
-  next = state.builds.all().after(report.build).limit(1).keys().first() else return false
-  state.builds.get(next) is some(build) and report.at >= build.at + time_to_update
+    and not standing.last_report_was_overdue(state, seat)
 }

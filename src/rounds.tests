@@ -2,7 +2,7 @@ import tasks
 import server/saved_state
 import ./coverage { Changes }
 import ./overview
-import ./state { Published }
+import ./state { Published, Report }
 import ./traits { Catalog, Kind, Name, Traits }
 
 const start = Moment.epoch()

@@ -2,6 +2,7 @@
 import error
 import server/saved_state { Tx }
 import ./coverage { BuildNumber }
+import ./standing
 import ./state { Outcome, Policy, Report, Seat, State }
 
 // Without a rest, the next round would invite the same person again.
@@ -57,6 +58,20 @@ pub fn report(edit state: State, tx: Tx, build: BuildNumber, outcome: Outcome) {
       and newest >= build
   }
 
+  // Reporting the newest build clears every earlier one. Reporting any other adds to them, so it
+  // never buys the tester more time.
+  claim if succeeds
+      and (old state).seats.row(tx.user_id) is some(was)
+      and state.seats.row(tx.user_id) is some(renewed) {
+    every time: Moment {
+      standing.is_overdue(state, renewed, time)
+        == (not standing.is_newest(old state, build)
+          and (standing.is_overdue(old state, was, time) or any start: Moment {
+            standing.was_replaced_at(old state, build, start) and time >= start + 72h
+          }))
+    }
+  }
+
   seat = state.seats.get(tx.user_id) else fail no_key()
   if seat.key is none { fail no_key() }
   if not state.builds.has(build) {
@@ -69,6 +84,7 @@ pub fn report(edit state: State, tx: Tx, build: BuildNumber, outcome: Outcome) {
     until: term_start(state, tx.now) + term,
     term,
     last_report: Report { build, outcome, at: tx.now },
+    lag: standing.lag_after(state, seat, build),
   })
 
   traits = state.holder(tx.user_id).traits

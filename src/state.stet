@@ -41,6 +41,11 @@ pub data Report is Json { build: BuildNumber, outcome: Outcome, at: Moment }
 
 pub type Term = Duration where it > 0s
 
+// Whether a tester has reported replaced builds since they last reported the newest. If so, it has
+// the earliest time that one of those was replaced. It's unrecorded before their first report, and
+// in a seat that was saved without it, where the last report stands for them all.
+pub type Lag = unrecorded | caught_up | since(Moment)
+
 // One place under the limit. Without a key, it's an invitation that's open until that time. With
 // one, its tester is active until then.
 pub data Seat {
@@ -49,6 +54,7 @@ pub data Seat {
   last_report: Report? = none,
   // The time that they were last given. A seat that was saved without it has the longest allowed.
   term: Term = 24h * 365,
+  lag: Lag = :unrecorded,
 }
 
 pub type Status = waiting | invited | testing | resting

@@ -1,0 +1,73 @@
+// What a tester's reports say about whether they'll cover their pairs.
+import ./coverage { BuildNumber }
+import ./state { Lag, Seat, State }
+
+const time_to_update = 72h
+
+// The build that came next after this one was published at that time.
+pub spec fn was_replaced_at(state: State, build: BuildNumber, at: Moment) -> Bool {
+  any next: BuildNumber {
+    next > build and state.builds.row(next)?.at == at and every other: BuildNumber {
+      if build < other < next { state.builds.row(other) is none }
+    }
+  }
+}
+
+fn replaced_at(state: State, build: BuildNumber) -> Moment? {
+  claim every at: Moment { (result == at) == was_replaced_at(state, build, at) }
+  claim (result is none) == is_newest(state, build)
+
+  next = try state.builds.all().after(build).limit(1).keys().first()
+  state.builds.get(next)?.at
+}
+
+pub spec fn is_newest(state: State, build: BuildNumber) -> Bool {
+  every later: BuildNumber {
+    if later > build { state.builds.row(later) is none }
+  }
+}
+
+// By `now`, 72 hours have passed since one of the builds in this seat's lag was replaced.
+pub spec fn is_overdue(state: State, seat: Seat, now: Moment) -> Bool {
+  match seat.lag {
+    :caught_up => false
+    :since(start) => now >= start + 72h
+    :unrecorded => seat.last_report is some(report) and any start: Moment {
+      was_replaced_at(state, report.build, start) and start <= report.at and now >= start + 72h
+    }
+  }
+}
+
+fn lag_start(state: State, seat: Seat) -> Moment? {
+  claim every now: Moment {
+    is_overdue(state, seat, now) == (result is some(start) and now >= start + 72h)
+  }
+
+  match seat.lag {
+    :caught_up => none
+    :since(start) => start
+    :unrecorded => {
+      report = try seat.last_report
+      start = try replaced_at(state, report.build)
+      if start <= report.at { start } else { none }
+    }
+  }
+}
+
+// This seat's lag once its tester has reported that build.
+pub fn lag_after(state: State, seat: Seat, build: BuildNumber) -> Lag {
+  replaced = replaced_at(state, build) else return :caught_up
+  :since(min(replaced, lag_start(state, seat) else replaced))
+}
+
+pub spec fn last_report_was_overdue(state: State, seat: Seat) -> Bool {
+  seat.last_report is some(report) and is_overdue(state, seat, report.at)
+}
+
+// A tester who doesn't catch up keeps their key, so they mustn't keep others from their pairs.
+pub fn is_behind(state: State, seat: Seat) -> Bool {
+  claim result == last_report_was_overdue(state, seat)
+
+  report = seat.last_report else return false
+  lag_start(state, seat) is some(start) and report.at >= start + time_to_update
+}

@@ -1,0 +1,73 @@
+import server/saved_state
+import ./seats
+import ./state { Published, Report, Volunteer }
+import ./traits { Traits }
+
+const start = Moment.epoch()
+
+// Builds 1, 2 and so on were published at these times. Asha has a key, with no lag recorded.
+fn state_with(published: [Duration], last_report: Report? = none) -> State {
+  var state = State {}
+  for time in published { publish(edit state, time) }
+
+  traits = Traits { phone: "redmi", language: "hi", network: "jio" }
+  state.volunteers.insert("asha", Volunteer {
+    contact: "asha",
+    token_hash: "",
+    traits,
+    hours: [20],
+  })
+
+  state.seats.insert("asha", Seat { until: start, key: "key", last_report })
+  state
+}
+
+fn publish(edit state: State, time: Duration) {
+  state.builds.insert(state.builds.size() + 1, Published { changes: :everything, at: start + time })
+}
+
+fn asha_is_behind(state: State) -> Bool {
+  is_behind(state, state.seats.get("asha") else panic("she keeps her key"))
+}
+
+fn is_behind_after(edit state: State, build: BuildNumber, time: Duration) -> Bool {
+  seats.report(edit state, saved_state.fake_tx("asha", start + time), build, :played)
+  asha_is_behind(state)
+}
+
+fn played(build: BuildNumber, time: Duration) -> Report {
+  Report { build, outcome: :played, at: start + time }
+}
+
+test "the 72 hours count from the earliest replacement, until the newest build is reported" {
+  var state = state_with([0h, 1h, 25h, 49h])
+  expect not is_behind_after(edit state, 2, 50h)
+  expect not is_behind_after(edit state, 1, 51h)
+  expect not is_behind_after(edit state, 3, 73h - 1ms)
+  expect is_behind_after(edit state, 3, 73h)
+  expect not is_behind_after(edit state, 4, 73h)
+  expect not is_behind_after(edit state, 3, 74h)
+}
+
+test "a key from an earlier release starts from its last report" {
+  expect asha_is_behind(state_with([0h, 1h], played(1, 73h)))
+
+  var lagging = state_with([0h, 1h, 70h], played(1, 2h))
+  expect not asha_is_behind(lagging)
+  expect not is_behind_after(edit lagging, 2, 73h - 1ms)
+  expect is_behind_after(edit lagging, 2, 73h)
+
+  // Build 1 was the newest when it was reported.
+  var caught_up = state_with([0h, 1h, 70h], played(1, 30m))
+  expect not is_behind_after(edit caught_up, 2, 73h)
+}
+
+test "a report of the newest build isn't held against a tester when the clock is set back" {
+  var state = state_with([100h])
+  expect not is_behind_after(edit state, 1, 101h)
+  publish(edit state, 0h)
+  expect not asha_is_behind(state)
+
+  publish(edit state, 102h)
+  expect not is_behind_after(edit state, 3, 103h)
+}
