@@ -499,6 +499,50 @@ test "a tester who reports the newest build has 72 hours again" with scenarios {
   })
 }
 
+// Asha can't play build 1, and nor can Chitra, who is invited for a second opinion. Returns Asha.
+fn fail_twice() -> TestClient {
+  (asha, _, chitra) = start_two_testers()
+  key = accept(asha)
+  expect report(asha, 1, "could_not_play") == 204
+  expect invited_by_round() == "chitra"
+  expect invited_by_round() == "" and is_live(key)
+
+  _ = accept(chitra)
+  expect report(chitra, 1, "could_not_play") == 204
+  asha
+}
+
+test "one tester who can't play gets a second opinion, and two get no third" with scenarios {
+  with_server(() => {
+    _ = fail_twice()
+    expect invited_by_round() == "" and seated() == "asha bala chitra"
+  })
+}
+
+test "a pair that failed twice on one phone is tried once on another" with scenarios {
+  with_server(() => {
+    _ = fail_twice()
+    _ = (enroll("esha", "galaxy hi wifi"), enroll("farah", "galaxy ta jio"))
+    expect invited_by_round() == "esha farah"
+
+    (gita, _) = (enroll("gita", "galaxy hi jio"), enroll("hari", "galaxy hi jio"))
+    expect invited_by_round() == "gita"
+    _ = accept(gita)
+    expect report(gita, 1, "could_not_play") == 204
+    expect invited_by_round() == ""
+  })
+}
+
+test "a tester who is behind no longer counts as failing" with scenarios {
+  with_server(() => {
+    asha = fail_twice()
+    publish(`{"number":2}`)
+    wait(72h)
+    expect report(asha, 1, "could_not_play") == 204
+    expect invited_by_round() == "dev"
+  })
+}
+
 test "an unanswered invitation goes to someone else after 48 hours" with scenarios {
   with_server(() => {
     (asha, bala, _) = invite_two()
