@@ -17,7 +17,7 @@ pub data Person {
   has_lapsed: Bool = false,
 }
 
-pub data Reported { build: Int, was_newest: Bool, at: Moment }
+pub data Reported { build: Int, was_newest: Bool, has_played: Bool, at: Moment }
 
 // Without `changes`, it changes everything.
 pub data Release { number: Int, at: Moment, changes: List<Trait>? }
@@ -47,6 +47,10 @@ fn pairs_among(items: [Trait]) -> List<Pair> {
 
 fn Person.pairs(self) -> List<Pair> { pairs_among(each_trait(@traits)) }
 
+fn Person.third_trait(self, pair: Pair) -> Trait {
+  each_trait(@traits).filter(item => item != pair.first and item != pair.second)[0]
+}
+
 fn Person.give_time(edit self, time: Duration, now: Moment) {
   @deadline = now + time
   @time_given = time
@@ -75,6 +79,20 @@ fn Model.is_behind(self, person: Person) -> Bool {
     @releases.first_where(it => it.number > report.build) is some(replacement)
       and last.at - replacement.at >= 72h
   })
+}
+
+fn Model.is_failing(self, person: Person) -> Bool {
+  person.reports.last()?.has_played == false and not @is_behind(person)
+}
+
+fn Model.failing_with(self, pair: Pair) -> List<Person> {
+  @people.filter(it => @is_failing(it) and it.pairs().has(pair))
+}
+
+fn Model.is_worth_trying(self, pair: Pair, candidate: Person) -> Bool {
+  thirds = @failing_with(pair).map(it => it.third_trait(pair))
+  thirds.size < 2
+    or (thirds.all(it => it == thirds[0]) and candidate.third_trait(pair) != thirds[0])
 }
 
 fn Model.lists(self, traits: Traits) -> Bool { each_trait(traits).all(item => @catalog.has(item)) }
@@ -123,7 +141,7 @@ pub fn Model.report(edit self, at: Size, build: Int, has_played: Bool, now: Mome
   if @people[at].key is none or not @releases.any(it => it.number == build) { return false }
   later = @releases.filter(it => it.number > build)
   @renew(at, now)
-  @people[at].reports.push(Reported { build, was_newest: later.is_empty(), at: now })
+  @people[at].reports.push(Reported { build, was_newest: later.is_empty(), has_played, at: now })
   for pair in @people[at].pairs() {
     if has_played and not later.any(it => it.makes_stale(pair)) { @tested.push_unique(pair) }
   }
@@ -175,14 +193,15 @@ pub fn Model.round(edit self, now: Moment) -> (List<Text>, List<Text>) {
 fn Model.invitees(self, now: Moment) -> List<Text> {
   if @policy.is_paused or @releases.is_empty() { return [] }
   holders = @holders()
-  taken_care_of = @tested + holders.filter(it => not @is_behind(it)).flat_map(it => it.pairs())
+  taken_care_of = @tested
+    + holders.filter(it => not @is_behind(it) and not @is_failing(it)).flat_map(it => it.pairs())
   waiting = @people
     .filter(it => it.deadline is none and @lists(it.traits))
     .filter(it => not (it.gave_up_at is some(then) and now - then < 24h * 14))
     .sorted_by(it => it.has_lapsed)
   candidates = waiting.map(it => Candidate {
     hours: it.hours,
-    gaps: it.pairs().filter(pair => not taken_care_of.has(pair)),
+    gaps: it.pairs().filter(pair => not taken_care_of.has(pair) and @is_worth_trying(pair, it)),
   })
 
   room = @policy.key_limit - holders.size

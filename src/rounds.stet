@@ -152,6 +152,21 @@ spec fn describes(state: State, id: Text, candidate: Candidate) -> Bool {
     }
 }
 
+spec fn has_pair(state: State, id: Text, pair: Pair) -> Bool {
+  state.volunteers.row(id) is some(volunteer) and traits.has_both(volunteer.traits, pair)
+}
+
+// The pair is untested, and nobody with a seat has it but this tester, who can't play or is behind.
+spec fn is_stuck_with(state: State, tester: Text, pair: Pair) -> Bool {
+  not state.is_tested(pair)
+    and state.seats.row(tester) is some(seat)
+    and (seat.last_report?.outcome == :could_not_play
+      or standing.last_report_was_overdue(state, seat))
+    and every id: Text {
+      if state.seats.row(id) is not none and has_pair(state, id, pair) { id == tester }
+    }
+}
+
 // Which of the two passes of `find_candidates` finds this volunteer.
 spec fn pass_of(state: State, id: Text) -> Int {
   if state.volunteers.row(id)?.has_lapsed == true { 1 } else { 0 }
@@ -163,6 +178,15 @@ fn find_candidates(state: State, now: Moment) -> (List<Text>, List<Candidate>) {
   claim every id: Text { result.0.has(id) == may_be_invited(state, id, now) }
   claim result.0.size == result.1.size
   claim every at in 0..result.0.size { describes(state, result.0[at], result.1[at]) }
+
+  // One tester who can't play, or is behind, never keeps others from a pair.
+  claim every at in 0..result.0.size {
+    every pair: Pair, tester: Text {
+      if has_pair(state, result.0[at], pair) and is_stuck_with(state, tester, pair) {
+        result.1[at].gaps.has(pair)
+      }
+    }
+  }
 
   listed = state.catalog().listed()
   taken_care_of = pairs_taken_care_of(state)
