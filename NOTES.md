@@ -1,10 +1,6 @@
 # Notes
 
 ## Open questions about the spec
-- **Should a tester who can't play keep others from their pairs?** Taken as yes. While they keep
-  reporting `could_not_play` on a current build, nobody else is invited for those pairs, which stay
-  in the coverage report. Inviting others could spend every key on a phone that the game doesn't
-  run on.
 - **Should an invitee who adds nothing be found opponents?** Taken as yes. So if such invitees go
   unanswered at different times, each is replaced for the sake of the others, and that goes on even
   when every pair is tested. It takes up to three seats for each hour, with two opponents each. The
@@ -12,11 +8,14 @@
 
 ## Rules that must always hold
 1. Live keys and open invitations together never exceed the limit.
-2. An active tester never loses their key, unless they give it up themselves.
+2. An active tester never loses their key, even if they're failing or behind, unless they give it up
+   themselves.
 3. A pair counts as tested only after a tester who has both traits plays a qualifying build.
 4. Every uncovered pair is reported, even one that no volunteer has.
 5. Nobody is invited without possible opponents.
 6. No volunteer can see or change another's details or key.
+7. One tester who can't play, or is behind, never keeps others from being invited for a pair.
+8. Nobody is invited for the sake of a pair that two failing testers with different third traits have.
 
 ## Other rules
 - The pairs are phone and language, phone and network, and language and network. Hours only decide
@@ -27,12 +26,17 @@
   hour of the day with them.
 - Keys that would add nothing stay free. Active testers can't be dropped, so such a key would be
   missing when the next build needs it.
-- Nobody is invited for a pair that a tester or an invitee already has. The exception is a tester
-  who is behind. They keep their key.
+- A pair counts for no candidate if it's tested, or held by an invitee or by a tester who is neither
+  failing nor behind. An invitee holds all three of their pairs, from the moment they're picked.
+- Once two or more failing testers have a pair, it counts for no candidate. But if they all have the
+  same third trait, it still counts for a candidate whose third trait differs.
+- A tester is *failing* if their last report is `could_not_play` and they aren't behind. A new build
+  doesn't end that, and losing the key does.
 - Take the reports made with a tester's present key after they last reported the build that was then
   newest, or all of them if they never did. The tester is *behind* if the last of those came 72 hours
   or more after any build in them was replaced, whatever their outcomes. A key from a release that
   didn't keep track of this starts from its last report.
+- Failing and behind testers keep their keys and deadlines, and count as opponents.
 - Of equally useful volunteers, the one who enrolled first is invited. Anyone who has ever let a key
   or an invitation go unused comes after the others.
 - Someone who declines, gives back a key, or lets either go unused isn't invited for 14 days.

@@ -200,6 +200,7 @@ fn Model.invitees(self, now: Moment) -> List<Text> {
     .filter(it => not (it.gave_up_at is some(then) and now - then < 24h * 14))
     .sorted_by(it => it.has_lapsed)
   candidates = waiting.map(it => Candidate {
+    traits: it.traits,
     hours: it.hours,
     gaps: it.pairs().filter(pair => not taken_care_of.has(pair) and @is_worth_trying(pair, it)),
   })

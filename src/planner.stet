@@ -1,9 +1,9 @@
 // Choosing whom to invite.
 import ./hours { Crowd, Hour, Hours, Opponents }
-import ./traits { Pair }
+import ./traits { Pair, Traits }
 
-// `gaps` are this person's pairs that still need a tester.
-pub data Candidate { hours: Hours, gaps: List<Pair> }
+// `gaps` are the pairs that this person is worth inviting for.
+pub data Candidate { traits: Traits, hours: Hours, gaps: List<Pair> }
 
 // Returns the positions of the candidates to invite. `holders` are the hours of those who already
 // have a key or an invitation, and `room` is how many more there may be.
@@ -171,7 +171,9 @@ fn Draft.pick_for(edit self, hour: Hour, at: Size) {
   @picks.push(at)
   @is_picked[at] = true
   @seated.add(@candidates[at].hours)
-  @filled.extend(@candidates[at].gaps)
+
+  // An invitee holds all of their pairs, even one that was only a gap for other people.
+  @filled.extend(@candidates[at].traits.pairs())
 }
 
 fn Draft.most_useful_at(edit self, hour: Hour) -> Size? {

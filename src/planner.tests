@@ -1,14 +1,14 @@
 import random
 import tasks
 import ./slow_planner
-import ./traits { Traits }
 
 fn person(described: Str, usual: Hours = [20]) -> Candidate {
   [phone, language, network] = described.words().list() else panic("three traits are needed")
-  Candidate { hours: usual, gaps: Traits { phone, language, network }.pairs() }
+  traits = Traits { phone, language, network }
+  Candidate { traits, hours: usual, gaps: traits.pairs() }
 }
 
-fn no_use(usual: Hours) -> Candidate { Candidate { hours: usual, gaps: [] } }
+fn no_use(usual: Hours) -> Candidate { Candidate { ..person("z bn airtel", usual), gaps: [] } }
 
 const evening: List<Hours> = [[20], [20], [20]]
 
@@ -33,6 +33,15 @@ test "nobody is invited as an opponent if another of the hours already has enoug
 test "a holder who has lost an opponent gets one before any gap is filled" {
   holders = evening + [[3], [3]]
   expect choose(holders, [person("a hi jio"), no_use([3])], 1, 2) == [1]
+}
+
+test "nobody is picked for a pair that an earlier pick holds, though it wasn't their gap" {
+  (first, second) = (person("a hi jio"), person("b hi jio"))
+  people = [
+    Candidate { ..first, gaps: first.gaps.filter(gap => not second.gaps.has(gap)) },
+    Candidate { ..second, gaps: second.gaps.filter(gap => first.gaps.has(gap)) },
+  ]
+  expect choose(evening, people, 9, 2) == [0]
 }
 
 fn draw_hours(edit rng: random.Rng) -> Hours {

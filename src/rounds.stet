@@ -2,6 +2,7 @@
 // those that are free.
 import json { Json }
 import server/saved_state { ChangeTime }
+import ./failures { Failures }
 import ./planner { Candidate }
 import ./seats
 import ./standing
@@ -145,10 +146,13 @@ fn choose_invitees(state: State, now: Moment) -> List<Text> {
 
 spec fn describes(state: State, id: Text, candidate: Candidate) -> Bool {
   state.volunteers.row(id) is some(volunteer)
+    and candidate.traits == volunteer.traits
     and candidate.hours == volunteer.hours
     and every pair: Pair {
       candidate.gaps.has(pair)
-        == (traits.has_both(volunteer.traits, pair) and not is_taken_care_of(state, pair))
+        == (traits.has_both(volunteer.traits, pair)
+          and not is_taken_care_of(state, pair)
+          and not failures.is_ruled_out(state, pair, volunteer.traits))
     }
 }
 
@@ -188,8 +192,20 @@ fn find_candidates(state: State, now: Moment) -> (List<Text>, List<Candidate>) {
     }
   }
 
+  // A pair counts for nobody once two failing testers with different third traits have it.
+  claim every at in 0..result.0.size {
+    every pair: Pair, one: Text, other: Text {
+      if failures.failed_with(state, one, pair) is some(first)
+          and failures.failed_with(state, other, pair) is some(second)
+          and first != second {
+        not result.1[at].gaps.has(pair)
+      }
+    }
+  }
+
   listed = state.catalog().listed()
   taken_care_of = pairs_taken_care_of(state)
+  failed = Failures.of(state)
   var ids = List<Text>(), candidates = List<Candidate>()
   for pass, has_lapsed in [false, true] {
     invariant ids.size == candidates.size
@@ -213,9 +229,11 @@ fn find_candidates(state: State, now: Moment) -> (List<Text>, List<Candidate>) {
       if state.seats.has(row.key()) or not listed.has_all(volunteer.traits) { continue }
 
       var gaps = volunteer.traits.pairs()
-      gaps.retain(pair => not taken_care_of.has(pair))
+      gaps.retain(
+        pair => not taken_care_of.has(pair) and not failed.rule_out(pair, volunteer.traits)
+      )
       ids.push(row.key())
-      candidates.push(Candidate { hours: volunteer.hours, gaps })
+      candidates.push(Candidate { traits: volunteer.traits, hours: volunteer.hours, gaps })
     }
   }
 
@@ -235,7 +253,8 @@ fn pairs_taken_care_of(state: State) -> Set<Pair> {
         })
     }
 
-    if standing.is_behind(state, row.value()) { continue }
+    seat = row.value()
+    if standing.is_behind(state, seat) or standing.is_failing(state, seat) { continue }
     pairs.extend(state.holder(row.key()).traits.pairs())
   }
 
@@ -251,4 +270,5 @@ spec fn is_expected_to_test(state: State, id: Text, pair: Pair) -> Bool {
     and state.volunteers.row(id) is some(holder)
     and traits.has_both(holder.traits, pair)
     and not standing.last_report_was_overdue(state, seat)
+    and not standing.cannot_play(state, seat)
 }

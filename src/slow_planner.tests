@@ -1,6 +1,7 @@
 // The slow way to choose, which counts everything again for each pick.
 import ./hours { Hour, Hours }
 import ./planner { Candidate }
+import ./traits { Pair, Traits }
 
 pub fn choose(
   holders: List<Hours>,
@@ -21,8 +22,13 @@ fn Model.seated(self, hour: Hour) -> Int {
   @holders.count(usual => usual.has(hour)) + @picks.count(at => @people[at].hours.has(hour))
 }
 
+fn holds(person: Traits, pair: Pair) -> Bool {
+  names = [person.phone[..], person.language[..], person.network[..]]
+  [pair.first, pair.second].all(item => names[Int(item.kind)] == item.name)
+}
+
 fn Model.gain(self, at: Size) -> Int {
-  @people[at].gaps.count(gap => @picks.all(other => not @people[other].gaps.has(gap)))
+  @people[at].gaps.count(gap => @picks.all(other => not holds(@people[other].traits, gap)))
 }
 
 // Those who are still waiting, the most useful first.

@@ -71,3 +71,13 @@ pub fn is_behind(state: State, seat: Seat) -> Bool {
   report = seat.last_report else return false
   lag_start(state, seat) is some(start) and report.at >= start + time_to_update
 }
+
+pub spec fn cannot_play(state: State, seat: Seat) -> Bool {
+  seat.last_report?.outcome == :could_not_play and not last_report_was_overdue(state, seat)
+}
+
+pub fn is_failing(state: State, seat: Seat) -> Bool {
+  claim result == cannot_play(state, seat)
+
+  seat.last_report?.outcome == :could_not_play and not is_behind(state, seat)
+}

@@ -73,6 +73,21 @@ pub fn Traits.pairs(self) -> List<Pair> {
   ]
 }
 
+// The name of their trait of the kind that the pair leaves out.
+pub fn Traits.third(self, pair: Pair) -> Name {
+  claim every kind: Kind {
+    if is_pair(pair) and kind != pair.first.kind and kind != pair.second.kind {
+      has_trait(self, Trait { kind, name: result })
+    }
+  }
+
+  match (pair.first.kind, pair.second.kind) {
+    (:phone, :language) => @network
+    (:phone, :network) => @language
+    else => @phone
+  }
+}
+
 pub spec fn is_listed(catalog: Catalog, item: Trait) -> Bool {
   match item.kind {
     :phone => catalog.phones.has(item.name)
