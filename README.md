@@ -9,6 +9,10 @@ for anyone who has lost theirs, and then invites whoever adds the most untested 
 the opponents whom they need. Nobody is invited before the first build, so enroll people first.
 The service sends no mail, so the studio passes on volunteers' tokens and tells them of invitations.
 
+A tester who goes on reporting replaced builds for 72 hours is *behind*, and any other whose last
+report is `could_not_play` is *failing*. Both keep their keys, and others are invited for their
+pairs, until two have failed with a pair. NOTES.md has the exact rules.
+
 A name that returns to the catalog brings its coverage back, and builds can't name it while it's
 out. So if it changed meanwhile, name it in the `changes` of the next build after it returns.
 
@@ -48,7 +52,7 @@ Bodies are JSON, and tokens are sent as `Authorization: Bearer`. A profile has a
 | `GET`, `PATCH /policy` | `key_limit` (500, and up to 5,000), `opponents` (2, up to 10), `invitation_hours` (48, up to 720), `silence_days` (7, up to 365), and `is_paused`, which stops new invitations. |
 | `POST /rounds` | Runs a round now, and returns the ids that it `invited` and those whose seats were `withdrawn`. |
 | `GET /testers` | Everyone who has a key or an invitation, with their contact, deadline, last report and `has_opponents`. |
-| `GET /coverage` | Every `uncovered` pair, with `is_stale` if it was tested before, and how many `volunteers` and `testers` (with a key or an invitation) have it. |
+| `GET /coverage` | Every `uncovered` pair, with `is_stale` if it was tested before, and how many `volunteers`, `testers` (with a key or an invitation) and `failing` testers have it. |
 
 | A volunteer | |
 |-|-|

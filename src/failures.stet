@@ -86,7 +86,7 @@ fn Failures.add(edit self, tester: Traits) {
   }
 }
 
-fn Failures.count(self, pair: Pair) -> Size { @by_pair.get(pair)?.count else 0 }
+pub fn Failures.count(self, pair: Pair) -> Size { @by_pair.get(pair)?.count else 0 }
 
 fn Failures.shared_third(self, pair: Pair) -> Name? { @by_pair.get(pair)?.third }
 

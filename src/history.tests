@@ -76,7 +76,7 @@ fn History.compare(self) {
   expect uncovered.size == expected.size
   for pair in expected {
     name_of = [pair.first, pair.second]
-    expect uncovered.any(
+    reported = uncovered.first_where(
       gap => name_of.all(
         item => item.name == match item.kind {
           :phone => gap.phone
@@ -85,6 +85,7 @@ fn History.compare(self) {
         }
       )
     )
+    expect reported?.failing == @model.failing_with(pair).size
   }
 }
 

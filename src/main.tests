@@ -7,7 +7,7 @@ import server/scenarios {
   Reply, TestClient, anonymous, as_user, day, kill, move_clock, start, wait,
 }
 import server/two_worlds
-import ./overview { CoverageReport, Testers }
+import ./overview { CoverageReport, Gap, Testers }
 import ./rounds { Round }
 
 const studio_token = "the-token-of-the-studio"
@@ -85,12 +85,24 @@ fn report(tester: TestClient, build: Int, outcome: Str = "played") -> Int {
 
 fn tested_count() -> Int { studio().get("/coverage").int_at("tested") }
 
+fn uncovered() -> List<Gap> {
+  json.decode<CoverageReport>(studio().get("/coverage").body).uncovered
+}
+
+fn pair_name(gap: Gap) -> Text {
+  [gap.phone, gap.language, gap.network].filter_map(name => name).join("+")
+}
+
 fn stale_pairs() -> Text {
-  report = json.decode<CoverageReport>(studio().get("/coverage").body)
-  report.uncovered
-    .filter(gap => gap.is_stale)
-    .map(gap => [gap.phone, gap.language, gap.network].filter_map(name => name).join("+"))
-    .join(" ")
+  uncovered().filter(gap => gap.is_stale).map(pair_name).join(" ")
+}
+
+// Each uncovered pair that has failing testers, with how many of its testers those are.
+fn failing_pairs() -> Text {
+  uncovered()
+    .filter(gap => gap.failing != 0)
+    .map(gap => "{pair_name(gap)} {gap.failing}/{gap.testers}")
+    .join(", ")
 }
 
 // Publishes build 1, and fills both of two seats. Chitra has the same traits as Asha, and waits.
@@ -343,17 +355,17 @@ test "every uncovered pair is reported, even one that nobody has" with scenarios
     publish(`{"number":2,"changes":{"phones":["redmi"]}}`)
 
     gaps = [
-      `{"phone":"redmi","language":"hi","is_stale":true,"volunteers":2,"testers":1}`,
-      `{"phone":"redmi","language":"ta","is_stale":false,"volunteers":0,"testers":0}`,
-      `{"phone":"galaxy","language":"hi","is_stale":false,"volunteers":0,"testers":0}`,
-      `{"phone":"galaxy","language":"ta","is_stale":false,"volunteers":1,"testers":1}`,
-      `{"phone":"redmi","network":"jio","is_stale":true,"volunteers":2,"testers":1}`,
-      `{"phone":"redmi","network":"wifi","is_stale":false,"volunteers":0,"testers":0}`,
-      `{"phone":"galaxy","network":"jio","is_stale":false,"volunteers":0,"testers":0}`,
-      `{"phone":"galaxy","network":"wifi","is_stale":false,"volunteers":1,"testers":1}`,
-      `{"language":"hi","network":"wifi","is_stale":false,"volunteers":0,"testers":0}`,
-      `{"language":"ta","network":"jio","is_stale":false,"volunteers":0,"testers":0}`,
-      `{"language":"ta","network":"wifi","is_stale":false,"volunteers":1,"testers":1}`,
+      `{"phone":"redmi","language":"hi","is_stale":true,"volunteers":2,"testers":1,"failing":0}`,
+      `{"phone":"redmi","language":"ta","is_stale":false,"volunteers":0,"testers":0,"failing":0}`,
+      `{"phone":"galaxy","language":"hi","is_stale":false,"volunteers":0,"testers":0,"failing":0}`,
+      `{"phone":"galaxy","language":"ta","is_stale":false,"volunteers":1,"testers":1,"failing":0}`,
+      `{"phone":"redmi","network":"jio","is_stale":true,"volunteers":2,"testers":1,"failing":0}`,
+      `{"phone":"redmi","network":"wifi","is_stale":false,"volunteers":0,"testers":0,"failing":0}`,
+      `{"phone":"galaxy","network":"jio","is_stale":false,"volunteers":0,"testers":0,"failing":0}`,
+      `{"phone":"galaxy","network":"wifi","is_stale":false,"volunteers":1,"testers":1,"failing":0}`,
+      `{"language":"hi","network":"wifi","is_stale":false,"volunteers":0,"testers":0,"failing":0}`,
+      `{"language":"ta","network":"jio","is_stale":false,"volunteers":0,"testers":0,"failing":0}`,
+      `{"language":"ta","network":"wifi","is_stale":false,"volunteers":1,"testers":1,"failing":0}`,
     ]
     expect studio().get("/coverage").body
       == "\{\"pairs\":12,\"tested\":1,\"uncovered\":[{gaps.join(",")}]}"
@@ -506,6 +518,7 @@ fn fail_twice() -> TestClient {
   expect report(asha, 1, "could_not_play") == 204
   expect invited_by_round() == "chitra"
   expect invited_by_round() == "" and is_live(key)
+  expect failing_pairs() == "redmi+hi 1/2, redmi+jio 1/2, hi+jio 1/2"
 
   _ = accept(chitra)
   expect report(chitra, 1, "could_not_play") == 204
@@ -516,6 +529,7 @@ test "one tester who can't play gets a second opinion, and two get no third" wit
   with_server(() => {
     _ = fail_twice()
     expect invited_by_round() == "" and seated() == "asha bala chitra"
+    expect failing_pairs() == "redmi+hi 2/2, redmi+jio 2/2, hi+jio 2/2"
   })
 }
 
@@ -530,6 +544,8 @@ test "a pair that failed twice on one phone is tried once on another" with scena
     _ = accept(gita)
     expect report(gita, 1, "could_not_play") == 204
     expect invited_by_round() == ""
+    expect failing_pairs()
+      == "redmi+hi 2/2, galaxy+hi 1/2, redmi+jio 2/2, galaxy+jio 1/2, hi+jio 3/3"
   })
 }
 
@@ -540,6 +556,7 @@ test "a tester who is behind no longer counts as failing" with scenarios {
     wait(72h)
     expect report(asha, 1, "could_not_play") == 204
     expect invited_by_round() == "dev"
+    expect failing_pairs() == "redmi+hi 1/3, redmi+jio 1/3, hi+jio 1/3"
   })
 }
 

@@ -85,7 +85,7 @@ fn Model.is_failing(self, person: Person) -> Bool {
   person.reports.last()?.has_played == false and not @is_behind(person)
 }
 
-fn Model.failing_with(self, pair: Pair) -> List<Person> {
+pub fn Model.failing_with(self, pair: Pair) -> List<Person> {
   @people.filter(it => @is_failing(it) and it.pairs().has(pair))
 }
 

@@ -1,6 +1,7 @@
 // What the studio is shown of its testers and its coverage.
 import json { Json }
 import ./coverage
+import ./failures { Failures }
 import ./state { Report, State, Status }
 import ./traits { Kind, Pair, Trait, Traits }
 import ./volunteer_routes { Profile }
@@ -53,6 +54,7 @@ pub data Gap is Json {
   is_stale: Bool,   // It was played, but on no build that still qualifies.
   volunteers: Int,  // How many have both traits.
   testers: Int,     // How many of those have a key or an invitation.
+  failing: Int,     // How many of those last reported that they couldn't play, and aren't behind.
 }
 
 pub data CoverageReport is Json { pairs: Int, tested: Int, uncovered: List<Gap> }
@@ -79,6 +81,7 @@ pub fn coverage_report(state: State) -> CoverageReport {
   played = count_pairs(state.plays.all().keys())
   volunteers = count_pairs(state.volunteers.all().values().map(volunteer => volunteer.traits))
   holders = count_pairs(state.seats.all().keys().map(id => state.holder(id).traits))
+  failed = Failures.of(state)
   uncovered = coverage.uncovered_pairs(catalog, state.tested_pairs()).map(pair => Gap {
     phone: name_in(pair, :phone),
     language: name_in(pair, :language),
@@ -86,6 +89,7 @@ pub fn coverage_report(state: State) -> CoverageReport {
     is_stale: played.has(pair),
     volunteers: volunteers.get(pair) else 0,
     testers: holders.get(pair) else 0,
+    failing: failed.count(pair),
   })
 
   pairs = catalog.pairs().size
