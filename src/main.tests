@@ -560,6 +560,37 @@ test "a tester who is behind no longer counts as failing" with scenarios {
   })
 }
 
+test "an invitee's lost opponents are replaced only once they have a key or an uncovered pair"
+    with scenarios {
+  with_server(() => {
+    (asha, bala, chitra) = start_two_testers()
+    expect report(asha, 1) == 204 and bala.delete("/me/key").status() == 204
+    expect invited_by_round() == "chitra"
+
+    expect asha.delete("/me/key").status() == 204
+    expect invited_by_round() == ""
+    expect seated() == "chitra" and status(chitra) == "invited"
+    expect studio().get("/testers").json_at("testers.0.has_opponents") == "false"
+
+    if each(true, false) { _ = accept(chitra) } else { publish(`{"number":2}`) }
+    expect invited_by_round() == "dev"
+  })
+}
+
+test "an invitee isn't found opponents for stale pairs that have left the catalog" with scenarios {
+  with_server(() => {
+    (asha, bala, _) = start_two_testers()
+    _ = enroll("esha", "galaxy ta wifi")
+    expect report(asha, 1) == 204 and bala.delete("/me/key").status() == 204
+    expect invited_by_round() == "chitra"
+
+    publish(`{"number":2,"changes":{"phones":["redmi"]}}`)
+    expect studio().put("/catalog", catalog.replace("redmi", "nokia")).status() == 204
+    expect asha.delete("/me/key").status() == 204
+    expect invited_by_round() == ""
+  })
+}
+
 test "an unanswered invitation goes to someone else after 48 hours" with scenarios {
   with_server(() => {
     (asha, bala, _) = invite_two()
