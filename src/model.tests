@@ -205,7 +205,14 @@ fn Model.invitees(self, now: Moment) -> List<Text> {
     gaps: it.pairs().filter(pair => not taken_care_of.has(pair) and @is_worth_trying(pair, it)),
   })
 
+  uncovered = @uncovered()
+  useful = holders.filter(it => it.key is not none or it.pairs().any(pair => uncovered.has(pair)))
   room = @policy.key_limit - holders.size
-  slow_planner.choose(holders.map(it => it.hours), candidates, room, @policy.opponents)
-    .map(at => waiting[at].id)
+  slow_planner.choose(
+    holders.map(it => it.hours),
+    useful.map(it => it.hours),
+    candidates,
+    room,
+    @policy.opponents,
+  ).map(at => waiting[at].id)
 }

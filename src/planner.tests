@@ -59,7 +59,7 @@ test "it picks the same people as a new search after every pick" (seed: u64) {
   (room, opponents) = (rng.below(15), 1 + rng.below(3))
 
   expect choose(holders, people, room, opponents)
-    == slow_planner.choose(holders, people, room, opponents)
+    == slow_planner.choose(holders, holders, people, room, opponents)
 }
 
 // With opponents to find for every hour, the planner searches the candidates 240 times.

@@ -132,9 +132,33 @@ fn withdraw_unused(edit state: State, now: Moment) -> List<Text> {
   withdrawn
 }
 
+// They have a key, or a pair that the coverage report lists as uncovered.
+spec fn is_useful(state: State, id: Text) -> Bool {
+  state.seats.row(id)?.key is not none or any pair: Pair {
+    has_pair(state, id, pair)
+      and traits.is_wanted(state.catalog(), pair)
+      and not state.is_tested(pair)
+  }
+}
+
+spec fn share_an_hour(state: State, id: Text, other: Text) -> Bool {
+  state.volunteers.row(id) is some(first)
+    and state.volunteers.row(other) is some(second)
+    and any hour in first.hours { second.hours.has(hour) }
+}
+
 fn choose_invitees(state: State, now: Moment) -> List<Text> {
   claim state.seats.size() + result.size <= state.policy.key_limit
   claim every id in result { may_be_invited(state, id, now) }
+
+  // Nobody is invited in vain: they're useful, or could play against someone who is.
+  claim every id in result {
+    any other: Text {
+      (result.has(other) or state.seats.row(other) is not none)
+        and is_useful(state, other)
+        and share_an_hour(state, id, other)
+    }
+  }
 
   room = Size(state.policy.key_limit - state.seats.size())
   if room == 0 or state.policy.is_paused or state.newest_build() is none { return [] }

@@ -5,12 +5,13 @@ import ./traits { Pair, Traits }
 
 pub fn choose(
   holders: List<Hours>,
+  useful: List<Hours>,
   people: List<Candidate>,
   room: Int,
   opponents: Int,
 ) -> List<Size> {
   var model = Model { holders, people }
-  for usual in holders { _ = model.add_group([], usual, room, opponents) }
+  for usual in useful { _ = model.add_group([], usual, room, opponents) }
   while model.add_most_useful(room, opponents) {}
 
   model.picks
