@@ -1,10 +1,10 @@
 # Notes
 
 ## Open questions about the spec
-- **Should an invitee who adds nothing be found opponents?** Taken as yes. So if such invitees go
-  unanswered at different times, each is replaced for the sake of the others, and that goes on even
-  when every pair is tested. It takes up to three seats for each hour, with two opponents each. The
-  alternative is to find opponents only for those who have a key or an untested pair.
+- **Is an invitee found opponents if failing testers have ruled out all of their uncovered pairs?**
+  Taken as yes, since `GET /coverage` still lists those pairs. Rule 8 is read as being about the pairs
+  that count for a candidate. So spare invitees who all have such a pair can still be replaced for
+  each other's sake. The alternative is to leave those pairs out when deciding who needs opponents.
 
 ## Rules that must always hold
 1. Live keys and open invitations together never exceed the limit.
@@ -40,8 +40,9 @@
 - Of equally useful volunteers, the one who enrolled first is invited. Anyone who has ever let a key
   or an invitation go unused comes after the others.
 - Someone who declines, gives back a key, or lets either go unused isn't invited for 14 days.
-- A tester who loses their opponents keeps their key or invitation, and the next round with enough
-  free seats and volunteers finds them others.
+- Someone who loses their opponents keeps their key or invitation. If they have a key, or a pair that
+  `GET /coverage` lists as uncovered, the next round with enough free seats and volunteers finds them
+  others. Any other invitee can still accept, and counts as an opponent.
 - A `could_not_play` report keeps a tester active. It neither covers a pair nor uncovers one.
 - A silent tester's key works until a round withdraws it, and a report before then keeps it. An
   invitation can't be accepted once its deadline has come.

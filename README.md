@@ -5,9 +5,10 @@ language and network gets tested, and reclaims keys from silent testers.
 
 The studio lists the traits that it cares about, enrolls its volunteers and publishes builds. Every
 five minutes, a *round* withdraws silent testers' keys and unanswered invitations. It finds opponents
-for anyone who has lost theirs, and then invites whoever adds the most untested pairs, along with
-the opponents whom they need. Nobody is invited before the first build, so enroll people first.
-The service sends no mail, so the studio passes on volunteers' tokens and tells them of invitations.
+for anyone who has lost theirs and has a key or an uncovered pair. Then it invites whoever adds the
+most untested pairs, along with the opponents whom they need. Nobody is invited before the first
+build, so enroll people first. The service sends no mail, so the studio passes on volunteers' tokens
+and tells them of invitations.
 
 A tester who goes on reporting replaced builds for 72 hours is *behind*, and any other whose last
 report is `could_not_play` is *failing*. Both keep their keys, and others are invited for their

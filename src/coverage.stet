@@ -1,5 +1,5 @@
 // Which pairs have been tested, and which builds make that stale.
-import ./traits { Catalog, Pair, Trait, Traits }
+import ./traits { Catalog, Listed, Pair, Trait, Traits }
 
 // The studio's own number for a build. A later build has a higher one.
 pub type BuildNumber = Int where 1 <= it
@@ -90,4 +90,12 @@ pub fn uncovered_pairs(catalog: Catalog, tested: Set<Pair>) -> List<Pair> {
   }
 
   catalog.pairs().filter(pair => not tested.has(pair))
+}
+
+pub fn has_uncovered_pair(person: Traits, listed: Listed, tested: Set<Pair>) -> Bool {
+  claim result == any pair: Pair {
+    traits.has_both(person, pair) and listed.has_both(pair) and not tested.has(pair)
+  }
+
+  person.pairs().any(pair => listed.has_both(pair) and not tested.has(pair))
 }

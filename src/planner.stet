@@ -6,12 +6,14 @@ import ./traits { Pair, Traits }
 pub data Candidate { traits: Traits, hours: Hours, gaps: List<Pair> }
 
 // Returns the positions of the candidates to invite. `holders` are the hours of those who already
-// have a key or an invitation, and `room` is how many more there may be.
+// have a key or an invitation, `useful` are those of the holders who are worth finding opponents
+// for, and `room` is how many more seats there may be.
 //
-// Holders who lack opponents get them first. Then it keeps picking whoever fills the most gaps,
-// along with any opponents whom they need, and of equals it picks the earliest.
+// Useful holders who lack opponents get them first. Then it keeps picking whoever fills the most
+// gaps, along with any opponents whom they need, and of equals it picks the earliest.
 pub fn choose(
   holders: [Hours],
+  useful: [Hours],
   candidates: [Candidate],
   room: Size,
   opponents: Opponents,
@@ -19,11 +21,14 @@ pub fn choose(
   claim result.size <= room
   claim are_different(result)
   claim every at in result {
-    any hour in candidates[at].hours { playing_at(holders, candidates, result, hour) > opponents }
+    any hour in candidates[at].hours {
+      playing_at(holders, candidates, result, hour) > opponents
+        and is_needed(useful, candidates, result, hour)
+    }
   }
 
-  var draft = Draft.new(holders, candidates, room, opponents)
-  for usual in holders { draft.find_opponents_for(usual) }
+  var draft = Draft.new(holders, useful, candidates, room, opponents)
+  for usual in useful { draft.find_opponents_for(usual) }
 
   // A pick never raises another's gain, or makes room for someone who didn't fit, so one pass for
   // each gain finds the same people as a new search after every pick.
@@ -48,8 +53,16 @@ spec fn playing_at(holders: [Hours], candidates: [Candidate], picks: [Size], hou
     + picks.count(at => at < candidates.size and candidates[at].hours.has(hour))
 }
 
+// A useful holder, or a pick who has a gap, plays at this hour.
+pub spec fn is_needed(useful: [Hours], candidates: [Candidate], picks: [Size], hour: Hour) -> Bool {
+  (any usual in useful { usual.has(hour) }) or any at in picks {
+    at < candidates.size and candidates[at].hours.has(hour) and candidates[at].gaps.size > 0
+  }
+}
+
 type Draft {
   holders: [Hours],
+  useful: [Hours],
   candidates: [Candidate],
   room: Size,
   opponents: Opponents,
@@ -70,37 +83,51 @@ type Draft {
 spec fn Draft.is_for(
   self,
   holders: [Hours],
+  useful: [Hours],
   candidates: [Candidate],
   room: Size,
   opponents: Opponents,
 ) -> Bool {
-  @holders == holders and @candidates == candidates and @room == room and @opponents == opponents
+  @holders == holders
+    and @useful == useful
+    and @candidates == candidates
+    and @room == room
+    and @opponents == opponents
 }
 
 spec fn Draft.continues(self, earlier: Draft) -> Bool {
-  @is_for(earlier.holders, earlier.candidates, earlier.room, earlier.opponents)
+  @is_for(earlier.holders, earlier.useful, earlier.candidates, earlier.room, earlier.opponents)
 }
 
-spec fn Draft.has_opponents(self, at: Size) -> Bool {
-  any hour in @candidates[at].hours { @seated.at(hour) > @opponents }
+spec fn Draft.needs(self, hour: Hour) -> Bool { is_needed(@useful, @candidates, @picks, hour) }
+
+spec fn Draft.is_justified(self, at: Size) -> Bool {
+  any hour in @candidates[at].hours { @seated.at(hour) > @opponents and @needs(hour) }
 }
 
 spec fn Draft.is_sound(self) -> Bool {
-  @picks.size <= @room and every at in @picks { @has_opponents(at) }
+  @picks.size <= @room and every at in @picks { @is_justified(at) }
 }
 
-// Every pick has opponents, or will have once this hour is filled.
+// Every pick is justified, or will be once this hour is filled.
 spec fn Draft.waits_only_for(self, hour: Hour) -> Bool {
-  every at in @picks { @has_opponents(at) or @candidates[at].hours.has(hour) }
+  every at in @picks { @is_justified(at) or @candidates[at].hours.has(hour) }
 }
 
-fn Draft.new(holders: [Hours], candidates: [Candidate], room: Size, opponents: Opponents) -> Draft {
+fn Draft.new(
+  holders: [Hours],
+  useful: [Hours],
+  candidates: [Candidate],
+  room: Size,
+  opponents: Opponents,
+) -> Draft {
   seated = Crowd.of(holders)
   var everyone = seated
   for candidate in candidates { everyone.add(candidate.hours) }
   is_picked = List.filled(candidates.size, false)
   Draft {
     holders,
+    useful,
     candidates,
     room,
     opponents,
@@ -130,7 +157,7 @@ fn Draft.best_hour(self, usual: [Hour]) -> Hour? {
 }
 
 fn Draft.find_opponents_for(edit self, usual: [Hour]) {
-  proved require @is_sound()
+  proved require @is_sound() and every hour in usual { @needs(hour) }
   claim @is_sound() and @continues(old self)
 
   hour = @best_hour(usual) else return
@@ -140,6 +167,7 @@ fn Draft.find_opponents_for(edit self, usual: [Hour]) {
 // Picks this candidate if there's room for them and the opponents whom they need.
 fn Draft.try_to_pick(edit self, at: Size) {
   proved require @is_sound() and at < @is_picked.size and not @is_picked[at]
+  proved require @candidates[at].gaps.size > 0
   claim @is_sound() and @continues(old self)
 
   hour = @best_hour(@candidates[at].hours) else return
@@ -150,7 +178,7 @@ fn Draft.try_to_pick(edit self, at: Size) {
 
 // Picks people who play at this hour until it has enough.
 fn Draft.fill(edit self, hour: Hour) {
-  proved require @waits_only_for(hour) and @lacking(hour) <= @room_left()
+  proved require @waits_only_for(hour) and @needs(hour) and @lacking(hour) <= @room_left()
   claim @is_sound() and @continues(old self)
 
   while @lacking(hour) > 0 {

@@ -14,25 +14,32 @@ const evening: List<Hours> = [[20], [20], [20]]
 
 test "whoever fills the most gaps goes first, and someone who fills none is left out" {
   people = [person("a hi jio"), person("a hi jio"), person("b hi jio"), person("c ta wifi")]
-  expect choose(evening, people, 9, 2) == [0, 3, 2]
-  expect choose(evening, people, 2, 2) == [0, 3]
-  expect choose(evening, people, 0, 2) == []
+  expect choose(evening, evening, people, 9, 2) == [0, 3, 2]
+  expect choose(evening, evening, people, 2, 2) == [0, 3]
+  expect choose(evening, evening, people, 0, 2) == []
 }
 
 test "someone who plays at a quiet hour is invited with opponents, or not at all" {
   people = [person("a hi jio", [3]), no_use([3]), no_use([3]), person("a hi wifi", [3])]
-  expect choose(evening, people, 9, 2) == [0, 3, 1]
-  expect choose(evening, people, 2, 2) == []
-  expect choose(evening, people[..2], 9, 2) == []
+  expect choose(evening, evening, people, 9, 2) == [0, 3, 1]
+  expect choose(evening, evening, people, 2, 2) == []
+  expect choose(evening, evening, people[..2], 9, 2) == []
 }
 
 test "nobody is invited as an opponent if another of the hours already has enough" {
-  expect choose(evening, [person("a hi jio", [3, 20]), no_use([3]), no_use([3])], 9, 2) == [0]
+  expect choose(evening, evening, [person("a hi jio", [3, 20]), no_use([3]), no_use([3])], 9, 2)
+    == [0]
 }
 
 test "a holder who has lost an opponent gets one before any gap is filled" {
   holders = evening + [[3], [3]]
-  expect choose(holders, [person("a hi jio"), no_use([3])], 1, 2) == [1]
+  expect choose(holders, holders, [person("a hi jio"), no_use([3])], 1, 2) == [1]
+}
+
+test "a spare holder is found no opponents, but counts as one" {
+  spares: List<Hours> = [[3], [3]]
+  expect choose(spares, [], [no_use([3])], 9, 2) == []
+  expect choose(spares, [], [no_use([3]), person("a hi jio", [3])], 9, 2) == [1]
 }
 
 test "nobody is picked for a pair that an earlier pick holds, though it wasn't their gap" {
@@ -41,7 +48,7 @@ test "nobody is picked for a pair that an earlier pick holds, though it wasn't t
     Candidate { ..first, gaps: first.gaps.filter(gap => not second.gaps.has(gap)) },
     Candidate { ..second, gaps: second.gaps.filter(gap => first.gaps.has(gap)) },
   ]
-  expect choose(evening, people, 9, 2) == [0]
+  expect choose(evening, evening, people, 9, 2) == [0]
 }
 
 fn draw_hours(edit rng: random.Rng) -> Hours {
@@ -57,9 +64,10 @@ test "it picks the same people as a new search after every pick" (seed: u64) {
   })
 
   (room, opponents) = (rng.below(15), 1 + rng.below(3))
+  useful = holders.filter(_ => rng.below(3) > 0)
 
-  expect choose(holders, people, room, opponents)
-    == slow_planner.choose(holders, holders, people, room, opponents)
+  expect choose(holders, useful, people, room, opponents)
+    == slow_planner.choose(holders, useful, people, room, opponents)
 }
 
 // With opponents to find for every hour, the planner searches the candidates 240 times.
@@ -70,8 +78,10 @@ test "it's quick when everyone who could be an opponent has the same few gaps" {
     person("{min(at, 24)} {language} {network}", usual)
   })
 
-  picks =
-    tasks.isolated(limits: tasks.Limits { cpu: :total(3s) }, () => choose([], people, 5_000, 10))
+  picks = tasks.isolated(
+    limits: tasks.Limits { cpu: :total(3s) },
+    () => choose([], [], people, 5_000, 10),
+  )
   expect picks.size == 24 * 11
 }
 
@@ -87,7 +97,7 @@ test "its work for each candidate is small, whatever their traits and hours" {
   holders: List<Hours> = List.filled_by(24, hour => [Hour(hour)])
   picks = tasks.isolated(
     limits: tasks.Limits { cpu: :total(150ms) },
-    () => choose(holders, people, 5_000, 10),
+    () => choose(holders, holders, people, 5_000, 10),
   )
   expect Crowd.of(picks.map(at => people[at].hours)).at(23) >= 10
 }

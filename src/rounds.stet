@@ -2,12 +2,14 @@
 // those that are free.
 import json { Json }
 import server/saved_state { ChangeTime }
+import ./coverage
 import ./failures { Failures }
+import ./hours { Hour }
 import ./planner { Candidate }
 import ./seats
 import ./standing
 import ./state { Seat, State, Volunteer }
-import ./traits { Pair }
+import ./traits { Catalog, Pair }
 
 pub const round_interval = 5m
 
@@ -133,18 +135,22 @@ fn withdraw_unused(edit state: State, now: Moment) -> List<Text> {
 }
 
 // They have a key, or a pair that the coverage report lists as uncovered.
-spec fn is_useful(state: State, id: Text) -> Bool {
+spec fn is_useful(state: State, catalog: Catalog, id: Text) -> Bool {
   state.seats.row(id)?.key is not none or any pair: Pair {
-    has_pair(state, id, pair)
-      and traits.is_wanted(state.catalog(), pair)
-      and not state.is_tested(pair)
+    has_pair(state, id, pair) and traits.is_wanted(catalog, pair) and not state.is_tested(pair)
   }
 }
 
-spec fn share_an_hour(state: State, id: Text, other: Text) -> Bool {
-  state.volunteers.row(id) is some(first)
-    and state.volunteers.row(other) is some(second)
-    and any hour in first.hours { second.hours.has(hour) }
+spec fn plays_at(state: State, id: Text, hour: Hour) -> Bool {
+  state.volunteers.row(id) is some(volunteer) and volunteer.hours.has(hour)
+}
+
+spec fn has_useful_player(state: State, catalog: Catalog, invited: [Text], hour: Hour) -> Bool {
+  any id: Text {
+    (invited.has(id) or state.seats.row(id) is not none)
+      and is_useful(state, catalog, id)
+      and plays_at(state, id, hour)
+  }
 }
 
 fn choose_invitees(state: State, now: Moment) -> List<Text> {
@@ -153,19 +159,73 @@ fn choose_invitees(state: State, now: Moment) -> List<Text> {
 
   // Nobody is invited in vain: they're useful, or could play against someone who is.
   claim every id in result {
-    any other: Text {
-      (result.has(other) or state.seats.row(other) is not none)
-        and is_useful(state, other)
-        and share_an_hour(state, id, other)
+    any hour: Hour {
+      plays_at(state, id, hour) and has_useful_player(state, state.catalog(), result, hour)
     }
   }
 
   room = Size(state.policy.key_limit - state.seats.size())
   if room == 0 or state.policy.is_paused or state.newest_build() is none { return [] }
 
-  (ids, candidates) = find_candidates(state, now)
-  picks = planner.choose(state.holders_hours(), candidates, room, state.policy.opponents)
-  picks.map(at => ids[at])
+  tested = state.tested_pairs()
+  useful = useful_holders(state, tested).map(id => state.holder(id).hours)
+  (ids, candidates) = find_candidates(state, tested, now)
+  prove every at in 0..ids.size {
+    if candidates[at].gaps.size > 0 { is_useful(state, state.catalog(), ids[at]) }
+  } by {
+    prove if candidates[at].gaps.size > 0 { candidates[at].gaps.has(candidates[at].gaps[0]) }
+  }
+
+  picks = planner.choose(state.holders_hours(), useful, candidates, room, state.policy.opponents)
+  invited = picks.map(at => ids[at])
+  prove every at in picks { invited.has(ids[at]) }
+  prove every usual in useful {
+    every hour in usual { has_useful_player(state, state.catalog(), invited, hour) }
+  }
+
+  prove every hour: Hour {
+    if planner.is_needed(useful, candidates, picks, hour) {
+      has_useful_player(state, state.catalog(), invited, hour)
+    }
+  }
+
+  prove every at in picks {
+    every hour in candidates[at].hours { plays_at(state, ids[at], hour) }
+  }
+
+  invited
+}
+
+spec fn are_tested_pairs(state: State, tested: Set<Pair>) -> Bool {
+  every pair: Pair { tested.has(pair) == state.is_tested(pair) }
+}
+
+// The holders whose lost opponents are replaced. If spare invitees were among them, they would go
+// on being replaced for each other's sake.
+fn useful_holders(state: State, tested: Set<Pair>) -> List<Text> {
+  proved require are_tested_pairs(state, tested)
+  claim every id: Text {
+    result.has(id) == (state.seats.row(id) is not none and is_useful(state, state.catalog(), id))
+  }
+
+  catalog = state.catalog()
+  listed = catalog.listed()
+  var ids = List<Text>()
+  for row in state.seats.all() {
+    invariant every id: Text {
+      ids.has(id)
+        == (state.seats.row(id) is not none
+          and _rest.rows_left().get(id) is none
+          and is_useful(state, catalog, id))
+    }
+
+    needs_opponents = row.value().key is not none
+      or coverage.has_uncovered_pair(state.holder(row.key()).traits, listed, tested)
+    prove needs_opponents == is_useful(state, catalog, row.key())
+    if needs_opponents { ids.push(row.key()) }
+  }
+
+  ids
 }
 
 spec fn describes(state: State, id: Text, candidate: Candidate) -> Bool {
@@ -202,7 +262,12 @@ spec fn pass_of(state: State, id: Text) -> Int {
 
 // Those who may be invited, with their ids. They come in the order that settles ties: by enrolment,
 // but with anyone who has let a seat go unused at the end.
-fn find_candidates(state: State, now: Moment) -> (List<Text>, List<Candidate>) {
+fn find_candidates(
+  state: State,
+  take tested: Set<Pair>,
+  now: Moment,
+) -> (List<Text>, List<Candidate>) {
+  proved require are_tested_pairs(state, tested)
   claim every id: Text { result.0.has(id) == may_be_invited(state, id, now) }
   claim result.0.size == result.1.size
   claim every at in 0..result.0.size { describes(state, result.0[at], result.1[at]) }
@@ -228,7 +293,7 @@ fn find_candidates(state: State, now: Moment) -> (List<Text>, List<Candidate>) {
   }
 
   listed = state.catalog().listed()
-  taken_care_of = pairs_taken_care_of(state)
+  taken_care_of = pairs_taken_care_of(state, tested)
   failed = Failures.of(state)
   var ids = List<Text>(), candidates = List<Candidate>()
   for pass, has_lapsed in [false, true] {
@@ -265,10 +330,11 @@ fn find_candidates(state: State, now: Moment) -> (List<Text>, List<Candidate>) {
 }
 
 // The pairs that are tested, or that someone who has a seat can be expected to test.
-fn pairs_taken_care_of(state: State) -> Set<Pair> {
+fn pairs_taken_care_of(state: State, take tested: Set<Pair>) -> Set<Pair> {
+  proved require are_tested_pairs(state, tested)
   claim every pair: Pair { result.has(pair) == is_taken_care_of(state, pair) }
 
-  var pairs = state.tested_pairs()
+  var pairs = tested
   for row in state.seats.all() {
     invariant every pair: Pair {
       pairs.has(pair)

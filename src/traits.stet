@@ -32,6 +32,9 @@ pub spec fn lists_all(catalog: Catalog, traits: Traits) -> Bool {
 pub fn Catalog.listed(self) -> Listed {
   claim every traits: Traits { result.has_all(traits) == lists_all(self, traits) }
   claim every item: Trait { result.has(item) == is_listed(self, item) }
+  claim every pair: Pair {
+    if is_pair(pair) { result.has_both(pair) == is_wanted(self, pair) }
+  }
 
   Listed { phones: Set.of(@phones), languages: Set.of(@languages), networks: Set.of(@networks) }
 }
@@ -103,6 +106,8 @@ pub fn Listed.has(self, item: Trait) -> Bool {
     :network => @networks.has(item.name)
   }
 }
+
+pub fn Listed.has_both(self, pair: Pair) -> Bool { @has(pair.first) and @has(pair.second) }
 
 pub spec fn is_wanted(catalog: Catalog, pair: Pair) -> Bool {
   is_pair(pair) and is_listed(catalog, pair.first) and is_listed(catalog, pair.second)
