@@ -732,6 +732,23 @@ test "rounds and answers at the same time never go over the limit, or drop a tes
   })
 }
 
+test "failures and rounds at the same time get one second opinion each" with scenarios {
+  with_server(() => {
+    (asha, bala, _) = start_two_testers()
+    _ = (enroll("esha", "galaxy ta wifi"), enroll("farah", "galaxy ta wifi"))
+    publish(`{"number":2}`)
+    statuses = simulate(only: [], () => tasks.map_index(4, at => match at {
+      0 => report(asha, 2, "could_not_play")
+      1 => report(bala, 2, "could_not_play")
+      else => studio().post("/rounds", "").status()
+    }))
+
+    expect statuses == [204, 204, 200, 200]
+    run_round()
+    expect seated() == "asha bala chitra esha"
+  })
+}
+
 test "a round and a lower limit at the same time leave no more seats than the limit"
     with scenarios {
   with_server(() => {

@@ -12,6 +12,7 @@ import subprocess
 import sys
 import threading
 import time
+from collections import Counter
 from concurrent.futures import ThreadPoolExecutor
 
 LARGEST = "--largest" in sys.argv
@@ -87,6 +88,7 @@ def check_coverage(wanted, tested):
     assert (report["pairs"], report["tested"]) == (len(wanted), len(tested))
     assert len(report["uncovered"]) == len(wanted - tested)
     assert set().union(*map(pairs_of, report["uncovered"])) == wanted - tested
+    return report["uncovered"]
 
 
 def wait_for_scheduled_round():
@@ -118,6 +120,12 @@ def main():
         call("POST", "/me/key", token=tokens[tester["id"]])
         call("POST", "/me/reports", {"build": 1, "outcome": "played"}, tokens[tester["id"]])
 
+    def fail_to_play(tester):
+        call("POST", "/me/reports", {"build": 3, "outcome": "could_not_play"}, tokens[tester["id"]])
+
+    def decline(invitee):
+        call("DELETE", "/me/key", token=tokens[invitee["id"]])
+
     server = start()
     try:
         timed("PUT", "/catalog", {f"{kind}s": names[kind] for kind in KINDS})
@@ -131,7 +139,7 @@ def main():
         players, decliners = testers[::2], testers[1::2]
         call("PATCH", "/policy", {"is_paused": True})  # so that no scheduled round comes in between
         in_parallel(play, players)
-        in_parallel(lambda it: call("DELETE", "/me/key", token=tokens[it["id"]]), decliners)
+        in_parallel(decline, decliners)
         tested = set().union(*(pairs_of(it["profile"]) for it in players))
         assert len(tested) > 2 * len(players), "each player should add about two pairs or more"
         check_coverage(wanted, tested)
@@ -151,6 +159,18 @@ def main():
         assert with_keys == {it["id"] for it in players}
         stale = {("phone", name) for name in changed}
         check_coverage(wanted, {pair for pair in tested if pair[0] not in stale})
+
+        # Nobody can play the next build, and the other seats are freed for second opinions.
+        call("PATCH", "/policy", {"is_paused": True})
+        call("POST", "/builds", {"number": 3})
+        in_parallel(fail_to_play, players)
+        in_parallel(decline, [it for it in check_seats() if it["status"] == "invited"])
+        call("PATCH", "/policy", {"is_paused": False})
+        timed("POST", "/rounds")
+        assert {it["id"] for it in check_seats() if it["status"] == "testing"} == with_keys
+        failing = Counter(pair for it in players for pair in pairs_of(it["profile"]))
+        for gap in check_coverage(wanted, set()):
+            assert gap["failing"] == failing[pairs_of(gap).pop()]
 
         server.terminate()
         assert server.wait(30) == 0
