@@ -170,14 +170,16 @@ fn choose_invitees(state: State, now: Moment) -> List<Text> {
   tested = state.tested_pairs()
   useful = useful_holders(state, tested).map(id => state.holder(id).hours)
   (ids, candidates) = find_candidates(state, tested, now)
+  picks = planner.choose(state.holders_hours(), useful, candidates, room, state.policy.opponents)
+  invited = picks.map(at => ids[at])
+
+  // These restate the planner's claim about positions and hours as one about volunteers.
   prove every at in 0..ids.size {
     if candidates[at].gaps.size > 0 { is_useful(state, state.catalog(), ids[at]) }
   } by {
     prove if candidates[at].gaps.size > 0 { candidates[at].gaps.has(candidates[at].gaps[0]) }
   }
 
-  picks = planner.choose(state.holders_hours(), useful, candidates, room, state.policy.opponents)
-  invited = picks.map(at => ids[at])
   prove every at in picks { invited.has(ids[at]) }
   prove every usual in useful {
     every hour in usual { has_useful_player(state, state.catalog(), invited, hour) }
