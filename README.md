@@ -10,9 +10,10 @@ most untested pairs, along with the opponents whom they need. Nobody is invited 
 build, so enroll people first. The service sends no mail, so the studio passes on volunteers' tokens
 and tells them of invitations.
 
-A tester who goes on reporting replaced builds for 72 hours is *behind*, and any other whose last
-report is `could_not_play` is *failing*. Both keep their keys, and others are invited for their
-pairs, until two have failed with a pair. NOTES.md has the exact rules.
+A tester is *behind* if they're still reporting old builds 72 hours after one of those was replaced.
+Any other whose last report is `could_not_play` is *failing*. Both keep their keys, and others are
+invited for their pairs. Once two failing testers have a pair, it's only tried again if they share a
+third trait, and by someone who doesn't. NOTES.md has the exact rules.
 
 A name that returns to the catalog brings its coverage back, and builds can't name it while it's
 out. So if it changed meanwhile, name it in the `changes` of the next build after it returns.
@@ -99,8 +100,15 @@ tested, but a build, a profile, a report or a catalog can only reach it as it wa
   time that they were given, plus six hours.
 - A round invites nobody during a pause or before the first build. Those whom it considers are
   exactly those who have no key or invitation, aren't resting, and have traits in the catalog. Each
-  counts for just those of their pairs that are neither tested nor held by an invitee or a tester who
-  keeps up with the builds. Which of them it then picks is only tested.
+  counts for just those of their pairs that aren't tested, held by an invitee or by a tester who is
+  neither failing nor behind, or ruled out for them by two failing testers. So an untested pair whose
+  only holder is failing or behind counts for all who have it, and one that two failing testers with
+  different third traits have counts for nobody. Which of them it then picks is only tested.
+- A tester is behind exactly when their last report came 72 hours or more after a build was replaced
+  that they've reported since they last reported the newest. That is proved one report at a time,
+  and a key from a release that didn't keep track starts from its last report.
+- Everyone whom a round invites has an uncovered pair, or shares an hour with someone who has a key
+  or with an invitee who has an uncovered pair.
 - The planner picks nobody twice, and gives each pick an hour with enough opponents. That a round
   passes it the right hours and number isn't proved, so that is checked again as it's saved.
 
@@ -123,13 +131,13 @@ proved), every key or invitation has a volunteer, and only the studio sets the c
 and the builds.
 
 Only tested: that the most useful people are picked, and in what order of ties, that lost opponents
-are replaced, that rounds run every five minutes, that a policy is saved as it was sent, and what
-survives races and crashes. src/history.tests takes requests and whole rounds through drawn histories
-of several weeks, with outages and changes of policy, and compares each step with a slow model of
-NOTES.md. The picking is greedy, so another set of people might cover more. Whether someone really
-owns a phone, or really played, is taken on their word.
+are replaced for all who need them, that rounds run every five minutes, that a policy is saved as it
+was sent, and what survives races and crashes. src/history.tests takes requests and whole rounds
+through drawn histories of several weeks, with outages and changes of policy, and compares each step
+with a slow model of NOTES.md. The picking is greedy, so another set of people might cover more.
+Whether someone really owns a phone, or really played, is taken on their word.
 
 test/full_size.py runs the built server with 40,000 volunteers and 500 keys, where a round takes about
-0.1 s. At the largest sizes (slow/largest.sh), a round takes under a second, and the server 240 MB.
+0.1 s. At the largest sizes (slow/largest.sh), a round takes under a second, and the server 250 MB.
 Builds are kept for good, and rounds and the coverage report read them all. Each thousand that name
 1,800 phones add about 0.15 s to both, and 140 MB to the server.
