@@ -1,10 +1,7 @@
 # Notes
 
 ## Open questions about the spec
-- **Is an invitee found opponents if failing testers have ruled out all of their uncovered pairs?**
-  Taken as yes, since `GET /coverage` still lists those pairs. Rule 8 is read as being about the pairs
-  that count for a candidate. So spare invitees who all have such a pair can still be replaced for
-  each other's sake. The alternative is to leave those pairs out when deciding who needs opponents.
+None.
 
 ## Rules that must always hold
 1. Live keys and open invitations together never exceed the limit.
@@ -15,7 +12,13 @@
 5. Nobody is invited without possible opponents.
 6. No volunteer can see or change another's details or key.
 7. One tester who can't play, or is behind, never keeps others from being invited for a pair.
-8. Nobody is invited for the sake of a pair that two failing testers with different third traits have.
+8. A pair that two failing testers with different third traits have counts for no candidate.
+9. Only a tester's own answer hands their key back. Being asked, refusing or not answering never takes
+   a key, moves its deadline, or counts as letting it go unused.
+10. Just after a round, if everyone with an open request handed back, nobody left would lose their
+    opponents.
+11. Just after a round, only finished testers have open requests, and no more of them than the
+    shortfall or `handback_limit`.
 
 ## Other rules
 - The pairs are phone and language, phone and network, and language and network. Hours only decide
@@ -37,17 +40,21 @@
   or more after any build in them was replaced, whatever their outcomes. A key from a release that
   didn't keep track of this starts from its last report.
 - Failing and behind testers keep their keys and deadlines, and count as opponents.
-- Of equally useful volunteers, the one who enrolled first is invited. Anyone who has ever let a key
-  or an invitation go unused comes after the others.
-- Someone who declines, gives back a key, or lets either go unused isn't invited for 14 days.
+- Of equally useful volunteers, the one who enrolled first is invited. But someone who handed
+  back comes before the others until they're next invited. Otherwise, anyone who has ever let a key or
+  an invitation go unused comes after the others.
+- Someone who declines, gives back a key with no open request, or lets either go unused isn't invited
+  for 14 days.
 - Someone who loses their opponents keeps their key or invitation. If they have a key, or a pair that
   `GET /coverage` lists as uncovered, the next round with enough free seats and volunteers finds them
-  others. Any other invitee can still accept, and counts as an opponent.
+  others. That is so even if failing testers have ruled the pair out. Any other invitee can still
+  accept, and counts as an opponent.
 - A `could_not_play` report keeps a tester active. It neither covers a pair nor uncovers one.
 - A silent tester's key works until a round withdraws it, and a report before then keeps it. An
   invitation can't be accepted once its deadline has come.
-- If over 6 hours pass between rounds, as in an outage, every deadline moves by that long.
-- If a wrong clock leaves a deadline over 6 hours further off than the time that its holder was
+- If over 6 hours pass between rounds, as in an outage, the deadline of every key and invitation moves
+  by that long.
+- If a wrong clock leaves such a deadline over 6 hours further off than the time that its holder was
   given, the next round starts that time again. A rest isn't corrected, and nor is a seat from a
   release that didn't save that time, until it's accepted or reported on.
 - While the clock is behind the last round, a new key or a report counts its time from that round.
@@ -60,3 +67,23 @@
 - What a volunteer tested still counts after they leave.
 - Build numbers only go up, and a published build can't be changed or recalled.
 - The studio can't take back a key, even one that has leaked. A new token leaves the key as it is.
+
+### Handing keys back
+- A tester is *finished* if they've reported with their present key, whatever the outcome, and have no
+  pair that `GET /coverage` lists as uncovered.
+- The *shortfall* is how far over `key_limit` the keys and invitations would be if another round ran at
+  once with no limit, or 0 if they wouldn't be over. So it's 0 during a pause.
+- After withdrawing and inviting, every round does this:
+  1. It ends each request whose deadline has come. That counts as a refusal, made at that round.
+  2. It goes through the finished testers who haven't refused in the last 14 days: first those with an
+     open request, then the others, each in order of enrolment. It chooses a tester if, at every one of
+     their hours, more than `opponents` other people with a key or an invitation play, leaving out
+     those already chosen. It stops at the shortfall or `handback_limit`, whichever is less.
+  3. A chosen tester keeps their open request and its deadline, or else gets a new one that lasts
+     `invitation_hours`. Every other request is cancelled, which isn't a refusal.
+- A request stays open until a round ends it, the tester answers, or their key goes. So it can still be
+  answered after its deadline, until the next round.
+- Like a rest, a request's deadline and the 14 days after a refusal aren't moved by an outage, a wrong
+  clock or a change of policy.
+- Someone who is asked is still a tester in every way. Refusing isn't a report.
+- Someone who hands back is `waiting` at once, with no rest, and their plays still count.
