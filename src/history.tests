@@ -90,9 +90,9 @@ fn History.compare(self) {
 }
 
 fn History.run_round(edit self) {
-  var round = Round { withdrawn: [], invited: [] }
+  var round: Round? = none
   expect @change("", (state, tx) => { round = rounds.run(edit state, tx.now) })
-  expect (round.withdrawn, round.invited) == @model.round(@now)
+  expect round == @model.round(@now)
 }
 
 // Rounds come as seldom as they can without it being an outage.

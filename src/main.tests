@@ -7,7 +7,7 @@ import server/scenarios {
   Reply, TestClient, anonymous, as_user, day, kill, move_clock, start, wait,
 }
 import server/two_worlds
-import ./overview { CoverageReport, Gap, Testers }
+import ./overview { CoverageReport, Gap, Tester, Testers }
 import ./rounds { Round }
 
 const studio_token = "the-token-of-the-studio"
@@ -785,6 +785,80 @@ test "whatever fails, a key that was given and a play that was reported are kept
     // Whoever got no reply tries again.
     expect is_live(accept(asha)) and report(bala, 1) == 204
     expect tested_count() == 3 and seated() == "asha bala"
+  })
+}
+
+// Runs a round, and says whom it invited and what it found the shortfall to be.
+fn next_round() -> Text {
+  round = json.decode<Round>(studio().post("/rounds", "").body)
+  "invited {contacts(round.invited)}, short {round.shortfall}"
+}
+
+fn listed_testers() -> List<Tester> { json.decode<Testers>(studio().get("/testers").body).testers }
+
+fn contacts(ids: [Text]) -> Text {
+  if ids.is_empty() { return "nobody" }
+  listed = listed_testers()
+  ids.map(id => listed.first_where(it => it.id == id)?.contact else id).join(" ")
+}
+
+data Team {
+  asha: TestClient,
+  gita: TestClient,
+  bala: TestClient,
+  chitra: TestClient,
+  dev: TestClient,
+  esha: TestClient,
+  farah: TestClient,
+}
+
+// Asha, Bala, Chitra and Dev have all four keys, and only Dev couldn't play. Gita has Asha's phone,
+// and Esha's and Farah's are untested.
+fn stall_coverage() -> Team {
+  phones = `{"phones":["a","b","c","d","e","f","g","h"],"languages":["hi"],"networks":["jio"]}`
+  expect studio().put("/catalog", phones).status() == 204
+  set_policy(`{"key_limit":4,"opponents":1}`)
+  team = Team {
+    asha: enroll("asha", "a hi jio"),
+    gita: enroll("gita", "a hi jio"),
+    bala: enroll("bala", "b hi jio"),
+    chitra: enroll("chitra", "c hi jio"),
+    dev: enroll("dev", "d hi jio"),
+    esha: enroll("esha", "e hi jio"),
+    farah: enroll("farah", "f hi jio"),
+  }
+
+  publish(`{"number":1}`)
+  expect next_round() == "invited asha bala chitra dev, short 2"
+  for tester in [team.asha, team.bala, team.chitra, team.dev] { _ = accept(tester) }
+
+  repeat_reports(team)
+  team
+}
+
+fn repeat_reports(team: Team) {
+  for tester in [team.asha, team.bala, team.chitra] { expect report(tester, 1) == 204 }
+
+  expect report(team.dev, 1, "could_not_play") == 204
+}
+
+fn describe(volunteer: TestClient, phone: Str, hours: List<Int> = [20]) {
+  expect volunteer.put("/me/profile", profile("{phone} hi jio", hours)).status() == 204
+}
+
+test "the shortfall counts the seats that are wanted, less any that are free" with scenarios {
+  with_server(() => {
+    Team { esha, farah, .. } = stall_coverage()
+    expect next_round() == "invited nobody, short 2"
+    set_policy(`{"is_paused":true}`)
+    expect next_round() == "invited nobody, short 0"
+
+    describe(esha, "e", [5])
+    describe(farah, "f", [5])
+    set_policy(`{"is_paused":false,"key_limit":5}`)
+    expect next_round() == "invited nobody, short 1"
+    set_policy(`{"key_limit":7}`)
+    expect next_round() == "invited esha farah, short 0"
   })
 }
 

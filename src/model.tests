@@ -1,6 +1,7 @@
 // The rules in NOTES.md, written the slow and plain way. It shares only types with the service.
 import ./hours { Hours }
 import ./planner { Candidate }
+import ./rounds { Round }
 import ./slow_planner
 import ./state { Policy }
 import ./traits { Pair, Trait, Traits }
@@ -166,8 +167,17 @@ pub fn Model.set_policy(edit self, policy: Policy) -> Bool {
   true
 }
 
+pub fn Model.round(edit self, now: Moment) -> Round {
+  (withdrawn, invited) = @withdraw_and_invite(now, @policy.key_limit)
+
+  var unlimited = copy self
+  _ = unlimited.withdraw_and_invite(now, 1_000_000)
+  shortfall = max(unlimited.holders().size - @policy.key_limit, 0)
+  Round { withdrawn, invited, shortfall }
+}
+
 // Returns the ids of those who are withdrawn, and of those who are invited.
-pub fn Model.round(edit self, now: Moment) -> (List<Text>, List<Text>) {
+fn Model.withdraw_and_invite(edit self, now: Moment, limit: Int) -> (List<Text>, List<Text>) {
   gap = now - (@last_round else now)
   @last_round = now
   var withdrawn = List<Text>()
@@ -182,7 +192,7 @@ pub fn Model.round(edit self, now: Moment) -> (List<Text>, List<Text>) {
     withdrawn.push(person.id)
   }
 
-  invited = @invitees(now)
+  invited = @invitees(now, limit)
   for edit person in @people {
     if invited.has(person.id) { person.give_time(1h * @policy.invitation_hours, now) }
   }
@@ -190,7 +200,7 @@ pub fn Model.round(edit self, now: Moment) -> (List<Text>, List<Text>) {
   (withdrawn, invited)
 }
 
-fn Model.invitees(self, now: Moment) -> List<Text> {
+fn Model.invitees(self, now: Moment, limit: Int) -> List<Text> {
   if @policy.is_paused or @releases.is_empty() { return [] }
   holders = @holders()
   taken_care_of = @tested
@@ -207,7 +217,7 @@ fn Model.invitees(self, now: Moment) -> List<Text> {
 
   uncovered = @uncovered()
   useful = holders.filter(it => it.key is not none or it.pairs().any(pair => uncovered.has(pair)))
-  room = @policy.key_limit - holders.size
+  room = limit - holders.size
   slow_planner.choose(
     holders.map(it => it.hours),
     useful.map(it => it.hours),

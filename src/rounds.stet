@@ -16,8 +16,8 @@ pub const round_interval = 5m
 // A longer gap between rounds means that the service was down, or couldn't save.
 const outage_time = 6h
 
-// The ids of the volunteers whom a round affected.
-pub data Round is Json { withdrawn: List<Text>, invited: List<Text> }
+// The ids of the volunteers whom a round affected, and how many more seats it could have used.
+pub data Round is Json { withdrawn: List<Text>, invited: List<Text>, shortfall: Size }
 
 // How long the service was down before a round at this time.
 spec fn downtime(state: State, now: Moment) -> Duration {
@@ -71,7 +71,8 @@ pub fn run(edit state: State, now: ChangeTime) -> Round {
 
   reschedule(edit state, now)
   withdrawn = withdraw_unused(edit state, now)
-  invited = choose_invitees(state, now)
+  tested = state.tested_pairs()
+  invited = choose_invitees(state, tested, Size(state.policy.key_limit - state.seats.size()), now)
   term = state.policy.invitation_time()
   for done, id in invited {
     invariant state.seats.size() + (invited.size - done) <= state.policy.key_limit
@@ -79,7 +80,15 @@ pub fn run(edit state: State, now: ChangeTime) -> Round {
     state.seats.insert(id, Seat { until: now + term, term })
   }
 
-  Round { withdrawn, invited }
+  Round { withdrawn, invited, shortfall: find_shortfall(state, tested, now) }
+}
+
+// How far over the limit the seats would be if another round ran now, with room for everyone.
+fn find_shortfall(state: State, tested: Set<Pair>, now: Moment) -> Size {
+  proved require are_tested_pairs(state, tested)
+
+  wanted = choose_invitees(state, tested, state.volunteers.size(), now)
+  max(state.seats.size() + wanted.size - state.policy.key_limit, 0)
 }
 
 // Nobody could report or accept during an outage, so that time doesn't count against them. A clock
@@ -153,8 +162,9 @@ spec fn has_useful_player(state: State, catalog: Catalog, invited: [Text], hour:
   }
 }
 
-fn choose_invitees(state: State, now: Moment) -> List<Text> {
-  claim state.seats.size() + result.size <= state.policy.key_limit
+fn choose_invitees(state: State, tested: Set<Pair>, room: Size, now: Moment) -> List<Text> {
+  proved require are_tested_pairs(state, tested)
+  claim result.size <= room
   claim every id in result { may_be_invited(state, id, now) }
 
   // Nobody is invited in vain: they're useful, or could play against someone who is.
@@ -164,10 +174,8 @@ fn choose_invitees(state: State, now: Moment) -> List<Text> {
     }
   }
 
-  room = Size(state.policy.key_limit - state.seats.size())
   if room == 0 or state.policy.is_paused or state.newest_build() is none { return [] }
 
-  tested = state.tested_pairs()
   useful = useful_holders(state, tested).map(id => state.holder(id).hours)
   (ids, candidates) = find_candidates(state, tested, now)
   picks = planner.choose(state.holders_hours(), useful, candidates, room, state.policy.opponents)
@@ -264,11 +272,7 @@ spec fn pass_of(state: State, id: Text) -> Int {
 
 // Those who may be invited, with their ids. They come in the order that settles ties: by enrolment,
 // but with anyone who has let a seat go unused at the end.
-fn find_candidates(
-  state: State,
-  take tested: Set<Pair>,
-  now: Moment,
-) -> (List<Text>, List<Candidate>) {
+fn find_candidates(state: State, tested: Set<Pair>, now: Moment) -> (List<Text>, List<Candidate>) {
   proved require are_tested_pairs(state, tested)
   claim every id: Text { result.0.has(id) == may_be_invited(state, id, now) }
   claim result.0.size == result.1.size
@@ -332,11 +336,11 @@ fn find_candidates(
 }
 
 // The pairs that are tested, or that someone who has a seat can be expected to test.
-fn pairs_taken_care_of(state: State, take tested: Set<Pair>) -> Set<Pair> {
+fn pairs_taken_care_of(state: State, tested: Set<Pair>) -> Set<Pair> {
   proved require are_tested_pairs(state, tested)
   claim every pair: Pair { result.has(pair) == is_taken_care_of(state, pair) }
 
-  var pairs = tested
+  var pairs = copy tested
   for row in state.seats.all() {
     invariant every pair: Pair {
       pairs.has(pair)

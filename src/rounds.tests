@@ -6,6 +6,7 @@ import ./state { Published, Report }
 import ./traits { Catalog, Kind, Name, Traits }
 
 const start = Moment.epoch()
+const quiet_round = Round { withdrawn: [], invited: [], shortfall: 0 }
 
 // These people all have the same traits and hours, so only two are ever needed.
 fn state_with(ids: [Str]) -> State {
@@ -30,8 +31,8 @@ fn run_at(edit state: State, now: Moment) -> Round {
 test "a seat is withdrawn at its deadline, and not before" {
   var state = state_with(["a", "b"])
   expect run_at(edit state, start).invited == ["a", "b"]
-  expect run_at(edit state, start + 48h - 1ms) == Round { withdrawn: [], invited: [] }
-  expect run_at(edit state, start + 48h) == Round { withdrawn: ["a", "b"], invited: [] }
+  expect run_at(edit state, start + 48h - 1ms) == quiet_round
+  expect run_at(edit state, start + 48h) == Round { ..quiet_round, withdrawn: ["a", "b"] }
 }
 
 test "an invitation can't be accepted at its deadline, even if no round has run" {
@@ -70,7 +71,7 @@ test "a clock that is set back by over six hours leaves each seat the time that 
 test "a clock that is set back withdraws nothing" {
   var state = state_with(["a", "b"])
   _ = run(edit state, start + 24h * 30)
-  expect run(edit state, start) == Round { withdrawn: [], invited: [] }
+  expect run(edit state, start) == quiet_round
 }
 
 // Builds are never removed, so whatever reads them mustn't hold them all at once.
@@ -91,7 +92,7 @@ test "the memory that rounds and reports need doesn't grow with the number of bu
 
   state.plays.put(state.holder("a").traits, 10_000)
   tasks.isolated(limits: tasks.Limits { memory: 128 << 10 }, () => {
-    expect choose_invitees(state, start) == ["b"]
+    expect choose_invitees(state, state.tested_pairs(), 499, start) == ["b"]
     expect overview.coverage_report(state).tested == 3
     expect overview.testers(state).live_keys == 1
   })
