@@ -65,6 +65,7 @@ fn History.compare(self) {
   expect @keys.all(key => @state.is_live(key) == holders.any(it => it.key == key))
 
   for at, tester in listed {
+    expect tester.is_finished == @model.is_finished(holders[at])
     expect tester.has_opponents == holders[at].hours.any(hour => {
       holders.count(other => other.id != tester.id and other.hours.has(hour))
         >= @model.policy.opponents

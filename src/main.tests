@@ -862,6 +862,43 @@ test "the shortfall counts the seats that are wanted, less any that are free" wi
   })
 }
 
+fn finished() -> Text {
+  contacts(listed_testers().filter(it => it.is_finished).map(it => it.id))
+}
+
+test "a tester is finished while none of their pairs is listed as uncovered" with scenarios {
+  with_server(() => {
+    Team { asha, .. } = stall_coverage()
+    expect finished() == "asha bala chitra"
+    expect not asha.get("/me").contains("finished")
+
+    publish(`{"number":2,"changes":{"phones":["a"]}}`)
+    expect finished() == "bala chitra"
+    without_d = anonymous().get("/catalog").body.replace(`"d",`, "")
+    expect studio().put("/catalog", without_d).status() == 204
+    expect finished() == "bala chitra dev"
+  })
+}
+
+test "someone who is invited as an opponent isn't finished until they report" with scenarios {
+  with_server(() => {
+    Team { gita, bala, chitra, dev, esha, farah, .. } = stall_coverage()
+    for tester in [bala, chitra, dev] {
+      expect tester.delete("/me/key").status() == 204 and status(tester) == "resting"
+    }
+
+    describe(esha, "e", [5])
+    describe(farah, "f", [6])
+    expect next_round() == "invited gita, short 0"
+    expect finished() == "asha"
+    _ = accept(gita)
+    expect finished() == "asha"
+    expect report(gita, 1) == 204
+    expect finished() == "asha gita"
+    expect next_round() == "invited nobody, short 0"
+  })
+}
+
 fn with_build(scene: fn()) {
   with_server(() => {
     set_policy(`{"key_limit":4,"opponents":1}`)

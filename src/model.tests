@@ -104,6 +104,11 @@ pub fn Model.uncovered(self) -> List<Pair> {
   pairs_among(@catalog).filter(pair => not @tested.has(pair))
 }
 
+pub fn Model.is_finished(self, person: Person) -> Bool {
+  uncovered = @uncovered()
+  not person.reports.is_empty() and not person.pairs().any(pair => uncovered.has(pair))
+}
+
 // Each request returns whether it's accepted. `at` is a position in `people`.
 
 pub fn Model.enroll(edit self, take person: Person) -> Bool {

@@ -2,6 +2,7 @@
 import json { Json }
 import ./coverage
 import ./failures { Failures }
+import ./handbacks
 import ./state { Report, State, Status }
 import ./traits { Kind, Pair, Trait, Traits }
 import ./volunteer_routes { Profile }
@@ -14,6 +15,7 @@ pub data Tester is Json {
   until: Moment,
   last_report: Report?,
   has_opponents: Bool,
+  is_finished: Bool,
 }
 
 pub data Testers is Json {
@@ -25,6 +27,7 @@ pub data Testers is Json {
 
 pub fn testers(state: State) -> Testers {
   crowd = state.crowd()
+  (in_catalog, tested) = (state.catalog().listed(), state.tested_pairs())
   listed = state.seats.all().to_list().map(((id, seat)) => {
     holder = state.holder(id)
     Tester {
@@ -35,6 +38,7 @@ pub fn testers(state: State) -> Testers {
       until: seat.until,
       last_report: seat.last_report,
       has_opponents: crowd.has_opponents_for(holder.hours, state.policy.opponents),
+      is_finished: handbacks.is_finished(seat, holder.traits, in_catalog, tested),
     }
   })
 

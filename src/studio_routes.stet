@@ -21,11 +21,11 @@ pub fn add_routes(edit router: http.Router<Text>) {
   router.read("GET /policy", show_policy)
 
   router.write("PATCH /policy", change_policy)
-  router.read("GET /testers", list_testers)
 
-  // These go through every volunteer.
+  // These go through every volunteer, or every build and play.
   router.with(http.Options { cpu: 5s }, group => {
     group.write("POST /rounds", run_round)
+    group.read("GET /testers", list_testers)
     group.read("GET /coverage", show_coverage)
   })
 
