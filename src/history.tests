@@ -65,6 +65,7 @@ fn History.compare(self) {
   expect @keys.all(key => @state.is_live(key) == holders.any(it => it.key == key))
 
   for at, tester in listed {
+    expect tester.hand_back_by == holders[at].hand_back_by
     expect tester.is_finished == @model.is_finished(holders[at])
     expect tester.has_opponents == holders[at].hours.any(hour => {
       holders.count(other => other.id != tester.id and other.hours.has(hour))
@@ -108,6 +109,8 @@ fn History.pass_time(edit self) {
   ends = @model.people.filter_map(it => it.deadline)
     + @model.people.filter_map(it => it.gave_up_at.map(at => at + 24h * 14))
     + @model.releases.map(it => it.at + 72h)
+    + @model.people.filter_map(it => it.hand_back_by)
+    + @model.people.filter_map(it => it.refused_at.map(at => at + 24h * 14))
   match @rng.below(10) {
     0 => @now += @pick([1h, 6h, 6h + 1ms, 72h, 24h * 20])  // with no rounds
     1 => @now -= @pick([1ms, 2h, 6h, 6h + 1ms, 24h * 20])  // The clock is set back.
@@ -131,6 +134,7 @@ fn History.set_policy(edit self) {
     invitation_hours: @pick([5, 48, 100]),
     silence_days: @pick([2, 7, 10]),
     is_paused: @rng.below(8) == 0,
+    handback_limit: @pick([0, 1, 2, 100, 100]),
   }
 
   expect @change("studio", (state, _) => seats.set_policy(edit state, policy))

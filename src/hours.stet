@@ -31,6 +31,12 @@ pub fn Crowd.add(edit self, usual: [Hour]) {
   }
 }
 
+pub fn Crowd.remove(edit self, usual: [Hour]) {
+  for next in 0..24 {
+    if usual.has(next) { @counts[next] -= 1 }
+  }
+}
+
 pub fn Crowd.at(self, hour: Hour) -> Int { @counts[hour] }
 
 // Whether a member of the crowd who plays at these hours shares one with enough of the others.
@@ -38,4 +44,9 @@ pub fn Crowd.has_opponents_for(self, usual: [Hour], opponents: Opponents) -> Boo
   claim result == any hour in usual { @at(hour) - 1 >= opponents }
 
   usual.any(hour => @at(hour) > opponents)
+}
+
+// Whether, without a member who plays at these hours, the rest have enough opponents at each.
+pub fn Crowd.can_spare(self, usual: [Hour], opponents: Opponents) -> Bool {
+  usual.all(hour => @at(hour) - 1 > opponents)
 }

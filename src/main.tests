@@ -788,10 +788,10 @@ test "whatever fails, a key that was given and a play that was reported are kept
   })
 }
 
-// Runs a round, and says whom it invited and what it found the shortfall to be.
+// Runs a round, and says whom it invited and asked, and what it found the shortfall to be.
 fn next_round() -> Text {
   round = json.decode<Round>(studio().post("/rounds", "").body)
-  "invited {contacts(round.invited)}, short {round.shortfall}"
+  "invited {contacts(round.invited)}, asked {contacts(round.asked)}, short {round.shortfall}"
 }
 
 fn listed_testers() -> List<Tester> { json.decode<Testers>(studio().get("/testers").body).testers }
@@ -829,7 +829,7 @@ fn stall_coverage() -> Team {
   }
 
   publish(`{"number":1}`)
-  expect next_round() == "invited asha bala chitra dev, short 2"
+  expect next_round() == "invited asha bala chitra dev, asked nobody, short 2"
   for tester in [team.asha, team.bala, team.chitra, team.dev] { _ = accept(tester) }
 
   repeat_reports(team)
@@ -849,16 +849,16 @@ fn describe(volunteer: TestClient, phone: Str, hours: List<Int> = [20]) {
 test "the shortfall counts the seats that are wanted, less any that are free" with scenarios {
   with_server(() => {
     Team { esha, farah, .. } = stall_coverage()
-    expect next_round() == "invited nobody, short 2"
+    expect next_round() == "invited nobody, asked asha bala, short 2"
     set_policy(`{"is_paused":true}`)
-    expect next_round() == "invited nobody, short 0"
+    expect next_round() == "invited nobody, asked nobody, short 0"
 
     describe(esha, "e", [5])
     describe(farah, "f", [5])
     set_policy(`{"is_paused":false,"key_limit":5}`)
-    expect next_round() == "invited nobody, short 1"
+    expect next_round() == "invited nobody, asked asha, short 1"
     set_policy(`{"key_limit":7}`)
-    expect next_round() == "invited esha farah, short 0"
+    expect next_round() == "invited esha farah, asked nobody, short 0"
   })
 }
 
@@ -889,13 +889,84 @@ test "someone who is invited as an opponent isn't finished until they report" wi
 
     describe(esha, "e", [5])
     describe(farah, "f", [6])
-    expect next_round() == "invited gita, short 0"
+    expect next_round() == "invited gita, asked nobody, short 0"
     expect finished() == "asha"
     _ = accept(gita)
     expect finished() == "asha"
     expect report(gita, 1) == 204
     expect finished() == "asha gita"
-    expect next_round() == "invited nobody, short 0"
+    expect next_round() == "invited nobody, asked nobody, short 0"
+  })
+}
+
+fn open_requests() -> Text {
+  contacts(listed_testers().filter(it => it.hand_back_by is not none).map(it => it.id))
+}
+
+fn ask_asha_and_bala() -> Team {
+  team = stall_coverage()
+  expect next_round() == "invited nobody, asked asha bala, short 2"
+  team
+}
+
+test "finished testers are asked once, and a restart keeps their deadlines" with scenarios {
+  with_server(() => {
+    Team { asha, bala, chitra, .. } = ask_asha_and_bala()
+    listed = studio().get("/testers")
+    for at, tester in [asha, bala] {
+      expect tester.get("/me").is_time_near("hand_back_by", 48h) and status(tester) == "testing"
+      expect tester.get("/me").text_at("hand_back_by")
+        == listed.text_at("testers.{at}.hand_back_by")
+    }
+
+    expect not chitra.get("/me").contains("hand_back_by")
+    expect not listed.json_at("testers.2").contains("hand_back_by")
+
+    kill()
+    start([])
+    expect studio().post("/rounds", "").body
+      == `{"withdrawn":[],"invited":[],"asked":[],"shortfall":2}`
+    expect studio().get("/testers").body == listed.body
+  })
+}
+
+test "a request is cancelled by a new build, a pause or a lower limit" with scenarios {
+  with_server(() => {
+    Team { asha, .. } = ask_asha_and_bala()
+    publish(`{"number":2,"changes":{"phones":["a"]}}`)
+    expect next_round() == "invited nobody, asked chitra, short 2"
+    expect open_requests() == "bala chitra"
+    expect report(asha, 2) == 204
+    expect next_round() == "invited nobody, asked nobody, short 2"
+    expect open_requests() == "bala chitra"
+
+    set_policy(`{"is_paused":true}`)
+    expect next_round() == "invited nobody, asked nobody, short 0"
+    expect open_requests() == "nobody"
+    set_policy(`{"is_paused":false}`)
+    expect next_round() == "invited nobody, asked asha bala, short 2"
+
+    expect studio().get("/policy").int_at("handback_limit") == 100
+    set_policy(`{"handback_limit":1}`)
+    expect next_round() == "invited nobody, asked nobody, short 2"
+    expect open_requests() == "asha"
+    for (limit, expected) in [(5_001, 400), (-1, 400), (5_000, 200), (0, 200)] {
+      expect studio().patch("/policy", "\{\"handback_limit\":{limit}}").status() == expected
+    }
+  })
+}
+
+test "nobody is asked whom others need as an opponent" with scenarios {
+  with_server(() => {
+    Team { asha, dev, .. } = stall_coverage()
+    describe(asha, "a", [3, 20])
+    describe(dev, "d", [3, 20])
+    expect next_round() == "invited nobody, asked bala chitra, short 2"
+
+    describe(asha, "a")
+    _ = enroll("hari", "g hi jio")
+    expect next_round() == "invited nobody, asked nobody, short 3"
+    expect open_requests() == "bala chitra"
   })
 }
 

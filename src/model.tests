@@ -16,6 +16,8 @@ pub data Person {
   reports: List<Reported> = [],  // all that were made with this key
   gave_up_at: Moment? = none,
   has_lapsed: Bool = false,
+  hand_back_by: Moment? = none,
+  refused_at: Moment? = none,
 }
 
 pub data Reported { build: Int, was_newest: Bool, has_played: Bool, at: Moment }
@@ -61,6 +63,12 @@ fn Person.lose_seat(edit self) {
   @deadline = none
   @key = none
   @reports = []
+  @hand_back_by = none
+}
+
+fn Person.refuse(edit self, now: Moment) {
+  @hand_back_by = none
+  @refused_at = now
 }
 
 fn Release.makes_stale(self, pair: Pair) -> Bool {
@@ -178,7 +186,36 @@ pub fn Model.round(edit self, now: Moment) -> Round {
   var unlimited = copy self
   _ = unlimited.withdraw_and_invite(now, 1_000_000)
   shortfall = max(unlimited.holders().size - @policy.key_limit, 0)
-  Round { withdrawn, invited, shortfall }
+  for edit person in @people {
+    if person.hand_back_by is some(deadline) and now >= deadline { person.refuse(now) }
+  }
+
+  chosen = @choose_to_ask(min(shortfall, @policy.handback_limit), now)
+  for edit person in @people {
+    if not chosen.any(it => it.id == person.id) {
+      person.hand_back_by = none
+    } else if person.hand_back_by is none {
+      person.hand_back_by = now + 1h * @policy.invitation_hours
+    }
+  }
+
+  asked = chosen.filter(it => it.hand_back_by is none).map(it => it.id)
+  Round { withdrawn, invited, asked, shortfall }
+}
+
+fn Model.choose_to_ask(self, most: Int, now: Moment) -> List<Person> {
+  finished = @people
+    .filter(it => @is_finished(it) and not (it.refused_at is some(then) and now - then < 24h * 14))
+    .sorted_by(it => it.hand_back_by is none)
+  var chosen = List<Person>()
+  for person in finished {
+    others = @holders().filter(it => it != person and not chosen.has(it))
+    if person.hours.all(hour => others.count(it => it.hours.has(hour)) > @policy.opponents) {
+      chosen.push(person)
+    }
+  }
+
+  copy chosen.first_items(most)
 }
 
 // Returns the ids of those who are withdrawn, and of those who are invited.

@@ -13,6 +13,7 @@ pub data Tester is Json {
   profile: Profile,
   status: Status,
   until: Moment,
+  hand_back_by: Moment?,
   last_report: Report?,
   has_opponents: Bool,
   is_finished: Bool,
@@ -36,6 +37,7 @@ pub fn testers(state: State) -> Testers {
       profile: Profile.of(holder.traits, holder.hours),
       status: seat.status(),
       until: seat.until,
+      hand_back_by: seat.hand_back_by,
       last_report: seat.last_report,
       has_opponents: crowd.has_opponents_for(holder.hours, state.policy.opponents),
       is_finished: handbacks.is_finished(seat, holder.traits, in_catalog, tested),

@@ -1,9 +1,10 @@
 // A round withdraws the seats that aren't being used, and invites the most useful volunteers to
-// those that are free.
+// those that are free. If it could use more, it asks finished testers for theirs.
 import json { Json }
 import server/saved_state { ChangeTime }
 import ./coverage
 import ./failures { Failures }
+import ./handbacks
 import ./hours { Hour }
 import ./planner { Candidate }
 import ./seats
@@ -17,7 +18,12 @@ pub const round_interval = 5m
 const outage_time = 6h
 
 // The ids of the volunteers whom a round affected, and how many more seats it could have used.
-pub data Round is Json { withdrawn: List<Text>, invited: List<Text>, shortfall: Size }
+pub data Round is Json {
+  withdrawn: List<Text>,
+  invited: List<Text>,
+  asked: List<Text>,
+  shortfall: Size,
+}
 
 // How long the service was down before a round at this time.
 spec fn downtime(state: State, now: Moment) -> Duration {
@@ -29,6 +35,8 @@ spec fn rescheduled(seat: Seat?, delay: Duration, now: Moment) -> Seat? {
   is_too_far = was.until + delay > now + was.term + 6h
   Seat { ..was, until: if is_too_far { now + was.term } else { was.until + delay } }
 }
+
+spec fn without_request(seat: Seat?) -> Seat? { Seat { ..try seat, hand_back_by: none } }
 
 spec fn may_be_invited(state: State, id: Text, now: Moment) -> Bool {
   state.volunteers.row(id) is some(volunteer)
@@ -46,11 +54,11 @@ pub fn run(edit state: State, now: ChangeTime) -> Round {
 
   claim every id: Text {
     if not result.invited.has(id) {
-      state.seats.row(id)
+      without_request(state.seats.row(id))
         == if result.withdrawn.has(id) {
           none
         } else {
-          rescheduled((old state).seats.row(id), downtime(old state, now), now)
+          without_request(rescheduled((old state).seats.row(id), downtime(old state, now), now))
         }
     }
   }
@@ -80,7 +88,9 @@ pub fn run(edit state: State, now: ChangeTime) -> Round {
     state.seats.insert(id, Seat { until: now + term, term })
   }
 
-  Round { withdrawn, invited, shortfall: find_shortfall(state, tested, now) }
+  shortfall = find_shortfall(state, tested, now)
+  asked = handbacks.ask(edit state, tested, shortfall, now)
+  Round { withdrawn, invited, asked, shortfall }
 }
 
 // How far over the limit the seats would be if another round ran now, with room for everyone.

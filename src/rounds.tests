@@ -6,7 +6,7 @@ import ./state { Published, Report }
 import ./traits { Catalog, Kind, Name, Traits }
 
 const start = Moment.epoch()
-const quiet_round = Round { withdrawn: [], invited: [], shortfall: 0 }
+const quiet_round = Round { withdrawn: [], invited: [], asked: [], shortfall: 0 }
 
 // These people all have the same traits and hours, so only two are ever needed.
 fn state_with(ids: [Str]) -> State {

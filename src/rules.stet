@@ -32,6 +32,10 @@ pub State is saved_state.Stored {
       tx.keeps_rule("a deadline follows the policy", deadlines_follow_policy(before, after, tx))
     proved require kept_deadlines
 
+    kept_requests =
+      tx.keeps_rule("a request follows the policy", requests_follow_policy(before, after, tx))
+    proved require kept_requests
+
     kept_traits =
       tx.keeps_rule("a tester's traits stay the same", keeps_testers_traits(before, after))
     proved require kept_traits
@@ -97,9 +101,25 @@ fn deadlines_follow_policy(before: State, after: State, tx: Tx) -> Bool {
       and seat.until == max(tx.now, last_round) + seat.term
     if is_renewed { return true }
 
+    // A request may begin or end while the rest of the seat stays as it is.
+    unmoved = Seat { ..was, hand_back_by: seat.hand_back_by }
+    if seat == unmoved { return true }
+
     postponed = was.until + downtime
     is_too_far = postponed > tx.now + was.term + 6h
-    seat == Seat { ..was, until: if is_too_far { tx.now + was.term } else { postponed } }
+    seat == Seat { ..unmoved, until: if is_too_far { tx.now + was.term } else { postponed } }
+  })
+}
+
+// Only a round opens a request, for a tester who has reported, and its deadline never moves.
+fn requests_follow_policy(before: State, after: State, tx: Tx) -> Bool {
+  after.seats.all_changes(before.seats, (_, old_seat, new_seat) => {
+    deadline = new_seat?.hand_back_by else return true
+    if old_seat?.hand_back_by is some(earlier) { return deadline == earlier }
+    after.last_round == tx.now
+      and old_seat?.key is not none
+      and old_seat?.last_report is not none
+      and deadline == tx.now + 1h * after.policy.invitation_hours
   })
 }
 

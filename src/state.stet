@@ -19,11 +19,14 @@ pub data Volunteer {
   token_hash: Text,
   traits: Traits,
   hours: Hours,
-  rests_until: Moment? = none,  // They aren't invited before then.
-  has_lapsed: Bool = false,     // whether a key or an invitation of theirs has ever gone unused
+  rests_until: Moment? = none,   // They aren't invited before then.
+  has_lapsed: Bool = false,      // whether a key or an invitation of theirs has ever gone unused
+  spared_until: Moment? = none,  // They aren't asked to hand a key back before then.
 }
 
 pub fn Volunteer.is_resting(self, now: Moment) -> Bool { @rests_until is some(end) and now < end }
+
+pub fn Volunteer.is_spared(self, now: Moment) -> Bool { @spared_until is some(end) and now < end }
 
 pub data VolunteerIndexes { contact: store.Index<Text>, token_hash: store.Index<Text> }
 
@@ -55,6 +58,7 @@ pub data Seat {
   // The time that they were last given. A seat that was saved without it has the longest allowed.
   term: Term = 24h * 365,
   lag: Lag = :unrecorded,
+  hand_back_by: Moment? = none,  // the deadline of an open request to hand the key back
 }
 
 pub type Status = waiting | invited | testing | resting
@@ -74,6 +78,7 @@ pub SeatIndexes is store.Indexes<Text, Seat> {
 pub type KeyLimit = Int where 0 <= it <= 5_000
 pub type InvitationHours = Int where 1 <= it <= 720
 pub type SilenceDays = Int where 1 <= it <= 365
+pub type HandbackLimit = Int where 0 <= it <= 5_000
 
 pub data Policy is Json {
   key_limit: KeyLimit = 500,
@@ -81,6 +86,7 @@ pub data Policy is Json {
   invitation_hours: InvitationHours = 48,
   silence_days: SilenceDays = 7,
   is_paused: Bool = false,  // stops new invitations
+  handback_limit: HandbackLimit = 100,
 }
 
 pub fn Policy.invitation_time(self) -> Term { 1h * @invitation_hours }

@@ -133,6 +133,36 @@ test "a deadline that's too far off" {
   }) == off_policy
 }
 
+fn set_request(edit state: State, id: Str, deadline: Moment?) {
+  _ = state.seats.update(id, seat => { seat.hand_back_by = deadline })
+}
+
+test "requests to hand a key back" {
+  rule = "a request follows the policy"
+  var before = sample_state()
+  save_play(edit before, "active", redmi, 1, :played)
+  for (id, time, expected) in [
+    ("active", 48h, ""),
+    ("active", 48h + 1ms, rule),
+    ("active", 48h - 1ms, rule),
+    ("silent", 48h, rule),
+    ("invited", 48h, rule),
+  ] {
+    expect broken_from(before, "", state => {
+      state.last_round = now
+      set_request(edit state, id, now + time)
+    }) == expected
+  }
+
+  expect broken_from(before, "active", state => set_request(edit state, "active", now + 48h))
+    == rule
+
+  set_request(edit before, "active", now + 1h)
+  before.last_round = now
+  expect broken_from(before, "", state => set_request(edit state, "active", none)) == ""
+  expect broken_from(before, "", state => set_request(edit state, "active", now + 48h)) == rule
+}
+
 test "plays" {
   rule = "a play comes from a tester's report"
   expect broken_by("active", state => save_play(edit state, "active", redmi, 1, :played)) == ""

@@ -52,6 +52,7 @@ data Me is Json {
   status: Status,
   until: Moment?,
   key: Text?,
+  hand_back_by: Moment?,
   newest_build: Int?,
 }
 
@@ -66,6 +67,7 @@ fn me(state: State, id: Str, now: Moment) -> Me {
     status: seat?.status() else (if rest_end is none { :waiting } else { :resting }),
     until: seat?.until else rest_end,
     key: seat?.key,
+    hand_back_by: seat?.hand_back_by,
     newest_build: state.newest_build(),
   }
 }
