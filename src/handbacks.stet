@@ -1,4 +1,6 @@
 // Asking testers who have nothing left to test to hand their keys back.
+import error
+import server/saved_state { Tx }
 import ./coverage
 import ./state { Seat, State }
 import ./traits { Listed, Pair, Traits }
@@ -13,11 +15,30 @@ pub fn is_finished(seat: Seat, tester: Traits, listed: Listed, tested: Set<Pair>
     and not coverage.has_uncovered_pair(tester, listed, tested)
 }
 
+pub fn is_asked(state: State, id: Str) -> Bool { state.seats.get(id)?.hand_back_by is not none }
+
+pub fn hand_back(edit state: State, tx: Tx) {
+  if not is_asked(state, tx.user_id) { fail not_asked() }
+  state.seats.remove(tx.user_id)
+  _ = state.volunteers.update(tx.user_id, volunteer => {
+    volunteer.rests_until = none  // An old rest would begin again if the clock were set back.
+  })
+}
+
+pub fn refuse(edit state: State, tx: Tx) {
+  if not is_asked(state, tx.user_id) { fail not_asked() }
+  end_as_refused(edit state, tx.user_id, tx.now)
+}
+
+fn not_asked() -> error.Error {
+  error.conflict("You have no open request to hand your key back.", code: "not_asked")
+}
+
 // The last part of a round. Returns the ids of those who got a new request.
 pub fn ask(edit state: State, tested: Set<Pair>, shortfall: Size, now: Moment) -> List<Text> {
   end_overdue(edit state, now)
   chosen = choose(state, tested, min(shortfall, state.policy.handback_limit), now)
-  asked = chosen.filter(id => state.seats.get(id)?.hand_back_by is none)
+  asked = chosen.filter(id => not is_asked(state, id))
   set_requests(edit state, Set.of(chosen), now + state.policy.invitation_time())
   asked
 }
@@ -40,11 +61,11 @@ fn end_as_refused(edit state: State, id: Str, now: Moment) {
 fn choose(state: State, tested: Set<Pair>, wanted: Size, now: Moment) -> List<Text> {
   listed = state.catalog().listed()
   var chosen = List<Text>(), staying = state.crowd()
-  for is_asked in [true, false] {
+  for has_request in [true, false] {
     for row in state.seats.all() {
       if chosen.size == wanted { return chosen }
       seat = row.value()
-      if (seat.hand_back_by is not none) != is_asked { continue }
+      if (seat.hand_back_by is not none) != has_request { continue }
 
       tester = state.holder(row.key())
       if tester.is_spared(now) or not is_finished(seat, tester.traits, listed, tested) { continue }

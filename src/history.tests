@@ -4,6 +4,7 @@ import error
 import random
 import server/saved_state { Tx }
 import ./builds { Changed, NewBuild }
+import ./handbacks
 import ./hours { Hour, Hours }
 import ./model { Model, Person, Release }
 import ./overview
@@ -184,13 +185,27 @@ fn History.report(edit self, id: Str, build: Int, has_played: Bool) {
     == @model.report(@position_of(id), build, has_played, @now)
 }
 
+fn History.give_up(edit self, id: Str) {
+  expect @change(id, (state, tx) => seats.give_up(edit state, tx))
+    == @model.give_up(@position_of(id), @now)
+}
+
+fn History.answer(edit self, id: Str) {
+  at = @position_of(id)
+  if @rng.below(2) == 0 {
+    expect @change(id, (state, tx) => handbacks.hand_back(edit state, tx)) == @model.hand_back(at)
+  } else {
+    expect @change(id, (state, tx) => handbacks.refuse(edit state, tx)) == @model.refuse(at, @now)
+  }
+}
+
 // It's mostly those who have a seat who do anything.
 fn History.act_as_volunteer(edit self) {
   callers = @model.people + @model.holders().flat_map(it => List.filled(6, it))
   if callers.is_empty() { return }
   Person { id, traits, .. } = @pick(callers)
   at = @position_of(id)
-  match @rng.below(20) {
+  match @rng.below(22) {
     0..=6 => @accept(id)
     7..=15 => {
       numbers = @model.releases.map(it => it.number)
@@ -202,8 +217,8 @@ fn History.act_as_volunteer(edit self) {
       expect @change(id, (state, tx) => volunteers.describe(edit state, tx, new_traits, hours))
         == @model.describe(at, new_traits, hours)
     }
-    18 => expect @change(id, (state, tx) => seats.give_up(edit state, tx))
-      == @model.give_up(at, @now)
+    18 => @give_up(id)
+    19..=20 => @answer(id)
     else => {
       expect @change(id, (state, tx) => volunteers.leave(edit state, tx))
       @model.people.remove(at)
@@ -253,6 +268,41 @@ test "rounds follow the rules while testers struggle to keep up with the builds"
     }
 
     history.run_round()
+    history.compare()
+  }
+}
+
+// Here testers finish soon and seats are short, so that many are asked.
+test "requests and rounds follow the rules while testers are asked for their keys" (seed: u64) {
+  var history = History { rng: random.new(seed) }
+  history.set_catalog()
+  history.set_policy()
+  for _ in 0..20 { history.enroll() }
+
+  for _ in 0..25 {
+    match history.rng.below(8) {
+      0 => history.set_policy()
+      1..=3 => history.publish()
+      else => history.act_as_volunteer()
+    }
+
+    newest = history.model.releases.last()?.number else continue
+    for holder in history.model.holders() {
+      history.accept(holder.id)
+      if history.rng.below(8) != 0 { history.report(holder.id, newest, true) }
+    }
+
+    history.run_round()
+    history.compare()
+    if history.rng.below(2) == 0 { history.pass_time() }
+    for holder in history.model.holders().filter(it => it.hand_back_by is not none) {
+      match history.rng.below(6) {
+        0..=2 => history.answer(holder.id)
+        3 => history.give_up(holder.id)
+        else => {}
+      }
+    }
+
     history.compare()
   }
 }

@@ -970,24 +970,124 @@ test "nobody is asked whom others need as an opponent" with scenarios {
   })
 }
 
+fn hand_back(tester: TestClient) { expect tester.post("/me/handback", "").status() == 204 }
+
+fn refuse(tester: TestClient) { expect tester.delete("/me/handback").status() == 204 }
+
+fn expect_not_asked(volunteer: TestClient) {
+  before = volunteer.get("/me").body
+  for reply in [volunteer.post("/me/handback", ""), volunteer.delete("/me/handback")] {
+    expect reply.status() == 409 and reply.text_at("error") == "not_asked"
+  }
+
+  expect volunteer.get("/me").body == before
+}
+
+test "a tester who is asked hands back by either route, and someone else is invited"
+    with scenarios {
+  with_server(() => {
+    Team { asha, gita, bala, chitra, .. } = ask_asha_and_bala()
+    (ashas_key, balas_key, chitras_key) = (accept(asha), accept(bala), accept(chitra))
+    expect_not_asked(chitra)
+    expect_not_asked(gita)
+    expect is_live(chitras_key)
+
+    hand_back(asha)
+    expect not is_live(ashas_key) and status(asha) == "waiting" and tested_count() == 7
+    expect_not_asked(asha)
+    expect next_round() == "invited esha, asked nobody, short 1"
+
+    expect bala.delete("/me/key").status() == 204
+    expect not is_live(balas_key) and status(bala) == "waiting"
+    expect next_round() == "invited farah, asked nobody, short 0"
+  })
+}
+
+test "a key that's handed back can make room for two who need each other" with scenarios {
+  with_server(() => {
+    Team { asha, esha, farah, .. } = stall_coverage()
+    describe(esha, "e", [5])
+    describe(farah, "f", [5])
+    set_policy(`{"key_limit":5}`)
+    expect next_round() == "invited nobody, asked asha, short 1"
+    hand_back(asha)
+    expect next_round() == "invited esha farah, asked nobody, short 0"
+  })
+}
+
+test "a tester who refuses or doesn't answer keeps their key, and is spared for 14 days"
+    with scenarios {
+  with_server(() => {
+    team = ask_asha_and_bala()
+    keys = [team.asha, team.bala, team.chitra, team.dev].map(accept)
+    until = team.bala.get("/me").text_at("until")
+    refuse(team.bala)
+    expect team.bala.get("/me").text_at("until") == until
+    expect_not_asked(team.bala)
+    expect next_round() == "invited nobody, asked chitra, short 2"
+
+    for days in 1..=14 {
+      wait(day - 1m)
+      expect open_requests() == if days <= 2 { "asha chitra" } else { "nobody" }
+      wait(1m)
+      repeat_reports(team)
+      run_round()
+      expect open_requests() == match days {
+        1 => "asha chitra"
+        14 => "bala"
+        else => "nobody"
+      }
+    }
+
+    expect keys.all(is_live)
+  })
+}
+
+test "an outage doesn't move a request's deadline, which can be answered until a round ends it"
+    with scenarios {
+  with_server(() => {
+    Team { asha, bala, .. } = ask_asha_and_bala()
+    deadline = asha.get("/me").text_at("hand_back_by")
+    set_policy(`{"invitation_hours":100}`)
+    move_clock(7h)
+    run_round()
+    expect asha.get("/me").text_at("hand_back_by") == deadline
+
+    move_clock(42h)
+    if each(true, false) { hand_back(asha) } else { refuse(asha) }
+    expect open_requests() == "bala"
+    run_round()
+    expect_not_asked(bala)
+    expect status(bala) == "testing"
+  })
+}
+
+// Two night owls wait, who can only be invited while each tester needs one opponent.
 fn with_build(scene: fn()) {
   with_server(() => {
-    set_policy(`{"key_limit":4,"opponents":1}`)
+    for name in ["owl", "bat"] { _ = enroll(name, "redmi ta jio", [23]) }
+
     publish(`{"number":1}`)
     scene()
   })
 }
 
-// A volunteer who has a key, a spare who is invited, and the studio. Each such group has its own
-// hour, so that the spare is needed as an opponent.
+// A volunteer who is asked for their key, two spares who are invited, and the studio. Each such
+// group has its own hour, so that the spares are needed as opponents.
 fn set_up_volunteer(name: Str) -> Customer {
   usual: List<Int> = [access_test.names.find_where(it => it == name) else panic("an unknown name")]
   traits = if usual == [0] { "redmi hi jio" } else { "galaxy ta wifi" }
   (tester, spare) = (enroll(name, traits, usual), enroll("{name}-spare", traits, usual))
+  _ = enroll("{name}-third", traits, usual)
+  key_limit = studio().get("/testers").int_at("testers.size") + 3
+  set_policy(json.object().put("key_limit", key_limit).put("opponents", 2).finish())
   run_round()
   _ = accept(tester)
   expect report(tester, 1) == 204
     and tester.put("/me/profile", profile(traits, usual)).status() == 204
+  set_policy(`{"opponents":1}`)
+  run_round()
+  expect tester.get("/me").contains("hand_back_by")
   Customer {
     people: [tester, spare],
     staff: [studio()],
@@ -1042,6 +1142,17 @@ test "nobody can tell that another volunteer has declined" with scenarios {
       owner: asha,
       outsiders: [bala, chitra, anonymous()],
       () => asha.delete("/me/key"),
+    )
+  })
+}
+
+test "nobody can tell that another tester has refused" with scenarios {
+  two_worlds.run(with_server, worlds => {
+    Team { asha, gita, bala, chitra, .. } = ask_asha_and_bala()
+    _ = worlds.secretly(
+      owner: asha,
+      outsiders: [bala, chitra, gita, anonymous()],
+      () => asha.delete("/me/handback"),
     )
   })
 }

@@ -146,8 +146,22 @@ pub fn Model.accept(edit self, at: Size, key: Str, now: Moment) -> Bool {
 
 pub fn Model.give_up(edit self, at: Size, now: Moment) -> Bool {
   if @people[at].deadline is none { return false }
+  if @hand_back(at) { return true }
   @people[at].lose_seat()
   @people[at].gave_up_at = now
+  true
+}
+
+pub fn Model.hand_back(edit self, at: Size) -> Bool {
+  if @people[at].hand_back_by is none { return false }
+  @people[at].lose_seat()
+  @people[at].gave_up_at = none
+  true
+}
+
+pub fn Model.refuse(edit self, at: Size, now: Moment) -> Bool {
+  if @people[at].hand_back_by is none { return false }
+  @people[at].refuse(now)
   true
 }
 

@@ -74,15 +74,15 @@ fn keeps_active_testers(before: State, after: State, tx: Tx) -> Bool {
   after.seats.all_changes(before.seats, (id, old_seat, new_seat) => {
     was = old_seat else return true
     if was.key is none or was.until <= tx.now { return true }
-    seat = new_seat else return id == tx.user_id and has_stepped_down(after, id, tx.now)
+    seat = new_seat else return id == tx.user_id and has_stepped_down(after, id, was, tx.now)
     seat.key == was.key and (seat.until >= min(was.until, tx.now + was.term) or id == tx.user_id)
   })
 }
 
-// Someone who gives back their key begins a rest, unless they leave for good.
-fn has_stepped_down(state: State, id: Str, now: Moment) -> Bool {
+// Someone who gives back their key begins a rest, unless they were asked to or leave for good.
+fn has_stepped_down(state: State, id: Str, seat: Seat, now: Moment) -> Bool {
   volunteer = state.volunteers.get(id) else return true
-  volunteer.is_resting(now)
+  volunteer.is_resting(now) or seat.hand_back_by is not none
 }
 
 // This doesn't call `invitation_time` or `silence_time`, or a slip there would change the rule too.

@@ -2,6 +2,7 @@
 import error
 import server/saved_state { Tx }
 import ./coverage { BuildNumber }
+import ./handbacks
 import ./standing
 import ./state { Outcome, Policy, Report, Seat, State }
 
@@ -95,12 +96,14 @@ pub fn report(edit state: State, tx: Tx, build: BuildNumber, outcome: Outcome) {
 
 fn no_key() -> error.Error { error.conflict("You have no live key.", code: "no_key") }
 
-// Declines the caller's invitation, or gives back their key.
+// Declines the caller's invitation, or gives back their key. If they were asked for it, that counts
+// as handing it back.
 pub fn give_up(edit state: State, tx: Tx) {
   claim succeeds == ((old state).seats.row(tx.user_id) is not none)
   claim state.seats.row(tx.user_id) is none
 
   if not state.seats.has(tx.user_id) { fail no_invitation() }
+  if handbacks.is_asked(state, tx.user_id) { return handbacks.hand_back(edit state, tx) }
   release(edit state, tx.user_id, tx.now)
 }
 

@@ -163,6 +163,16 @@ test "requests to hand a key back" {
   expect broken_from(before, "", state => set_request(edit state, "active", now + 48h)) == rule
 }
 
+test "a tester who is asked can give their key up without a rest, and nobody else can take it" {
+  var before = sample_state()
+  set_request(edit before, "active", now)
+  expect broken_from(before, "active", state => state.seats.remove("active")) == ""
+  for caller in ["", "studio", "waiting"] {
+    expect broken_from(before, caller, state => state.seats.remove("active"))
+      == "an active tester is never dropped"
+  }
+}
+
 test "plays" {
   rule = "a play comes from a tester's report"
   expect broken_by("active", state => save_play(edit state, "active", redmi, 1, :played)) == ""

@@ -8,6 +8,7 @@ import server/http { Request, Response, SignedIn }
 import server/saved_state { Tx }
 import server/verbs { Verbs }
 import ./coverage { BuildNumber }
+import ./handbacks
 import ./hours { Hours }
 import ./seats
 import ./state { Outcome, State, Status, database }
@@ -22,6 +23,8 @@ pub fn add_routes(edit router: http.Router<Text>) {
   router.write("PUT /me/profile", set_profile)
   router.write("POST /me/key", accept_invitation)
   router.write("DELETE /me/key", give_up_seat)
+  router.write("POST /me/handback", hand_back)
+  router.write("DELETE /me/handback", refuse_to_hand_back)
   router.write("POST /me/reports", add_report)
   router.write("DELETE /me", leave)
 }
@@ -93,6 +96,14 @@ fn give_up_seat(caller: SignedIn<Text>, request: Request) -> Response {
   save(caller, request, :give_up)
 }
 
+fn hand_back(caller: SignedIn<Text>, request: Request) -> Response {
+  save(caller, request, :hand_back)
+}
+
+fn refuse_to_hand_back(caller: SignedIn<Text>, request: Request) -> Response {
+  save(caller, request, :refuse)
+}
+
 data NewReport is Json { build: BuildNumber, outcome: Outcome }
 
 fn add_report(caller: SignedIn<Text>, request: Request, sent: NewReport) -> Response {
@@ -106,7 +117,14 @@ fn add_report(caller: SignedIn<Text>, request: Request, sent: NewReport) -> Resp
 fn leave(caller: SignedIn<Text>, request: Request) -> Response { save(caller, request, :leave) }
 
 // Every change that a volunteer can ask for.
-type Action = describe(Profile) | accept(key: Text) | give_up | report(NewReport) | leave
+type Action =
+  | describe(Profile)
+  | accept(key: Text)
+  | give_up
+  | hand_back
+  | refuse
+  | report(NewReport)
+  | leave
 
 fn save(caller: SignedIn<Text>, request: Request, action: Action) -> Response {
   database.write(request, caller, (state, tx) => act(edit state, tx, action))
@@ -124,6 +142,8 @@ fn act(edit state: State, tx: Tx, action: Action) -> Response {
       return http.json_of(200, me(state, tx.user_id, tx.now))
     }
     :give_up => seats.give_up(edit state, tx)
+    :hand_back => handbacks.hand_back(edit state, tx)
+    :refuse => handbacks.refuse(edit state, tx)
     :report(sent) => seats.report(edit state, tx, sent.build, sent.outcome)
     :leave => {
       _ = error.found(state.volunteers.get(tx.user_id))
