@@ -22,6 +22,7 @@ pub fn hand_back(edit state: State, tx: Tx) {
   state.seats.remove(tx.user_id)
   _ = state.volunteers.update(tx.user_id, volunteer => {
     volunteer.rests_until = none  // An old rest would begin again if the clock were set back.
+    volunteer.has_handed_back = true
   })
 }
 

@@ -1015,6 +1015,19 @@ test "a key that's handed back can make room for two who need each other" with s
   })
 }
 
+test "someone who handed back wins a tie, until they're next invited" with scenarios {
+  with_server(() => {
+    Team { gita, bala, .. } = ask_asha_and_bala()
+    hand_back(bala)
+    describe(gita, "g")
+    publish(`{"number":2,"changes":{"phones":["b"]}}`)
+    expect next_round() == "invited bala, asked chitra, short 3"
+
+    describe(bala, "h")
+    expect invited_by_round() == "gita"
+  })
+}
+
 test "a tester who refuses or doesn't answer keeps their key, and is spared for 14 days"
     with scenarios {
   with_server(() => {

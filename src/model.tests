@@ -18,6 +18,7 @@ pub data Person {
   has_lapsed: Bool = false,
   hand_back_by: Moment? = none,
   refused_at: Moment? = none,
+  comes_first: Bool = false,
 }
 
 pub data Reported { build: Int, was_newest: Bool, has_played: Bool, at: Moment }
@@ -156,6 +157,7 @@ pub fn Model.hand_back(edit self, at: Size) -> Bool {
   if @people[at].hand_back_by is none { return false }
   @people[at].lose_seat()
   @people[at].gave_up_at = none
+  @people[at].comes_first = true
   true
 }
 
@@ -250,7 +252,9 @@ fn Model.withdraw_and_invite(edit self, now: Moment, limit: Int) -> (List<Text>,
 
   invited = @invitees(now, limit)
   for edit person in @people {
-    if invited.has(person.id) { person.give_time(1h * @policy.invitation_hours, now) }
+    if not invited.has(person.id) { continue }
+    person.give_time(1h * @policy.invitation_hours, now)
+    person.comes_first = false
   }
 
   (withdrawn, invited)
@@ -261,10 +265,11 @@ fn Model.invitees(self, now: Moment, limit: Int) -> List<Text> {
   holders = @holders()
   taken_care_of = @tested
     + holders.filter(it => not @is_behind(it) and not @is_failing(it)).flat_map(it => it.pairs())
-  waiting = @people
+  free = @people
     .filter(it => it.deadline is none and @lists(it.traits))
     .filter(it => not (it.gave_up_at is some(then) and now - then < 24h * 14))
-    .sorted_by(it => it.has_lapsed)
+  waiting = free.filter(it => it.comes_first)
+    + free.filter(it => not it.comes_first).sorted_by(it => it.has_lapsed)
   candidates = waiting.map(it => Candidate {
     traits: it.traits,
     hours: it.hours,

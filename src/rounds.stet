@@ -86,6 +86,9 @@ pub fn run(edit state: State, now: ChangeTime) -> Round {
     invariant state.seats.size() + (invited.size - done) <= state.policy.key_limit
 
     state.seats.insert(id, Seat { until: now + term, term })
+    if state.holder(id).has_handed_back {
+      _ = state.volunteers.update(id, volunteer => { volunteer.has_handed_back = false })
+    }
   }
 
   shortfall = find_shortfall(state, tested, now)
@@ -275,13 +278,18 @@ spec fn is_stuck_with(state: State, tester: Text, pair: Pair) -> Bool {
     }
 }
 
-// Which of the two passes of `find_candidates` finds this volunteer.
-spec fn pass_of(state: State, id: Text) -> Int {
-  if state.volunteers.row(id)?.has_lapsed == true { 1 } else { 0 }
+// Of equally useful volunteers, one of a lower rank is invited first.
+fn rank(volunteer: Volunteer) -> Int {
+  if volunteer.has_handed_back { 0 } else if volunteer.has_lapsed { 2 } else { 1 }
 }
 
-// Those who may be invited, with their ids. They come in the order that settles ties: by enrolment,
-// but with anyone who has let a seat go unused at the end.
+// Which of the passes of `find_candidates` finds this volunteer.
+spec fn pass_of(state: State, id: Text) -> Int {
+  if state.volunteers.row(id) is some(volunteer) { rank(volunteer) } else { 0 }
+}
+
+// Those who may be invited, with their ids. They come in the order that settles ties: by rank, and
+// then by enrolment.
 fn find_candidates(state: State, tested: Set<Pair>, now: Moment) -> (List<Text>, List<Candidate>) {
   proved require are_tested_pairs(state, tested)
   claim every id: Text { result.0.has(id) == may_be_invited(state, id, now) }
@@ -312,7 +320,7 @@ fn find_candidates(state: State, tested: Set<Pair>, now: Moment) -> (List<Text>,
   taken_care_of = pairs_taken_care_of(state, tested)
   failed = Failures.of(state)
   var ids = List<Text>(), candidates = List<Candidate>()
-  for pass, has_lapsed in [false, true] {
+  for pass in 0..3 {
     invariant ids.size == candidates.size
     invariant every at in 0..ids.size { describes(state, ids[at], candidates[at]) }
     invariant every id: Text {
@@ -330,7 +338,7 @@ fn find_candidates(state: State, tested: Set<Pair>, now: Moment) -> (List<Text>,
       }
 
       volunteer = row.value()
-      if volunteer.has_lapsed != has_lapsed or volunteer.is_resting(now) { continue }
+      if rank(volunteer) != pass or volunteer.is_resting(now) { continue }
       if state.seats.has(row.key()) or not listed.has_all(volunteer.traits) { continue }
 
       var gaps = volunteer.traits.pairs()

@@ -49,6 +49,21 @@ test "after a rest, someone who let a seat go unused comes after those who haven
   expect run_at(edit state, start + 48h + 24h * 14).invited == ["c", "a"]
 }
 
+test "those who handed back come first in order of enrolment, even if they once let a seat lapse" {
+  var state = state_with(["a", "b", "c", "d"])
+  for id in ["d", "c"] {
+    _ = state.volunteers.update(id, volunteer => {
+      volunteer.has_lapsed = id == "c"
+      volunteer.rests_until = start + 1h  // as if the clock had been set back since a rest ended
+    })
+
+    state.seats.insert(id, Seat { until: start + 1h, key: id, hand_back_by: start })
+    handbacks.hand_back(edit state, saved_state.fake_tx(id, start))
+  }
+
+  expect run_at(edit state, start).invited == ["c", "d"]
+}
+
 test "a gap between rounds moves the deadlines only if it is over six hours" {
   var state = state_with(["a", "b"])
   _ = run(edit state, start)

@@ -19,9 +19,10 @@ pub data Volunteer {
   token_hash: Text,
   traits: Traits,
   hours: Hours,
-  rests_until: Moment? = none,   // They aren't invited before then.
-  has_lapsed: Bool = false,      // whether a key or an invitation of theirs has ever gone unused
-  spared_until: Moment? = none,  // They aren't asked to hand a key back before then.
+  rests_until: Moment? = none,    // They aren't invited before then.
+  has_lapsed: Bool = false,       // whether a key or an invitation of theirs has ever gone unused
+  spared_until: Moment? = none,   // They aren't asked to hand a key back before then.
+  has_handed_back: Bool = false,  // whether they've done so since they were last invited
 }
 
 pub fn Volunteer.is_resting(self, now: Moment) -> Bool { @rests_until is some(end) and now < end }
