@@ -1075,6 +1075,45 @@ test "an outage doesn't move a request's deadline, which can be answered until a
   })
 }
 
+test "answers and rounds at the same time take each answer once, and only its giver's key"
+    with scenarios {
+  with_server(() => {
+    Team { asha, bala, chitra, .. } = ask_asha_and_bala()
+    (ashas_key, balas_key, chitras_key) = (accept(asha), accept(bala), accept(chitra))
+    statuses = simulate(only: [], () => tasks.map_index(5, at => match at {
+      0 => asha.post("/me/handback", "").status()
+      1 => asha.delete("/me/handback").status()
+      2 => bala.delete("/me/handback").status()
+      else => studio().post("/rounds", "").status()
+    }))
+
+    has_handed_back = statuses[0] == 204
+    expect statuses[..2].sorted() == [204, 409] and statuses[2..] == [204, 200, 200]
+    expect is_live(ashas_key) != has_handed_back and is_live(balas_key) and is_live(chitras_key)
+    run_round()
+    expect seated() == if has_handed_back { "bala chitra dev esha" } else { "asha bala chitra dev" }
+    expect open_requests() == "chitra"
+  })
+}
+
+test "whatever fails, an answer that was taken is kept" with scenarios {
+  with_server(() => {
+    Team { asha, bala, .. } = ask_asha_and_bala()
+    (ashas_key, balas_key) = (accept(asha), accept(bala))
+    replies = simulate(() => tasks.map_index(3, at => match at {
+      0 => asha.post("/me/handback", "")
+      1 => bala.delete("/me/handback")
+      else => studio().post("/rounds", "")
+    }))
+
+    run_round()
+    if replies[0].end is :status(204) { expect not is_live(ashas_key) }
+    if replies[1].end is :status(204) { expect_not_asked(bala) }
+    expect status(asha) == if is_live(ashas_key) { "testing" } else { "waiting" }
+    expect is_live(balas_key)
+  })
+}
+
 // Two night owls wait, who can only be invited while each tester needs one opponent.
 fn with_build(scene: fn()) {
   with_server(() => {

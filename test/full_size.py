@@ -18,6 +18,7 @@ from concurrent.futures import ThreadPoolExecutor
 LARGEST = "--largest" in sys.argv
 VOLUNTEERS, KEYS, OPPONENTS = (100_000, 5_000, 10) if LARGEST else (40_000, 500, 2)
 SIZES = (2_000, 40, 40) if LARGEST else (300, 12, 8)
+HANDBACKS = 5_000 if LARGEST else 100
 KINDS = ("phone", "language", "network")
 STUDIO = "the-token-of-the-studio"
 connections = threading.local()
@@ -91,6 +92,18 @@ def check_coverage(wanted, tested):
     return report["uncovered"]
 
 
+def check_requests(shortfall):
+    """Returns the ids of those who have an open request."""
+    testers = check_seats()
+    asked = [it for it in testers if "hand_back_by" in it]
+    assert all(it["is_finished"] for it in asked)
+    assert HANDBACKS // 4 < len(asked) <= min(shortfall, HANDBACKS)
+    staying = [it for it in testers if "hand_back_by" not in it]
+    online = Counter(hour for it in staying for hour in it["profile"]["hours"])
+    assert all(any(online[hour] > OPPONENTS for hour in it["profile"]["hours"]) for it in staying)
+    return {it["id"] for it in asked}
+
+
 def wait_for_scheduled_round():
     deadline = time.monotonic() + 330
     while call("GET", "/testers")["open_invitations"] == 0:
@@ -122,6 +135,13 @@ def main():
 
     def fail_to_play(tester):
         call("POST", "/me/reports", {"build": 3, "outcome": "could_not_play"}, tokens[tester["id"]])
+
+    def finish(tester):
+        call("POST", "/me/key", token=tokens[tester["id"]])
+        call("POST", "/me/reports", {"build": 3, "outcome": "played"}, tokens[tester["id"]])
+
+    def answer(method, ids):
+        in_parallel(lambda id: call(method, "/me/handback", token=tokens[id]), ids)
 
     def decline(invitee):
         call("DELETE", "/me/key", token=tokens[invitee["id"]])
@@ -171,6 +191,18 @@ def main():
         failing = Counter(pair for it in players for pair in pairs_of(it["profile"]))
         for gap in check_coverage(wanted, set()):
             assert gap["failing"] == failing[pairs_of(gap).pop()]
+
+        # Everyone finishes, so coverage stalls until some of them hand back.
+        call("PATCH", "/policy", {"is_paused": True, "handback_limit": HANDBACKS})
+        in_parallel(finish, check_seats())
+        call("PATCH", "/policy", {"is_paused": False})
+        asked = sorted(check_requests(timed("POST", "/rounds")["shortfall"]))
+        agreeing, refusing = asked[::2], asked[1::2]
+        answer("DELETE", refusing)
+        answer("POST", agreeing)
+        assert check_requests(timed("POST", "/rounds")["shortfall"]).isdisjoint(asked)
+        seated = {it["id"] for it in check_seats()}
+        assert seated.issuperset(refusing) and seated.isdisjoint(agreeing)
 
         server.terminate()
         assert server.wait(30) == 0
