@@ -92,16 +92,20 @@ def check_coverage(wanted, tested):
     return report["uncovered"]
 
 
-def check_requests(shortfall):
-    """Returns the ids of those who have an open request."""
+def check_requests(refused=()):
+    """Runs a round, checks that it asked all that it should and no more, and returns their ids."""
+    most = min(timed("POST", "/rounds")["shortfall"], HANDBACKS)
     testers = check_seats()
-    asked = [it for it in testers if "hand_back_by" in it]
-    assert all(it["is_finished"] for it in asked)
-    assert HANDBACKS // 4 < len(asked) <= min(shortfall, HANDBACKS)
-    staying = [it for it in testers if "hand_back_by" not in it]
-    online = Counter(hour for it in staying for hour in it["profile"]["hours"])
-    assert all(any(online[hour] > OPPONENTS for hour in it["profile"]["hours"]) for it in staying)
-    return {it["id"] for it in asked}
+    online = Counter(hour for it in testers for hour in it["profile"]["hours"])
+    chosen = []
+    for it in sorted(testers, key=lambda it: "hand_back_by" not in it):
+        hours = it["profile"]["hours"]
+        is_needed = any(online[hour] - 1 <= OPPONENTS for hour in hours)
+        if it["is_finished"] and it["id"] not in refused and not is_needed and len(chosen) < most:
+            chosen.append(it["id"])
+            online.subtract(hours)
+    assert chosen == [it["id"] for it in testers if "hand_back_by" in it]
+    return chosen
 
 
 def wait_for_scheduled_round():
@@ -196,11 +200,12 @@ def main():
         call("PATCH", "/policy", {"is_paused": True, "handback_limit": HANDBACKS})
         in_parallel(finish, check_seats())
         call("PATCH", "/policy", {"is_paused": False})
-        asked = sorted(check_requests(timed("POST", "/rounds")["shortfall"]))
+        asked = check_requests()
+        assert len(asked) > HANDBACKS // 4, "many should be asked, or this tests little"
         agreeing, refusing = asked[::2], asked[1::2]
         answer("DELETE", refusing)
         answer("POST", agreeing)
-        assert check_requests(timed("POST", "/rounds")["shortfall"]).isdisjoint(asked)
+        assert set(check_requests(set(refusing))).isdisjoint(asked)
         seated = {it["id"] for it in check_seats()}
         assert seated.issuperset(refusing) and seated.isdisjoint(agreeing)
 
