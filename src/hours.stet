@@ -32,6 +32,10 @@ pub fn Crowd.add(edit self, usual: [Hour]) {
 }
 
 pub fn Crowd.remove(edit self, usual: [Hour]) {
+  claim every hour: Hour {
+    @at(hour) == (old self).at(hour) - (if usual.has(hour) { 1 } else { 0 })
+  }
+
   for next in 0..24 {
     if usual.has(next) { @counts[next] -= 1 }
   }

@@ -4,12 +4,12 @@ import json { Json }
 import server/saved_state { ChangeTime }
 import ./coverage
 import ./failures { Failures }
-import ./handbacks
+import ./handbacks { without_request }
 import ./hours { Hour }
 import ./planner { Candidate }
 import ./seats
 import ./standing
-import ./state { Seat, State, Volunteer }
+import ./state { Seat, State, Volunteer, are_tested_pairs, plays_at }
 import ./traits { Catalog, Pair }
 
 pub const round_interval = 5m
@@ -36,13 +36,16 @@ spec fn rescheduled(seat: Seat?, delay: Duration, now: Moment) -> Seat? {
   Seat { ..was, until: if is_too_far { now + was.term } else { was.until + delay } }
 }
 
-spec fn without_request(seat: Seat?) -> Seat? { Seat { ..try seat, hand_back_by: none } }
-
 spec fn may_be_invited(state: State, id: Text, now: Moment) -> Bool {
   state.volunteers.row(id) is some(volunteer)
     and state.seats.row(id) is none
     and (volunteer.rests_until else now) <= now
     and traits.lists_all(state.catalog(), volunteer.traits)
+}
+
+// All that's saved about a volunteer, but for what requests and answers leave there.
+spec fn without_answers(volunteer: Volunteer?) -> Volunteer? {
+  Volunteer { ..try volunteer, spared_until: none, has_handed_back: false }
 }
 
 pub fn run(edit state: State, now: ChangeTime) -> Round {
@@ -77,6 +80,30 @@ pub fn run(edit state: State, now: ChangeTime) -> Round {
   claim if state.policy.is_paused or state.newest_build() is none { result.invited.is_empty() }
   claim state.last_round == now
 
+  // Only finished testers are left with a request, and no more than are needed or can be spared.
+  claim every id: Text {
+    if handbacks.request_of(state, id) is not none { handbacks.has_finished(state, id) }
+  }
+
+  claim handbacks.open_count(state) <= min(result.shortfall, state.policy.handback_limit)
+  claim handbacks.could_all_go(state)
+
+  // A request that stays open keeps its deadline, and a new one lasts as long as an invitation.
+  claim every id: Text {
+    if handbacks.request_of(state, id) is some(deadline) {
+      (old state).seats.row(id)?.key is not none
+        and (old state).seats.row(id)?.last_report is not none
+        and deadline == (handbacks.request_of(old state, id) else now + invitation)
+    }
+  }
+
+  // Nobody counts as having let a seat go unused, or begins a rest, unless it was withdrawn.
+  claim every id: Text {
+    if not result.withdrawn.has(id) {
+      without_answers(state.volunteers.row(id)) == without_answers((old state).volunteers.row(id))
+    }
+  }
+
   reschedule(edit state, now)
   withdrawn = withdraw_unused(edit state, now)
   tested = state.tested_pairs()
@@ -88,6 +115,12 @@ pub fn run(edit state: State, now: ChangeTime) -> Round {
     state.seats.insert(id, Seat { until: now + term, term })
     if state.holder(id).has_handed_back {
       _ = state.volunteers.update(id, volunteer => { volunteer.has_handed_back = false })
+    }
+  }
+
+  prove every id: Text {
+    if state.seats.row(id)?.key is not none {
+      handbacks.request_of(state, id) == handbacks.request_of(old state, id)
     }
   }
 
@@ -163,10 +196,6 @@ spec fn is_useful(state: State, catalog: Catalog, id: Text) -> Bool {
   }
 }
 
-spec fn plays_at(state: State, id: Text, hour: Hour) -> Bool {
-  state.volunteers.row(id) is some(volunteer) and volunteer.hours.has(hour)
-}
-
 spec fn has_useful_player(state: State, catalog: Catalog, invited: [Text], hour: Hour) -> Bool {
   any id: Text {
     (invited.has(id) or state.seats.row(id) is not none)
@@ -217,10 +246,6 @@ fn choose_invitees(state: State, tested: Set<Pair>, room: Size, now: Moment) -> 
   }
 
   invited
-}
-
-spec fn are_tested_pairs(state: State, tested: Set<Pair>) -> Bool {
-  every pair: Pair { tested.has(pair) == state.is_tested(pair) }
 }
 
 // The holders whose lost opponents are replaced. If spare invitees were among them, they would go

@@ -101,6 +101,13 @@ fn no_key() -> error.Error { error.conflict("You have no live key.", code: "no_k
 pub fn give_up(edit state: State, tx: Tx) {
   claim succeeds == ((old state).seats.row(tx.user_id) is not none)
   claim state.seats.row(tx.user_id) is none
+  claim if succeeds and state.volunteers.row(tx.user_id) is some(volunteer) {
+    if handbacks.request_of(old state, tx.user_id) is none {
+      volunteer.rests_until == tx.now + 24h * 14
+    } else {
+      volunteer.rests_until is none and volunteer.has_handed_back
+    }
+  }
 
   if not state.seats.has(tx.user_id) { fail no_invitation() }
   if handbacks.is_asked(state, tx.user_id) { return handbacks.hand_back(edit state, tx) }

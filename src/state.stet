@@ -190,6 +190,10 @@ pub fn State.tested_pairs(self) -> Set<Pair> {
   coverage.tested_pairs(@last_changes(), @all_plays())
 }
 
+pub spec fn are_tested_pairs(state: State, tested: Set<Pair>) -> Bool {
+  every pair: Pair { tested.has(pair) == state.is_tested(pair) }
+}
+
 pub spec fn State.plays_are_of_published_builds(self) -> Bool {
   every player: Traits {
     if @plays.row(player) is some(played) { @builds.row(played) is not none }
@@ -218,6 +222,10 @@ pub proof fn State.live_keys_fit_in_seats(self, keys: [Text]) {
 
 pub fn State.holder(self, id: Str) -> Volunteer {
   @volunteers.get(id) else panic("a rule says that every seat has a volunteer")
+}
+
+pub spec fn plays_at(state: State, id: Text, hour: Hour) -> Bool {
+  state.volunteers.row(id) is some(volunteer) and volunteer.hours.has(hour)
 }
 
 pub fn State.holders_hours(self) -> List<Hours> { @seats.all().keys().map(id => @holder(id).hours) }
