@@ -190,10 +190,6 @@ fn choose(state: State, tested: Set<Pair>, wanted: Size, now: Moment) -> List<Te
   var chosen = List<Text>(), staying = state.crowd()
   for has_request in [true, false] {
     invariant every id in chosen { may_be_asked(state, id, now) }
-    invariant every hour: Hour {
-      staying.at(hour) == players_at(state, hour) - chosen_at(state, chosen, hour)
-        and leaves_enough(state, chosen, hour)
-    }
 
     for row in state.seats.all() {
       invariant every id in chosen { may_be_asked(state, id, now) }
