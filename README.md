@@ -8,7 +8,13 @@ five minutes, a *round* withdraws silent testers' keys and unanswered invitation
 for anyone who has lost theirs and has a key or an uncovered pair. Then it invites whoever adds the
 most untested pairs, along with the opponents whom they need. Nobody is invited before the first
 build, so enroll people first. The service sends no mail, so the studio passes on volunteers' tokens
-and tells them of invitations.
+and tells them of invitations and requests.
+
+A tester is *finished* once they've reported and have no uncovered pair. Nobody is dropped for that.
+But if a round could use more seats than the limit allows, which is its *shortfall*, it asks finished
+testers to hand their keys back, as long as the others keep their opponents. Someone who agrees wins
+ties for their next invitation. Someone who refuses or doesn't answer keeps their key, and isn't asked
+again for 14 days.
 
 A tester is *behind* if they're still reporting old builds 72 hours after one of those was replaced.
 Any other whose last report is `could_not_play` is *failing*. Both keep their keys, and others are
@@ -51,17 +57,19 @@ Bodies are JSON, and tokens are sent as `Authorization: Bearer`. A profile has a
 | `POST /volunteers` | Enrolls a `contact` with a `profile`, and returns their `id` and `token`. There may be 100,000. |
 | `POST /tokens` | Replaces the token of a `contact`. |
 | `POST /builds` | Publishes a build's `number`. `"changes":{"phones":["Redmi 12"]}` makes only those traits' pairs stale, `"changes":{}` makes none stale, and leaving it out makes all stale. |
-| `GET`, `PATCH /policy` | `key_limit` (500, and up to 5,000), `opponents` (2, up to 10), `invitation_hours` (48, up to 720), `silence_days` (7, up to 365), and `is_paused`, which stops new invitations. |
-| `POST /rounds` | Runs a round now, and returns the ids that it `invited` and those whose seats were `withdrawn`. |
-| `GET /testers` | Everyone who has a key or an invitation, with their contact, deadline, last report and `has_opponents`. |
+| `GET`, `PATCH /policy` | `key_limit` (500, and up to 5,000), `opponents` (2, up to 10), `invitation_hours` (48, up to 720), `silence_days` (7, up to 365), `is_paused`, which stops new invitations, and `handback_limit` (100, up to 5,000), the most requests that a round leaves open. A request lasts `invitation_hours`. |
+| `POST /rounds` | Runs a round now, and returns the ids whose seats were `withdrawn`, those that it `invited`, those that it newly `asked`, and the `shortfall`. |
+| `GET /testers` | Everyone who has a key or an invitation, with their contact, deadline, last report, `has_opponents`, `is_finished` and, if they're asked, `hand_back_by`. |
 | `GET /coverage` | Every `uncovered` pair, with `is_stale` if it was tested before, and how many `volunteers`, `testers` (with a key or an invitation) and `failing` testers have it. |
 
 | A volunteer | |
 |-|-|
-| `GET /me` | Their `status` (`waiting`, `invited`, `testing` or `resting`), `until` when, their `key` and the `newest_build`. |
+| `GET /me` | Their `status` (`waiting`, `invited`, `testing` or `resting`), `until` when, their `key`, the `newest_build` and, if they're asked for the key, `hand_back_by`. |
 | `PUT /me/profile` | Describes them again. |
 | `POST /me/key` | Accepts an invitation, and returns the `key`. |
-| `DELETE /me/key` | Declines an invitation, or gives back a key. |
+| `DELETE /me/key` | Declines an invitation, or gives back a key. With an open request, that counts as handing back. |
+| `POST /me/handback` | Hands the key back, with no rest. Without an open request, it's 409 `not_asked`. |
+| `DELETE /me/handback` | Refuses, and keeps the key. Without an open request, it's 409 `not_asked`. |
 | `POST /me/reports` | Reports a `build` and an `outcome`, which is `played` or `could_not_play`. |
 | `DELETE /me` | Leaves for good. |
 
@@ -76,11 +84,13 @@ Bodies are JSON, and tokens are sent as `Authorization: Bearer`. A profile has a
 Proved, for every route and for scheduled rounds:
 - Live keys and open invitations together never exceed the limit. `POST /keys/check` says that a key
   is live exactly when a tester holds it, so the limit is also on the keys that work.
-- Until a tester's deadline, only their own request can take their key, and only if they leave or
-  begin a rest.
+- Until a tester's deadline, nobody but they can end their key, and only if they leave, begin a rest
+  or have an open request to hand it back.
 - A new invitation lasts `invitation_hours`. A new key, and each report, gives the tester
-  `silence_days`. Nobody else can move a deadline, except to put it off by the length of an outage,
+  `silence_days`. Nobody else can move those deadlines, except to put it off by the length of an outage,
   or to start its full time again if a wrong clock has left it too far off.
+- A request to hand a key back is only opened for a tester who has reported. It lasts
+  `invitation_hours`, and its deadline never moves.
 - A key only comes from accepting one's own open invitation.
 - A play is saved only for the traits of the caller, who has a key, and whose last report says that
   they played that published build. Their traits can't change while they have the key.
@@ -111,6 +121,14 @@ tested, but a build, a profile, a report or a catalog can only reach it as it wa
   or with an invitee who has an uncovered pair.
 - The planner picks nobody twice, and gives each pick an hour with enough opponents. That a round
   passes it the right hours and number isn't proved, so that is checked again as it's saved.
+- Just after a round, only finished testers have open requests, and no more of them than the shortfall
+  that it reports or `handback_limit`. If they all handed back, every hour that has enough players
+  would still have enough. The shortfall itself, and which of those testers are asked, are only tested.
+- Asking, cancelling and ending a request change nothing else about a tester's key or its deadline, and
+  neither begin a rest nor count as letting a key go unused. An unanswered request counts as a refusal,
+  and a cancelled one doesn't. Nobody is asked in the 14 days after a refusal.
+- Handing back and refusing work exactly when the caller has an open request, and otherwise change
+  nothing. Handing back ends the key with no rest. Refusing keeps the key and its deadline.
 
 Proved about privacy (src/privacy.stet):
 - No reply or refusal to a volunteer depends on anyone else's details, key or plays, or on who else
@@ -119,8 +137,8 @@ Proved about privacy (src/privacy.stet):
   that the caller already knows is live.
 - The proof stops at signing in, at replies that are repeated for an idempotency key, and at the few
   lines of `save` and `show_me` that send its answers, which are all only tested. It says nothing of
-  timing. Whether someone is invited does depend on the others, and an id hints at how many enrolled
-  earlier.
+  timing. Whether someone is invited or asked does depend on the others, and an id hints at how many
+  enrolled earlier.
 
 The proofs assume that the store's tables work as documented, that the data began empty, and that a
 request doesn't run out of time or memory. Their deadlines are by the machine's clock. That a seat
@@ -131,13 +149,14 @@ proved), every key or invitation has a volunteer, and only the studio sets the c
 and the builds.
 
 Only tested: that the most useful people are picked, and in what order of ties, that lost opponents
-are replaced for all who need them, that rounds run every five minutes, that a policy is saved as it
-was sent, and what survives races and crashes. src/history.tests takes requests and whole rounds
-through drawn histories of several weeks, with outages and changes of policy, and compares each step
-with a slow model of NOTES.md. The picking is greedy, so another set of people might cover more.
+are replaced for all who need them, the `is_finished` that the studio is shown, that rounds run every
+five minutes, that a policy is saved as it was sent, and what survives races and crashes.
+src/history.tests takes requests and whole rounds through drawn histories of several weeks, with
+outages and changes of policy, and compares each step with a slow model of NOTES.md. The picking is
+greedy, so another set of people might cover more.
 Whether someone really owns a phone, or really played, is taken on their word.
 
 test/full_size.py runs the built server with 40,000 volunteers and 500 keys, where a round takes about
-0.1 s. At the largest sizes (slow/largest.sh), a round takes under a second, and the server 250 MB.
-Builds are kept for good, and rounds and the coverage report read them all. Each thousand that name
-1,800 phones add about 0.15 s to both, and 140 MB to the server.
+0.15 s. At the largest sizes (slow/largest.sh), a round takes under a second, and the server up to
+300 MB. Builds are kept for good, and rounds, `GET /testers` and the coverage report read them all.
+Each thousand that name 1,800 phones add up to 0.15 s to those, and 140 MB to the server.
