@@ -1,7 +1,10 @@
 # Notes
 
 ## Open questions about the spec
-None.
+- Should reports of a recalled build still count? The ticket doesn't say. For now its plays cover
+  nothing, since its number may go to a different build (rule 3). So if the same game is published
+  again under the right number, those testers have to report again. But a `could_not_play` report of
+  it still leaves its tester failing, until they report again.
 
 ## Rules that must always hold
 1. Live keys and open invitations together never exceed the limit.
@@ -19,6 +22,9 @@ None.
     opponents.
 11. Just after a round, only finished testers have open requests, and no more of them than the
     shortfall or `handback_limit`.
+12. Publishing a build and recalling it straight away leaves the coverage report as it was.
+13. A recall takes nobody's key or invitation, and moves no deadline.
+14. Only the studio can recall a build, and every other build stays as it is.
 
 ## Other rules
 - The pairs are phone and language, phone and network, and language and network. Hours only decide
@@ -65,7 +71,7 @@ None.
 - Removing a name from the catalog stops invitations to those who have it, and takes nobody's key.
 - A contact can be enrolled once, ignoring ASCII case. The catalog's names have to match exactly.
 - What a volunteer tested still counts after they leave.
-- Build numbers only go up, and a published build can't be changed or recalled.
+- A new build's number is above the newest's, and a build can't be changed while it's published.
 - The studio can't take back a key, even one that has leaked. A new token leaves the key as it is.
 
 ### Handing keys back
@@ -87,3 +93,19 @@ None.
   clock or a change of policy.
 - Someone who is asked is still a tester in every way. Refusing isn't a report.
 - Someone who hands back is `waiting` at once, with no rest, and their plays still count.
+
+### Recalling a build
+- Only the newest build can be recalled. The one before it is then the newest, and can be recalled in
+  its turn. If there's none, the service is as it is before the first build.
+- A recalled build's `changes` make nothing stale. Its number is free again, and can't be reported
+  until it's published again.
+- Plays of a recalled build are forgotten, even if its number is published again. Plays of every other
+  build still count, whether they were reported before or after those.
+- A release from before recalls saved only the newest build played with each phone, language and
+  network. If that build is recalled, the earlier plays that it didn't save can't come back.
+- A tester's last report counts as one of the newest build if a recall makes its build the newest
+  again. So they aren't behind, and a later build starts their 72 hours afresh. Every other tester's
+  72 hours run on as they were.
+- A report of a recalled build is still a report. It stays the tester's last, keeps its deadline, and
+  counts towards being finished, failing or caught up.
+- Requests to hand back stay too, with their deadlines, until the next round looks at the coverage.
