@@ -7,7 +7,16 @@ pub State is saved_state.Stored {
 
   fn rules(before: State, after: State, edit tx: Tx) {
     // A new table won't compile until it's listed here.
-    State { catalogs: _, volunteers: _, builds: _, plays: _, seats, policy, last_round: _ } = after
+    State {
+      catalogs: _,
+      volunteers: _,
+      builds: _,
+      plays: _,
+      earlier_plays: _,
+      seats,
+      policy,
+      last_round: _,
+    } = after
 
     // With `starts_within_limit`, this proves the limit for every state that can be reached.
     is_within_limit = seats.size() <= policy.key_limit
@@ -130,19 +139,30 @@ fn keys_are_accepted(before: State, after: State, tx: Tx) -> Bool {
   })
 }
 
-// The caller has a key and these traits, and says that they played this published build.
+// The newest play of a set of traits only gives way to a later one, and is then kept as earlier.
 fn plays_are_reported(before: State, after: State, tx: Tx) -> Bool {
   after.plays.all_changes(before.plays, (traits, old_build, new_build) => {
     build = new_build else return false
-    seat = after.seats.get(tx.user_id) else return false
-    report = seat.last_report else return false
-    seat.key is not none
-      and after.volunteers.get(tx.user_id)?.traits == traits
-      and after.builds.has(build)
-      and report.build == build
-      and report.outcome is :played
-      and build >= (old_build else 0)
+    if reported_play(after, tx, traits) != build { return false }
+    was = old_build else return true
+    was < build and after.played_earlier(traits).has(was)
   })
+    and after.earlier_plays.all_changes(before.earlier_plays, (traits, _, _) => {
+      was = before.plays.get(traits) else return false
+      build = reported_play(after, tx, traits) else return false
+      after.played_earlier(traits) == before.played_earlier(traits) + [min(was, build)]
+    })
+}
+
+// The published build that the caller says they played, if they have a key and these traits.
+fn reported_play(state: State, tx: Tx, traits: Traits) -> BuildNumber? {
+  seat = try state.seats.get(tx.user_id)
+  report = try seat.last_report
+  is_play = seat.key is not none
+    and state.volunteers.get(tx.user_id)?.traits == traits
+    and state.builds.has(report.build)
+    and report.outcome is :played
+  if is_play { report.build } else { none }
 }
 
 // Otherwise one tester could go through the catalog, and cover every pair.

@@ -88,10 +88,7 @@ pub fn report(edit state: State, tx: Tx, build: BuildNumber, outcome: Outcome) {
     lag: standing.lag_after(state, seat, build),
   })
 
-  traits = state.holder(tx.user_id).traits
-  if outcome is :played and build > (state.plays.get(traits) else 0) {
-    state.plays.put(traits, build)
-  }
+  if outcome is :played { state.add_play(state.holder(tx.user_id).traits, build) }
 }
 
 fn no_key() -> error.Error { error.conflict("You have no live key.", code: "no_key") }

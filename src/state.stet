@@ -100,7 +100,9 @@ pub type State {
   pub catalogs: store.Table<Text, Catalog> = store.Table(),
   pub volunteers: store.Table<Text, Volunteer, store.InMemory, VolunteerIndexes> = store.Table(),
   pub builds: store.Table<BuildNumber, Published> = store.Table(),  // by number
-  pub plays: store.Table<Traits, BuildNumber> = store.Table(),  // the newest played with each
+  pub plays: store.Table<Traits, BuildNumber> = store.Table(),      // the newest played with each
+  // The other builds played with each. They only matter if the newest is recalled.
+  pub earlier_plays: store.Table<Traits, List<BuildNumber>> = store.Table(),
   pub seats: store.Table<Text, Seat, store.InMemory, SeatIndexes> = store.Table(),  // by volunteer
   pub policy: Policy = Policy {},
   pub last_round: Moment? = none,
@@ -162,6 +164,18 @@ fn State.last_changes(self) -> LastChanges {
   }
 
   last
+}
+
+pub fn State.played_earlier(self, player: Traits) -> List<BuildNumber> {
+  @earlier_plays.get(player) else []
+}
+
+pub fn State.add_play(edit self, player: Traits, build: BuildNumber) {
+  newest = @plays.get(player) else return @plays.put(player, build)
+  earlier = @played_earlier(player)
+  if build == newest or (build < newest and earlier.has(build)) { return }
+  if build > newest { @plays.put(player, build) }
+  @earlier_plays.put(player, earlier + [min(build, newest)])
 }
 
 fn State.all_plays(self) -> List<Play> {

@@ -53,7 +53,7 @@ fn save_play(edit state: State, id: Str, traits: Traits, build: BuildNumber, out
     seat.until = now + week
   })
 
-  state.plays.put(traits, build)
+  state.add_play(traits, build)
 }
 
 test "the limit" {
@@ -183,6 +183,41 @@ test "plays" {
   for id in ["invited", "waiting", "studio"] {
     expect broken_by(id, state => save_play(edit state, id, redmi, 1, :played)) == rule
   }
+}
+
+// Builds 1 to 4 are published, and the active tester has played these, in this order.
+fn state_after_playing(played: [BuildNumber]) -> State {
+  var state = sample_state()
+  for number in 2..=4 {
+    state.builds.insert(number, Published { changes: :everything, at: now })
+  }
+
+  for build in played { save_play(edit state, "active", redmi, build, :played) }
+
+  state
+}
+
+test "each build that's played is kept once, in whatever order the plays come" {
+  state = state_after_playing([2, 2, 4, 1, 2, 1, 4])
+  expect state.plays.get(redmi) == 4 and state.played_earlier(redmi) == [2, 1]
+}
+
+test "earlier plays" {
+  rule = "a play comes from a tester's report"
+  before = state_after_playing([2])
+  for (build, earlier, expected) in [(3, 2, ""), (1, 1, ""), (3, 1, rule), (1, 2, rule)] {
+    expect broken_from(before, "active", state => {
+      save_play(edit state, "active", redmi, build, :played)
+      state.earlier_plays.put(redmi, [earlier])
+    }) == expected
+  }
+
+  expect broken_from(before, "active", state => {
+    save_play(edit state, "active", redmi, 3, :played)
+    state.earlier_plays.remove(redmi)
+  }) == rule
+
+  expect broken_from(before, "studio", state => state.earlier_plays.put(redmi, [1])) == rule
 }
 
 test "volunteers' details" {
