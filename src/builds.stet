@@ -1,4 +1,4 @@
-// Publishing builds.
+// Publishing and recalling builds.
 import error
 import json { Json }
 import ./coverage { BuildNumber, Changes }
@@ -74,4 +74,20 @@ fn NewBuild.changed_traits(self) -> Changes {
       + traits.of_kind(:language, changed.languages)
       + traits.of_kind(:network, changed.networks)
   )
+}
+
+// Takes back the newest build. Its plays go too, or they would count for whichever build is next
+// given that number, and for every one below it.
+pub fn recall(edit state: State, number: BuildNumber) {
+  if not state.builds.has(number) { fail unknown_build() }
+  if state.newest_build() != number {
+    fail error.conflict("Only the newest build can be recalled.", code: "not_newest")
+  }
+
+  state.builds.remove(number)
+  state.forget_plays_of(number)
+}
+
+pub fn unknown_build() -> error.Error {
+  error.new(404, "That build isn't published.", code: "unknown_build")
 }

@@ -1114,6 +1114,189 @@ test "whatever fails, an answer that was taken is kept" with scenarios {
   })
 }
 
+fn recall(number: Int) { expect studio().delete("/builds/{number}").status() == 204 }
+
+fn refusal(reply: Reply) -> Text { "{reply.status()} {reply.text_at("error")}" }
+
+fn publish_for_phone(number: Int, phone: Str) {
+  publish("\{\"number\":{number},\"changes\":\{\"phones\":[{json.quote(phone)}]}}")
+}
+
+data Four { asha: TestClient, bala: TestClient, chitra: TestClient, dev: TestClient }
+
+// Each has one of the catalog's four phones, and there are three seats.
+fn enroll_four() -> Four {
+  phones = `{"phones":["a","b","c","d"],"languages":["hi"],"networks":["jio"]}`
+  expect studio().put("/catalog", phones).status() == 204
+  set_policy(`{"key_limit":3,"opponents":1}`)
+  Four {
+    asha: enroll("asha", "a hi jio"),
+    bala: enroll("bala", "b hi jio"),
+    chitra: enroll("chitra", "c hi jio"),
+    dev: enroll("dev", "d hi jio"),
+  }
+}
+
+// All but Dev have keys, and have played build 1.
+fn play_first_build() -> Four {
+  four = enroll_four()
+  publish(`{"number":1}`)
+  expect invited_by_round() == "asha bala chitra"
+  for tester in [four.asha, four.bala, four.chitra] {
+    _ = accept(tester)
+    expect report(tester, 1) == 204
+  }
+
+  expect tested_count() == 7
+  four
+}
+
+test "recalling a mistyped build brings its coverage back, and frees lower numbers" with scenarios {
+  with_server(() => {
+    Four { asha, .. } = play_first_build()
+    before = studio().get("/coverage").body
+    publish(`{"number":200}`)
+    expect tested_count() == 0 and uncovered().count(gap => gap.is_stale) == 7
+    expect refusal(studio().post("/builds", `{"number":2}`)) == "409 not_newer"
+    recall(200)
+
+    kill()
+    start([])
+    expect tested_count() == 7 and stale_pairs() == "" and studio().get("/coverage").body == before
+    expect asha.get("/me").int_at("newest_build") == 1
+    expect refusal(asha.post("/me/reports", `{"build":200,"outcome":"played"}`))
+      == "400 unknown_build"
+    publish_for_phone(2, "a")
+    expect tested_count() == 5
+  })
+}
+
+test "a recalled number can be published again with other changes" with scenarios {
+  with_server(() => {
+    _ = play_first_build()
+    publish_for_phone(2, "b")
+    recall(2)
+    publish_for_phone(2, "a")
+    expect tested_count() == 5 and stale_pairs() == "a+hi a+jio"
+  })
+}
+
+test "builds are recalled newest first, and only by the studio" with scenarios {
+  with_server(() => {
+    Four { asha, .. } = play_first_build()
+    publish_for_phone(2, "a")
+    publish_for_phone(3, "b")
+    expect refusal(studio().delete("/builds/2")) == "409 not_newest"
+    for unknown in ["4", "0", "-3", "99999999999999999999", "newest"] {
+      expect refusal(studio().delete("/builds/{unknown}")) == "404 unknown_build"
+    }
+
+    expect asha.delete("/builds/3").status() == 403
+    expect anonymous().delete("/builds/3").status() == 401
+    expect tested_count() == 3
+
+    recall(3)
+    expect tested_count() == 5
+    expect refusal(studio().delete("/builds/3")) == "404 unknown_build"
+    recall(2)
+    expect tested_count() == 7
+  })
+}
+
+test "a recall leaves testers finished, and the next round asks again" with scenarios {
+  with_server(() => {
+    Four { asha, bala, chitra, .. } = play_first_build()
+    testers = [asha, bala, chitra]
+    before = testers.map(it => it.get("/me").body)
+    expect next_round() == "invited nobody, asked asha, short 1"
+    publish(`{"number":2}`)
+    run_round()
+    expect open_requests() == "nobody"
+
+    recall(2)
+    expect finished() == "asha bala chitra" and open_requests() == "nobody"
+    expect testers.map(it => it.get("/me").body) == before
+    expect next_round() == "invited nobody, asked asha, short 1"
+  })
+}
+
+test "an invitation outlasts the recall of the build that it was for" with scenarios {
+  with_server(() => {
+    Four { chitra, dev, .. } = play_first_build()
+    expect chitra.delete("/me/key").status() == 204
+    describe(dev, "c")
+    expect invited_by_round() == ""
+    publish_for_phone(2, "c")
+    expect invited_by_round() == "dev"
+    deadline = dev.get("/me").text_at("until")
+
+    recall(2)
+    run_round()
+    expect status(dev) == "invited" and dev.get("/me").text_at("until") == deadline
+    expect is_live(accept(dev))
+  })
+}
+
+test "once the only build is recalled, nobody is invited until there's another" with scenarios {
+  with_server(() => {
+    Four { asha, .. } = enroll_four()
+    publish(`{"number":1}`)
+    recall(1)
+    expect invited_by_round() == "" and not asha.get("/me").contains("newest_build")
+    publish(`{"number":1}`)
+    expect invited_by_round() == "asha bala chitra"
+  })
+}
+
+test "plays of a recalled build cover no later one, and earlier plays still count" with scenarios {
+  with_server(() => {
+    Four { asha, bala, .. } = play_first_build()
+    before = studio().get("/coverage").body
+    publish(`{"number":200}`)
+    expect report(asha, 200) == 204 and report(bala, 200) == 204 and tested_count() == 5
+
+    kill()
+    start([])
+    recall(200)
+    expect studio().get("/coverage").body == before
+    publish_for_phone(each(2, 200), "a")
+    expect stale_pairs() == "a+hi a+jio"
+  })
+}
+
+test "a play that was reported late counts once the build after it is recalled" with scenarios {
+  with_server(() => {
+    Four { asha, .. } = play_first_build()
+    for number in [2, 3] { publish_for_phone(number, "a") }
+
+    expect report(asha, 3) == 204 and report(asha, 2) == 204
+    for number in [3, 2] {
+      recall(number)
+      expect tested_count() == 7
+    }
+
+    recall(1)
+    publish(`{"number":1}`)
+    expect tested_count() == 0 and stale_pairs() == ""
+  })
+}
+
+test "a recall keeps open requests, and reports of the build that's recalled" with scenarios {
+  with_server(() => {
+    Four { asha, bala, .. } = play_first_build()
+    publish_for_phone(2, "b")
+    expect report(asha, 2) == 204 and report(bala, 2, "could_not_play") == 204
+    expect next_round() == "invited nobody, asked asha, short 1"
+    before = listed_testers().map(it => (it.until, it.hand_back_by, it.last_report))
+
+    recall(2)
+    expect listed_testers().map(it => (it.until, it.hand_back_by, it.last_report)) == before
+    publish_for_phone(2, "b")
+    expect failing_pairs() == "b+hi 1/1, b+jio 1/1"
+    hand_back(asha)
+  })
+}
+
 // Two night owls wait, who can only be invited while each tester needs one opponent.
 fn with_build(scene: fn()) {
   with_server(() => {
@@ -1144,8 +1327,14 @@ fn set_up_volunteer(name: Str) -> Customer {
     people: [tester, spare],
     staff: [studio()],
     staff_only: [
-      "/volunteers", "/tokens", "/policy", "/rounds", "/testers", "/coverage",
+      "/volunteers",
+      "/tokens",
+      "/policy",
+      "/rounds",
+      "/testers",
+      "/coverage",
       "PUT /catalog",
+      "DELETE /builds/:number",
     ],
   }
 }

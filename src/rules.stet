@@ -51,6 +51,9 @@ pub State is saved_state.Stored {
 
     kept_builds = tx.keeps_rule("a published build stays as it is", keeps_builds(before, after))
     proved require kept_builds
+
+    kept_seats = tx.keeps_rule("a recall takes nobody's seat", recall_keeps_seats(before, after))
+    proved require kept_seats
     if not tx.skips_proof {
       proved require if before.plays_are_of_published_builds() {
         after.plays_are_of_published_builds()
@@ -139,9 +142,14 @@ fn keys_are_accepted(before: State, after: State, tx: Tx) -> Bool {
   })
 }
 
-// The newest play of a set of traits only gives way to a later one, and is then kept as earlier.
+// The newest play of a set of traits gives way to a later one, and is then kept as earlier. Or its
+// build is recalled, and the newest of the earlier ones takes its place.
 fn plays_are_reported(before: State, after: State, tx: Tx) -> Bool {
   after.plays.all_changes(before.plays, (traits, old_build, new_build) => {
+    if old_build is some(was) and is_recalled(before, after, was) {
+      return new_build == before.played_earlier(traits).max()
+    }
+
     build = new_build else return false
     if reported_play(after, tx, traits) != build { return false }
     was = old_build else return true
@@ -149,6 +157,12 @@ fn plays_are_reported(before: State, after: State, tx: Tx) -> Bool {
   })
     and after.earlier_plays.all_changes(before.earlier_plays, (traits, _, _) => {
       was = before.plays.get(traits) else return false
+      if is_recalled(before, after, was) {
+        newest = after.plays.get(traits) else return false
+        return after.played_earlier(traits)
+          == before.played_earlier(traits).filter(build => build != newest)
+      }
+
       build = reported_play(after, tx, traits) else return false
       after.played_earlier(traits) == before.played_earlier(traits) + [min(was, build)]
     })
@@ -172,8 +186,23 @@ fn keeps_testers_traits(before: State, after: State) -> Bool {
   })
 }
 
+// The only change to a published build is that the newest may be recalled.
 fn keeps_builds(before: State, after: State) -> Bool {
-  after.builds.all_old_rows(before.builds, _ => false)
+  after.builds.all_changes(before.builds, (number, was, build) => {
+    was is none or (build is none and before.newest_build() == number)
+  })
+}
+
+fn is_recalled(before: State, after: State, number: BuildNumber) -> Bool {
+  before.builds.has(number) and not after.builds.has(number)
+}
+
+fn is_recall(before: State, after: State) -> Bool {
+  before.newest_build() is some(newest) and not after.builds.has(newest)
+}
+
+fn recall_keeps_seats(before: State, after: State) -> Bool {
+  not is_recall(before, after) or after.seats.all_changes(before.seats, (_, _, _) => false)
 }
 
 // The studio may change anything that the other rules allow. A volunteer may only change their own

@@ -142,7 +142,7 @@ spec fn State.qualifies(self, played: Int, item: Trait) -> Bool {
   }
 }
 
-// Builds are never removed, so a copy of them all might not fit in a request's memory.
+// Builds pile up, so a copy of them all might not fit in a request's memory.
 fn State.last_changes(self) -> LastChanges {
   claim every played: BuildNumber, item: Trait {
     result.qualifies(played, item) == @qualifies(played, item)
@@ -176,6 +176,20 @@ pub fn State.add_play(edit self, player: Traits, build: BuildNumber) {
   if build == newest or (build < newest and earlier.has(build)) { return }
   if build > newest { @plays.put(player, build) }
   @earlier_plays.put(player, earlier + [min(build, newest)])
+}
+
+// `recalled` was the newest build, so it's in no list of earlier plays.
+pub fn State.forget_plays_of(edit self, recalled: BuildNumber) {
+  for player in @plays.all().keys() {
+    if @plays.get(player) != recalled { continue }
+    earlier = @played_earlier(player)
+    if earlier.max() is some(newest) {
+      @plays.put(player, newest)
+      @earlier_plays.put(player, earlier.filter(build => build != newest))
+    } else {
+      @plays.remove(player)
+    }
+  }
 }
 
 fn State.all_plays(self) -> List<Play> {

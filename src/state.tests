@@ -240,7 +240,59 @@ test "the studio's setup, and other people's seats" {
   expect broken_by("active", state => state.seats.remove("invited")) == rule
   expect broken_by("", state => state.builds.insert(2, Published { changes: :everything, at: now }))
     == rule
-  expect broken_by("studio", state => state.builds.remove(1)) == "a published build stays as it is"
+}
+
+fn recall(edit state: State, number: BuildNumber) {
+  state.builds.remove(number)
+  state.forget_plays_of(number)
+}
+
+test "published builds" {
+  rule = "a published build stays as it is"
+  before = state_after_playing([])
+  expect broken_from(before, "studio", state => recall(edit state, 4)) == ""
+  expect broken_from(before, "studio", state => recall(edit state, 3)) == rule
+  expect broken_from(before, "studio", state => {
+    for number in [4, 3] { recall(edit state, number) }
+  }) == rule
+
+  for number in [3, 4] {
+    expect broken_from(before, "studio", state => {
+      state.builds.put(number, Published { changes: :only([]), at: now })
+    }) == rule
+  }
+
+  for caller in ["", "active"] {
+    expect broken_from(before, caller, state => recall(edit state, 4))
+      == "only the studio may change that"
+  }
+}
+
+test "plays after a recall" {
+  rule = "a play comes from a tester's report"
+  before = state_after_playing([2, 4, 1])
+  expect broken_from(before, "studio", state => recall(edit state, 4)) == ""
+  expect broken_from(before, "studio", state => state.forget_plays_of(4)) == rule
+  for wrong in [1, 3] {
+    expect broken_from(before, "studio", state => {
+      recall(edit state, 4)
+      state.plays.put(redmi, wrong)
+    }) == rule
+  }
+
+  expect broken_from(before, "studio", state => {
+    recall(edit state, 4)
+    state.earlier_plays.remove(redmi)
+  }) == rule
+}
+
+test "seats after a recall" {
+  for id in ["silent", "invited"] {
+    expect broken_by("studio", state => {
+      recall(edit state, 1)
+      state.seats.remove(id)
+    }) == "a recall takes nobody's seat"
+  }
 }
 
 test "who holds a seat" {

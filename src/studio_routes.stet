@@ -5,6 +5,7 @@ import server/auth
 import server/http { Request, Response, Staff }
 import server/verbs { Verbs }
 import ./builds { NewBuild }
+import ./coverage { BuildNumber }
 import ./overview { CoverageReport, Testers }
 import ./rounds
 import ./seats
@@ -27,6 +28,7 @@ pub fn add_routes(edit router: http.Router<Text>) {
     group.write("POST /rounds", run_round)
     group.read("GET /testers", list_testers)
     group.read("GET /coverage", show_coverage)
+    group.write("DELETE /builds/:number", recall_build)
   })
 
   // These bodies may name every phone.
@@ -87,6 +89,16 @@ fn publish_build(studio: Staff<Text>, request: Request, sent: NewBuild) -> Respo
 
   database.write(request, studio, (state, tx) => {
     builds.publish(edit state, sent, tx.now)
+    http.empty(204)
+  })
+}
+
+// The number is read here, so that one that no build could have gets `unknown_build` too.
+fn recall_build(studio: Staff<Text>, request: Request, number: Str) -> Response {
+  sent = number.to_int() else fail builds.unknown_build()
+  build = BuildNumber.of(sent) else fail builds.unknown_build()
+  database.write(request, studio, (state, _) => {
+    builds.recall(edit state, build)
     http.empty(204)
   })
 }
