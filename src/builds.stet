@@ -2,6 +2,7 @@
 import error
 import json { Json }
 import ./coverage { BuildNumber, Changes }
+import ./standing
 import ./state { Published, State }
 import ./traits { Names, Pair, Phones, Trait }
 
@@ -86,6 +87,7 @@ pub fn recall(edit state: State, number: BuildNumber) {
 
   state.builds.remove(number)
   state.forget_plays_of(number)
+  standing.catch_up(edit state)
 }
 
 pub fn unknown_build() -> error.Error {

@@ -1237,6 +1237,25 @@ test "an invitation outlasts the recall of the build that it was for" with scena
   })
 }
 
+test "a tester whose last report is of the build that's newest again isn't behind" with scenarios {
+  with_server(() => {
+    Four { asha, .. } = play_first_build()
+    _ = enroll("gita", "a hi jio")
+    publish_for_phone(2, "a")
+    wait(72h)
+    expect report(asha, 1) == 204
+
+    is_recalled = each(true, false)
+    if is_recalled {
+      recall(2)
+      publish_for_phone(2, "a")
+    }
+
+    set_policy(`{"key_limit":5}`)
+    expect invited_by_round() == if is_recalled { "dev" } else { "dev gita" }
+  })
+}
+
 test "once the only build is recalled, nobody is invited until there's another" with scenarios {
   with_server(() => {
     Four { asha, .. } = enroll_four()

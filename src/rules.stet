@@ -112,6 +112,7 @@ fn deadlines_follow_policy(before: State, after: State, tx: Tx) -> Bool {
       and seat.term == 24h * after.policy.silence_days
       and seat.until == max(tx.now, last_round) + seat.term
     if is_renewed { return true }
+    if is_recall(before, after) and seat == Seat { ..was, lag: :caught_up } { return true }
 
     // A request may begin or end while the rest of the seat stays as it is.
     unmoved = Seat { ..was, hand_back_by: seat.hand_back_by }
@@ -201,8 +202,11 @@ fn is_recall(before: State, after: State) -> Bool {
   before.newest_build() is some(newest) and not after.builds.has(newest)
 }
 
+// All that a recall may do to a seat is to let its tester catch up.
 fn recall_keeps_seats(before: State, after: State) -> Bool {
-  not is_recall(before, after) or after.seats.all_changes(before.seats, (_, _, _) => false)
+  not is_recall(before, after) or after.seats.all_changes(before.seats, (_, old_seat, new_seat) => {
+    old_seat is some(was) and new_seat == Seat { ..was, lag: :caught_up }
+  })
 }
 
 // The studio may change anything that the other rules allow. A volunteer may only change their own

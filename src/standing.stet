@@ -60,6 +60,17 @@ pub fn lag_after(state: State, seat: Seat, build: BuildNumber) -> Lag {
   :since(min(replaced, lag_start(state, seat) else replaced))
 }
 
+// After a recall, a last report of the build that's newest again counts as one of the newest.
+pub fn catch_up(edit state: State) {
+  newest = state.newest_build() else return
+  for id in state.seats.all().keys() {
+    seat = state.seats.get(id) else panic("it was just listed")
+    if seat.last_report?.build == newest and seat.lag is not :caught_up {
+      state.seats.put(id, Seat { ..seat, lag: :caught_up })
+    }
+  }
+}
+
 pub spec fn last_report_was_overdue(state: State, seat: Seat) -> Bool {
   seat.last_report is some(report) and is_overdue(state, seat, report.at)
 }

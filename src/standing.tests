@@ -1,4 +1,5 @@
 import server/saved_state
+import ./builds
 import ./seats
 import ./state { Published, Report, Volunteer }
 import ./traits { Traits }
@@ -70,4 +71,31 @@ test "a report of the newest build isn't held against a tester when the clock is
 
   publish(edit state, 102h)
   expect not is_behind_after(edit state, 3, 103h)
+}
+
+test "a recall only catches a tester up once the build of their last report is the newest" {
+  var state = state_with([0h, 1h, 2h])
+  expect is_behind_after(edit state, 2, 80h) and is_behind_after(edit state, 1, 81h)
+  builds.recall(edit state, 3)
+  expect asha_is_behind(state)
+  builds.recall(edit state, 2)
+  expect not asha_is_behind(state)
+
+  publish(edit state, 100h)
+  expect not is_behind_after(edit state, 1, 172h - 1ms)
+  expect is_behind_after(edit state, 1, 172h)
+}
+
+test "a tester who caught up stays so when the build that they reported is recalled" {
+  var state = state_with([0h, 1h, 2h])
+  expect is_behind_after(edit state, 1, 80h) and not is_behind_after(edit state, 3, 81h)
+  builds.recall(edit state, 3)
+  expect not asha_is_behind(state)
+}
+
+test "a recall catches up a key from an earlier release" {
+  var state = state_with([0h, 1h], played(1, 73h))
+  builds.recall(edit state, 2)
+  publish(edit state, 1h)
+  expect not asha_is_behind(state)
 }

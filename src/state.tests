@@ -286,13 +286,34 @@ test "plays after a recall" {
   }) == rule
 }
 
+fn catch_up(edit state: State, id: Str) {
+  _ = state.seats.update(id, seat => { seat.lag = :caught_up })
+}
+
 test "seats after a recall" {
+  rule = "a recall takes nobody's seat"
   for id in ["silent", "invited"] {
     expect broken_by("studio", state => {
       recall(edit state, 1)
       state.seats.remove(id)
-    }) == "a recall takes nobody's seat"
+    }) == rule
   }
+
+  // A round could put this deadline off, after such an outage.
+  var before = sample_state()
+  before.last_round = now - 7h
+  expect broken_from(before, "studio", state => {
+    recall(edit state, 1)
+    set_seat(edit state, "silent", now + 7h, "s")
+  }) == rule
+
+  expect broken_by("studio", state => {
+    recall(edit state, 1)
+    catch_up(edit state, "active")
+  }) == ""
+
+  expect broken_by("studio", state => catch_up(edit state, "active"))
+    == "a deadline follows the policy"
 }
 
 test "who holds a seat" {
