@@ -89,6 +89,7 @@ fn History.compare(self) {
       )
     )
     expect reported?.failing == @model.failing_with(pair).size
+    expect reported?.is_stale == @model.plays.any(((played, _)) => played == pair)
   }
 }
 
@@ -156,6 +157,19 @@ fn History.publish(edit self) {
     "studio",
     (state, tx) => builds.publish(edit state, NewBuild { number, changes }, tx.now),
   ) == @model.publish(release)
+}
+
+fn History.recall(edit self) {
+  number = max((@model.releases.last()?.number else 0) + @pick([-1, 0, 0, 0, 1]), 1)
+  expect @change("studio", (state, _) => builds.recall(edit state, number)) == @model.recall(number)
+}
+
+fn History.publish_and_recall(edit self) {
+  (report, count) = (overview.coverage_report(@state), @model.releases.size)
+  @publish()
+  while @model.releases.size > count { @recall() }
+
+  expect overview.coverage_report(@state) == report
 }
 
 // A fake change can't make ids that sort by enrolment, so this makes its own.
@@ -233,13 +247,15 @@ test "requests and rounds follow the rules through a drawn history" (seed: u64) 
   for _ in 0..12 { history.enroll() }
 
   for _ in 0..150 {
-    match history.rng.below(40) {
+    match history.rng.below(42) {
       0 => history.set_catalog()
       1 => history.set_policy()
       2..=3 => history.enroll()
       4..=7 => history.publish()
       8..=9 => history.run_round()
       10..=19 => history.pass_time()
+      20 => history.recall()
+      21 => history.publish_and_recall()
       else => history.act_as_volunteer()
     }
 
@@ -304,5 +320,37 @@ test "requests and rounds follow the rules while testers are asked for their key
     }
 
     history.compare()
+  }
+}
+
+// Here builds are recalled after they've been played, often several in a row, and their numbers are
+// used again.
+test "rounds and coverage follow the rules while builds are recalled" (seed: u64) {
+  var history = History { rng: random.new(seed) }
+  history.set_catalog()
+  for _ in 0..16 { history.enroll() }
+
+  for _ in 0..12 {
+    for _ in 0..history.rng.below(4) { history.publish() }
+
+    history.wait_until(history.now + history.pick([1h, 24h, 72h]))
+    if history.rng.below(4) == 0 { history.pass_time() }
+    recent = history.model.releases.last_items(3).map(it => it.number)
+    if recent.is_empty() { continue }
+
+    for holder in history.model.holders() {
+      history.accept(holder.id)
+      for _ in 0..history.rng.below(3) {
+        history.report(holder.id, history.pick(recent), history.rng.below(2) == 0)
+      }
+    }
+
+    history.publish_and_recall()
+    for _ in 0..history.rng.below(3) {
+      history.recall()
+      history.compare()
+    }
+
+    history.run_round()
   }
 }

@@ -21,7 +21,8 @@ pub data Person {
   comes_first: Bool = false,
 }
 
-pub data Reported { build: Int, was_newest: Bool, has_played: Bool, at: Moment }
+// `replaced_at` is when the next build was published, unless this counts as a report of the newest.
+pub data Reported { build: Int, replaced_at: Moment?, has_played: Bool, at: Moment }
 
 // Without `changes`, it changes everything.
 pub data Release { number: Int, at: Moment, changes: List<Trait>? }
@@ -31,6 +32,7 @@ pub data Model {
   catalog: List<Trait>,
   people: List<Person> = [],  // in the order of enrolment
   releases: List<Release> = [],
+  plays: List<(Pair, Int)> = [],  // each pair with each build that it was played on
   tested: List<Pair> = [],
   last_round: Moment? = none,
 }
@@ -84,11 +86,8 @@ fn Model.renew(edit self, at: Size, now: Moment) {
 
 fn Model.is_behind(self, person: Person) -> Bool {
   last = person.reports.last() else return false
-  caught_up = person.reports.find_last_where(it => it.was_newest) else -1
-  person.reports[caught_up + 1..].any(report => {
-    @releases.first_where(it => it.number > report.build) is some(replacement)
-      and last.at - replacement.at >= 72h
-  })
+  caught_up = person.reports.find_last_where(it => it.replaced_at is none) else -1
+  person.reports[caught_up + 1..].any(it => it.replaced_at is some(then) and last.at - then >= 72h)
 }
 
 fn Model.is_failing(self, person: Person) -> Bool {
@@ -171,8 +170,9 @@ pub fn Model.report(edit self, at: Size, build: Int, has_played: Bool, now: Mome
   if @people[at].key is none or not @releases.any(it => it.number == build) { return false }
   later = @releases.filter(it => it.number > build)
   @renew(at, now)
-  @people[at].reports.push(Reported { build, was_newest: later.is_empty(), has_played, at: now })
+  @people[at].reports.push(Reported { build, replaced_at: later.first()?.at, has_played, at: now })
   for pair in @people[at].pairs() {
+    if has_played { @plays.push_unique((pair, build)) }
     if has_played and not later.any(it => it.makes_stale(pair)) { @tested.push_unique(pair) }
   }
 
@@ -187,6 +187,27 @@ pub fn Model.publish(edit self, take release: Release) -> Bool {
 
   @tested.retain(pair => not release.makes_stale(pair))
   @releases.push(release)
+  true
+}
+
+pub fn Model.recall(edit self, number: Int) -> Bool {
+  if @releases.last()?.number != number { return false }
+  _ = @releases.pop()
+  @plays.retain(((_, build)) => build != number)
+  @tested = []
+  for (pair, build) in @plays {
+    if not @releases.any(it => it.number > build and it.makes_stale(pair)) {
+      @tested.push_unique(pair)
+    }
+  }
+
+  newest = @releases.last()?.number else return true
+  for edit person in @people {
+    if person.reports.last()?.build == newest {
+      person.reports[person.reports.size - 1].replaced_at = none
+    }
+  }
+
   true
 }
 
