@@ -1316,6 +1316,46 @@ test "a recall keeps open requests, and reports of the build that's recalled" wi
   })
 }
 
+test "recalls, a report and a round at the same time recall one build, and leave no play of it"
+    with scenarios {
+  with_server(() => {
+    Four { asha, .. } = play_first_build()
+    before = studio().get("/coverage").body
+    publish(`{"number":2}`)
+    statuses = simulate(only: [], () => tasks.map_index(4, at => match at {
+      0 => report(asha, 2)
+      1 => studio().post("/rounds", "").status()
+      else => studio().delete("/builds/2").status()
+    }))
+
+    was_in_time = studio().get("/testers").int_at("testers.0.last_report.build") == 2
+    expect statuses[0] == if was_in_time { 204 } else { 400 }
+    expect statuses[1] == 200 and statuses[2..].sorted() == [204, 404]
+    expect studio().get("/coverage").body == before and seated() == "asha bala chitra"
+    publish(`{"number":2}`)
+    expect tested_count() == 0
+  })
+}
+
+test "whatever fails, a build is recalled with its plays or not at all" with scenarios {
+  with_server(() => {
+    Four { asha, bala, chitra, .. } = play_first_build()
+    keys = [asha, bala, chitra].map(accept)
+    publish(`{"number":2}`)
+    expect report(asha, 2) == 204
+    reply = simulate(() => studio().delete("/builds/2"))
+
+    is_recalled = asha.get("/me").int_at("newest_build") == 1
+    if reply.end is :status(204) { expect is_recalled }
+    expect tested_count() == if is_recalled { 7 } else { 3 }
+
+    // Trying again never takes the build before it.
+    expect studio().delete("/builds/2").status() == if is_recalled { 404 } else { 204 }
+    publish_for_phone(2, "a")
+    expect tested_count() == 5 and keys.all(is_live)
+  })
+}
+
 // Two night owls wait, who can only be invited while each tester needs one opponent.
 fn with_build(scene: fn()) {
   with_server(() => {

@@ -144,6 +144,9 @@ def main():
         call("POST", "/me/key", token=tokens[tester["id"]])
         call("POST", "/me/reports", {"build": 3, "outcome": "played"}, tokens[tester["id"]])
 
+    def play_mistake(tester):
+        call("POST", "/me/reports", {"build": 200, "outcome": "played"}, tokens[tester["id"]])
+
     def answer(method, ids):
         in_parallel(lambda id: call(method, "/me/handback", token=tokens[id]), ids)
 
@@ -208,6 +211,18 @@ def main():
         assert set(check_requests(set(refusing))).isdisjoint(asked)
         seated = {it["id"] for it in check_seats()}
         assert seated.issuperset(refusing) and seated.isdisjoint(agreeing)
+
+        # Everyone plays a build that's then recalled. So is the one before it.
+        call("PATCH", "/policy", {"is_paused": True})
+        in_parallel(finish, check_seats())
+        coverage = call("GET", "/coverage")
+        call("POST", "/builds", {"number": 200})
+        in_parallel(play_mistake, check_seats())
+        timed("DELETE", "/builds/200")
+        assert call("GET", "/coverage") == coverage
+        timed("DELETE", "/builds/3")
+        check_coverage(wanted, {pair for pair in tested if pair[0] not in stale})
+        assert {it["id"] for it in check_seats()} == seated
 
         server.terminate()
         assert server.wait(30) == 0

@@ -18,10 +18,22 @@ def main():
             call("POST", "/builds", {"number": number, "changes": {"phones": PHONES[200:]}})
 
         check_coverage(set().union(*(pairs_of(profile(phone)) for phone in PHONES)), set())
-        for phone in PHONES[:3]:
-            call("POST", "/volunteers", {"contact": phone, "profile": profile(phone)})
+        tokens = [
+            call("POST", "/volunteers", {"contact": phone, "profile": profile(phone)})["token"]
+            for phone in PHONES[:3]
+        ]
         timed("POST", "/rounds")
         assert call("GET", "/testers")["open_invitations"] == 3
+
+        # One tester has played them all, so their pairs stay tested until the last is recalled.
+        call("POST", "/me/key", token=tokens[0])
+        for number in range(1, BUILDS + 1):
+            call("POST", "/me/reports", {"build": number, "outcome": "played"}, tokens[0])
+        for number in range(BUILDS, 1, -1):
+            call("DELETE", f"/builds/{number}")
+        assert call("GET", "/coverage")["tested"] == 3
+        call("DELETE", "/builds/1")
+        assert call("GET", "/coverage")["tested"] == 0
     finally:
         server.kill()
 
