@@ -4,7 +4,7 @@ import json { Json }
 import ./coverage { BuildNumber, Changes }
 import ./standing
 import ./state { Published, State }
-import ./traits { Names, Pair, Phones, Trait }
+import ./traits { Names, Pair, Phones, Trait, Traits }
 
 pub data Changed is Json { phones: Phones = [], languages: Names = [], networks: Names = [] }
 
@@ -80,6 +80,29 @@ fn NewBuild.changed_traits(self) -> Changes {
 // Takes back the newest build. Its plays go too, or they would count for whichever build is next
 // given that number, and for every one below it.
 pub fn recall(edit state: State, number: BuildNumber) {
+  claim succeeds
+    == ((old state).builds.row(number) is not none and standing.is_newest(old state, number))
+  claim if fails { identical(state, old state) }
+  claim if succeeds {
+    every other: BuildNumber {
+      state.builds.row(other) == if other == number { none } else { (old state).builds.row(other) }
+    }
+  }
+
+  // Its own plays count for nothing afterwards, and no other build's are lost.
+  claim if succeeds and (old state).plays_are_in_order() {
+    state.plays_are_in_order() and every player: Traits, build: BuildNumber {
+      state.has_played(player, build) == ((old state).has_played(player, build) and build != number)
+    }
+  }
+
+  // Everyone keeps their seat as it is, but those who last reported the build before it catch up.
+  claim if succeeds {
+    every id: Text {
+      state.seats.row(id) == standing.after_recall(state, (old state).seats.row(id))
+    }
+  }
+
   if not state.builds.has(number) { fail unknown_build() }
   if state.newest_build() != number {
     fail error.conflict("Only the newest build can be recalled.", code: "not_newest")

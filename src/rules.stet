@@ -55,9 +55,7 @@ pub State is saved_state.Stored {
     kept_seats = tx.keeps_rule("a recall takes nobody's seat", recall_keeps_seats(before, after))
     proved require kept_seats
     if not tx.skips_proof {
-      proved require if before.plays_are_of_published_builds() {
-        after.plays_are_of_published_builds()
-      }
+      proved require if before.plays_are_in_order() { after.plays_are_in_order() }
     }
 
     tx.guard_rule("only the studio may change that", is_callers_to_change(before, after, tx))
@@ -80,7 +78,7 @@ pub State is saved_state.Stored {
 
 pub proof fn starts_within_limit() { claim State {}.seats.size() <= State {}.policy.key_limit }
 
-pub proof fn starts_with_no_plays() { claim State {}.plays_are_of_published_builds() }
+pub proof fn starts_with_no_plays() { claim State {}.plays_are_in_order() }
 
 fn keeps_active_testers(before: State, after: State, tx: Tx) -> Bool {
   after.seats.all_changes(before.seats, (id, old_seat, new_seat) => {

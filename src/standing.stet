@@ -61,7 +61,18 @@ pub fn lag_after(state: State, seat: Seat, build: BuildNumber) -> Lag {
 }
 
 // After a recall, a last report of the build that's newest again counts as one of the newest.
+pub spec fn after_recall(state: State, seat: Seat?) -> Seat? {
+  was = try seat
+  report = was.last_report else return was
+  is_of_newest = state.builds.row(report.build) is not none and is_newest(state, report.build)
+  if is_of_newest { Seat { ..was, lag: :caught_up } } else { was }
+}
+
 pub fn catch_up(edit state: State) {
+  claim every id: Text {
+    state.seats.row(id) == after_recall(state, (old state).seats.row(id))
+  }
+
   newest = state.newest_build() else return
   for id in state.seats.all().keys() {
     seat = state.seats.get(id) else panic("it was just listed")

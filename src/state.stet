@@ -170,7 +170,17 @@ pub fn State.played_earlier(self, player: Traits) -> List<BuildNumber> {
   @earlier_plays.get(player) else []
 }
 
+pub spec fn State.has_played(self, player: Traits, build: BuildNumber) -> Bool {
+  @plays.row(player) == build
+    or (@earlier_plays.row(player) is some(earlier) and earlier.has(build))
+}
+
 pub fn State.add_play(edit self, player: Traits, build: BuildNumber) {
+  claim every other: Traits, number: BuildNumber {
+    @has_played(other, number)
+      == ((old self).has_played(other, number) or (other == player and number == build))
+  }
+
   newest = @plays.get(player) else return @plays.put(player, build)
   earlier = @played_earlier(player)
   if build == newest or (build < newest and earlier.has(build)) { return }
@@ -178,9 +188,41 @@ pub fn State.add_play(edit self, player: Traits, build: BuildNumber) {
   @earlier_plays.put(player, earlier + [min(build, newest)])
 }
 
+spec fn has_same_plays(state: State, was: State, player: Traits) -> Bool {
+  state.plays.row(player) == was.plays.row(player)
+    and state.earlier_plays.row(player) == was.earlier_plays.row(player)
+}
+
+// The newest of their earlier plays, if they have any, has taken the place of their newest.
+spec fn has_gone_back(state: State, was: State, player: Traits) -> Bool {
+  earlier = was.played_earlier(player)
+  newest = state.plays.row(player)
+    else return earlier.is_empty()
+      and state.earlier_plays.row(player) == was.earlier_plays.row(player)
+  earlier.max() == newest
+    and state.earlier_plays.row(player) == earlier.filter(build => build != newest)
+}
+
 // `recalled` was the newest build, so it's in no list of earlier plays.
 pub fn State.forget_plays_of(edit self, recalled: BuildNumber) {
-  for player in @plays.all().keys() {
+  claim every player: Traits {
+    if (old self).plays.row(player) == recalled {
+      has_gone_back(self, old self, player)
+    } else {
+      has_same_plays(self, old self, player)
+    }
+  }
+
+  players = @plays.all().keys()
+  for done, player in players {
+    invariant every other: Traits {
+      if players[..done].has(other) and (old self).plays.row(other) == recalled {
+        has_gone_back(self, old self, other)
+      } else {
+        has_same_plays(self, old self, other)
+      }
+    }
+
     if @plays.get(player) != recalled { continue }
     earlier = @played_earlier(player)
     if earlier.max() is some(newest) {
@@ -225,6 +267,15 @@ pub spec fn are_tested_pairs(state: State, tested: Set<Pair>) -> Bool {
 pub spec fn State.plays_are_of_published_builds(self) -> Bool {
   every player: Traits {
     if @plays.row(player) is some(played) { @builds.row(played) is not none }
+  }
+}
+
+// Every play is of a published build, and `plays` has the newest, which is all that coverage needs.
+pub spec fn State.plays_are_in_order(self) -> Bool {
+  @plays_are_of_published_builds() and every player: Traits, build: BuildNumber {
+    if @earlier_plays.row(player) is some(earlier) and earlier.has(build) {
+      @builds.row(build) is not none and @plays.row(player) is some(newest) and build < newest
+    }
   }
 }
 
