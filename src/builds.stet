@@ -116,3 +116,36 @@ pub fn recall(edit state: State, number: BuildNumber) {
 pub fn unknown_build() -> error.Error {
   error.new(404, "That build isn't published.", code: "unknown_build")
 }
+
+// The states agree on all that the coverage report is made from.
+spec fn have_same_coverage(first: State, second: State) -> Bool {
+  identical(first.catalogs, second.catalogs)
+    and identical(first.volunteers, second.volunteers)
+    and (every player: Traits { first.plays.row(player) == second.plays.row(player) })
+    and (every pair: Pair { first.is_tested(pair) == second.is_tested(pair) })
+    and every id: Text { is_failing(first, id) == is_failing(second, id) }
+}
+
+// This is none for someone who has no seat.
+spec fn is_failing(state: State, id: Text) -> Bool? {
+  standing.cannot_play(state, try state.seats.row(id))
+}
+
+// Proves that a build can be recalled straight away, and then leaves no mark. Nothing calls this.
+pub fn recall_undoes_publishing(edit state: State, sent: NewBuild, now: Moment) {
+  claim succeeds == is_acceptable(old state, sent)
+  claim if (old state).plays_are_in_order() and standing.lags_are_of_replaced_builds(old state) {
+    have_same_coverage(state, old state)
+  }
+
+  publish(edit state, sent, now)
+  recall(edit state, sent.number)
+  prove every number: BuildNumber { state.builds.row(number) == (old state).builds.row(number) }
+  prove every player: Traits {
+    if (old state).plays_are_in_order() { state.plays.row(player) == (old state).plays.row(player) }
+  }
+
+  prove every build: BuildNumber, at: Moment {
+    standing.was_replaced_at(state, build, at) == standing.was_replaced_at(old state, build, at)
+  }
+}

@@ -56,6 +56,9 @@ pub State is saved_state.Stored {
     proved require kept_seats
     if not tx.skips_proof {
       proved require if before.plays_are_in_order() { after.plays_are_in_order() }
+      proved require if standing.lags_are_of_replaced_builds(before) {
+        standing.lags_are_of_replaced_builds(after)
+      }
     }
 
     tx.guard_rule("only the studio may change that", is_callers_to_change(before, after, tx))
@@ -79,6 +82,8 @@ pub State is saved_state.Stored {
 pub proof fn starts_within_limit() { claim State {}.seats.size() <= State {}.policy.key_limit }
 
 pub proof fn starts_with_no_plays() { claim State {}.plays_are_in_order() }
+
+pub proof fn starts_with_no_lags() { claim standing.lags_are_of_replaced_builds(State {}) }
 
 fn keeps_active_testers(before: State, after: State, tx: Tx) -> Bool {
   after.seats.all_changes(before.seats, (id, old_seat, new_seat) => {

@@ -27,6 +27,17 @@ pub spec fn is_newest(state: State, build: BuildNumber) -> Bool {
   }
 }
 
+// Only a tester whose last report is of a replaced build has a lag that's running.
+pub spec fn lags_are_of_replaced_builds(state: State) -> Bool {
+  every id: Text {
+    if state.seats.row(id) is some(seat) and seat.lag is :since(_) {
+      seat.last_report is some(report)
+        and state.builds.row(report.build) is not none
+        and not is_newest(state, report.build)
+    }
+  }
+}
+
 // By `now`, 72 hours have passed since one of the builds in this seat's lag was replaced.
 pub spec fn is_overdue(state: State, seat: Seat, now: Moment) -> Bool {
   match seat.lag {

@@ -7,6 +7,7 @@ import server/saved_state { Tx }
 import server/store
 import ./coverage { BuildNumber, Changes, LastChanges, Play }
 import ./hours { Crowd, Hour, Hours, Opponents }
+import ./standing
 import ./traits { Catalog, Pair, Trait, Traits }
 
 // How the studio reaches a volunteer, such as an email address or a phone number.

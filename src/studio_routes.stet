@@ -95,6 +95,8 @@ fn publish_build(studio: Staff<Text>, request: Request, sent: NewBuild) -> Respo
 
 // The number is read here, so that one that no build could have gets `unknown_build` too.
 fn recall_build(studio: Staff<Text>, request: Request, number: Str) -> Response {
+  claim before builds.recall(_, recalled) { number.to_int() == recalled }
+
   sent = number.to_int() else fail builds.unknown_build()
   build = BuildNumber.of(sent) else fail builds.unknown_build()
   database.write(request, studio, (state, _) => {
