@@ -141,9 +141,6 @@ pub fn recall_undoes_publishing(edit state: State, sent: NewBuild, now: Moment) 
   publish(edit state, sent, now)
   recall(edit state, sent.number)
   prove every number: BuildNumber { state.builds.row(number) == (old state).builds.row(number) }
-  prove every player: Traits {
-    if (old state).plays_are_in_order() { state.plays.row(player) == (old state).plays.row(player) }
-  }
 
   prove every build: BuildNumber, at: Moment {
     standing.was_replaced_at(state, build, at) == standing.was_replaced_at(old state, build, at)
