@@ -21,6 +21,10 @@ Any other whose last report is `could_not_play` is *failing*. Both keep their ke
 invited for their pairs. Once two failing testers have a pair, it's only tried again if they share a
 third trait, and by someone who doesn't. NOTES.md has the exact rules.
 
+The studio can *recall* the newest build, and publish it again properly. Coverage then goes by the
+builds that are left. Plays of the recalled build are forgotten, even if its number is used again, and
+everyone keeps their key, invitation and deadlines.
+
 A name that returns to the catalog brings its coverage back, and builds can't name it while it's
 out. So if it changed meanwhile, name it in the `changes` of the next build after it returns.
 
@@ -57,6 +61,7 @@ Bodies are JSON, and tokens are sent as `Authorization: Bearer`. A profile has a
 | `POST /volunteers` | Enrolls a `contact` with a `profile`, and returns their `id` and `token`. There may be 100,000. |
 | `POST /tokens` | Replaces the token of a `contact`. |
 | `POST /builds` | Publishes a build's `number`. `"changes":{"phones":["Redmi 12"]}` makes only those traits' pairs stale, `"changes":{}` makes none stale, and leaving it out makes all stale. |
+| `DELETE /builds/{number}` | Recalls the newest build. An older one gets 409 `not_newest`, and a number that isn't published gets 404 `unknown_build`. |
 | `GET`, `PATCH /policy` | `key_limit` (500, and up to 5,000), `opponents` (2, up to 10), `invitation_hours` (48, up to 720), `silence_days` (7, up to 365), `is_paused`, which stops new invitations, and `handback_limit` (100, up to 5,000), the most requests that a round leaves open. A request lasts `invitation_hours`. |
 | `POST /rounds` | Runs a round now, and returns the ids whose seats were `withdrawn`, those that it `invited`, those that it newly `asked`, and the `shortfall`. |
 | `GET /testers` | Everyone who has a key or an invitation, with their contact, deadline, last report, `has_opponents`, `is_finished` and, if they're asked, `hand_back_by`. |
@@ -93,14 +98,23 @@ Proved, for every route and for scheduled rounds:
   `invitation_hours`, and its deadline never moves.
 - A key only comes from accepting one's own open invitation.
 - A play is saved only for the traits of the caller, who has a key, and whose last report says that
-  they played that published build. Their traits can't change while they have the key.
-- A published build is never changed or removed.
+  they played that published build. Their traits can't change while they have the key. Every saved
+  play is of a build that's still published.
+- A published build is never changed, and only the newest can be recalled.
+- A recall takes nobody's key, invitation or request, and moves no deadline.
 
 Proved of the function that does each job. That its route calls it and sends its answer is only
-tested, but a build, a profile, a report or a catalog can only reach it as it was sent.
+tested, but a build, a number to recall, a profile, a report or a catalog can only reach it as it was
+sent.
 - A build is accepted exactly when its number is the highest and the traits that it names are in the
   catalog. It makes stale every pair with one of those traits, and no other. Without `changes`, it
   makes them all stale.
+- A recall works exactly when it names the newest build, and otherwise changes nothing. It forgets all
+  plays of that build, and no others. Testers whose last report is of the build that's newest again
+  are caught up, and no other seat changes. Which error a refusal gives is only tested.
+- A build that was just published can always be recalled. That leaves the same pairs tested, the same
+  plays, catalog and volunteers, and the same people seated and failing, which is all that the coverage
+  report is made from. That the report then comes out the same, with its counts, is only tested.
 - The coverage report lists a pair exactly when both traits are in the catalog, and no saved play
   with both is of a build that still qualifies. The counts and `is_stale` are only tested.
 - Someone is enrolled, or takes new traits, only if all three are in the catalog. An open invitation
@@ -115,8 +129,9 @@ tested, but a build, a profile, a report or a catalog can only reach it as it wa
   only holder is failing or behind counts for all who have it, and one that two failing testers with
   different third traits have counts for nobody. Which of them it then picks is only tested.
 - A tester is behind exactly when their last report came 72 hours or more after a build was replaced
-  that they've reported since they last reported the newest. That is proved one report at a time,
-  and a key from a release that didn't keep track starts from its last report.
+  that they've reported since they last reported the newest, or a recall caught them up. That is
+  proved one report at a time, and a key from a release that didn't keep track starts from its last
+  report.
 - Everyone whom a round invites has an uncovered pair, or shares an hour with someone who has a key
   or with an invitee who has an uncovered pair.
 - The planner picks nobody twice, and gives each pick an hour with enough opponents. That a round
@@ -145,18 +160,20 @@ request doesn't run out of time or memory. Their deadlines are by the machine's 
 lasts for its real time when that clock jumps by days is only tested (src/clock.tests).
 
 Checked on every change: every new invitation has enough opponents (the count that this uses is
-proved), every key or invitation has a volunteer, and only the studio sets the catalog, the policy
-and the builds.
+proved), every key or invitation has a volunteer, and only the studio sets the catalog and the
+policy, or publishes or recalls a build.
 
 Only tested: that the most useful people are picked, and in what order of ties, that lost opponents
 are replaced for all who need them, the `is_finished` that the studio is shown, that rounds run every
 five minutes, that a policy is saved as it was sent, and what survives races and crashes.
 src/history.tests takes requests and whole rounds through drawn histories of several weeks, with
-outages and changes of policy, and compares each step with a slow model of NOTES.md. The picking is
-greedy, so another set of people might cover more.
+outages, recalls and changes of policy, and compares each step with a slow model of NOTES.md. The
+picking is greedy, so another set of people might cover more.
 Whether someone really owns a phone, or really played, is taken on their word.
 
 test/full_size.py runs the built server with 40,000 volunteers and 500 keys, where a round takes about
 0.15 s. At the largest sizes (slow/largest.sh), a round takes under a second, and the server up to
-300 MB. Builds are kept for good, and rounds, `GET /testers` and the coverage report read them all.
-Each thousand that name 1,800 phones add up to 0.15 s to those, and 140 MB to the server.
+300 MB. A recall takes under 0.1 s. Builds are kept unless they're recalled, and rounds, `GET /testers`
+and the coverage report read them all. Each thousand that name 1,800 phones add up to 0.15 s to those,
+and 140 MB to the server. The numbers of the builds that each phone, language and network played
+together are kept too, in case of a recall.
