@@ -89,10 +89,10 @@ Bodies are JSON, and tokens are sent as `Authorization: Bearer`. A profile has a
 Proved, for every route and for scheduled rounds:
 - Live keys and open invitations together never exceed the limit. `POST /keys/check` says that a key
   is live exactly when a tester holds it, so the limit is also on the keys that work.
-- Until a tester's deadline, nobody but they can end their key, and only if they leave, begin a rest
-  or have an open request to hand it back.
+- Before a tester's deadline, only they can end their key: by leaving, by giving it back and resting,
+  or by handing it back when asked.
 - A new invitation lasts `invitation_hours`. A new key, and each report, gives the tester
-  `silence_days`. Nobody else can move those deadlines, except to put it off by the length of an outage,
+  `silence_days`. Nobody else can move such a deadline, except to put it off by the length of an outage,
   or to start its full time again if a wrong clock has left it too far off.
 - A request to hand a key back is only opened for a tester who has reported. It lasts
   `invitation_hours`, and its deadline never moves.
@@ -101,17 +101,19 @@ Proved, for every route and for scheduled rounds:
   they played that published build. Their traits can't change while they have the key. Every saved
   play is of a build that's still published.
 - A published build is never changed, and only the newest can be recalled.
-- A recall takes nobody's key, invitation or request, and moves no deadline.
+- A recall takes nobody's key, invitation or request, and moves no deadline. But if it leaves no build,
+  nobody can report, and their deadlines still run.
 
-Proved of the function that does each job. That its route calls it and sends its answer is only
-tested, but a build, a number to recall, a profile, a report or a catalog can only reach it as it was
-sent.
+The next rules are proved of the function that does each job. It's only tested that the route or the
+round calls that function and uses its answer, and that nothing else undoes its work. But a build, a
+number to recall, a profile, a report or a catalog is proved to reach it as it was sent.
 - A build is accepted exactly when its number is the highest and the traits that it names are in the
   catalog. It makes stale every pair with one of those traits, and no other. Without `changes`, it
   makes them all stale.
 - A recall works exactly when it names the newest build, and otherwise changes nothing. It forgets all
-  plays of that build, and no others. Testers whose last report is of the build that's newest again
-  are caught up, and no other seat changes. Which error a refusal gives is only tested.
+  saved plays of that build, and no others. Testers whose last report is of the build that's newest
+  again are no longer behind, and no other key or invitation changes. Which error a refusal gives is
+  only tested, and so is that a late report of an older build is saved in case of a recall.
 - A build that was just published can always be recalled. That leaves the same pairs tested, the same
   plays, catalog and volunteers, and the same people seated and failing, which is all that the coverage
   report is made from. That the report then comes out the same, with its counts, is only tested.
@@ -122,20 +124,21 @@ sent.
 - A round withdraws exactly the keys and invitations whose time is up, not counting a gap of over six
   hours since the last round. Whatever the clock has done, nobody then has longer left than the
   time that they were given, plus six hours.
-- A round invites nobody during a pause or before the first build. Those whom it considers are
-  exactly those who have no key or invitation, aren't resting, and have traits in the catalog. Each
-  counts for just those of their pairs that aren't tested, held by an invitee or by a tester who is
-  neither failing nor behind, or ruled out for them by two failing testers. So an untested pair whose
-  only holder is failing or behind counts for all who have it, and one that two failing testers with
-  different third traits have counts for nobody. Which of them it then picks is only tested.
-- A tester is behind exactly when their last report came 72 hours or more after a build was replaced
-  that they've reported since they last reported the newest, or a recall caught them up. That is
-  proved one report at a time, and a key from a release that didn't keep track starts from its last
-  report.
+- A round invites nobody during a pause or while there's no build. Otherwise it considers exactly those
+  who have no key or invitation, aren't resting, and have traits in the catalog. Whom it then picks,
+  and that it picks anyone at all, is only tested.
+- A pair counts in a volunteer's favour unless it's tested, an invitee has it, a tester who is neither
+  failing nor behind has it, or two failing testers have ruled it out for that volunteer. So one tester
+  who is failing or behind keeps nobody from a pair. Two failing testers with different third traits
+  rule it out for everyone.
+- A tester's 72 hours run from the earliest time that any old build they've reported was replaced.
+  They're behind exactly when their last report came at or after the end of those hours. Reporting the
+  newest build clears the old ones. That is proved one report at a time.
 - Everyone whom a round invites has an uncovered pair, or shares an hour with someone who has a key
   or with an invitee who has an uncovered pair.
-- The planner picks nobody twice, and gives each pick an hour with enough opponents. That a round
-  passes it the right hours and number isn't proved, so that is checked again as it's saved.
+- Nobody is picked twice in a round, and each pick has an hour with enough opponents. That the picking
+  is given everyone's real hours and the policy's `opponents` isn't proved, so each invitation is
+  checked again as it's saved.
 - Just after a round, only finished testers have open requests, and no more of them than the shortfall
   that it reports or `handback_limit`. If they all handed back, every hour that has enough players
   would still have enough. The shortfall itself, and which of those testers are asked, are only tested.
@@ -148,8 +151,8 @@ sent.
 Proved about privacy (src/privacy.stet):
 - No reply or refusal to a volunteer depends on anyone else's details, key or plays, or on who else
   is enrolled. No request of theirs changes another's details, key or invitation.
-- The studio's routes are all for staff. The public ones show only the catalog, and whether a key
-  that the caller already knows is live.
+- The studio's routes all need a studio token. The public ones show only the catalog, and whether a
+  key that the caller already knows is live.
 - The proof stops at signing in, at replies that are repeated for an idempotency key, and at the few
   lines of `save` and `show_me` that send its answers, which are all only tested. It says nothing of
   timing. Whether someone is invited or asked does depend on the others, and an id hints at how many
@@ -158,6 +161,11 @@ Proved about privacy (src/privacy.stet):
 The proofs assume that the store's tables work as documented, that the data began empty, and that a
 request doesn't run out of time or memory. Their deadlines are by the machine's clock. That a seat
 lasts for its real time when that clock jumps by days is only tested (src/clock.tests).
+
+Data from an older release holds less. One from before recalls saved only the newest build played with
+each phone, language and network. So if you recall a build that was played before that upgrade, those
+testers' earlier plays don't come back. And where a release didn't keep track of who is behind, a
+tester's 72 hours go by their last report.
 
 Checked on every change: every new invitation has enough opponents (the count that this uses is
 proved), every key or invitation has a volunteer, and only the studio sets the catalog and the
