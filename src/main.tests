@@ -1356,6 +1356,72 @@ test "whatever fails, a build is recalled with its plays or not at all" with sce
   })
 }
 
+fn set_free_bytes(count: Int) {
+  scenarios.main_host().edit_disk(disk => { disk.free_bytes = count })
+}
+
+const ample_space = 1_000_000_000
+
+test "testers whose deadlines pass while the disk is full keep their keys" with scenarios {
+  with_server(() => {
+    Four { asha, bala, chitra, dev } = enroll_four()
+    expect dev.delete("/me").status() == 204
+    publish(`{"number":1}`)
+    run_round()
+    testers = [asha, bala, chitra]
+    keys = testers.map(tester => {
+      key = accept(tester)
+      expect report(tester, 1) == 204
+      wait(5h)
+      key
+    })
+
+    wait(day * 7 - 20h)
+    set_free_bytes(0)
+    for _ in 0..18 {
+      for tester in testers { expect report(tester, 1) == 507 }
+
+      wait(1h, jumps: 12)
+    }
+
+    set_free_bytes(ample_space)
+    wait(10m)
+    expect keys.all(is_live) and testers.all(tester => report(tester, 1) == 204)
+  })
+}
+
+test "a full disk is an outage even if the studio asks for rounds" with scenarios {
+  with_server(() => {
+    Four { asha, bala, chitra, dev } = play_first_build()
+    keys = [asha, bala, chitra].map(accept)
+    set_free_bytes(0)
+    for _ in 0..8 {
+      expect report(asha, 1) == 507 and report(bala, 1) == 507
+      for _ in 0..6 {
+        wait(4h, jumps: 4)
+        _ = studio().post("/rounds", "")
+      }
+    }
+
+    set_free_bytes(ample_space)
+    wait(10m)
+    expect keys.all(is_live)
+
+    report_daily([asha, bala], days: 7)
+    wait(50m)
+    expect is_live(keys[0]) and is_live(keys[1])
+    expect status(chitra) == "resting" and status(dev) == "invited"
+  })
+}
+
+fn report_daily(testers: [TestClient], days: Int) {
+  for _ in 0..days {
+    for tester in testers { expect report(tester, 1) == 204 }
+
+    wait(day, jumps: 24)
+  }
+}
+
 // Two night owls wait, who can only be invited while each tester needs one opponent.
 fn with_build(scene: fn()) {
   with_server(() => {
