@@ -1,5 +1,7 @@
 // These tests run the real server on a simulated network, disk and clock.
 import json
+import random
+import runtime
 import tasks
 import server/access_test { Customer }
 import server/request_search
@@ -1420,6 +1422,70 @@ fn report_daily(testers: [TestClient], days: Int) {
 
     wait(day, jumps: 24)
   }
+}
+
+// A disk that has no room for a report may still have a few bytes for something smaller.
+type Shortage = memory | disk(free_bytes: Int)
+
+fn deadlines() -> List<(Text, Moment)> { listed_testers().map(it => (it.contact, it.until)) }
+
+// Asha has a key, and Bala and Chitra have keys or invitations, which all run out within a day. Dev
+// may be waiting for a seat. Nobody has reported build 2. Returns Asha.
+fn draw_seats(edit rng: random.Rng) -> TestClient {
+  Four { asha, bala, chitra, dev } = enroll_four()
+  if rng.below(2) == 0 { expect dev.delete("/me").status() == 204 }
+  set_policy(`{"silence_days":1,"invitation_hours":24}`)
+  publish(`{"number":1}`)
+  run_round()
+  for at, person in [asha, bala, chitra] {
+    if at > 0 and rng.below(3) == 0 { continue }
+    _ = accept(person)
+    if rng.below(2) == 0 { expect report(person, 1) == 204 }
+    wait(1h * rng.below(4), jumps: 2)
+  }
+
+  publish(`{"number":2}`)
+  asha
+}
+
+test "while there's no room for a report, no seat is lost and nobody's time runs" (seed: u64)
+    with scenarios {
+  with_server(() => {
+    var rng = random.new(seed)
+    asha = draw_seats(edit rng)
+    shortage = [Shortage.memory, :memory, :disk(0), :disk(rng.below(400))][rng.below(4)]
+    match shortage {
+      :memory => runtime.simulate_memory_shortage(true)
+      :disk(free_bytes) => set_free_bytes(free_bytes)
+    }
+
+    while report(asha, 2) == 204 {}  // These use up any room that the journal had set aside.
+
+    (before, began) = (deadlines(), Clock.now())
+    for _ in 0..7 + rng.below(5) {
+      wait(1h * (1 + rng.below(5)), jumps: 2)
+      match rng.below(4) {
+        0 | 1 => expect studio().post("/rounds", "").status() == 507
+        2 => set_policy(json.object().put("handback_limit", rng.below(100)).finish())
+        else => {}
+      }
+
+      expect report(asha, 2) == 507 and deadlines() == before
+    }
+
+    runtime.simulate_memory_shortage(false)
+    set_free_bytes(ample_space)
+    wait(2m)
+
+    // The outage counts from the round before it to the round after it.
+    (after, length) = (deadlines(), Clock.now() - began)
+    for at, (contact, until) in before {
+      expect after[at].0 == contact and length - 2m <= after[at].1 - until <= length + 5m
+    }
+
+    wait(day + 10m, jumps: 6)
+    expect listed_testers().all(it => it.contact == "dev")
+  })
 }
 
 // Two night owls wait, who can only be invited while each tester needs one opponent.
