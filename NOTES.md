@@ -25,6 +25,8 @@
 12. Publishing a build and recalling it straight away leaves the coverage report as it was.
 13. A recall takes nobody's key or invitation, and moves no deadline.
 14. Only the studio can recall a build, and every other build stays as it is.
+15. Nobody loses a key for silence while reports are refused for lack of room.
+16. A tester who could report, and stays silent, still loses their key.
 
 ## Other rules
 - The pairs are phone and language, phone and network, and language and network. Hours only decide
@@ -60,6 +62,8 @@
   invitation can't be accepted once its deadline has come.
 - If over 6 hours pass between rounds, as in an outage, the deadline of every key and invitation moves
   by that long.
+- No round runs while reports may be refused for lack of room, so that time is a gap between rounds.
+  That's once 74% of the memory limit is in use, or the disk can't take another kilobyte.
 - If a wrong clock leaves such a deadline over 6 hours further off than the time that its holder was
   given, the next round starts that time again. A rest isn't corrected, and nor is a seat from a
   release that didn't save that time, until it's accepted or reported on.

@@ -25,6 +25,10 @@ The studio can *recall* the newest build, and publish it again properly. Coverag
 builds that are left. Plays of the recalled build are forgotten, even if its number is used again, and
 everyone keeps their key, invitation and deadlines.
 
+An *outage* is time in which no round runs, because the server is down or has no disk space or memory
+for reports. Nobody loses a key or an invitation during one, and afterwards their deadlines move by
+its length. An outage of 6 hours or less is too short to count.
+
 A name that returns to the catalog brings its coverage back, and builds can't name it while it's
 out. So if it changed meanwhile, name it in the `changes` of the next build after it returns.
 
@@ -63,7 +67,7 @@ Bodies are JSON, and tokens are sent as `Authorization: Bearer`. A profile has a
 | `POST /builds` | Publishes a build's `number`. `"changes":{"phones":["Redmi 12"]}` makes only those traits' pairs stale, `"changes":{}` makes none stale, and leaving it out makes all stale. |
 | `DELETE /builds/{number}` | Recalls the newest build. An older one gets 409 `not_newest`, and a number that isn't published gets 404 `unknown_build`. |
 | `GET`, `PATCH /policy` | `key_limit` (500, and up to 5,000), `opponents` (2, up to 10), `invitation_hours` (48, up to 720), `silence_days` (7, up to 365), `is_paused`, which stops new invitations, and `handback_limit` (100, up to 5,000), the most requests that a round leaves open. A request lasts `invitation_hours`. |
-| `POST /rounds` | Runs a round now, and returns the ids whose seats were `withdrawn`, those that it `invited`, those that it newly `asked`, and the `shortfall`. |
+| `POST /rounds` | Runs a round now, and returns the ids whose seats were `withdrawn`, those that it `invited`, those that it newly `asked`, and the `shortfall`. It's 507 while there's no room for reports. |
 | `GET /testers` | Everyone who has a key or an invitation, with their contact, deadline, last report, `has_opponents`, `is_finished` and, if they're asked, `hand_back_by`. |
 | `GET /coverage` | Every `uncovered` pair, with `is_stale` if it was tested before, and how many `volunteers`, `testers` (with a key or an invitation) and `failing` testers have it. |
 
@@ -173,7 +177,8 @@ policy, or publishes or recalls a build.
 
 Only tested: that the most useful people are picked, and in what order of ties, that lost opponents
 are replaced for all who need them, the `is_finished` that the studio is shown, that rounds run every
-five minutes, that a policy is saved as it was sent, and what survives races and crashes.
+five minutes, that none runs while there's no room for reports, that a policy is saved as it was sent,
+and what survives races and crashes.
 src/history.tests takes requests and whole rounds through drawn histories of several weeks, with
 outages, recalls and changes of policy, and compares each step with a slow model of NOTES.md. The
 picking is greedy, so another set of people might cover more.

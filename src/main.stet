@@ -8,10 +8,9 @@ import system
 import server/auth
 import server/config
 import server/http
-import server/jobs
 import server/saved_state
 import ./public_routes
-import ./rounds
+import ./schedule
 import ./state { database, studio_role, volunteer_role }
 import ./studio_routes
 import ./volunteer_routes
@@ -27,11 +26,8 @@ fn add_routes(edit router: http.Router<Text>) {
   public_routes.add_routes(edit router)
   studio_routes.add_routes(edit router)
   volunteer_routes.add_routes(edit router)
-  router.background(() => {
-    jobs.every(database, "round", rounds.round_interval, (state, tx) => {
-      _ = rounds.run(edit state, tx.now)
-    })
-  })
+  router.background(schedule.add_rounds)
+  router.background(schedule.run_rounds)
 }
 
 fn sign_in(studio_tokens: config.Tokens, request: http.SignInRequest) -> auth.SignIn<Text> {

@@ -1488,6 +1488,32 @@ test "while there's no room for a report, no seat is lost and nobody's time runs
   })
 }
 
+test "nobody loses a key when rounds themselves use up the disk" with scenarios {
+  with_server(() => {
+    set_policy(`{"silence_days":1}`)
+    Four { asha, bala, chitra, .. } = play_first_build()
+    keys = [asha, bala, chitra].map(accept)
+    set_policy(`{"key_limit":4}`)
+    set_free_bytes(100 * each(0..25))
+    wait(day * 2, jumps: 20)
+    expect keys.all(is_live)
+  })
+}
+
+test "rounds go on when a clock that was ahead during a shortage is put right" with scenarios {
+  with_server(() => {
+    _ = play_first_build()
+    runtime.simulate_memory_shortage(true)
+    move_clock(day * 365)
+    wait(6m)
+    move_clock(day * -365)
+    runtime.simulate_memory_shortage(false)
+    set_policy(`{"key_limit":4}`)
+    wait(6m)
+    expect seated() == "asha bala chitra dev"
+  })
+}
+
 // Two night owls wait, who can only be invited while each tester needs one opponent.
 fn with_build(scene: fn()) {
   with_server(() => {

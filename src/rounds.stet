@@ -12,8 +12,6 @@ import ./standing
 import ./state { Seat, State, Volunteer, are_tested_pairs, plays_at }
 import ./traits { Catalog, Pair }
 
-pub const round_interval = 5m
-
 // A longer gap between rounds means that the service was down, or couldn't save.
 const outage_time = 6h
 

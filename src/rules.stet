@@ -16,6 +16,7 @@ pub State is saved_state.Stored {
       seats,
       policy,
       last_round: _,
+      probes: _,
     } = after
 
     // With `starts_within_limit`, this proves the limit for every state that can be reached.

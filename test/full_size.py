@@ -24,15 +24,20 @@ STUDIO = "the-token-of-the-studio"
 connections = threading.local()
 
 
-def call(method, path, body=None, token=STUDIO):
+def send(method, path, body=None, token=STUDIO):
     if not hasattr(connections, "open"):
         connections.open = http.client.HTTPConnection("127.0.0.1", int(os.environ["PORT"]), 60)
     headers = {"authorization": f"Bearer {token}", "content-type": "application/json"}
     connections.open.request(method, path, None if body is None else json.dumps(body), headers)
     reply = connections.open.getresponse()
     text = reply.read()
-    assert reply.status < 300, (method, path, reply.status, text)
-    return json.loads(text) if text else None
+    return reply.status, json.loads(text) if text else None
+
+
+def call(method, path, body=None, token=STUDIO):
+    status, reply = send(method, path, body, token)
+    assert status < 300, (method, path, status, reply)
+    return reply
 
 
 def timed(method, path, body=None):

@@ -1,0 +1,40 @@
+// Runs a round every five minutes. Each is a job, since a change can't check for room by itself.
+import server/jobs
+import ./room
+import ./rounds
+import ./state { database }
+
+const interval = 5m
+const owner = "studio"
+
+type Rounds {}
+Rounds is jobs.Queue { name = "rounds" }
+
+fn period_of(time: Moment) -> Int { time.ms() / interval.ms() }
+
+pub fn add_rounds() {
+  jobs.every(database, "round", interval, (state, tx) => {
+    // If this is late, the studio may have run this period's round already.
+    if state.last_round.map(period_of) == period_of(tx.now) { return }
+
+    // One that's still waiting could be due far in the future, if the clock has been set back.
+    Rounds {}.remove_for(edit tx, owner)
+    Rounds {}.add(edit tx, owner, "")
+  })
+}
+
+pub fn run_rounds() {
+  Rounds {}.run(
+    database,
+    :exact,
+    _ => {
+      room.check()
+      Clock.now()
+    },
+    (state, tx, _, checked_at) => {
+      // A full store can keep this change waiting, and then the check is out of date.
+      if tx.now - checked_at < 1m { _ = rounds.run(edit state, tx.now) }
+    },
+    jobs.Options { waits: jobs.doubling(1s, 1m) },
+  )
+}
