@@ -1514,6 +1514,47 @@ test "rounds go on when a clock that was ahead during a shortage is put right" w
   })
 }
 
+test "another is invited for the pairs of a tester who falls back to the previous build"
+    with scenarios {
+  with_server(() => {
+    Four { asha, .. } = play_first_build()
+    _ = enroll("gita", "a hi jio")
+    publish_for_phone(2, "a")
+    expect report(asha, 2, "could_not_play") == 204 and report(asha, 1) == 204
+
+    kill()
+    start([])
+    expect stale_pairs() == "a+hi a+jio" and failing_pairs() == "a+hi 1/1, a+jio 1/1"
+    set_policy(`{"key_limit":6}`)
+    expect invited_by_round() == "dev gita"
+
+    expect report(asha, 2) == 204
+    publish_for_phone(3, "a")
+    expect stale_pairs() == "a+hi a+jio" and failing_pairs() == ""
+  })
+}
+
+test "recalling the build that a tester couldn't play leaves only their last report"
+    with scenarios {
+  with_server(() => {
+    Four { asha, .. } = play_first_build()
+    for number in [2, 3] { publish_for_phone(number, "a") }
+
+    expect report(asha, 3, "could_not_play") == 204 and report(asha, 2) == 204
+    expect failing_pairs() == "a+hi 1/1, a+jio 1/1"
+    recall(3)
+    publish_for_phone(3, "a")
+    expect stale_pairs() == "a+hi a+jio" and failing_pairs() == ""
+
+    expect report(asha, 3, "could_not_play") == 204
+    recall(3)
+    publish_for_phone(3, "a")
+    expect failing_pairs() == "a+hi 1/1, a+jio 1/1"
+    expect report(asha, 2) == 204
+    expect stale_pairs() == "a+hi a+jio" and failing_pairs() == ""
+  })
+}
+
 // Two night owls wait, who can only be invited while each tester needs one opponent.
 fn with_build(scene: fn()) {
   with_server(() => {
