@@ -22,7 +22,13 @@ pub data Person {
 }
 
 // `replaced_at` is when the next build was published, unless this counts as a report of the newest.
-pub data Reported { build: Int, replaced_at: Moment?, has_played: Bool, at: Moment }
+pub data Reported {
+  build: Int,
+  replaced_at: Moment?,
+  has_played: Bool,
+  at: Moment,
+  is_forgotten: Bool = false,  // as a failure, after a recall
+}
 
 // Without `changes`, it changes everything.
 pub data Release { number: Int, at: Moment, changes: List<Trait>? }
@@ -90,8 +96,20 @@ fn Model.is_behind(self, person: Person) -> Bool {
   person.reports[caught_up + 1..].any(it => it.replaced_at is some(then) and last.at - then >= 72h)
 }
 
+// The builds that they couldn't play, unless they've since played that build or a later one.
+fn Person.failures(self) -> List<Int> {
+  var builds = List<Int>()
+  for at, report in @reports {
+    is_mended = @reports[at..].any(it => it.has_played and it.build >= report.build)
+    if not is_mended and not report.is_forgotten { builds.push(report.build) }
+  }
+
+  builds
+}
+
 fn Model.is_failing(self, person: Person) -> Bool {
-  person.reports.last()?.has_played == false and not @is_behind(person)
+  (not person.failures().is_empty() or person.reports.last()?.has_played == false)
+    and not @is_behind(person)
 }
 
 pub fn Model.failing_with(self, pair: Pair) -> List<Person> {
@@ -199,6 +217,11 @@ pub fn Model.recall(edit self, number: Int) -> Bool {
     if not @releases.any(it => it.number > build and it.makes_stale(pair)) {
       @tested.push_unique(pair)
     }
+  }
+
+  for edit person in @people {
+    if person.failures().max() != number { continue }
+    for edit report in person.reports { report.is_forgotten = true }
   }
 
   newest = @releases.last()?.number else return true

@@ -91,6 +91,25 @@ pub fn report(edit state: State, tx: Tx, build: BuildNumber, outcome: Outcome) {
   if outcome is :played { state.add_play(state.holder(tx.user_id).traits, build) }
 }
 
+// Proves that no reports of older builds hide that a tester couldn't play. Nobody is kept from the
+// pairs of one who is failing or behind. Nothing calls this.
+pub fn falling_back_hides_no_failure(
+  edit state: State,
+  tx: Tx,
+  failed: BuildNumber,
+  later_reports: [(BuildNumber, Outcome)],
+) {
+  claim if succeeds {
+    state.seats.row(tx.user_id) is some(seat)
+      and (standing.cannot_play(state, seat) or standing.last_report_was_overdue(state, seat))
+  }
+
+  report(edit state, tx, failed, :could_not_play)
+  for (build, outcome) in later_reports {
+    if build < failed { report(edit state, tx, build, outcome) }
+  }
+}
+
 fn no_key() -> error.Error { error.conflict("You have no live key.", code: "no_key") }
 
 // Declines the caller's invitation, or gives back their key. If they were asked for it, that counts
