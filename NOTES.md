@@ -1,10 +1,9 @@
 # Notes
 
 ## Open questions about the spec
-- Should reports of a recalled build still count? The ticket doesn't say. For now its plays cover
-  nothing, since its number may go to a different build (rule 3). So if the same game is published
-  again under the right number, those testers have to report again. But a `could_not_play` report of
-  it still leaves its tester failing, until they report again.
+- Should a recall keep a failure on an earlier build? A tester can't play 2 or 3, and then plays 1.
+  Recalling 3 forgets both failures, as the owner asked, though 2 is then the newest (rule 7). They
+  hold their pairs until they report `could_not_play` again, or fall behind.
 
 ## Rules that must always hold
 1. Live keys and open invitations together never exceed the limit.
@@ -14,7 +13,8 @@
 4. Every uncovered pair is reported, even one that no volunteer has.
 5. Nobody is invited without possible opponents.
 6. No volunteer can see or change another's details or key.
-7. One tester who can't play, or is behind, never keeps others from being invited for a pair.
+7. One tester who can't play the newest build, or is behind, never keeps others from being invited for
+   a pair, whichever older builds they play.
 8. A pair that two failing testers with different third traits have counts for no candidate.
 9. Only a tester's own answer hands their key back. Being asked, refusing or not answering never takes
    a key, moves its deadline, or counts as letting it go unused.
@@ -41,8 +41,9 @@
   failing nor behind. An invitee holds all three of their pairs, from the moment they're picked.
 - Once two or more failing testers have a pair, it counts for no candidate. But if they all have the
   same third trait, it still counts for a candidate whose third trait differs.
-- A tester is *failing* if their last report is `could_not_play` and they aren't behind. A new build
-  doesn't end that, and losing the key does.
+- A tester who reports `could_not_play` is *failing* until they play that build or a later one, except
+  while they're behind. Their plays of older builds still count. A new build doesn't end it, and losing
+  the key does. A key from a release that didn't keep track of this starts from its last report.
 - Take the reports made with a tester's present key after they last reported the build that was then
   newest, or all of them if they never did. The tester is *behind* if the last of those came 72 hours
   or more after any build in them was replaced, whatever their outcomes. A key from a release that
@@ -111,5 +112,8 @@
   again. So they aren't behind, and a later build starts their 72 hours afresh. Every other tester's
   72 hours run on as they were.
 - A report of a recalled build is still a report. It stays the tester's last, keeps its deadline, and
-  counts towards being finished, failing or caught up.
+  counts towards being finished or caught up.
+- If the highest build that a tester is failing for is recalled, all their failures so far are
+  forgotten. But a last report of `could_not_play` leaves them failing until they report again.
+- A number means whichever build has it when a report or a recall arrives.
 - Requests to hand back stay too, with their deadlines, until the next round looks at the coverage.

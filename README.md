@@ -17,13 +17,18 @@ ties for their next invitation. Someone who refuses or doesn't answer keeps thei
 again for 14 days.
 
 A tester is *behind* if they're still reporting old builds 72 hours after one of those was replaced.
-Any other whose last report is `could_not_play` is *failing*. Both keep their keys, and others are
-invited for their pairs. Once two failing testers have a pair, it's only tried again if they share a
-third trait, and by someone who doesn't. NOTES.md has the exact rules.
+Any other who reports `could_not_play` is *failing* until they play that build or a later one. Both
+keep their keys, and others are invited for their pairs. Once two failing testers have a pair, it's
+only tried again if they share a third trait, and by someone who doesn't. NOTES.md has the exact rules.
 
 The studio can *recall* the newest build, and publish it again properly. Coverage then goes by the
 builds that are left. Plays of the recalled build are forgotten, even if its number is used again, and
-everyone keeps their key, invitation and deadlines.
+everyone keeps their key, invitation and deadlines. Someone who couldn't play it stays failing only
+while their last report is `could_not_play`.
+
+A number means whichever build has it when a report or a recall arrives. So give a different game a
+new number, or a late report of the recalled one will count for it. And only repeat a recall under its
+`idempotency-key`, or it may take a build that has since been given that number.
 
 An *outage* is time in which no round runs, because the server is down or has no disk space or memory
 for reports. Nobody loses a key or an invitation during one, and afterwards their deadlines move by
@@ -116,8 +121,9 @@ number to recall, a profile, a report or a catalog is proved to reach it as it w
   makes them all stale.
 - A recall works exactly when it names the newest build, and otherwise changes nothing. It forgets all
   saved plays of that build, and no others. Testers whose last report is of the build that's newest
-  again are no longer behind, and no other key or invitation changes. Which error a refusal gives is
-  only tested, and so is that a late report of an older build is saved in case of a recall.
+  again are no longer behind, a failure on the recalled build is forgotten, and nothing else about a key
+  or an invitation changes. Which error a refusal gives is only tested, and so is that a late report of
+  an older build is saved in case of a recall.
 - A build that was just published can always be recalled. That leaves the same pairs tested, the same
   plays, catalog and volunteers, and the same people seated and failing, which is all that the coverage
   report is made from. That the report then comes out the same, with its counts, is only tested.
@@ -135,6 +141,8 @@ number to recall, a profile, a report or a catalog is proved to reach it as it w
   failing nor behind has it, or two failing testers have ruled it out for that volunteer. So one tester
   who is failing or behind keeps nobody from a pair. Two failing testers with different third traits
   rule it out for everyone.
+- Reports of older builds leave a tester who couldn't play either failing or behind. That playing the
+  build or a later one ends their failure is only tested.
 - A tester's 72 hours run from the earliest time that any old build they've reported was replaced.
   They're behind exactly when their last report came at or after the end of those hours. Reporting the
   newest build clears the old ones. That is proved one report at a time.
@@ -168,8 +176,8 @@ lasts for its real time when that clock jumps by days is only tested (src/clock.
 
 Data from an older release holds less. One from before recalls saved only the newest build played with
 each phone, language and network. So if you recall a build that was played before that upgrade, those
-testers' earlier plays don't come back. And where a release didn't keep track of who is behind, a
-tester's 72 hours go by their last report.
+testers' earlier plays don't come back. And where a release didn't keep track of who is behind or
+failing, that goes by a tester's last report.
 
 Checked on every change: every new invitation has enough opponents (the count that this uses is
 proved), every key or invitation has a volunteer, and only the studio sets the catalog and the

@@ -96,10 +96,11 @@ pub fn recall(edit state: State, number: BuildNumber) {
     }
   }
 
-  // Everyone keeps their seat as it is, but those who last reported the build before it catch up.
+  // Everyone keeps their seat as it is, but those who last reported the build before it catch up,
+  // and failures on it are forgotten.
   claim if succeeds {
     every id: Text {
-      state.seats.row(id) == standing.after_recall(state, (old state).seats.row(id))
+      state.seats.row(id) == standing.after_recall(state, (old state).seats.row(id), number)
     }
   }
 
@@ -110,7 +111,7 @@ pub fn recall(edit state: State, number: BuildNumber) {
 
   state.builds.remove(number)
   state.forget_plays_of(number)
-  standing.catch_up(edit state)
+  standing.allow_for_recall(edit state, number)
 }
 
 pub fn unknown_build() -> error.Error {
@@ -134,7 +135,9 @@ spec fn is_failing(state: State, id: Text) -> Bool? {
 // Proves that a build can be recalled straight away, and then leaves no mark. Nothing calls this.
 pub fn recall_undoes_publishing(edit state: State, sent: NewBuild, now: Moment) {
   claim succeeds == is_acceptable(old state, sent)
-  claim if (old state).plays_are_in_order() and standing.lags_are_of_replaced_builds(old state) {
+  claim if (old state).plays_are_in_order()
+      and standing.lags_are_of_replaced_builds(old state)
+      and standing.failures_are_of_published_builds(old state) {
     have_same_coverage(state, old state)
   }
 

@@ -60,7 +60,7 @@ pub data Gap is Json {
   is_stale: Bool,   // It was played, but on no build that still qualifies.
   volunteers: Int,  // How many have both traits.
   testers: Int,     // How many of those have a key or an invitation.
-  failing: Int,     // How many of those last reported that they couldn't play, and aren't behind.
+  failing: Int,     // How many of those are failing.
 }
 
 pub data CoverageReport is Json { pairs: Int, tested: Int, uncovered: List<Gap> }

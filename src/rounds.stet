@@ -294,7 +294,8 @@ spec fn has_pair(state: State, id: Text, pair: Pair) -> Bool {
 spec fn is_stuck_with(state: State, tester: Text, pair: Pair) -> Bool {
   not state.is_tested(pair)
     and state.seats.row(tester) is some(seat)
-    and (seat.last_report?.outcome == :could_not_play
+    and (seat.failure is :on(_)
+      or seat.last_report?.outcome == :could_not_play
       or standing.last_report_was_overdue(state, seat))
     and every id: Text {
       if state.seats.row(id) is not none and has_pair(state, id, pair) { id == tester }

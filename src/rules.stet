@@ -60,6 +60,10 @@ pub State is saved_state.Stored {
       proved require if standing.lags_are_of_replaced_builds(before) {
         standing.lags_are_of_replaced_builds(after)
       }
+
+      proved require if standing.failures_are_of_published_builds(before) {
+        standing.failures_are_of_published_builds(after)
+      }
     }
 
     tx.guard_rule("only the studio may change that", is_callers_to_change(before, after, tx))
@@ -85,6 +89,8 @@ pub proof fn starts_within_limit() { claim State {}.seats.size() <= State {}.pol
 pub proof fn starts_with_no_plays() { claim State {}.plays_are_in_order() }
 
 pub proof fn starts_with_no_lags() { claim standing.lags_are_of_replaced_builds(State {}) }
+
+pub proof fn starts_with_no_failures() { claim standing.failures_are_of_published_builds(State {}) }
 
 fn keeps_active_testers(before: State, after: State, tx: Tx) -> Bool {
   after.seats.all_changes(before.seats, (id, old_seat, new_seat) => {
@@ -116,7 +122,7 @@ fn deadlines_follow_policy(before: State, after: State, tx: Tx) -> Bool {
       and seat.term == 24h * after.policy.silence_days
       and seat.until == max(tx.now, last_round) + seat.term
     if is_renewed { return true }
-    if is_recall(before, after) and seat == Seat { ..was, lag: :caught_up } { return true }
+    if is_recall(before, after) and only_improves_standing(was, seat) { return true }
 
     // A request may begin or end while the rest of the seat stays as it is.
     unmoved = Seat { ..was, hand_back_by: seat.hand_back_by }
@@ -206,11 +212,17 @@ fn is_recall(before: State, after: State) -> Bool {
   before.newest_build() is some(newest) and not after.builds.has(newest)
 }
 
-// All that a recall may do to a seat is to let its tester catch up.
+// All that a recall may do to a seat is to let its tester catch up, or forget their failure.
 fn recall_keeps_seats(before: State, after: State) -> Bool {
   not is_recall(before, after) or after.seats.all_changes(before.seats, (_, old_seat, new_seat) => {
-    old_seat is some(was) and new_seat == Seat { ..was, lag: :caught_up }
+    old_seat is some(was) and new_seat is some(seat) and only_improves_standing(was, seat)
   })
+}
+
+fn only_improves_standing(was: Seat, seat: Seat) -> Bool {
+  seat == Seat { ..was, lag: seat.lag, failure: seat.failure }
+    and (seat.lag == was.lag or seat.lag is :caught_up)
+    and (seat.failure == was.failure or seat.failure is :cleared)
 }
 
 // The studio may change anything that the other rules allow. A volunteer may only change their own

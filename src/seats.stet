@@ -86,6 +86,7 @@ pub fn report(edit state: State, tx: Tx, build: BuildNumber, outcome: Outcome) {
     term,
     last_report: Report { build, outcome, at: tx.now },
     lag: standing.lag_after(state, seat, build),
+    failure: standing.failure_after(state, seat, build, outcome),
   })
 
   if outcome is :played { state.add_play(state.holder(tx.user_id).traits, build) }
@@ -106,6 +107,8 @@ pub fn falling_back_hides_no_failure(
 
   report(edit state, tx, failed, :could_not_play)
   for (build, outcome) in later_reports {
+    invariant state.seats.row(tx.user_id)?.failure is some(:on(highest)) and highest >= failed
+
     if build < failed { report(edit state, tx, build, outcome) }
   }
 }

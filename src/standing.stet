@@ -1,6 +1,6 @@
 // What a tester's reports say about whether they'll cover their pairs.
 import ./coverage { BuildNumber }
-import ./state { Lag, Seat, State }
+import ./state { Failure, Lag, Outcome, Seat, State }
 
 const time_to_update = 72h
 
@@ -71,25 +71,70 @@ pub fn lag_after(state: State, seat: Seat, build: BuildNumber) -> Lag {
   :since(min(replaced, lag_start(state, seat) else replaced))
 }
 
-// After a recall, a last report of the build that's newest again counts as one of the newest.
-pub spec fn after_recall(state: State, seat: Seat?) -> Seat? {
-  was = try seat
-  report = was.last_report else return was
-  is_of_newest = state.builds.row(report.build) is not none and is_newest(state, report.build)
-  if is_of_newest { Seat { ..was, lag: :caught_up } } else { was }
+// The build that this seat's tester has yet to play, or play past. If that's unrecorded, it goes by
+// their last report, unless that was of a build that has since been recalled.
+fn failed_build(state: State, seat: Seat) -> BuildNumber? {
+  match seat.failure {
+    :cleared => none
+    :on(build) => build
+    :unrecorded => {
+      report = try seat.last_report
+      published = try state.builds.get(report.build)
+      if report.outcome is :could_not_play and published.at <= report.at {
+        report.build
+      } else {
+        none
+      }
+    }
+  }
 }
 
-pub fn catch_up(edit state: State) {
+// This seat's failure once its tester has made that report.
+pub fn failure_after(state: State, seat: Seat, build: BuildNumber, outcome: Outcome) -> Failure {
+  if failed_build(state, seat) is some(failed) and build < failed { return :on(failed) }
+  if outcome is :played { :cleared } else { :on(build) }
+}
+
+pub spec fn failures_are_of_published_builds(state: State) -> Bool {
+  every id: Text {
+    if state.seats.row(id) is some(seat) and seat.failure is :on(build) {
+      state.builds.row(build) is not none
+    }
+  }
+}
+
+// After a recall, a last report of the build that's newest again counts as one of the newest, and a
+// failure on the recalled build is forgotten.
+pub spec fn after_recall(state: State, seat: Seat?, recalled: BuildNumber) -> Seat? {
+  was = try seat
+  is_of_newest = was.last_report is some(report)
+    and state.builds.row(report.build) is not none
+    and is_newest(state, report.build)
+  is_forgotten = was.failure == :on(recalled)
+    or (was.failure is :unrecorded and was.last_report?.build == recalled)
+  Seat {
+    ..was,
+    lag: if is_of_newest { :caught_up } else { was.lag },
+    failure: if is_forgotten { :cleared } else { was.failure },
+  }
+}
+
+pub fn allow_for_recall(edit state: State, recalled: BuildNumber) {
   claim every id: Text {
-    state.seats.row(id) == after_recall(state, (old state).seats.row(id))
+    state.seats.row(id) == after_recall(state, (old state).seats.row(id), recalled)
   }
 
-  newest = state.newest_build() else return
+  newest = state.newest_build()
   for id in state.seats.all().keys() {
-    seat = state.seats.get(id) else panic("it was just listed")
-    if seat.last_report?.build == newest and seat.lag is not :caught_up {
-      state.seats.put(id, Seat { ..seat, lag: :caught_up })
+    was = state.seats.get(id) else panic("it was just listed")
+    reported = was.last_report?.build
+    var seat = copy was
+    if reported is not none and reported == newest { seat.lag = :caught_up }
+    if was.failure == :on(recalled) or (was.failure is :unrecorded and reported == recalled) {
+      seat.failure = :cleared
     }
+
+    if seat != was { state.seats.put(id, seat) }
   }
 }
 
@@ -106,11 +151,13 @@ pub fn is_behind(state: State, seat: Seat) -> Bool {
 }
 
 pub spec fn cannot_play(state: State, seat: Seat) -> Bool {
-  seat.last_report?.outcome == :could_not_play and not last_report_was_overdue(state, seat)
+  (seat.failure is :on(_) or seat.last_report?.outcome == :could_not_play)
+    and not last_report_was_overdue(state, seat)
 }
 
 pub fn is_failing(state: State, seat: Seat) -> Bool {
   claim result == cannot_play(state, seat)
 
-  seat.last_report?.outcome == :could_not_play and not is_behind(state, seat)
+  (seat.failure is :on(_) or seat.last_report?.outcome == :could_not_play)
+    and not is_behind(state, seat)
 }

@@ -99,3 +99,41 @@ test "a recall catches up a key from an earlier release" {
   publish(edit state, 1h)
   expect not asha_is_behind(state)
 }
+
+fn is_failing_after(edit state: State, build: BuildNumber, outcome: Outcome) -> Bool {
+  seats.report(edit state, saved_state.fake_tx("asha", start + 10h), build, outcome)
+  is_failing(state, state.seats.get("asha") else panic("she keeps her key"))
+}
+
+test "a tester is failing until they play the highest build that they couldn't, or a later one" {
+  var state = state_with([0h, 1h, 2h, 3h])
+  for build in each([3, 2], [2, 3]) { expect is_failing_after(edit state, build, :could_not_play) }
+
+  expect is_failing_after(edit state, 1, :played) and is_failing_after(edit state, 2, :played)
+  expect not is_failing_after(edit state, each(3, 4), :played)
+  expect not is_failing_after(edit state, 1, :played)
+}
+
+test "a key from an earlier release is failing from its last report" {
+  outcome = each(Outcome.all)
+  var state = state_with([0h, 1h], Report { build: 2, outcome, at: start + 2h })
+  expect is_failing_after(edit state, 1, :played) == (outcome is :could_not_play)
+}
+
+test "a key from an earlier release forgets a failure on a build that's recalled" {
+  failed = Report { build: 2, outcome: :could_not_play, at: start + 2h }
+
+  // The build was recalled before the upgrade, and its number may have been used again.
+  var earlier = if each(true, false) {
+    state_with([0h], failed)
+  } else {
+    state_with([0h, 3h], failed)
+  }
+
+  expect not is_failing_after(edit earlier, 1, :played)
+
+  var later = state_with([0h, 1h], failed)
+  builds.recall(edit later, 2)
+  publish(edit later, 1h)
+  expect not is_failing_after(edit later, 1, :played)
+}

@@ -51,6 +51,10 @@ pub type Term = Duration where it > 0s
 // in a seat that was saved without it, where the last report stands for them all.
 pub type Lag = unrecorded | caught_up | since(Moment)
 
+// The highest build that a tester couldn't play, until they play it or a later one, or it's
+// recalled. It's unrecorded before their first report, and in a seat that was saved without it.
+pub type Failure = unrecorded | cleared | on(BuildNumber)
+
 // One place under the limit. Without a key, it's an invitation that's open until that time. With
 // one, its tester is active until then.
 pub data Seat {
@@ -61,6 +65,7 @@ pub data Seat {
   term: Term = 24h * 365,
   lag: Lag = :unrecorded,
   hand_back_by: Moment? = none,  // the deadline of an open request to hand the key back
+  failure: Failure = :unrecorded,
 }
 
 pub type Status = waiting | invited | testing | resting

@@ -316,6 +316,25 @@ test "seats after a recall" {
     == "a deadline follows the policy"
 }
 
+fn set_failure(edit state: State, id: Str, failure: Failure) {
+  _ = state.seats.update(id, seat => { seat.failure = failure })
+}
+
+test "only a recall lets the studio change a tester's failure, and only to forget it" {
+  var before = state_after_playing([])
+  set_failure(edit before, "active", :on(4))
+  for (is_recall, failure, is_allowed) in [
+    (true, Failure.cleared, true),
+    (true, Failure.on(3), false),
+    (false, Failure.cleared, false),
+  ] {
+    expect broken_from(before, "studio", state => {
+      if is_recall { recall(edit state, 4) }
+      set_failure(edit state, "active", failure)
+    }) == if is_allowed { "" } else { "a deadline follows the policy" }
+  }
+}
+
 test "who holds a seat" {
   rule = "every seat has a volunteer"
   expect broken_by("", state => invite(edit state, ["nobody"])) == rule
