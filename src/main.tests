@@ -1555,6 +1555,27 @@ test "recalling the build that a tester couldn't play leaves only their last rep
   })
 }
 
+test "nobody loses a key while there's no build, and the next gives everyone their full time"
+    with scenarios {
+  with_server(() => {
+    Four { asha, bala, chitra, dev } = play_first_build()
+    keys = [asha, bala, chitra].map(accept)
+    set_policy(`{"key_limit":4}`)
+    expect invited_by_round() == "dev"
+    recall(1)
+    wait(day * 8)
+    expect status(dev) == "resting" and keys.all(is_live)
+    expect refusal(asha.post("/me/reports", `{"build":1,"outcome":"played"}`))
+      == "400 unknown_build"
+
+    publish(`{"number":1}`)
+    expect [asha, bala, chitra].all(it => it.get("/me").is_time_near("until", day * 7))
+    report_daily([asha, bala], days: 7)
+    wait(1h)
+    expect is_live(keys[0]) and is_live(keys[1]) and status(chitra) == "resting"
+  })
+}
+
 // Two night owls wait, who can only be invited while each tester needs one opponent.
 fn with_build(scene: fn()) {
   with_server(() => {
