@@ -48,6 +48,19 @@ pub fn publish(edit state: State, sent: NewBuild, now: Moment) {
     }
   }
 
+  // After a time with no build to report, every tester has `silence_days`, or longer if they had.
+  spec full_term = max(now, (old state).last_round else now) + 24h * (old state).policy.silence_days
+  claim every id: Text {
+    if succeeds
+        and (old state).newest_build() is none
+        and (old state).seats.row(id) is some(was)
+        and was.key is not none {
+      state.seats.row(id)?.until == max(was.until, full_term)
+    } else {
+      state.seats.row(id) == (old state).seats.row(id)
+    }
+  }
+
   if state.newest_build() is some(newest) and sent.number <= newest {
     fail error.conflict("A build needs a higher number than the last.", code: "not_newer")
   }

@@ -354,3 +354,32 @@ test "rounds and coverage follow the rules while builds are recalled" (seed: u64
     history.run_round()
   }
 }
+
+// Here every build is recalled again and again, while testers have keys with different terms.
+test "deadlines follow the rules while there's no build" (seed: u64) {
+  var history = History { rng: random.new(seed) }
+  history.set_catalog()
+  for _ in 0..12 { history.enroll() }
+
+  for _ in 0..6 {
+    history.publish()
+    history.compare()
+    history.run_round()
+    for holder in history.model.holders() {
+      if history.rng.below(4) != 0 { history.accept(holder.id) }
+    }
+
+    history.pass_time()
+    while not history.model.releases.is_empty() { history.recall() }
+
+    for _ in 0..history.rng.below(8) {
+      match history.rng.below(6) {
+        0 => history.set_policy()
+        1 => history.act_as_volunteer()
+        else => history.pass_time()
+      }
+
+      history.compare()
+    }
+  }
+}

@@ -85,9 +85,12 @@ fn Release.makes_stale(self, pair: Pair) -> Bool {
   changed.has(pair.first) or changed.has(pair.second)
 }
 
+fn Model.start_of_term(self, now: Moment) -> Moment {
+  if @last_round is some(last) and last > now { last } else { now }
+}
+
 fn Model.renew(edit self, at: Size, now: Moment) {
-  start = if @last_round is some(last) and last > now { last } else { now }
-  @people[at].give_time(24h * @policy.silence_days, start)
+  @people[at].give_time(24h * @policy.silence_days, @start_of_term(now))
 }
 
 fn Model.is_behind(self, person: Person) -> Bool {
@@ -203,6 +206,12 @@ pub fn Model.publish(edit self, take release: Release) -> Bool {
     return false
   }
 
+  for at in 0..@people.size {
+    if not @releases.is_empty() or @people[at].key is none { continue }
+    full_term = @start_of_term(release.at) + 24h * @policy.silence_days
+    if @people[at].deadline is some(end) and end < full_term { @renew(at, release.at) }
+  }
+
   @tested.retain(pair => not release.makes_stale(pair))
   @releases.push(release)
   true
@@ -287,7 +296,7 @@ fn Model.withdraw_and_invite(edit self, now: Moment, limit: Int) -> (List<Text>,
     deadline = (person.deadline else continue) + (if gap > 6h { gap } else { 0s })
     is_too_far = deadline - now > person.time_given + 6h
     person.deadline = if is_too_far { now + person.time_given } else { deadline }
-    if now < deadline { continue }
+    if now < deadline or (person.key is not none and @releases.is_empty()) { continue }
     person.lose_seat()
     person.gave_up_at = now
     person.has_lapsed = true

@@ -92,10 +92,12 @@ pub proof fn starts_with_no_lags() { claim standing.lags_are_of_replaced_builds(
 
 pub proof fn starts_with_no_failures() { claim standing.failures_are_of_published_builds(State {}) }
 
+// Nobody is silent while there's no build to report, whatever their deadline is.
 fn keeps_active_testers(before: State, after: State, tx: Tx) -> Bool {
   after.seats.all_changes(before.seats, (id, old_seat, new_seat) => {
     was = old_seat else return true
-    if was.key is none or was.until <= tx.now { return true }
+    is_silent = was.until <= tx.now and before.newest_build() is not none
+    if was.key is none or is_silent { return true }
     seat = new_seat else return id == tx.user_id and has_stepped_down(after, id, was, tx.now)
     seat.key == was.key and (seat.until >= min(was.until, tx.now + was.term) or id == tx.user_id)
   })

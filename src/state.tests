@@ -77,6 +77,22 @@ test "active testers" {
   }
 }
 
+fn state_with_no_build() -> State {
+  var state = sample_state()
+  state.builds.remove(1)
+  state
+}
+
+test "a tester whose deadline has passed while there's no build" {
+  for caller in ["", "studio"] {
+    expect broken_from(state_with_no_build(), caller, state => give_back(edit state, "silent"))
+      == "an active tester is never dropped"
+  }
+
+  expect broken_from(state_with_no_build(), "silent", state => give_back(edit state, "silent"))
+    == ""
+}
+
 test "new keys" {
   rule = "a key comes from an open invitation"
   expect broken_by("invited", state => set_seat(edit state, "invited", now + week, "k")) == ""
