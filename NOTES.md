@@ -25,7 +25,8 @@
 12. Publishing a build and recalling it straight away leaves the coverage report as it was.
 13. A recall takes nobody's key or invitation, and moves no deadline.
 14. Only the studio can recall a build, and every other build stays as it is.
-15. Nobody loses a key for silence while reports are refused for lack of room.
+15. Nobody loses a key for silence while reports are refused for lack of room, or there's no build to
+    report.
 16. A tester who could report, and stays silent, still loses their key.
 
 ## Other rules
@@ -68,7 +69,7 @@
 - If a wrong clock leaves such a deadline over 6 hours further off than the time that its holder was
   given, the next round starts that time again. A rest isn't corrected, and nor is a seat from a
   release that didn't save that time, until it's accepted or reported on.
-- While the clock is behind the last round, a new key or a report counts its time from that round.
+- While the clock is behind the last round, a key's `silence_days` count from that round.
 - A change of policy doesn't move a deadline that's already set.
 - The limit can't be set below the keys and invitations that are out. Pause invitations first.
 - A volunteer who has a key can change only their hours. One who is invited loses the invitation if
@@ -101,7 +102,9 @@
 
 ### Recalling a build
 - Only the newest build can be recalled. The one before it is then the newest, and can be recalled in
-  its turn. If there's none, the service is as it is before the first build.
+  its turn. If there's none, nobody is invited.
+- While there's no build, rounds withdraw no key, even past its deadline, though invitations run out.
+  When one is then published, each key's deadline becomes `silence_days` from then, unless it's later.
 - A recalled build's `changes` make nothing stale. Its number is free again, and can't be reported
   until it's published again.
 - Plays of a recalled build are forgotten, even if its number is published again. Plays of every other

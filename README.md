@@ -24,7 +24,8 @@ only tried again if they share a third trait, and by someone who doesn't. NOTES.
 The studio can *recall* the newest build, and publish it again properly. Coverage then goes by the
 builds that are left. Plays of the recalled build are forgotten, even if its number is used again, and
 everyone keeps their key, invitation and deadlines. Someone who couldn't play it stays failing only
-while their last report is `could_not_play`.
+while their last report is `could_not_play`. If no build is left, nobody can report, so no key is
+withdrawn. The next build then gives every tester at least `silence_days`.
 
 A number means whichever build has it when a report or a recall arrives. So give a different game a
 new number, or a late report of the recalled one will count for it. And only repeat a recall under its
@@ -98,11 +99,12 @@ Bodies are JSON, and tokens are sent as `Authorization: Bearer`. A profile has a
 Proved, for every route and for scheduled rounds:
 - Live keys and open invitations together never exceed the limit. `POST /keys/check` says that a key
   is live exactly when a tester holds it, so the limit is also on the keys that work.
-- Before a tester's deadline, only they can end their key: by leaving, by giving it back and resting,
-  or by handing it back when asked.
+- Before a tester's deadline, or while there's no build, only they can end their key: by leaving, by
+  giving it back and resting, or by handing it back when asked.
 - A new invitation lasts `invitation_hours`. A new key, and each report, gives the tester
   `silence_days`. Nobody else can move such a deadline, except to put it off by the length of an outage,
-  or to start its full time again if a wrong clock has left it too far off.
+  to put a key's off to `silence_days` by publishing a build when there was none, or to start its full
+  time again if a wrong clock has left it too far off.
 - A request to hand a key back is only opened for a tester who has reported. It lasts
   `invitation_hours`, and its deadline never moves.
 - A key only comes from accepting one's own open invitation.
@@ -110,15 +112,15 @@ Proved, for every route and for scheduled rounds:
   they played that published build. Their traits can't change while they have the key. Every saved
   play is of a build that's still published.
 - A published build is never changed, and only the newest can be recalled.
-- A recall takes nobody's key, invitation or request, and moves no deadline. But if it leaves no build,
-  nobody can report, and their deadlines still run.
+- A recall takes nobody's key, invitation or request, and moves no deadline.
 
 The next rules are proved of the function that does each job. It's only tested that the route or the
 round calls that function and uses its answer, and that nothing else undoes its work. But a build, a
 number to recall, a profile, a report or a catalog is proved to reach it as it was sent.
 - A build is accepted exactly when its number is the highest and the traits that it names are in the
   catalog. It makes stale every pair with one of those traits, and no other. Without `changes`, it
-  makes them all stale.
+  makes them all stale. If there was no build, each key's deadline becomes `silence_days` from then,
+  unless it's later. Otherwise no key or invitation changes.
 - A recall works exactly when it names the newest build, and otherwise changes nothing. It forgets all
   saved plays of that build, and no others. Testers whose last report is of the build that's newest
   again are no longer behind, a failure on the recalled build is forgotten, and nothing else about a key
@@ -132,8 +134,8 @@ number to recall, a profile, a report or a catalog is proved to reach it as it w
 - Someone is enrolled, or takes new traits, only if all three are in the catalog. An open invitation
   can always be accepted or declined, and a tester can always report a published build.
 - A round withdraws exactly the keys and invitations whose time is up, not counting a gap of over six
-  hours since the last round. Whatever the clock has done, nobody then has longer left than the
-  time that they were given, plus six hours.
+  hours since the last round, but no key while there's no build. Whatever the clock has done, nobody
+  then has longer left than the time that they were given, plus six hours.
 - A round invites nobody during a pause or while there's no build. Otherwise it considers exactly those
   who have no key or invitation, aren't resting, and have traits in the catalog. Whom it then picks,
   and that it picks anyone at all, is only tested.

@@ -2,7 +2,7 @@
 // those that are free. If it could use more, it asks finished testers for theirs.
 import json { Json }
 import server/saved_state { ChangeTime }
-import ./coverage
+import ./coverage { BuildNumber }
 import ./failures { Failures }
 import ./handbacks { without_request }
 import ./hours { Hour }
@@ -34,6 +34,11 @@ spec fn rescheduled(seat: Seat?, delay: Duration, now: Moment) -> Seat? {
   Seat { ..was, until: if is_too_far { now + was.term } else { was.until + delay } }
 }
 
+// No key runs out while there's no build to report.
+spec fn can_run_out(state: State, seat: Seat) -> Bool {
+  seat.key is none or any number: BuildNumber { state.builds.row(number) is not none }
+}
+
 spec fn may_be_invited(state: State, id: Text, now: Moment) -> Bool {
   state.volunteers.row(id) is some(volunteer)
     and state.seats.row(id) is none
@@ -50,7 +55,9 @@ pub fn run(edit state: State, now: ChangeTime) -> Round {
   // It withdraws just the seats whose time is up, and an outage doesn't count towards that.
   claim every id: Text {
     result.withdrawn.has(id)
-      == ((old state).seats.row(id) is some(seat) and seat.until + downtime(old state, now) <= now)
+      == ((old state).seats.row(id) is some(seat)
+        and can_run_out(old state, seat)
+        and seat.until + downtime(old state, now) <= now)
   }
 
   claim every id: Text {
@@ -159,7 +166,10 @@ fn reschedule(edit state: State, now: Moment) {
 // Withdraws the keys of silent testers, and the invitations that nobody answered.
 fn withdraw_unused(edit state: State, now: Moment) -> List<Text> {
   claim every id: Text {
-    result.has(id) == ((old state).seats.row(id) is some(seat) and seat.until <= now)
+    result.has(id)
+      == ((old state).seats.row(id) is some(seat)
+        and can_run_out(old state, seat)
+        and seat.until <= now)
   }
 
   claim every id: Text {
@@ -175,10 +185,11 @@ fn withdraw_unused(edit state: State, now: Moment) -> List<Text> {
     }
   }
 
+  can_report = state.newest_build() is not none
   var withdrawn = List<Text>()
   for id in state.seats.all().keys() {
     seat = state.seats.get(id) else panic("it was just listed")
-    if now < seat.until { continue }
+    if now < seat.until or (seat.key is not none and not can_report) { continue }
     seats.release(edit state, id, now)
     _ = state.volunteers.update(id, volunteer => { volunteer.has_lapsed = true })
     withdrawn.push(id)

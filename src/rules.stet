@@ -119,11 +119,13 @@ fn deadlines_follow_policy(before: State, after: State, tx: Tx) -> Bool {
       else return seat.term == 1h * after.policy.invitation_hours
         and seat.until == tx.now + seat.term
 
-    is_renewed = id == tx.user_id
-      and seat.key is not none
+    is_full_term = seat.key is not none
       and seat.term == 24h * after.policy.silence_days
       and seat.until == max(tx.now, last_round) + seat.term
-    if is_renewed { return true }
+    if is_full_term and id == tx.user_id { return true }
+    is_put_off = seat.until > was.until
+      and seat == Seat { ..was, until: seat.until, term: seat.term }
+    if is_full_term and is_put_off and is_first_build(before, after) { return true }
     if is_recall(before, after) and only_improves_standing(was, seat) { return true }
 
     // A request may begin or end while the rest of the seat stays as it is.
@@ -208,6 +210,10 @@ fn keeps_builds(before: State, after: State) -> Bool {
 
 fn is_recalled(before: State, after: State, number: BuildNumber) -> Bool {
   before.builds.has(number) and not after.builds.has(number)
+}
+
+fn is_first_build(before: State, after: State) -> Bool {
+  before.newest_build() is none and after.newest_build() is not none
 }
 
 fn is_recall(before: State, after: State) -> Bool {

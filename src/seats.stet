@@ -38,6 +38,31 @@ pub fn accept(edit state: State, tx: Tx, key: Str) {
   state.seats.put(tx.user_id, Seat { until: term_start(state, tx.now) + term, key, term })
 }
 
+// Gives every tester a full term from now, unless they have longer.
+pub fn renew_keys(edit state: State, now: Moment) {
+  claim every id: Text {
+    state.seats.row(id) == renewed(old state, (old state).seats.row(id), now)
+  }
+
+  claim state.seats.size() == (old state).seats.size()
+
+  term = state.policy.silence_time()
+  until = term_start(state, now) + term
+  for id in state.seats.all().keys() {
+    seat = state.seats.get(id) else panic("it was just listed")
+    if seat.key is not none and seat.until < until {
+      state.seats.put(id, Seat { ..seat, until, term })
+    }
+  }
+}
+
+spec fn renewed(state: State, seat: Seat?, now: Moment) -> Seat? {
+  was = try seat
+  term = state.policy.silence_time()
+  until = term_start(state, now) + term
+  if was.key is not none and was.until < until { Seat { ..was, until, term } } else { was }
+}
+
 fn no_invitation() -> error.Error {
   error.conflict("You have no open invitation.", code: "not_invited")
 }

@@ -93,6 +93,32 @@ test "a tester whose deadline has passed while there's no build" {
     == ""
 }
 
+test "only a build that ends a time with none renews other people's keys, and shortens none" {
+  rule = "a deadline follows the policy"
+  for (has_build, publishes, until, expected) in [
+    (false, true, now + week, ""),
+    (false, true, now + week + 1ms, rule),
+    (false, false, now + week, rule),
+    (true, true, now + week, rule),
+  ] {
+    before = if has_build { sample_state() } else { state_with_no_build() }
+    expect broken_from(before, "studio", state => {
+      if publishes {
+        state.builds.insert(2, Published { changes: :everything, at: now })
+      }
+
+      set_seat(edit state, "silent", until, "s")
+    }) == expected
+  }
+
+  var later = state_with_no_build()
+  set_seat(edit later, "active", now + week + 1h, "a")
+  expect broken_from(later, "studio", state => {
+    state.builds.insert(2, Published { changes: :everything, at: now })
+    set_seat(edit state, "active", now + week, "a")
+  }) == rule
+}
+
 test "new keys" {
   rule = "a key comes from an open invitation"
   expect broken_by("invited", state => set_seat(edit state, "invited", now + week, "k")) == ""
