@@ -1576,6 +1576,31 @@ test "nobody loses a key while there's no build, and the next gives everyone the
   })
 }
 
+test "an invitee who changes their traits and changes them back rests, and another is invited"
+    with scenarios {
+  with_server(() => {
+    Four { dev, .. } = play_first_build()
+    gita = enroll("gita", "d hi jio")
+    set_policy(`{"key_limit":6}`)
+    expect invited_by_round() == "dev"
+    describe(dev, "d", [20, 21])
+    expect status(dev) == "invited"
+
+    describe(dev, "a")
+    expect status(dev) == "resting" and dev.get("/me").is_time_near("until", 48h)
+    rest_end = dev.get("/me").text_at("until")
+    describe(dev, "d")
+    expect dev.get("/me").text_at("until") == rest_end
+    expect invited_by_round() == "gita"
+
+    expect gita.delete("/me/key").status() == 204
+    wait(47h)
+    expect status(dev) == "resting"
+    wait(2h)
+    expect status(dev) == "invited"
+  })
+}
+
 // Two night owls wait, who can only be invited while each tester needs one opponent.
 fn with_build(scene: fn()) {
   with_server(() => {
