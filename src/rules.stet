@@ -68,6 +68,9 @@ pub State is saved_state.Stored {
 
     tx.guard_rule("only the studio may change that", is_callers_to_change(before, after, tx))
 
+    kept_rests = tx.keeps_rule("a lost invitation begins a rest", invitees_rest(before, after, tx))
+    proved require kept_rests
+
     are_held = seats_are_held(before, after)
     tx.guard_rule("every seat has a volunteer", are_held)
     if are_held {
@@ -107,6 +110,18 @@ fn keeps_active_testers(before: State, after: State, tx: Tx) -> Bool {
 fn has_stepped_down(state: State, id: Str, seat: Seat, now: Moment) -> Bool {
   volunteer = state.volunteers.get(id) else return true
   volunteer.is_resting(now) or seat.hand_back_by is not none
+}
+
+// Otherwise the next round could invite them afresh, and they could hold a seat for good.
+fn invitees_rest(before: State, after: State, tx: Tx) -> Bool {
+  shortest_rest = min(1h * after.policy.invitation_hours, 24h * 14)
+  after.seats.all_changes(before.seats, (id, old_seat, new_seat) => {
+    was = old_seat else return true
+    is_tester = was.key is not none or was.hand_back_by is not none  // Only testers are asked.
+    if is_tester or new_seat is not none { return true }
+    volunteer = after.volunteers.get(id) else return true
+    volunteer.rests_until is some(end) and end >= tx.now + shortest_rest
+  })
 }
 
 // This doesn't call `invitation_time` or `silence_time`, or a slip there would change the rule too.

@@ -128,6 +128,19 @@ test "new keys" {
   }
 }
 
+test "lost invitations" {
+  rule = "a lost invitation begins a rest"
+  for caller in ["", "studio", "invited"] {
+    expect broken_by(caller, state => state.seats.remove("invited")) == rule
+    for (rest, expected) in [(48h, ""), (48h - 1ms, rule)] {
+      expect broken_by(caller, state => {
+        state.seats.remove("invited")
+        _ = state.volunteers.update("invited", it => { it.rests_until = now + rest })
+      }) == expected
+    }
+  }
+}
+
 test "deadlines" {
   rule = "a deadline follows the policy"
   for (off_by, expected) in [(0ms, ""), (1ms, rule), (-1ms, rule)] {
