@@ -28,6 +28,7 @@
 15. Nobody loses a key for silence while reports are refused for lack of room, or there's no build to
     report.
 16. A tester who could report, and stays silent, still loses their key.
+17. Whoever loses an invitation rests, unless they leave.
 
 ## Other rules
 - The pairs are phone and language, phone and network, and language and network. Hours only decide
@@ -73,7 +74,8 @@
 - A change of policy doesn't move a deadline that's already set.
 - The limit can't be set below the keys and invitations that are out. Pause invitations first.
 - A volunteer who has a key can change only their hours. One who is invited loses the invitation if
-  they change their phone, language or network.
+  they change their phone, language or network, and rests for `invitation_hours`. That doesn't count as
+  letting it go unused. No other change of profile begins a rest.
 - Removing a name from the catalog stops invitations to those who have it, and takes nobody's key.
 - A contact can be enrolled once, ignoring ASCII case. The catalog's names have to match exactly.
 - What a volunteer tested still counts after they leave.

@@ -80,7 +80,7 @@ Bodies are JSON, and tokens are sent as `Authorization: Bearer`. A profile has a
 | A volunteer | |
 |-|-|
 | `GET /me` | Their `status` (`waiting`, `invited`, `testing` or `resting`), `until` when, their `key`, the `newest_build` and, if they're asked for the key, `hand_back_by`. |
-| `PUT /me/profile` | Describes them again. |
+| `PUT /me/profile` | Describes them again. An invitee who changes more than their hours loses the invitation, and rests for `invitation_hours`. |
 | `POST /me/key` | Accepts an invitation, and returns the `key`. |
 | `DELETE /me/key` | Declines an invitation, or gives back a key. With an open request, that counts as handing back. |
 | `POST /me/handback` | Hands the key back, with no rest. Without an open request, it's 409 `not_asked`. |
@@ -107,7 +107,8 @@ Proved, for every route and for scheduled rounds:
   time again if a wrong clock has left it too far off.
 - A request to hand a key back is only opened for a tester who has reported. It lasts
   `invitation_hours`, and its deadline never moves.
-- A key only comes from accepting one's own open invitation.
+- A key only comes from accepting one's own open invitation. Whoever loses an invitation, and doesn't
+  leave, rests for at least `invitation_hours` or 14 days, whichever is less.
 - A play is saved only for the traits of the caller, who has a key, and whose last report says that
   they played that published build. Their traits can't change while they have the key. Every saved
   play is of a build that's still published.
@@ -133,6 +134,8 @@ number to recall, a profile, a report or a catalog is proved to reach it as it w
   with both is of a build that still qualifies. The counts and `is_stale` are only tested.
 - Someone is enrolled, or takes new traits, only if all three are in the catalog. An open invitation
   can always be accepted or declined, and a tester can always report a published build.
+- A change of profile begins a rest exactly when it ends an invitation. That lasts `invitation_hours`,
+  and doesn't count as letting the invitation go unused.
 - A round withdraws exactly the keys and invitations whose time is up, not counting a gap of over six
   hours since the last round, but no key while there's no build. Whatever the clock has done, nobody
   then has longer left than the time that they were given, plus six hours.

@@ -109,7 +109,7 @@ fn History.wait_until(edit self, end: Moment) {
 
 fn History.pass_time(edit self) {
   ends = @model.people.filter_map(it => it.deadline)
-    + @model.people.filter_map(it => it.gave_up_at.map(at => at + 24h * 14))
+    + @model.people.filter_map(it => it.rests_until)
     + @model.releases.map(it => it.at + 72h)
     + @model.people.filter_map(it => it.hand_back_by)
     + @model.people.filter_map(it => it.refused_at.map(at => at + 24h * 14))
@@ -229,7 +229,7 @@ fn History.act_as_volunteer(edit self) {
     16..=17 => {
       (new_traits, hours) = (@pick([traits, @draw_traits()]), @draw_hours())
       expect @change(id, (state, tx) => volunteers.describe(edit state, tx, new_traits, hours))
-        == @model.describe(at, new_traits, hours)
+        == @model.describe(at, new_traits, hours, @now)
     }
     18 => @give_up(id)
     19..=20 => @answer(id)

@@ -1025,7 +1025,11 @@ test "someone who handed back wins a tie, until they're next invited" with scena
     publish(`{"number":2,"changes":{"phones":["b"]}}`)
     expect next_round() == "invited bala, asked chitra, short 3"
 
+    set_policy(`{"invitation_hours":1,"is_paused":true}`)
     describe(bala, "h")
+    wait(1h)
+    expect status(bala) == "waiting"
+    set_policy(`{"is_paused":false}`)
     expect invited_by_round() == "gita"
   })
 }

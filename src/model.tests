@@ -14,7 +14,7 @@ pub data Person {
   time_given: Duration = 0s,
   key: Text? = none,
   reports: List<Reported> = [],  // all that were made with this key
-  gave_up_at: Moment? = none,
+  rests_until: Moment? = none,
   has_lapsed: Bool = false,
   hand_back_by: Moment? = none,
   refused_at: Moment? = none,
@@ -146,9 +146,13 @@ pub fn Model.enroll(edit self, take person: Person) -> Bool {
   true
 }
 
-pub fn Model.describe(edit self, at: Size, traits: Traits, hours: Hours) -> Bool {
+pub fn Model.describe(edit self, at: Size, traits: Traits, hours: Hours, now: Moment) -> Bool {
   if traits != @people[at].traits {
     if @people[at].key is not none or not @lists(traits) { return false }
+    if @people[at].deadline is not none {
+      @people[at].rests_until = now + 1h * @policy.invitation_hours
+    }
+
     @people[at].lose_seat()
   }
 
@@ -169,14 +173,14 @@ pub fn Model.give_up(edit self, at: Size, now: Moment) -> Bool {
   if @people[at].deadline is none { return false }
   if @hand_back(at) { return true }
   @people[at].lose_seat()
-  @people[at].gave_up_at = now
+  @people[at].rests_until = now + 24h * 14
   true
 }
 
 pub fn Model.hand_back(edit self, at: Size) -> Bool {
   if @people[at].hand_back_by is none { return false }
   @people[at].lose_seat()
-  @people[at].gave_up_at = none
+  @people[at].rests_until = none
   @people[at].comes_first = true
   true
 }
@@ -298,7 +302,7 @@ fn Model.withdraw_and_invite(edit self, now: Moment, limit: Int) -> (List<Text>,
     person.deadline = if is_too_far { now + person.time_given } else { deadline }
     if now < deadline or (person.key is not none and @releases.is_empty()) { continue }
     person.lose_seat()
-    person.gave_up_at = now
+    person.rests_until = now + 24h * 14
     person.has_lapsed = true
     withdrawn.push(person.id)
   }
@@ -320,7 +324,7 @@ fn Model.invitees(self, now: Moment, limit: Int) -> List<Text> {
     + holders.filter(it => not @is_behind(it) and not @is_failing(it)).flat_map(it => it.pairs())
   free = @people
     .filter(it => it.deadline is none and @lists(it.traits))
-    .filter(it => not (it.gave_up_at is some(then) and now - then < 24h * 14))
+    .filter(it => not (it.rests_until is some(end) and now < end))
   waiting = free.filter(it => it.comes_first)
     + free.filter(it => not it.comes_first).sorted_by(it => it.has_lapsed)
   candidates = waiting.map(it => Candidate {

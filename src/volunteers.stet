@@ -39,22 +39,33 @@ pub fn replace_token(edit state: State, contact: Contact, token_hash: Str) -> Te
 pub fn describe(edit state: State, tx: Tx, traits: Traits, hours: Hours) {
   spec was = (old state).volunteers.row(tx.user_id)
   spec seat = (old state).seats.row(tx.user_id)
+  spec rest_end = tx.now + 1h * (old state).policy.invitation_hours
   claim succeeds
     == (was is not none
       and (was?.traits == traits or (lists_all(state.catalog(), traits) and seat?.key is none)))
   claim if succeeds and was is some(earlier) {
-    state.volunteers.row(tx.user_id) == Volunteer { ..earlier, traits, hours }
+    rests_until = if earlier.traits != traits and seat is not none {
+      some(rest_end)
+    } else {
+      earlier.rests_until
+    }
+
+    state.volunteers.row(tx.user_id) == Volunteer { ..earlier, traits, hours, rests_until }
       and state.seats.row(tx.user_id) == if earlier.traits == traits { seat } else { none }
   }
 
-  volunteer = error.found(state.volunteers.get(tx.user_id))
+  var volunteer = error.found(state.volunteers.get(tx.user_id))
   if traits != volunteer.traits {
     check_listed(state, traits)
     if state.seats.get(tx.user_id)?.key is not none {
       fail error.conflict("Give back your key to change anything but your hours.", code: "has_key")
     }
 
-    state.seats.remove(tx.user_id)  // Any invitation was for the old traits.
+    // An invitation was for the old traits.
+    if state.seats.has(tx.user_id) {
+      state.seats.remove(tx.user_id)
+      volunteer.rests_until = tx.now + state.policy.invitation_time()
+    }
   }
 
   state.volunteers.put(tx.user_id, Volunteer { ..volunteer, traits, hours })
