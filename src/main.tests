@@ -1605,6 +1605,41 @@ test "an invitee who changes their traits and changes them back rests, and anoth
   })
 }
 
+// Invites Asha, Bala and Chitra for this many hours, and then stops the server for five. Returns
+// their deadlines from before that.
+fn stop_after_inviting(hours: Int) -> List<(Text, Moment)> {
+  set_policy(json.object().put("invitation_hours", hours).finish())
+  publish(`{"number":1}`)
+  expect invited_by_round() == "asha bala chitra"
+  before = deadlines()
+  kill()
+  move_clock(5h)
+  start([])
+  wait(5s)
+  before
+}
+
+test "an outage of over half an invitation's time doesn't use it up" with scenarios {
+  with_server(() => {
+    Four { asha, bala, chitra, .. } = enroll_four()
+    _ = stop_after_inviting(4)
+    expect [asha, bala, chitra].all(it => status(it) == "invited") and is_live(accept(asha))
+    wait(3h)
+    expect status(bala) == "invited"
+    wait(2h)
+    expect status(bala) == "resting"
+  })
+}
+
+test "a short outage moves no longer invitation's deadline" with scenarios {
+  with_server(() => {
+    _ = enroll_four()
+    before = stop_after_inviting(12)
+    run_round()
+    expect deadlines() == before
+  })
+}
+
 // Two night owls wait, who can only be invited while each tester needs one opponent.
 fn with_build(scene: fn()) {
   with_server(() => {
