@@ -102,7 +102,8 @@ fn History.run_round(edit self) {
 // Rounds come as seldom as they can without it being an outage.
 fn History.wait_until(edit self, end: Moment) {
   while @now < end {
-    @now = min(end, @now + 6h)
+    halves = @model.holders().filter(it => it.key is none).map(it => it.time_given / 2)
+    @now = min(end, @now + min(halves.min() else 6h, 6h))
     @run_round()
   }
 }
@@ -114,7 +115,7 @@ fn History.pass_time(edit self) {
     + @model.people.filter_map(it => it.hand_back_by)
     + @model.people.filter_map(it => it.refused_at.map(at => at + 24h * 14))
   match @rng.below(10) {
-    0 => @now += @pick([1h, 6h, 6h + 1ms, 72h, 24h * 20])  // with no rounds
+    0 => @now += @pick([1h, 150m, 150m + 1ms, 6h, 6h + 1ms, 72h, 24h * 20])  // with no rounds
     1 => @now -= @pick([1ms, 2h, 6h, 6h + 1ms, 24h * 20])  // The clock is set back.
     2..=4 => if ends.filter(end => end > @now).min() is some(next) {
       @wait_until(next - @pick([0ms, 1ms]))
@@ -129,11 +130,11 @@ fn History.set_catalog(edit self) {
   @model.catalog = as_traits(catalog.phones, catalog.languages, catalog.networks)
 }
 
-fn History.set_policy(edit self) {
+fn History.set_policy(edit self, invitation_hours: List<Int> = [5, 48, 100]) {
   policy = Policy {
     key_limit: 2 + @rng.below(7),
     opponents: 1 + @rng.below(2),
-    invitation_hours: @pick([5, 48, 100]),
+    invitation_hours: @pick(invitation_hours),
     silence_days: @pick([2, 7, 10]),
     is_paused: @rng.below(8) == 0,
     handback_limit: @pick([0, 1, 2, 100, 100]),
@@ -381,5 +382,28 @@ test "deadlines follow the rules while there's no build" (seed: u64) {
 
       history.compare()
     }
+  }
+}
+
+// Here invitations are short, and so are the gaps between rounds.
+test "deadlines follow the rules through short outages" (seed: u64) {
+  var history = History { rng: random.new(seed) }
+  history.set_catalog()
+  for _ in 0..20 { history.enroll() }
+
+  short: List<Int> = [1, 4, 11, 12, 13]
+  history.set_policy(invitation_hours: short)
+  for _ in 0..40 {
+    match history.rng.below(8) {
+      0 => history.set_policy(invitation_hours: short)
+      1 => history.publish()
+      2 => history.act_as_volunteer()
+      else => {
+        history.now += history.pick([30m, 2h, 330m, 6h]) + history.pick([0ms, 1ms])
+        history.run_round()
+      }
+    }
+
+    history.compare()
   }
 }

@@ -297,7 +297,8 @@ fn Model.withdraw_and_invite(edit self, now: Moment, limit: Int) -> (List<Text>,
   @last_round = now
   var withdrawn = List<Text>()
   for edit person in @people {
-    deadline = (person.deadline else continue) + (if gap > 6h { gap } else { 0s })
+    is_outage = gap > 6h or (person.key is none and gap > person.time_given / 2)
+    deadline = (person.deadline else continue) + (if is_outage { gap } else { 0s })
     is_too_far = deadline - now > person.time_given + 6h
     person.deadline = if is_too_far { now + person.time_given } else { deadline }
     if now < deadline or (person.key is not none and @releases.is_empty()) { continue }

@@ -71,6 +71,16 @@ pub fn run(edit state: State, now: ChangeTime) -> Round {
     }
   }
 
+  // However long an outage is, it costs an invitee at most half of the time that they were given.
+  claim every id: Text {
+    if (old state).seats.row(id) is some(was)
+        and was.key is none
+        and (old state).last_round is some(last)
+        and (was.until - last) * 2 > was.term {
+      not result.withdrawn.has(id)
+    }
+  }
+
   // Whatever the clock has done, nobody can sit on a seat for much longer than they were given.
   claim every id: Text {
     if state.seats.row(id) is some(seat) { seat.until <= now + seat.term + 6h }
