@@ -64,7 +64,7 @@
 - A silent tester's key works until a round withdraws it, and a report before then keeps it. An
   invitation can't be accepted once its deadline has come.
 - If over 6 hours pass between rounds, as in an outage, the deadline of every key and invitation moves
-  by that long.
+  by that long. An invitation's also moves by a gap of over half the time that it was given.
 - No round runs while reports may be refused for lack of room, so that time is a gap between rounds.
   That's once 74% of the memory limit is in use, or the disk can't take another kilobyte.
 - If a wrong clock leaves such a deadline over 6 hours further off than the time that its holder was

@@ -33,7 +33,9 @@ new number, or a late report of the recalled one will count for it. And only rep
 
 An *outage* is time in which no round runs, because the server is down or has no disk space or memory
 for reports. Nobody loses a key or an invitation during one, and afterwards their deadlines move by
-its length. An outage of 6 hours or less is too short to count.
+its length, from the round before it to the round after. For a key, an outage of 6 hours or less is too
+short to count. For an invitation, it's too short if it's also no more than half of the time that the
+invitation was given. A deadline that passed during such an outage is enforced at the next round.
 
 A name that returns to the catalog brings its coverage back, and builds can't name it while it's
 out. So if it changed meanwhile, name it in the `changes` of the next build after it returns.
@@ -136,9 +138,10 @@ number to recall, a profile, a report or a catalog is proved to reach it as it w
   can always be accepted or declined, and a tester can always report a published build.
 - A change of profile begins a rest exactly when it ends an invitation. That lasts `invitation_hours`,
   and doesn't count as letting the invitation go unused.
-- A round withdraws exactly the keys and invitations whose time is up, not counting a gap of over six
-  hours since the last round, but no key while there's no build. Whatever the clock has done, nobody
-  then has longer left than the time that they were given, plus six hours.
+- A round withdraws exactly the keys and invitations whose time is up, but no key while there's no
+  build. It doesn't count a gap since the last round of over six hours or, for an invitation, of over
+  half its time. So an invitation with over half its time left survives any one outage. Whatever the
+  clock has done, nobody then has longer left than the time that they were given, plus six hours.
 - A round invites nobody during a pause or while there's no build. Otherwise it considers exactly those
   who have no key or invitation, aren't resting, and have traits in the catalog. Whom it then picks,
   and that it picks anyone at all, is only tested.

@@ -7,7 +7,7 @@ import ./seats
 import ./state { Policy, Published, State, Volunteer }
 import ./traits { Catalog, Traits }
 
-const stride = 3h  // between rounds
+const stride = 2h  // between rounds, which is too short to be an outage for any invitation here
 
 // The times are how long the service had been up.
 type Promise { made: Duration, length: Duration }
@@ -56,7 +56,7 @@ fn World.run_round(edit self) {
 }
 
 fn World.pass_time(edit self) {
-  for _ in 0..@pick([1, 8, 24]) {
+  for _ in 0..@pick([1, 12, 36]) {
     @clock += stride
     @uptime += stride
     @run_round()

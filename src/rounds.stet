@@ -12,7 +12,8 @@ import ./standing
 import ./state { Seat, State, Volunteer, are_tested_pairs, plays_at }
 import ./traits { Catalog, Pair }
 
-// A longer gap between rounds means that the service was down, or couldn't save.
+// A longer gap between rounds means that the service was down, or couldn't save. For an invitation,
+// so does one of over half its term.
 const outage_time = 6h
 
 // The ids of the volunteers whom a round affected, and how many more seats it could have used.
@@ -23,13 +24,15 @@ pub data Round is Json {
   shortfall: Size,
 }
 
-// How long the service was down before a round at this time.
-spec fn downtime(state: State, now: Moment) -> Duration {
-  if state.last_round is some(last) and now - last > 6h { now - last } else { 0s }
+// How much of the time before a round counts as an outage for this seat.
+spec fn downtime(state: State, seat: Seat, now: Moment) -> Duration {
+  gap = now - (state.last_round else now)
+  if gap > 6h or (seat.key is none and gap * 2 > seat.term) { gap } else { 0s }
 }
 
-spec fn rescheduled(seat: Seat?, delay: Duration, now: Moment) -> Seat? {
-  was = try seat
+spec fn rescheduled(state: State, id: Text, now: Moment) -> Seat? {
+  was = try state.seats.row(id)
+  delay = downtime(state, was, now)
   is_too_far = was.until + delay > now + was.term + 6h
   Seat { ..was, until: if is_too_far { now + was.term } else { was.until + delay } }
 }
@@ -57,7 +60,7 @@ pub fn run(edit state: State, now: ChangeTime) -> Round {
     result.withdrawn.has(id)
       == ((old state).seats.row(id) is some(seat)
         and can_run_out(old state, seat)
-        and seat.until + downtime(old state, now) <= now)
+        and seat.until + downtime(old state, seat, now) <= now)
   }
 
   claim every id: Text {
@@ -66,7 +69,7 @@ pub fn run(edit state: State, now: ChangeTime) -> Round {
         == if result.withdrawn.has(id) {
           none
         } else {
-          without_request(rescheduled((old state).seats.row(id), downtime(old state, now), now))
+          without_request(rescheduled(old state, id, now))
         }
     }
   }
@@ -156,18 +159,16 @@ fn find_shortfall(state: State, tested: Set<Pair>, now: Moment) -> Size {
 // that was wrong looks like an outage too, so a deadline that's well beyond a full term from now is
 // brought back to that.
 fn reschedule(edit state: State, now: Moment) {
-  claim every id: Text {
-    state.seats.row(id) == rescheduled((old state).seats.row(id), downtime(old state, now), now)
-  }
+  claim every id: Text { state.seats.row(id) == rescheduled(old state, id, now) }
 
   claim state.last_round == now and state.seats.size() == (old state).seats.size()
 
   gap = now - (state.last_round else now)
   state.last_round = now
-  delay = if gap > outage_time { gap } else { 0s }
   for id in state.seats.all().keys() {
     seat = state.seats.get(id) else panic("it was just listed")
-    var until = seat.until + delay
+    is_outage = gap > outage_time or (seat.key is none and gap * 2 > seat.term)
+    var until = if is_outage { seat.until + gap } else { seat.until }
     if until > now + seat.term + outage_time { until = now + seat.term }
     if until != seat.until { state.seats.put(id, Seat { ..seat, until }) }
   }

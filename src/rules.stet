@@ -127,7 +127,7 @@ fn invitees_rest(before: State, after: State, tx: Tx) -> Bool {
 // This doesn't call `invitation_time` or `silence_time`, or a slip there would change the rule too.
 fn deadlines_follow_policy(before: State, after: State, tx: Tx) -> Bool {
   last_round = before.last_round else tx.now
-  downtime = if tx.now - last_round > 6h { tx.now - last_round } else { 0s }
+  gap = tx.now - last_round
   after.seats.all_changes(before.seats, (id, old_seat, new_seat) => {
     seat = new_seat else return true
     was = old_seat
@@ -147,7 +147,8 @@ fn deadlines_follow_policy(before: State, after: State, tx: Tx) -> Bool {
     unmoved = Seat { ..was, hand_back_by: seat.hand_back_by }
     if seat == unmoved { return true }
 
-    postponed = was.until + downtime
+    is_outage = gap > 6h or (was.key is none and gap * 2 > was.term)
+    postponed = if is_outage { was.until + gap } else { was.until }
     is_too_far = postponed > tx.now + was.term + 6h
     seat == Seat { ..unmoved, until: if is_too_far { tx.now + was.term } else { postponed } }
   })

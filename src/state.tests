@@ -167,6 +167,18 @@ test "a deadline that's set while the clock is behind the last round" {
   }
 }
 
+test "a short outage only puts off an invitation that was given less than twice as long" {
+  rule = "a deadline follows the policy"
+  for (has_key, term, expected) in [(false, 10h - 1ms, ""), (false, 10h, rule), (true, 4h, rule)] {
+    var before = sample_state()
+    before.last_round = now - 5h
+    before.seats.put("invited", Seat { until: now, key: if has_key { "k" } else { none }, term })
+    expect broken_from(before, "", state => {
+      _ = state.seats.update("invited", seat => { seat.until = now + 5h })
+    }) == expected
+  }
+}
+
 test "a deadline that's too far off" {
   (dropped, off_policy) = ("an active tester is never dropped", "a deadline follows the policy")
   for (time_left, new_time_left, expected) in [
