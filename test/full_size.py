@@ -229,6 +229,14 @@ def main():
         check_coverage(wanted, {pair for pair in tested if pair[0] not in stale})
         assert {it["id"] for it in check_seats()} == seated
 
+        # No build is left, so the next one puts off every key's deadline.
+        timed("DELETE", "/builds/2")
+        timed("DELETE", "/builds/1")
+        latest = max(it["until"] for it in check_seats())
+        timed("POST", "/builds", {"number": 1})
+        (renewed,) = {it["until"] for it in check_seats()}
+        assert renewed > latest
+
         server.terminate()
         assert server.wait(30) == 0
     finally:
