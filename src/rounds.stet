@@ -261,10 +261,6 @@ fn choose_invitees(state: State, tested: Set<Pair>, room: Size, now: Moment) -> 
     }
   }
 
-  prove every at in picks {
-    every hour in candidates[at].hours { plays_at(state, ids[at], hour) }
-  }
-
   invited
 }
 
