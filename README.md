@@ -29,13 +29,13 @@ withdrawn. The next build then gives every tester at least `silence_days`.
 
 A number means whichever build has it when a report or a recall arrives. So give a different game a
 new number, or a late report of the recalled one will count for it. And only repeat a recall under its
-`idempotency-key`, or it may take a build that has since been given that number.
+`idempotency-key`, which is kept for a day, or it may take a build that has since got that number.
 
-An *outage* is time in which no round runs, because the server is down or has no disk space or memory
-for reports. Nobody loses a key or an invitation during one, and afterwards their deadlines move by
+An *outage* is time in which no round runs, because the server is down, or has no disk space or memory
+for reports. Nothing is withdrawn during one. Afterwards the deadlines of keys and invitations move by
 its length, from the round before it to the round after. For a key, an outage of 6 hours or less is too
-short to count. For an invitation, it's too short if it's also no more than half of the time that the
-invitation was given. A deadline that passed during such an outage is enforced at the next round.
+short to count. For an invitation, it's only too short if it's also no more than half of the time that
+the invitation was given. If a deadline passes in one that's too short, the next round enforces it.
 
 A name that returns to the catalog brings its coverage back, and builds can't name it while it's
 out. So if it changed meanwhile, name it in the `changes` of the next build after it returns.
@@ -140,8 +140,9 @@ number to recall, a profile, a report or a catalog is proved to reach it as it w
   and doesn't count as letting the invitation go unused.
 - A round withdraws exactly the keys and invitations whose time is up, but no key while there's no
   build. It doesn't count a gap since the last round of over six hours or, for an invitation, of over
-  half its time. So an invitation with over half its time left survives any one outage. Whatever the
-  clock has done, nobody then has longer left than the time that they were given, plus six hours.
+  half its time. So an invitation that had over half its time left at one round outlasts the next.
+  Whatever the clock has done, nobody then has longer left than the time that they were given, plus six
+  hours.
 - A round invites nobody during a pause or while there's no build. Otherwise it considers exactly those
   who have no key or invitation, aren't resting, and have traits in the catalog. Whom it then picks,
   and that it picks anyone at all, is only tested.
@@ -206,3 +207,5 @@ test/full_size.py runs the built server with 40,000 volunteers and 500 keys, whe
 and the coverage report read them all. Each thousand that name 1,800 phones add up to 0.15 s to those,
 and 140 MB to the server. The numbers of the builds that each phone, language and network played
 together are kept too, in case of a recall.
+
+test/full_memory.py fills the built server's memory. A full disk is only tested on a simulated one.
