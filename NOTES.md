@@ -1,10 +1,5 @@
 # Notes
 
-## Open questions about the spec
-- Should a recall keep a failure on an earlier build? A tester can't play 2 or 3, and then plays 1.
-  Recalling 3 forgets both failures, as the owner asked, though 2 is then the newest (rule 7). They
-  hold their pairs until they report `could_not_play` again, or fall behind.
-
 ## Rules that must always hold
 1. Live keys and open invitations together never exceed the limit.
 2. An active tester never loses their key, even if they're failing or behind, unless they give it up
@@ -14,7 +9,8 @@
 5. Nobody is invited without possible opponents.
 6. No volunteer can see or change another's details or key.
 7. One tester who can't play the newest build, or is behind, never keeps others from being invited for
-   a pair, whichever older builds they play.
+   a pair, whichever older builds they play. The exception is a recall of the highest build that they
+   couldn't play, which forgets their failures on earlier builds too.
 8. A pair that two failing testers with different third traits have counts for no candidate.
 9. Only a tester's own answer hands their key back. Being asked, refusing or not answering never takes
    a key, moves its deadline, or counts as letting it go unused.
