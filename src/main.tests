@@ -9,16 +9,15 @@ import server/scenarios {
   Reply, TestClient, anonymous, as_user, day, kill, move_clock, start, wait,
 }
 import server/two_worlds
-import ./overview { CoverageReport, Gap, Tester, Testers }
-import ./rounds { Round }
-
-const studio_token = "the-token-of-the-studio"
+import ./scenes/helpers {
+  accept, ample_space, deadlines, describe, enroll, failing_pairs, finished, give_up, hand_back,
+  invited_by_round, is_live, leave, listed_testers, next_round, open_requests, profile, publish,
+  publish_for_phone, recall, refusal, refuse, report, report_daily, restart, run_round, seated,
+  set_free_bytes, set_policy, stale_pairs, status, studio, studio_token, tested_count,
+  try_to_enroll, try_to_publish, try_to_report, try_to_run_round, uncovered,
+}
 
 const catalog = `{"phones":["redmi","galaxy"],"languages":["hi","ta"],"networks":["jio","wifi"]}`
-
-fn studio() -> TestClient {
-  as_user("studio").with_header("authorization", "Bearer {studio_token}")
-}
 
 // Starts a server that has the catalog.
 fn with_server(scene: fn()) {
@@ -26,85 +25,6 @@ fn with_server(scene: fn()) {
     expect studio().put("/catalog", catalog).status() == 204
     scene()
   })
-}
-
-// `traits` is a phone, a language and a network, with spaces between them.
-fn profile(traits: Str, hours: List<Int> = [20]) -> Text {
-  [phone, language, network] = traits.words().list() else panic("three traits are needed")
-  json.object()
-    .put("phone", phone)
-    .put("language", language)
-    .put("network", network)
-    .put("hours", hours)
-    .finish()
-}
-
-fn try_to_enroll(contact: Str, description: Str) -> Reply {
-  studio().post("/volunteers", "\{\"contact\":{json.quote(contact)},\"profile\":{description}}")
-}
-
-fn enroll(name: Str, traits: Str, hours: List<Int> = [20]) -> TestClient {
-  as_user(name).with_login(try_to_enroll(name, profile(traits, hours)))
-}
-
-fn publish(build: Str) { expect studio().post("/builds", build).status() == 204 }
-
-fn set_policy(changes: Str) { expect studio().patch("/policy", changes).status() == 200 }
-
-fn run_round() { expect studio().post("/rounds", "").status() == 200 }
-
-// The contacts of those who have seats, in the order of enrolment.
-fn seated() -> Text {
-  reply = studio().get("/testers")
-  List
-    .filled_by(reply.int_at("testers.size"), at => reply.text_at("testers.{at}.contact"))
-    .join(" ")
-}
-
-// Runs a round, and returns the contacts of those whom it invited.
-fn invited_by_round() -> Text {
-  round = json.decode<Round>(studio().post("/rounds", "").body)
-  json.decode<Testers>(studio().get("/testers").body).testers
-    .filter(tester => round.invited.has(tester.id))
-    .map(tester => tester.contact)
-    .join(" ")
-}
-
-// Returns the key.
-fn accept(volunteer: TestClient) -> Text { volunteer.post("/me/key", "").text_at("key") }
-
-fn status(volunteer: TestClient) -> Text { volunteer.get("/me").text_at("status") }
-
-fn is_live(key: Str) -> Bool {
-  anonymous().post("/keys/check", json.object().put("key", key).finish()).json_at("is_live")
-    == "true"
-}
-
-fn report(tester: TestClient, build: Int, outcome: Str = "played") -> Int {
-  tester.post("/me/reports", json.object().put("build", build).put("outcome", outcome).finish())
-    .status()
-}
-
-fn tested_count() -> Int { studio().get("/coverage").int_at("tested") }
-
-fn uncovered() -> List<Gap> {
-  json.decode<CoverageReport>(studio().get("/coverage").body).uncovered
-}
-
-fn pair_name(gap: Gap) -> Text {
-  [gap.phone, gap.language, gap.network].filter_map(name => name).join("+")
-}
-
-fn stale_pairs() -> Text {
-  uncovered().filter(gap => gap.is_stale).map(pair_name).join(" ")
-}
-
-// Each uncovered pair that has failing testers, with how many of its testers those are.
-fn failing_pairs() -> Text {
-  uncovered()
-    .filter(gap => gap.failing != 0)
-    .map(gap => "{pair_name(gap)} {gap.failing}/{gap.testers}")
-    .join(", ")
 }
 
 // Publishes build 1, and fills both of two seats. Chitra has the same traits as Asha, and waits.
@@ -115,7 +35,7 @@ fn invite_two() -> (TestClient, TestClient, TestClient) {
     enroll("bala", "galaxy ta wifi"),
     enroll("chitra", "redmi hi jio"),
   )
-  publish(`{"number":1}`)
+  publish(1)
   run_round()
   expect seated() == "asha bala"
   people
@@ -128,8 +48,7 @@ test "the studio sets the catalog, and anyone can read it" with scenarios {
       expect studio().put("/catalog", catalog.replace("galaxy", bad_name)).status() == 400
     }
 
-    kill()
-    start([])
+    restart()
     expect anonymous().get("/catalog").body == catalog
   })
 }
@@ -143,7 +62,7 @@ test "a volunteer describes themselves, and can leave" with scenarios {
     expect asha.put("/catalog", catalog).status() == 403
     expect studio().get("/me").status() == 404
 
-    expect asha.delete("/me").status() == 204
+    leave(asha)
     expect asha.get("/me").status() == 401
   })
 }
@@ -183,11 +102,11 @@ test "a build needs a higher number than the last, and can only change listed tr
   with_server(() => {
     asha = enroll("asha", "redmi hi jio")
     expect asha.post("/builds", `{"number":7}`).status() == 403
-    expect studio().post("/builds", `{"number":7}`).status() == 204
-    expect studio().post("/builds", `{"number":7}`).status() == 409
-    expect studio().post("/builds", `{"number":6}`).status() == 409
-    expect studio().post("/builds", `{"number":10,"changes":{"phones":["hi"]}}`).status() == 400
-    expect studio().post("/builds", `{"number":10,"changes":{"languages":["hi"]}}`).status() == 204
+    expect try_to_publish(7).status() == 204
+    expect try_to_publish(7).status() == 409
+    expect try_to_publish(6).status() == 409
+    expect try_to_publish(10, `{"phones":["hi"]}`).status() == 400
+    expect try_to_publish(10, `{"languages":["hi"]}`).status() == 204
     expect asha.get("/me").int_at("newest_build") == 10
   })
 }
@@ -200,9 +119,9 @@ test "invitations begin with the first build, and go to those who cover the most
     _ = enroll("chitra", "galaxy ta wifi")
     _ = enroll("dev", "redmi hi jio")
     wait(6m)
-    expect seated() == ""
+    expect seated() == "nobody"
 
-    publish(`{"number":1}`)
+    publish(1)
     wait(6m)
     expect seated() == "asha chitra"
 
@@ -215,18 +134,18 @@ test "invitations begin with the first build, and go to those who cover the most
 
 test "nobody is invited without opponents, and a lost opponent is replaced" with scenarios {
   with_server(() => {
-    publish(`{"number":1}`)
+    publish(1)
     asha = enroll("asha", "redmi hi jio", [2, 3])
     _ = enroll("bala", "redmi hi jio", [3])
     _ = enroll("chitra", "galaxy ta wifi", [4])
     run_round()
-    expect seated() == ""
+    expect seated() == "nobody"
 
     _ = enroll("dev", "redmi hi jio", [3, 4])
     run_round()
     expect seated() == "asha bala dev"
 
-    expect asha.delete("/me").status() == 204
+    leave(asha)
     expect studio().get("/testers").json_at("testers.0.has_opponents") == "false"
     _ = enroll("esha", "redmi hi jio", [3])
     run_round()
@@ -238,10 +157,10 @@ test "nobody is invited without opponents, and a lost opponent is replaced" with
 test "the limit can't go below what is out, and a pause stops invitations" with scenarios {
   with_server(() => {
     set_policy(`{"opponents":1,"is_paused":true}`)
-    publish(`{"number":1}`)
+    publish(1)
     for name in ["asha", "bala"] { _ = enroll(name, "redmi hi jio") }
     run_round()
-    expect seated() == ""
+    expect seated() == "nobody"
 
     set_policy(`{"is_paused":false}`)
     run_round()
@@ -257,9 +176,9 @@ test "nobody is invited for a phone, language or network that has left the catal
     for name in ["asha", "bala", "chitra"] { _ = enroll(name, "redmi hi jio") }
     expect studio().put("/catalog", catalog.replace(each("redmi", "hi", "jio"), "new")).status()
       == 204
-    publish(`{"number":1}`)
+    publish(1)
     run_round()
-    expect seated() == ""
+    expect seated() == "nobody"
 
     expect studio().put("/catalog", catalog).status() == 204
     run_round()
@@ -281,7 +200,7 @@ test "an invitation becomes one key, which works until it's given back" with sce
     expect testers.int_at("live_keys") == 1 and testers.int_at("open_invitations") == 1
     expect not testers.contains(key)
 
-    expect asha.delete("/me/key").status() == 204
+    give_up(asha)
     expect not is_live(key)
     expect asha.delete("/me/key").status() == 409
   })
@@ -301,7 +220,7 @@ test "an old key stays dead when its holder gets another, and leaving ends that 
     second_key = accept(asha)
     expect is_live(second_key) and not is_live(first_key)
 
-    expect asha.delete("/me").status() == 204
+    leave(asha)
     expect not is_live(second_key) and is_live(other_key)
   })
 }
@@ -309,7 +228,7 @@ test "an old key stays dead when its holder gets another, and leaving ends that 
 test "someone who declines is replaced, and rests for two weeks" with scenarios {
   with_server(() => {
     (asha, _, _) = invite_two()
-    expect asha.delete("/me/key").status() == 204
+    give_up(asha)
     expect status(asha) == "resting" and asha.get("/me").is_time_near("until", day * 14)
     run_round()
     expect seated() == "bala chitra"
@@ -344,7 +263,7 @@ test "a pair is tested only once someone with a key has played" with scenarios {
 
     expect report(asha, 1) == 204
     expect tested_count() == 3
-    expect asha.delete("/me").status() == 204
+    leave(asha)
     expect tested_count() == 3
   })
 }
@@ -354,7 +273,7 @@ test "every uncovered pair is reported, even one that nobody has" with scenarios
     (asha, _, _) = invite_two()
     _ = accept(asha)
     expect report(asha, 1) == 204
-    publish(`{"number":2,"changes":{"phones":["redmi"]}}`)
+    publish_for_phone(2, "redmi")
 
     gaps = [
       `{"phone":"redmi","language":"hi","is_stale":true,"volunteers":2,"testers":1,"failing":0}`,
@@ -388,7 +307,7 @@ test "a build makes stale the pairs of each kind of trait that it names" with sc
       ("null", "redmi+hi galaxy+ta redmi+jio galaxy+wifi hi+jio ta+wifi"),
     )
 
-    publish("\{\"number\":2,\"changes\":{changes}}")
+    publish(2, changes)
     expect stale_pairs() == stale
   })
 }
@@ -397,7 +316,7 @@ test "a late report of an old build neither covers a pair nor uncovers it" with 
   with_server(() => {
     (asha, _, _) = invite_two()
     _ = accept(asha)
-    publish(`{"number":2}`)
+    publish(2)
     expect report(asha, 1) == 204 and tested_count() == 0
     expect report(asha, 2) == 204 and tested_count() == 3
     expect report(asha, 1) == 204 and tested_count() == 3
@@ -411,11 +330,11 @@ test "nobody is invited for a tested pair until a build makes it stale" with sce
     expect report(asha, 1) == 204 and asha.delete("/me").status() == 204
     expect report(bala, 1) == 204 and bala.delete("/me").status() == 204
     _ = enroll("dev", "galaxy ta wifi")
-    publish(`{"number":2,"changes":{}}`)
+    publish(2, `{}`)
     run_round()
-    expect seated() == ""
+    expect seated() == "nobody"
 
-    publish(`{"number":3,"changes":{"networks":["jio"]}}`)
+    publish(3, `{"networks":["jio"]}`)
     run_round()
     expect seated() == "chitra dev"
   })
@@ -427,7 +346,7 @@ test "a tester who doesn't update keeps their key, and another is invited for th
     (asha, bala, _) = invite_two()
     _ = (accept(asha), accept(bala))
     set_policy(`{"key_limit":3}`)
-    publish(`{"number":2}`)
+    publish(2)
     wait(71h)
     expect report(asha, 1) == 204
     run_round()
@@ -447,7 +366,7 @@ test "with a build every day, a tester who never updates still falls behind" wit
     set_policy(`{"key_limit":3}`)
     for number in 2..=4 {
       expect seated() == "asha bala"
-      publish(json.object().put("number", number).finish())
+      publish(number)
       wait(day)
       expect report(asha, 1) == 204
       run_round()
@@ -463,7 +382,7 @@ fn start_two_testers() -> (TestClient, TestClient, TestClient) {
   (asha, bala, chitra) = invite_two()
   _ = enroll("dev", "redmi hi jio")
   set_policy(`{"key_limit":10}`)
-  expect invited_by_round() == ""
+  expect invited_by_round() == "nobody"
   _ = (accept(asha), accept(bala))
   expect report(bala, 1) == 204
   (asha, bala, chitra)
@@ -471,7 +390,7 @@ fn start_two_testers() -> (TestClient, TestClient, TestClient) {
 
 // Publishes this build. An hour later, the tester reports playing the one before it.
 fn play_one_behind(tester: TestClient, newest: Int) {
-  publish(json.object().put("number", newest).finish())
+  publish(newest)
   wait(1h)
   expect seated() == "asha bala"
   expect report(tester, newest - 1) == 204
@@ -485,10 +404,7 @@ test "another is invited for the pairs of a tester who is always one build behin
     for newest in 2..=4 {
       play_one_behind(asha, newest)
       wait(1h)
-      if restarts and newest == 4 {
-        kill()
-        start([])
-      }
+      if restarts and newest == 4 { restart() }
 
       wait(22h)
     }
@@ -519,7 +435,7 @@ fn fail_twice() -> TestClient {
   key = accept(asha)
   expect report(asha, 1, "could_not_play") == 204
   expect invited_by_round() == "chitra"
-  expect invited_by_round() == "" and is_live(key)
+  expect invited_by_round() == "nobody" and is_live(key)
   expect failing_pairs() == "redmi+hi 1/2, redmi+jio 1/2, hi+jio 1/2"
 
   _ = accept(chitra)
@@ -530,7 +446,7 @@ fn fail_twice() -> TestClient {
 test "one tester who can't play gets a second opinion, and two get no third" with scenarios {
   with_server(() => {
     _ = fail_twice()
-    expect invited_by_round() == "" and seated() == "asha bala chitra"
+    expect invited_by_round() == "nobody" and seated() == "asha bala chitra"
     expect failing_pairs() == "redmi+hi 2/2, redmi+jio 2/2, hi+jio 2/2"
   })
 }
@@ -545,7 +461,7 @@ test "a pair that failed twice on one phone is tried once on another" with scena
     expect invited_by_round() == "gita"
     _ = accept(gita)
     expect report(gita, 1, "could_not_play") == 204
-    expect invited_by_round() == ""
+    expect invited_by_round() == "nobody"
     expect failing_pairs()
       == "redmi+hi 2/2, galaxy+hi 1/2, redmi+jio 2/2, galaxy+jio 1/2, hi+jio 3/3"
   })
@@ -554,7 +470,7 @@ test "a pair that failed twice on one phone is tried once on another" with scena
 test "a tester who is behind no longer counts as failing" with scenarios {
   with_server(() => {
     asha = fail_twice()
-    publish(`{"number":2}`)
+    publish(2)
     wait(72h)
     expect report(asha, 1, "could_not_play") == 204
     expect invited_by_round() == "dev"
@@ -569,12 +485,12 @@ test "an invitee's lost opponents are replaced only once they have a key or an u
     expect report(asha, 1) == 204 and bala.delete("/me/key").status() == 204
     expect invited_by_round() == "chitra"
 
-    expect asha.delete("/me/key").status() == 204
-    expect invited_by_round() == ""
+    give_up(asha)
+    expect invited_by_round() == "nobody"
     expect seated() == "chitra" and status(chitra) == "invited"
     expect studio().get("/testers").json_at("testers.0.has_opponents") == "false"
 
-    if each(true, false) { _ = accept(chitra) } else { publish(`{"number":2}`) }
+    if each(true, false) { _ = accept(chitra) } else { publish(2) }
     expect invited_by_round() == "dev"
   })
 }
@@ -586,10 +502,10 @@ test "an invitee isn't found opponents for stale pairs that have left the catalo
     expect report(asha, 1) == 204 and bala.delete("/me/key").status() == 204
     expect invited_by_round() == "chitra"
 
-    publish(`{"number":2,"changes":{"phones":["redmi"]}}`)
+    publish_for_phone(2, "redmi")
     expect studio().put("/catalog", catalog.replace("redmi", "nokia")).status() == 204
-    expect asha.delete("/me/key").status() == 204
-    expect invited_by_round() == ""
+    give_up(asha)
+    expect invited_by_round() == "nobody"
   })
 }
 
@@ -667,9 +583,7 @@ test "time that the service was down doesn't count as silence" with scenarios {
   with_server(() => {
     (asha, bala, _) = invite_two()
     key = accept(asha)
-    kill()
-    move_clock(each(7h, day * 3, day * 10))
-    start([])
+    restart(after: each(7h, day * 3, day * 10))
     wait(47h)
     expect is_live(key) and status(bala) == "invited"
 
@@ -703,9 +617,7 @@ test "a tester who accepts or reports while the clock is briefly behind keeps th
     (asha, bala, _) = invite_two()
     reporters_key = accept(asha)
     wait(6m)
-    kill()
-    move_clock(day * -365)
-    start([])
+    restart(after: day * -365)
     wait(30s)
     expect report(asha, 1) == 204
     new_key = accept(bala)
@@ -723,7 +635,7 @@ test "rounds and answers at the same time never go over the limit, or drop a tes
     replies = simulate(only: [], () => tasks.map_index(5, at => match at {
       0 | 1 => asha.post("/me/key", "")
       2 => bala.delete("/me/key")
-      else => studio().post("/rounds", "")
+      else => try_to_run_round()
     }))
 
     expect replies.map(reply => reply.status()) == [200, 200, 204, 200, 200]
@@ -738,11 +650,11 @@ test "failures and rounds at the same time get one second opinion each" with sce
   with_server(() => {
     (asha, bala, _) = start_two_testers()
     _ = (enroll("esha", "galaxy ta wifi"), enroll("farah", "galaxy ta wifi"))
-    publish(`{"number":2}`)
+    publish(2)
     statuses = simulate(only: [], () => tasks.map_index(4, at => match at {
       0 => report(asha, 2, "could_not_play")
       1 => report(bala, 2, "could_not_play")
-      else => studio().post("/rounds", "").status()
+      else => try_to_run_round().status()
     }))
 
     expect statuses == [204, 204, 200, 200]
@@ -758,11 +670,7 @@ test "a round and a lower limit at the same time leave no more seats than the li
     _ = enroll("dev", "galaxy hi wifi")
     set_policy(`{"key_limit":3}`)
     replies = simulate(only: [], () => tasks.map_index(2, at => {
-      if at == 0 {
-        studio().patch("/policy", `{"key_limit":2}`)
-      } else {
-        studio().post("/rounds", "")
-      }
+      if at == 0 { studio().patch("/policy", `{"key_limit":2}`) } else { try_to_run_round() }
     }))
 
     expect replies[1].status() == 200
@@ -777,8 +685,8 @@ test "whatever fails, a key that was given and a play that was reported are kept
     _ = accept(bala)
     replies = simulate(() => tasks.map_index(3, at => match at {
       0 => asha.post("/me/key", "")
-      1 => bala.post("/me/reports", `{"build":1,"outcome":"played"}`)
-      else => studio().post("/rounds", "")
+      1 => try_to_report(bala, 1)
+      else => try_to_run_round()
     }))
 
     if replies[0].end is :status(200) { expect is_live(replies[0].text_at("key")) }
@@ -788,20 +696,6 @@ test "whatever fails, a key that was given and a play that was reported are kept
     expect is_live(accept(asha)) and report(bala, 1) == 204
     expect tested_count() == 3 and seated() == "asha bala"
   })
-}
-
-// Runs a round, and says whom it invited and asked, and what it found the shortfall to be.
-fn next_round() -> Text {
-  round = json.decode<Round>(studio().post("/rounds", "").body)
-  "invited {contacts(round.invited)}, asked {contacts(round.asked)}, short {round.shortfall}"
-}
-
-fn listed_testers() -> List<Tester> { json.decode<Testers>(studio().get("/testers").body).testers }
-
-fn contacts(ids: [Text]) -> Text {
-  if ids.is_empty() { return "nobody" }
-  listed = listed_testers()
-  ids.map(id => listed.first_where(it => it.id == id)?.contact else id).join(" ")
 }
 
 data Team {
@@ -830,7 +724,7 @@ fn stall_coverage() -> Team {
     farah: enroll("farah", "f hi jio"),
   }
 
-  publish(`{"number":1}`)
+  publish(1)
   expect next_round() == "invited asha bala chitra dev, asked nobody, short 2"
   for tester in [team.asha, team.bala, team.chitra, team.dev] { _ = accept(tester) }
 
@@ -842,10 +736,6 @@ fn repeat_reports(team: Team) {
   for tester in [team.asha, team.bala, team.chitra] { expect report(tester, 1) == 204 }
 
   expect report(team.dev, 1, "could_not_play") == 204
-}
-
-fn describe(volunteer: TestClient, phone: Str, hours: List<Int> = [20]) {
-  expect volunteer.put("/me/profile", profile("{phone} hi jio", hours)).status() == 204
 }
 
 test "the shortfall counts the seats that are wanted, less any that are free" with scenarios {
@@ -864,17 +754,13 @@ test "the shortfall counts the seats that are wanted, less any that are free" wi
   })
 }
 
-fn finished() -> Text {
-  contacts(listed_testers().filter(it => it.is_finished).map(it => it.id))
-}
-
 test "a tester is finished while none of their pairs is listed as uncovered" with scenarios {
   with_server(() => {
     Team { asha, .. } = stall_coverage()
     expect finished() == "asha bala chitra"
     expect not asha.get("/me").contains("finished")
 
-    publish(`{"number":2,"changes":{"phones":["a"]}}`)
+    publish_for_phone(2, "a")
     expect finished() == "bala chitra"
     without_d = anonymous().get("/catalog").body.replace(`"d",`, "")
     expect studio().put("/catalog", without_d).status() == 204
@@ -901,10 +787,6 @@ test "someone who is invited as an opponent isn't finished until they report" wi
   })
 }
 
-fn open_requests() -> Text {
-  contacts(listed_testers().filter(it => it.hand_back_by is not none).map(it => it.id))
-}
-
 fn ask_asha_and_bala() -> Team {
   team = stall_coverage()
   expect next_round() == "invited nobody, asked asha bala, short 2"
@@ -924,10 +806,8 @@ test "finished testers are asked once, and a restart keeps their deadlines" with
     expect not chitra.get("/me").contains("hand_back_by")
     expect not listed.json_at("testers.2").contains("hand_back_by")
 
-    kill()
-    start([])
-    expect studio().post("/rounds", "").body
-      == `{"withdrawn":[],"invited":[],"asked":[],"shortfall":2}`
+    restart()
+    expect try_to_run_round().body == `{"withdrawn":[],"invited":[],"asked":[],"shortfall":2}`
     expect studio().get("/testers").body == listed.body
   })
 }
@@ -935,7 +815,7 @@ test "finished testers are asked once, and a restart keeps their deadlines" with
 test "a request is cancelled by a new build, a pause or a lower limit" with scenarios {
   with_server(() => {
     Team { asha, .. } = ask_asha_and_bala()
-    publish(`{"number":2,"changes":{"phones":["a"]}}`)
+    publish_for_phone(2, "a")
     expect next_round() == "invited nobody, asked chitra, short 2"
     expect open_requests() == "bala chitra"
     expect report(asha, 2) == 204
@@ -972,10 +852,6 @@ test "nobody is asked whom others need as an opponent" with scenarios {
   })
 }
 
-fn hand_back(tester: TestClient) { expect tester.post("/me/handback", "").status() == 204 }
-
-fn refuse(tester: TestClient) { expect tester.delete("/me/handback").status() == 204 }
-
 fn expect_not_asked(volunteer: TestClient) {
   before = volunteer.get("/me").body
   for reply in [volunteer.post("/me/handback", ""), volunteer.delete("/me/handback")] {
@@ -999,7 +875,7 @@ test "a tester who is asked hands back by either route, and someone else is invi
     expect_not_asked(asha)
     expect next_round() == "invited esha, asked nobody, short 1"
 
-    expect bala.delete("/me/key").status() == 204
+    give_up(bala)
     expect not is_live(balas_key) and status(bala) == "waiting"
     expect next_round() == "invited farah, asked nobody, short 0"
   })
@@ -1022,7 +898,7 @@ test "someone who handed back wins a tie, until they're next invited" with scena
     Team { gita, bala, .. } = ask_asha_and_bala()
     hand_back(bala)
     describe(gita, "g")
-    publish(`{"number":2,"changes":{"phones":["b"]}}`)
+    publish_for_phone(2, "b")
     expect next_round() == "invited bala, asked chitra, short 3"
 
     set_policy(`{"invitation_hours":1,"is_paused":true}`)
@@ -1090,7 +966,7 @@ test "answers and rounds at the same time take each answer once, and only its gi
       0 => asha.post("/me/handback", "").status()
       1 => asha.delete("/me/handback").status()
       2 => bala.delete("/me/handback").status()
-      else => studio().post("/rounds", "").status()
+      else => try_to_run_round().status()
     }))
 
     has_handed_back = statuses[0] == 204
@@ -1109,7 +985,7 @@ test "whatever fails, an answer that was taken is kept" with scenarios {
     replies = simulate(() => tasks.map_index(3, at => match at {
       0 => asha.post("/me/handback", "")
       1 => bala.delete("/me/handback")
-      else => studio().post("/rounds", "")
+      else => try_to_run_round()
     }))
 
     run_round()
@@ -1118,14 +994,6 @@ test "whatever fails, an answer that was taken is kept" with scenarios {
     expect status(asha) == if is_live(ashas_key) { "testing" } else { "waiting" }
     expect is_live(balas_key)
   })
-}
-
-fn recall(number: Int) { expect studio().delete("/builds/{number}").status() == 204 }
-
-fn refusal(reply: Reply) -> Text { "{reply.status()} {reply.text_at("error")}" }
-
-fn publish_for_phone(number: Int, phone: Str) {
-  publish("\{\"number\":{number},\"changes\":\{\"phones\":[{json.quote(phone)}]}}")
 }
 
 data Four { asha: TestClient, bala: TestClient, chitra: TestClient, dev: TestClient }
@@ -1146,7 +1014,7 @@ fn enroll_four() -> Four {
 // All but Dev have keys, and have played build 1.
 fn play_first_build() -> Four {
   four = enroll_four()
-  publish(`{"number":1}`)
+  publish(1)
   expect invited_by_round() == "asha bala chitra"
   for tester in [four.asha, four.bala, four.chitra] {
     _ = accept(tester)
@@ -1161,17 +1029,15 @@ test "recalling a mistyped build brings its coverage back, and frees lower numbe
   with_server(() => {
     Four { asha, .. } = play_first_build()
     before = studio().get("/coverage").body
-    publish(`{"number":200}`)
+    publish(200)
     expect tested_count() == 0 and uncovered().count(gap => gap.is_stale) == 7
-    expect refusal(studio().post("/builds", `{"number":2}`)) == "409 not_newer"
+    expect refusal(try_to_publish(2)) == "409 not_newer"
     recall(200)
 
-    kill()
-    start([])
+    restart()
     expect tested_count() == 7 and stale_pairs() == "" and studio().get("/coverage").body == before
     expect asha.get("/me").int_at("newest_build") == 1
-    expect refusal(asha.post("/me/reports", `{"build":200,"outcome":"played"}`))
-      == "400 unknown_build"
+    expect refusal(try_to_report(asha, 200)) == "400 unknown_build"
     publish_for_phone(2, "a")
     expect tested_count() == 5
   })
@@ -1215,7 +1081,7 @@ test "a recall leaves testers finished, and the next round asks again" with scen
     testers = [asha, bala, chitra]
     before = testers.map(it => it.get("/me").body)
     expect next_round() == "invited nobody, asked asha, short 1"
-    publish(`{"number":2}`)
+    publish(2)
     run_round()
     expect open_requests() == "nobody"
 
@@ -1229,9 +1095,9 @@ test "a recall leaves testers finished, and the next round asks again" with scen
 test "an invitation outlasts the recall of the build that it was for" with scenarios {
   with_server(() => {
     Four { chitra, dev, .. } = play_first_build()
-    expect chitra.delete("/me/key").status() == 204
+    give_up(chitra)
     describe(dev, "c")
-    expect invited_by_round() == ""
+    expect invited_by_round() == "nobody"
     publish_for_phone(2, "c")
     expect invited_by_round() == "dev"
     deadline = dev.get("/me").text_at("until")
@@ -1265,10 +1131,10 @@ test "a tester whose last report is of the build that's newest again isn't behin
 test "once the only build is recalled, nobody is invited until there's another" with scenarios {
   with_server(() => {
     Four { asha, .. } = enroll_four()
-    publish(`{"number":1}`)
+    publish(1)
     recall(1)
-    expect invited_by_round() == "" and not asha.get("/me").contains("newest_build")
-    publish(`{"number":1}`)
+    expect invited_by_round() == "nobody" and not asha.get("/me").contains("newest_build")
+    publish(1)
     expect invited_by_round() == "asha bala chitra"
   })
 }
@@ -1277,11 +1143,10 @@ test "plays of a recalled build cover no later one, and earlier plays still coun
   with_server(() => {
     Four { asha, bala, .. } = play_first_build()
     before = studio().get("/coverage").body
-    publish(`{"number":200}`)
+    publish(200)
     expect report(asha, 200) == 204 and report(bala, 200) == 204 and tested_count() == 5
 
-    kill()
-    start([])
+    restart()
     recall(200)
     expect studio().get("/coverage").body == before
     publish_for_phone(each(2, 200), "a")
@@ -1301,7 +1166,7 @@ test "a play that was reported late counts once the build after it is recalled" 
     }
 
     recall(1)
-    publish(`{"number":1}`)
+    publish(1)
     expect tested_count() == 0 and stale_pairs() == ""
   })
 }
@@ -1327,10 +1192,10 @@ test "recalls, a report and a round at the same time recall one build, and leave
   with_server(() => {
     Four { asha, .. } = play_first_build()
     before = studio().get("/coverage").body
-    publish(`{"number":2}`)
+    publish(2)
     statuses = simulate(only: [], () => tasks.map_index(4, at => match at {
       0 => report(asha, 2)
-      1 => studio().post("/rounds", "").status()
+      1 => try_to_run_round().status()
       else => studio().delete("/builds/2").status()
     }))
 
@@ -1338,7 +1203,7 @@ test "recalls, a report and a round at the same time recall one build, and leave
     expect statuses[0] == if was_in_time { 204 } else { 400 }
     expect statuses[1] == 200 and statuses[2..].sorted() == [204, 404]
     expect studio().get("/coverage").body == before and seated() == "asha bala chitra"
-    publish(`{"number":2}`)
+    publish(2)
     expect tested_count() == 0
   })
 }
@@ -1347,7 +1212,7 @@ test "whatever fails, a build is recalled with its plays or not at all" with sce
   with_server(() => {
     Four { asha, bala, chitra, .. } = play_first_build()
     keys = [asha, bala, chitra].map(accept)
-    publish(`{"number":2}`)
+    publish(2)
     expect report(asha, 2) == 204
     reply = simulate(() => studio().delete("/builds/2"))
 
@@ -1362,17 +1227,11 @@ test "whatever fails, a build is recalled with its plays or not at all" with sce
   })
 }
 
-fn set_free_bytes(count: Int) {
-  scenarios.main_host().edit_disk(disk => { disk.free_bytes = count })
-}
-
-const ample_space = 1_000_000_000
-
 test "testers whose deadlines pass while the disk is full keep their keys" with scenarios {
   with_server(() => {
     Four { asha, bala, chitra, dev } = enroll_four()
-    expect dev.delete("/me").status() == 204
-    publish(`{"number":1}`)
+    leave(dev)
+    publish(1)
     run_round()
     testers = [asha, bala, chitra]
     keys = testers.map(tester => {
@@ -1405,7 +1264,7 @@ test "a full disk is an outage even if the studio asks for rounds" with scenario
       expect report(asha, 1) == 507 and report(bala, 1) == 507
       for _ in 0..6 {
         wait(4h, jumps: 4)
-        _ = studio().post("/rounds", "")
+        _ = try_to_run_round()
       }
     }
 
@@ -1420,26 +1279,16 @@ test "a full disk is an outage even if the studio asks for rounds" with scenario
   })
 }
 
-fn report_daily(testers: [TestClient], days: Int) {
-  for _ in 0..days {
-    for tester in testers { expect report(tester, 1) == 204 }
-
-    wait(day, jumps: 24)
-  }
-}
-
 // A disk that has no room for a report may still have a few bytes for something smaller.
 type Shortage = memory | disk(free_bytes: Int)
-
-fn deadlines() -> List<(Text, Moment)> { listed_testers().map(it => (it.contact, it.until)) }
 
 // Asha has a key, and Bala and Chitra have keys or invitations, which all run out within a day. Dev
 // may be waiting for a seat. Nobody has reported build 2. Returns Asha.
 fn draw_seats(edit rng: random.Rng) -> TestClient {
   Four { asha, bala, chitra, dev } = enroll_four()
-  if rng.below(2) == 0 { expect dev.delete("/me").status() == 204 }
+  if rng.below(2) == 0 { leave(dev) }
   set_policy(`{"silence_days":1,"invitation_hours":24}`)
-  publish(`{"number":1}`)
+  publish(1)
   run_round()
   for at, person in [asha, bala, chitra] {
     if at > 0 and rng.below(3) == 0 { continue }
@@ -1448,7 +1297,7 @@ fn draw_seats(edit rng: random.Rng) -> TestClient {
     wait(1h * rng.below(4), jumps: 2)
   }
 
-  publish(`{"number":2}`)
+  publish(2)
   asha
 }
 
@@ -1469,7 +1318,7 @@ test "while there's no room for a report, no seat is lost and nobody's time runs
     for _ in 0..7 + rng.below(5) {
       wait(1h * (1 + rng.below(5)), jumps: 2)
       match rng.below(4) {
-        0 | 1 => expect studio().post("/rounds", "").status() == 507
+        0 | 1 => expect try_to_run_round().status() == 507
         2 => set_policy(json.object().put("handback_limit", rng.below(100)).finish())
         else => {}
       }
@@ -1526,8 +1375,7 @@ test "another is invited for the pairs of a tester who falls back to the previou
     publish_for_phone(2, "a")
     expect report(asha, 2, "could_not_play") == 204 and report(asha, 1) == 204
 
-    kill()
-    start([])
+    restart()
     expect stale_pairs() == "a+hi a+jio" and failing_pairs() == "a+hi 1/1, a+jio 1/1"
     set_policy(`{"key_limit":6}`)
     expect invited_by_round() == "dev gita"
@@ -1569,10 +1417,9 @@ test "nobody loses a key while there's no build, and the next gives everyone the
     recall(1)
     wait(day * 8)
     expect status(dev) == "resting" and keys.all(is_live)
-    expect refusal(asha.post("/me/reports", `{"build":1,"outcome":"played"}`))
-      == "400 unknown_build"
+    expect refusal(try_to_report(asha, 1)) == "400 unknown_build"
 
-    publish(`{"number":1}`)
+    publish(1)
     expect [asha, bala, chitra].all(it => it.get("/me").is_time_near("until", day * 7))
     report_daily([asha, bala], days: 7)
     wait(1h)
@@ -1597,7 +1444,7 @@ test "an invitee who changes their traits and changes them back rests, and anoth
     expect dev.get("/me").text_at("until") == rest_end
     expect invited_by_round() == "gita"
 
-    expect gita.delete("/me/key").status() == 204
+    give_up(gita)
     wait(47h)
     expect status(dev) == "resting"
     wait(2h)
@@ -1609,12 +1456,10 @@ test "an invitee who changes their traits and changes them back rests, and anoth
 // their deadlines from before that.
 fn stop_after_inviting(hours: Int) -> List<(Text, Moment)> {
   set_policy(json.object().put("invitation_hours", hours).finish())
-  publish(`{"number":1}`)
+  publish(1)
   expect invited_by_round() == "asha bala chitra"
   before = deadlines()
-  kill()
-  move_clock(5h)
-  start([])
+  restart(after: 5h)
   wait(5s)
   before
 }
@@ -1645,7 +1490,7 @@ fn with_build(scene: fn()) {
   with_server(() => {
     for name in ["owl", "bat"] { _ = enroll(name, "redmi ta jio", [23]) }
 
-    publish(`{"number":1}`)
+    publish(1)
     scene()
   })
 }
@@ -1714,7 +1559,7 @@ test "nobody can tell that another volunteer has played" with scenarios {
     _ = worlds.secretly(
       owner: asha,
       outsiders: [bala, chitra, anonymous()],
-      () => asha.post("/me/reports", `{"build":1,"outcome":"played"}`),
+      () => try_to_report(asha, 1),
     )
   })
 }
