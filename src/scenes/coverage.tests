@@ -1,0 +1,94 @@
+// Builds, reports, and the pairs that they leave tested.
+import server/scenarios
+import ../main { with_server }
+import ./cast { invite_two }
+import ./helpers {
+  accept, enroll, leave, publish, publish_for_phone, report, stale_pairs, studio, tested_count,
+  try_to_publish,
+}
+
+test "a build needs a higher number than the last, and can only change listed traits"
+    with scenarios {
+  with_server(() => {
+    asha = enroll("asha", "redmi hi jio")
+    expect asha.post("/builds", `{"number":7}`).status() == 403
+    expect try_to_publish(7).status() == 204
+    expect try_to_publish(7).status() == 409
+    expect try_to_publish(6).status() == 409
+    expect try_to_publish(10, `{"phones":["hi"]}`).status() == 400
+    expect try_to_publish(10, `{"languages":["hi"]}`).status() == 204
+    expect asha.get("/me").int_at("newest_build") == 10
+  })
+}
+
+test "a pair is tested only once someone with a key has played" with scenarios {
+  with_server(() => {
+    (asha, _, chitra) = invite_two()
+    expect report(asha, 1) == 409 and report(chitra, 1) == 409
+    _ = accept(asha)
+    expect report(asha, 2) == 400
+    expect report(asha, 1, "could_not_play") == 204
+    expect studio().get("/testers").text_at("testers.0.last_report.outcome") == "could_not_play"
+    expect tested_count() == 0
+
+    expect report(asha, 1) == 204
+    expect tested_count() == 3
+    leave(asha)
+    expect tested_count() == 3
+  })
+}
+
+test "every uncovered pair is reported, even one that nobody has" with scenarios {
+  with_server(() => {
+    (asha, _, _) = invite_two()
+    _ = accept(asha)
+    expect report(asha, 1) == 204
+    publish_for_phone(2, "redmi")
+
+    gaps = [
+      `{"phone":"redmi","language":"hi","is_stale":true,"volunteers":2,"testers":1,"failing":0}`,
+      `{"phone":"redmi","language":"ta","is_stale":false,"volunteers":0,"testers":0,"failing":0}`,
+      `{"phone":"galaxy","language":"hi","is_stale":false,"volunteers":0,"testers":0,"failing":0}`,
+      `{"phone":"galaxy","language":"ta","is_stale":false,"volunteers":1,"testers":1,"failing":0}`,
+      `{"phone":"redmi","network":"jio","is_stale":true,"volunteers":2,"testers":1,"failing":0}`,
+      `{"phone":"redmi","network":"wifi","is_stale":false,"volunteers":0,"testers":0,"failing":0}`,
+      `{"phone":"galaxy","network":"jio","is_stale":false,"volunteers":0,"testers":0,"failing":0}`,
+      `{"phone":"galaxy","network":"wifi","is_stale":false,"volunteers":1,"testers":1,"failing":0}`,
+      `{"language":"hi","network":"wifi","is_stale":false,"volunteers":0,"testers":0,"failing":0}`,
+      `{"language":"ta","network":"jio","is_stale":false,"volunteers":0,"testers":0,"failing":0}`,
+      `{"language":"ta","network":"wifi","is_stale":false,"volunteers":1,"testers":1,"failing":0}`,
+    ]
+    expect studio().get("/coverage").body
+      == "\{\"pairs\":12,\"tested\":1,\"uncovered\":[{gaps.join(",")}]}"
+  })
+}
+
+test "a build makes stale the pairs of each kind of trait that it names" with scenarios {
+  with_server(() => {
+    (asha, bala, _) = invite_two()
+    _ = (accept(asha), accept(bala))
+    expect report(asha, 1) == 204 and report(bala, 1) == 204
+    (changes, stale) = each(
+      (`{"phones":["redmi"]}`, "redmi+hi redmi+jio"),
+      (`{"languages":["hi"]}`, "redmi+hi hi+jio"),
+      (`{"networks":["jio"]}`, "redmi+jio hi+jio"),
+      (`{"languages":["ta"],"networks":["jio"]}`, "galaxy+ta redmi+jio hi+jio ta+wifi"),
+      ("\{}", ""),
+      ("null", "redmi+hi galaxy+ta redmi+jio galaxy+wifi hi+jio ta+wifi"),
+    )
+
+    publish(2, changes)
+    expect stale_pairs() == stale
+  })
+}
+
+test "a late report of an old build neither covers a pair nor uncovers it" with scenarios {
+  with_server(() => {
+    (asha, _, _) = invite_two()
+    _ = accept(asha)
+    publish(2)
+    expect report(asha, 1) == 204 and tested_count() == 0
+    expect report(asha, 2) == 204 and tested_count() == 3
+    expect report(asha, 1) == 204 and tested_count() == 3
+  })
+}
