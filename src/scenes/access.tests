@@ -5,7 +5,7 @@ import server/request_search
 import server/scenarios { anonymous }
 import server/two_worlds
 import ../main { with_server }
-import ./cast { Team, ask_asha_and_bala, invite_two }
+import ./cast { Cast, ask_asha_and_bala, invite_two }
 import ./helpers {
   accept, enroll, profile, publish, report, run_round, set_policy, studio, try_to_report,
 }
@@ -106,7 +106,8 @@ test "nobody can tell that another volunteer has declined" with scenarios {
 
 test "nobody can tell that another tester has refused" with scenarios {
   two_worlds.run(with_server, worlds => {
-    Team { asha, gita, bala, chitra, .. } = ask_asha_and_bala()
+    Cast { asha, bala, chitra, .. } = ask_asha_and_bala()
+    gita = enroll("gita", "a hi jio")
     _ = worlds.secretly(
       owner: asha,
       outsiders: [bala, chitra, gita, anonymous()],

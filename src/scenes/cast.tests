@@ -1,8 +1,8 @@
 // The people in the scenes, and the points from which scenes begin.
 import server/scenarios { TestClient }
 import ./helpers {
-  accept, enroll, invited_by_round, next_round, publish, report, run_round, seated, set_policy,
-  studio, tested_count,
+  accept, catalog_json, enroll, invited_by_round, next_round, publish, report, run_round, seated,
+  set_catalog, set_policy, tested_count,
 }
 
 // Publishes build 1, and fills both of two seats. Chitra has the same traits as Asha, and waits.
@@ -31,77 +31,69 @@ pub fn start_two_testers() -> (TestClient, TestClient, TestClient) {
   (asha, bala, chitra)
 }
 
-pub data Team {
-  asha: TestClient,
-  gita: TestClient,
-  bala: TestClient,
-  chitra: TestClient,
-  dev: TestClient,
-  esha: TestClient,
-  farah: TestClient,
-}
+pub data Cast { asha: TestClient, bala: TestClient, chitra: TestClient, dev: TestClient }
 
-// Asha, Bala, Chitra and Dev have all four keys, and only Dev couldn't play. Gita has Asha's phone,
-// and Esha's and Farah's are untested.
-pub fn stall_coverage() -> Team {
-  phones = `{"phones":["a","b","c","d","e","f","g","h"],"languages":["hi"],"networks":["jio"]}`
-  expect studio().put("/catalog", phones).status() == 204
-  set_policy(`{"key_limit":4,"opponents":1}`)
-  team = Team {
-    asha: enroll("asha", "a hi jio"),
-    gita: enroll("gita", "a hi jio"),
-    bala: enroll("bala", "b hi jio"),
-    chitra: enroll("chitra", "c hi jio"),
-    dev: enroll("dev", "d hi jio"),
-    esha: enroll("esha", "e hi jio"),
-    farah: enroll("farah", "f hi jio"),
-  }
+// The three who get the first seats.
+pub fn Cast.first_three(self) -> List<TestClient> { [@asha, @bala, @chitra] }
 
-  publish(1)
-  expect next_round() == "invited asha bala chitra dev, asked nobody, short 2"
-  for tester in [team.asha, team.bala, team.chitra, team.dev] { _ = accept(tester) }
-
-  repeat_reports(team)
-  team
-}
-
-pub fn repeat_reports(team: Team) {
-  for tester in [team.asha, team.bala, team.chitra] { expect report(tester, 1) == 204 }
-
-  expect report(team.dev, 1, "could_not_play") == 204
-}
-
-pub fn ask_asha_and_bala() -> Team {
-  team = stall_coverage()
-  expect next_round() == "invited nobody, asked asha bala, short 2"
-  team
-}
-
-pub data Four { asha: TestClient, bala: TestClient, chitra: TestClient, dev: TestClient }
-
-// Each has one of the catalog's four phones, and there are three seats.
-pub fn enroll_four() -> Four {
-  phones = `{"phones":["a","b","c","d"],"languages":["hi"],"networks":["jio"]}`
-  expect studio().put("/catalog", phones).status() == 204
+// Each has one of the catalog's four phones. There are three seats, and a tester needs one
+// opponent.
+pub fn enroll_cast() -> Cast {
+  set_catalog(catalog_json())
   set_policy(`{"key_limit":3,"opponents":1}`)
-  Four {
+  Cast {
     asha: enroll("asha", "a hi jio"),
     bala: enroll("bala", "b hi jio"),
     chitra: enroll("chitra", "c hi jio"),
     dev: enroll("dev", "d hi jio"),
   }
+}
+
+// Build 1 is published, and all but Dev are invited.
+pub fn invite_three() -> Cast {
+  cast = enroll_cast()
+  publish(1)
+  expect invited_by_round() == "asha bala chitra"
+  cast
 }
 
 // All but Dev have keys, and have played build 1.
-pub fn play_first_build() -> Four {
-  four = enroll_four()
-  publish(1)
-  expect invited_by_round() == "asha bala chitra"
-  for tester in [four.asha, four.bala, four.chitra] {
+pub fn play_first_build() -> Cast {
+  cast = invite_three()
+  for tester in cast.first_three() {
     _ = accept(tester)
     expect report(tester, 1) == 204
   }
 
   expect tested_count() == 7
-  four
+  cast
+}
+
+// The cast have all four keys, and only Dev couldn't play. The catalog has phones up to h. Also
+// returns Esha and Farah, who wait with the untested e and f.
+pub fn stall_coverage() -> (Cast, TestClient, TestClient) {
+  cast = enroll_cast()
+  set_catalog(catalog_json(phones: "a b c d e f g h"))
+  set_policy(`{"key_limit":4}`)
+  (esha, farah) = (enroll("esha", "e hi jio"), enroll("farah", "f hi jio"))
+  _ = enroll("hari", "a hi jio")  // He would add nothing, so he's no part of the shortfall.
+  publish(1)
+  expect next_round() == "invited asha bala chitra dev, asked nobody, short 2"
+  for tester in cast.first_three() + [cast.dev] { _ = accept(tester) }
+
+  report_as_stalled(cast)
+  (cast, esha, farah)
+}
+
+pub fn report_as_stalled(cast: Cast) {
+  for tester in cast.first_three() { expect report(tester, 1) == 204 }
+
+  expect report(cast.dev, 1, "could_not_play") == 204
+}
+
+// Coverage has stalled, and Asha and Bala have been asked for their keys.
+pub fn ask_asha_and_bala() -> Cast {
+  (cast, _, _) = stall_coverage()
+  expect next_round() == "invited nobody, asked asha bala, short 2"
+  cast
 }

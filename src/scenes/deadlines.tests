@@ -2,7 +2,7 @@
 import json
 import server/scenarios { day, move_clock, wait }
 import ../main { with_server }
-import ./cast { Four, invite_two, play_first_build }
+import ./cast { Cast, invite_two, play_first_build }
 import ./helpers {
   accept, invited_by_round, is_live, publish, recall, refusal, report, report_daily, restart,
   seated, set_policy, status, try_to_report,
@@ -68,7 +68,7 @@ test "a new key lasts as long as the studio says" with scenarios {
 test "nobody loses a key while there's no build, and the next gives everyone their full time"
     with scenarios {
   with_server(() => {
-    Four { asha, bala, chitra, dev } = play_first_build()
+    Cast { asha, bala, chitra, dev } = play_first_build()
     keys = [asha, bala, chitra].map(accept)
     set_policy(`{"key_limit":4}`)
     expect invited_by_round() == "dev"

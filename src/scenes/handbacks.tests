@@ -1,23 +1,29 @@
 // Asking finished testers to hand their keys back, and their answers.
 import tasks
-import server/scenarios { TestClient, anonymous, day, move_clock, wait }
+import server/scenarios { TestClient, day, move_clock, wait }
 import ../main { with_server }
-import ./cast { Team, ask_asha_and_bala, repeat_reports, stall_coverage }
+import ./cast { Cast, ask_asha_and_bala, report_as_stalled, stall_coverage }
 import ./helpers {
-  accept, describe, enroll, finished, give_up, hand_back, invited_by_round, is_live, next_round,
-  open_requests, publish_for_phone, refuse, report, restart, run_round, seated, set_policy, status,
-  studio, tested_count, try_to_run_round,
+  accept, catalog_json, describe, enroll, finished, give_up, hand_back, invited_by_round, is_live,
+  next_round, open_requests, publish_for_phone, refuse, report, restart, run_round, seated,
+  set_catalog, set_policy, status, studio, tested_count, try_to_run_round,
+}
+
+// She enrolls before the cast, so she would win a tie. But nobody shares her hour until she moves.
+fn enroll_gita_early() -> TestClient {
+  set_catalog(catalog_json())
+  enroll("gita", "a hi jio", [5])
 }
 
 test "the shortfall counts the seats that are wanted, less any that are free" with scenarios {
   with_server(() => {
-    Team { esha, farah, .. } = stall_coverage()
+    (_, esha, farah) = stall_coverage()
     expect next_round() == "invited nobody, asked asha bala, short 2"
     set_policy(`{"is_paused":true}`)
     expect next_round() == "invited nobody, asked nobody, short 0"
 
-    describe(esha, "e", [5])
-    describe(farah, "f", [5])
+    describe(esha, "e hi jio", [5])
+    describe(farah, "f hi jio", [5])
     set_policy(`{"is_paused":false,"key_limit":5}`)
     expect next_round() == "invited nobody, asked asha, short 1"
     set_policy(`{"key_limit":7}`)
@@ -27,40 +33,41 @@ test "the shortfall counts the seats that are wanted, less any that are free" wi
 
 test "a tester is finished while none of their pairs is listed as uncovered" with scenarios {
   with_server(() => {
-    Team { asha, .. } = stall_coverage()
+    (Cast { asha, .. }, _, _) = stall_coverage()
     expect finished() == "asha bala chitra"
     expect not asha.get("/me").contains("finished")
 
     publish_for_phone(2, "a")
     expect finished() == "bala chitra"
-    without_d = anonymous().get("/catalog").body.replace(`"d",`, "")
-    expect studio().put("/catalog", without_d).status() == 204
+    set_catalog(catalog_json(phones: "a b c e f g h"))
     expect finished() == "bala chitra dev"
   })
 }
 
 test "someone who is invited as an opponent isn't finished until they report" with scenarios {
   with_server(() => {
-    Team { gita, bala, chitra, dev, esha, farah, .. } = stall_coverage()
+    gita = enroll_gita_early()
+    (Cast { bala, chitra, dev, .. }, esha, farah) = stall_coverage()
+    describe(gita, "a hi jio")
     for tester in [bala, chitra, dev] {
       expect tester.delete("/me/key").status() == 204 and status(tester) == "resting"
     }
 
-    describe(esha, "e", [5])
-    describe(farah, "f", [6])
+    describe(esha, "e hi jio", [5])
+    describe(farah, "f hi jio", [6])
     expect next_round() == "invited gita, asked nobody, short 0"
     expect finished() == "asha"
     _ = accept(gita)
     expect finished() == "asha"
     expect report(gita, 1) == 204
-    expect finished() == "asha gita"
+    expect finished() == "gita asha"
     expect next_round() == "invited nobody, asked nobody, short 0"
   })
 }
 
 test "finished testers are asked once, and a restart keeps their deadlines" with scenarios {
   with_server(() => {
-    Team { asha, bala, chitra, .. } = ask_asha_and_bala()
+    Cast { asha, bala, chitra, .. } = ask_asha_and_bala()
     listed = studio().get("/testers")
     for at, tester in [asha, bala] {
       expect tester.get("/me").is_time_near("hand_back_by", 48h) and status(tester) == "testing"
@@ -79,7 +86,7 @@ test "finished testers are asked once, and a restart keeps their deadlines" with
 
 test "a request is cancelled by a new build, a pause or a lower limit" with scenarios {
   with_server(() => {
-    Team { asha, .. } = ask_asha_and_bala()
+    Cast { asha, .. } = ask_asha_and_bala()
     publish_for_phone(2, "a")
     expect next_round() == "invited nobody, asked chitra, short 2"
     expect open_requests() == "bala chitra"
@@ -105,13 +112,13 @@ test "a request is cancelled by a new build, a pause or a lower limit" with scen
 
 test "nobody is asked whom others need as an opponent" with scenarios {
   with_server(() => {
-    Team { asha, dev, .. } = stall_coverage()
-    describe(asha, "a", [3, 20])
-    describe(dev, "d", [3, 20])
+    (Cast { asha, dev, .. }, _, _) = stall_coverage()
+    describe(asha, "a hi jio", [3, 20])
+    describe(dev, "d hi jio", [3, 20])
     expect next_round() == "invited nobody, asked bala chitra, short 2"
 
-    describe(asha, "a")
-    _ = enroll("hari", "g hi jio")
+    describe(asha, "a hi jio")
+    _ = enroll("indu", "g hi jio")
     expect next_round() == "invited nobody, asked nobody, short 3"
     expect open_requests() == "bala chitra"
   })
@@ -129,7 +136,8 @@ fn expect_not_asked(volunteer: TestClient) {
 test "a tester who is asked hands back by either route, and someone else is invited"
     with scenarios {
   with_server(() => {
-    Team { asha, gita, bala, chitra, .. } = ask_asha_and_bala()
+    Cast { asha, bala, chitra, .. } = ask_asha_and_bala()
+    gita = enroll("gita", "a hi jio")
     (ashas_key, balas_key, chitras_key) = (accept(asha), accept(bala), accept(chitra))
     expect_not_asked(chitra)
     expect_not_asked(gita)
@@ -148,9 +156,9 @@ test "a tester who is asked hands back by either route, and someone else is invi
 
 test "a key that's handed back can make room for two who need each other" with scenarios {
   with_server(() => {
-    Team { asha, esha, farah, .. } = stall_coverage()
-    describe(esha, "e", [5])
-    describe(farah, "f", [5])
+    (Cast { asha, .. }, esha, farah) = stall_coverage()
+    describe(esha, "e hi jio", [5])
+    describe(farah, "f hi jio", [5])
     set_policy(`{"key_limit":5}`)
     expect next_round() == "invited nobody, asked asha, short 1"
     hand_back(asha)
@@ -160,14 +168,15 @@ test "a key that's handed back can make room for two who need each other" with s
 
 test "someone who handed back wins a tie, until they're next invited" with scenarios {
   with_server(() => {
-    Team { gita, bala, .. } = ask_asha_and_bala()
+    gita = enroll_gita_early()
+    Cast { bala, .. } = ask_asha_and_bala()
     hand_back(bala)
-    describe(gita, "g")
+    describe(gita, "g hi jio")
     publish_for_phone(2, "b")
     expect next_round() == "invited bala, asked chitra, short 3"
 
     set_policy(`{"invitation_hours":1,"is_paused":true}`)
-    describe(bala, "h")
+    describe(bala, "h hi jio")
     wait(1h)
     expect status(bala) == "waiting"
     set_policy(`{"is_paused":false}`)
@@ -178,19 +187,19 @@ test "someone who handed back wins a tie, until they're next invited" with scena
 test "a tester who refuses or doesn't answer keeps their key, and is spared for 14 days"
     with scenarios {
   with_server(() => {
-    team = ask_asha_and_bala()
-    keys = [team.asha, team.bala, team.chitra, team.dev].map(accept)
-    until = team.bala.get("/me").text_at("until")
-    refuse(team.bala)
-    expect team.bala.get("/me").text_at("until") == until
-    expect_not_asked(team.bala)
+    cast = ask_asha_and_bala()
+    keys = [cast.asha, cast.bala, cast.chitra, cast.dev].map(accept)
+    until = cast.bala.get("/me").text_at("until")
+    refuse(cast.bala)
+    expect cast.bala.get("/me").text_at("until") == until
+    expect_not_asked(cast.bala)
     expect next_round() == "invited nobody, asked chitra, short 2"
 
     for days in 1..=14 {
       wait(day - 1m)
       expect open_requests() == if days <= 2 { "asha chitra" } else { "nobody" }
       wait(1m)
-      repeat_reports(team)
+      report_as_stalled(cast)
       run_round()
       expect open_requests() == match days {
         1 => "asha chitra"
@@ -206,7 +215,7 @@ test "a tester who refuses or doesn't answer keeps their key, and is spared for 
 test "an outage doesn't move a request's deadline, which can be answered until a round ends it"
     with scenarios {
   with_server(() => {
-    Team { asha, bala, .. } = ask_asha_and_bala()
+    Cast { asha, bala, .. } = ask_asha_and_bala()
     deadline = asha.get("/me").text_at("hand_back_by")
     set_policy(`{"invitation_hours":100}`)
     move_clock(7h)
@@ -225,7 +234,7 @@ test "an outage doesn't move a request's deadline, which can be answered until a
 test "answers and rounds at the same time take each answer once, and only its giver's key"
     with scenarios {
   with_server(() => {
-    Team { asha, bala, chitra, .. } = ask_asha_and_bala()
+    Cast { asha, bala, chitra, .. } = ask_asha_and_bala()
     (ashas_key, balas_key, chitras_key) = (accept(asha), accept(bala), accept(chitra))
     statuses = simulate(only: [], () => tasks.map_index(5, at => match at {
       0 => asha.post("/me/handback", "").status()
@@ -245,7 +254,7 @@ test "answers and rounds at the same time take each answer once, and only its gi
 
 test "whatever fails, an answer that was taken is kept" with scenarios {
   with_server(() => {
-    Team { asha, bala, .. } = ask_asha_and_bala()
+    Cast { asha, bala, .. } = ask_asha_and_bala()
     (ashas_key, balas_key) = (accept(asha), accept(bala))
     replies = simulate(() => tasks.map_index(3, at => match at {
       0 => asha.post("/me/handback", "")

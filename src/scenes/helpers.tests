@@ -32,6 +32,17 @@ pub fn studio() -> TestClient {
   as_user("studio").with_header("authorization", "Bearer {studio_token}")
 }
 
+// Each kind's names have spaces between them. The defaults are the catalog that scenes begin with.
+pub fn catalog_json(phones: Str = "a b c d", languages: Str = "hi", networks: Str = "jio") -> Text {
+  json.object()
+    .put("phones", phones.words().list())
+    .put("languages", languages.words().list())
+    .put("networks", networks.words().list())
+    .finish()
+}
+
+pub fn set_catalog(catalog: Str) { expect studio().put("/catalog", catalog).status() == 204 }
+
 pub fn set_policy(changes: Str) { expect studio().patch("/policy", changes).status() == 200 }
 
 // `traits` is a phone, a language and a network, with spaces between them.
@@ -84,10 +95,8 @@ pub fn next_round() -> Text {
   "invited {contacts(round.invited)}, asked {contacts(round.asked)}, short {round.shortfall}"
 }
 
-// What a volunteer does
-
-pub fn describe(volunteer: TestClient, phone: Str, hours: List<Int> = [20]) {
-  expect volunteer.put("/me/profile", profile("{phone} hi jio", hours)).status() == 204
+pub fn describe(volunteer: TestClient, traits: Str, hours: List<Int> = [20]) {
+  expect volunteer.put("/me/profile", profile(traits, hours)).status() == 204
 }
 
 // Returns the key. Someone who already has one gets it again.

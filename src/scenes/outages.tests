@@ -4,7 +4,7 @@ import random
 import runtime
 import server/scenarios { TestClient, day, move_clock, wait }
 import ../main { with_server }
-import ./cast { Four, enroll_four, invite_two, play_first_build }
+import ./cast { Cast, enroll_cast, invite_two, play_first_build }
 import ./helpers {
   accept, ample_space, deadlines, invited_by_round, is_live, leave, listed_testers, publish, report,
   report_daily, restart, run_round, seated, set_free_bytes, set_policy, status, try_to_run_round,
@@ -37,7 +37,7 @@ fn stop_after_inviting(hours: Int) -> List<(Text, Moment)> {
 
 test "an outage of over half an invitation's time doesn't use it up" with scenarios {
   with_server(() => {
-    Four { asha, bala, chitra, .. } = enroll_four()
+    Cast { asha, bala, chitra, .. } = enroll_cast()
     _ = stop_after_inviting(4)
     expect [asha, bala, chitra].all(it => status(it) == "invited") and is_live(accept(asha))
     wait(3h)
@@ -49,7 +49,7 @@ test "an outage of over half an invitation's time doesn't use it up" with scenar
 
 test "a short outage moves no longer invitation's deadline" with scenarios {
   with_server(() => {
-    _ = enroll_four()
+    _ = enroll_cast()
     before = stop_after_inviting(12)
     run_round()
     expect deadlines() == before
@@ -58,7 +58,7 @@ test "a short outage moves no longer invitation's deadline" with scenarios {
 
 test "testers whose deadlines pass while the disk is full keep their keys" with scenarios {
   with_server(() => {
-    Four { asha, bala, chitra, dev } = enroll_four()
+    Cast { asha, bala, chitra, dev } = enroll_cast()
     leave(dev)
     publish(1)
     run_round()
@@ -86,7 +86,7 @@ test "testers whose deadlines pass while the disk is full keep their keys" with 
 
 test "a full disk is an outage even if the studio asks for rounds" with scenarios {
   with_server(() => {
-    Four { asha, bala, chitra, dev } = play_first_build()
+    Cast { asha, bala, chitra, dev } = play_first_build()
     keys = [asha, bala, chitra].map(accept)
     set_free_bytes(0)
     for _ in 0..8 {
@@ -111,7 +111,7 @@ test "a full disk is an outage even if the studio asks for rounds" with scenario
 test "nobody loses a key when rounds themselves use up the disk" with scenarios {
   with_server(() => {
     set_policy(`{"silence_days":1}`)
-    Four { asha, bala, chitra, .. } = play_first_build()
+    Cast { asha, bala, chitra, .. } = play_first_build()
     keys = [asha, bala, chitra].map(accept)
     set_policy(`{"key_limit":4}`)
     set_free_bytes(100 * each(0..25))
@@ -126,7 +126,7 @@ type Shortage = memory | disk(free_bytes: Int)
 // Asha has a key, and Bala and Chitra have keys or invitations, which all run out within a day. Dev
 // may be waiting for a seat. Nobody has reported build 2. Returns Asha.
 fn draw_seats(edit rng: random.Rng) -> TestClient {
-  Four { asha, bala, chitra, dev } = enroll_four()
+  Cast { asha, bala, chitra, dev } = enroll_cast()
   if rng.below(2) == 0 { leave(dev) }
   set_policy(`{"silence_days":1,"invitation_hours":24}`)
   publish(1)

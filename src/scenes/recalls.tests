@@ -2,7 +2,7 @@
 import tasks
 import server/scenarios { anonymous, wait }
 import ../main { with_server }
-import ./cast { Four, enroll_four, play_first_build }
+import ./cast { Cast, enroll_cast, play_first_build }
 import ./helpers {
   accept, describe, enroll, failing_pairs, finished, give_up, hand_back, invited_by_round, is_live,
   listed_testers, next_round, open_requests, publish, publish_for_phone, recall, refusal, report,
@@ -12,7 +12,7 @@ import ./helpers {
 
 test "recalling a mistyped build brings its coverage back, and frees lower numbers" with scenarios {
   with_server(() => {
-    Four { asha, .. } = play_first_build()
+    Cast { asha, .. } = play_first_build()
     before = studio().get("/coverage").body
     publish(200)
     expect tested_count() == 0 and uncovered().count(gap => gap.is_stale) == 7
@@ -40,7 +40,7 @@ test "a recalled number can be published again with other changes" with scenario
 
 test "builds are recalled newest first, and only by the studio" with scenarios {
   with_server(() => {
-    Four { asha, .. } = play_first_build()
+    Cast { asha, .. } = play_first_build()
     publish_for_phone(2, "a")
     publish_for_phone(3, "b")
     expect refusal(studio().delete("/builds/2")) == "409 not_newest"
@@ -62,7 +62,7 @@ test "builds are recalled newest first, and only by the studio" with scenarios {
 
 test "once the only build is recalled, nobody is invited until there's another" with scenarios {
   with_server(() => {
-    Four { asha, .. } = enroll_four()
+    Cast { asha, .. } = enroll_cast()
     publish(1)
     recall(1)
     expect invited_by_round() == "nobody" and not asha.get("/me").contains("newest_build")
@@ -73,7 +73,7 @@ test "once the only build is recalled, nobody is invited until there's another" 
 
 test "plays of a recalled build cover no later one, and earlier plays still count" with scenarios {
   with_server(() => {
-    Four { asha, bala, .. } = play_first_build()
+    Cast { asha, bala, .. } = play_first_build()
     before = studio().get("/coverage").body
     publish(200)
     expect report(asha, 200) == 204 and report(bala, 200) == 204 and tested_count() == 5
@@ -88,7 +88,7 @@ test "plays of a recalled build cover no later one, and earlier plays still coun
 
 test "a play that was reported late counts once the build after it is recalled" with scenarios {
   with_server(() => {
-    Four { asha, .. } = play_first_build()
+    Cast { asha, .. } = play_first_build()
     for number in [2, 3] { publish_for_phone(number, "a") }
 
     expect report(asha, 3) == 204 and report(asha, 2) == 204
@@ -105,9 +105,9 @@ test "a play that was reported late counts once the build after it is recalled" 
 
 test "an invitation outlasts the recall of the build that it was for" with scenarios {
   with_server(() => {
-    Four { chitra, dev, .. } = play_first_build()
+    Cast { chitra, dev, .. } = play_first_build()
     give_up(chitra)
-    describe(dev, "c")
+    describe(dev, "c hi jio")
     expect invited_by_round() == "nobody"
     publish_for_phone(2, "c")
     expect invited_by_round() == "dev"
@@ -122,7 +122,7 @@ test "an invitation outlasts the recall of the build that it was for" with scena
 
 test "a recall leaves testers finished, and the next round asks again" with scenarios {
   with_server(() => {
-    Four { asha, bala, chitra, .. } = play_first_build()
+    Cast { asha, bala, chitra, .. } = play_first_build()
     testers = [asha, bala, chitra]
     before = testers.map(it => it.get("/me").body)
     expect next_round() == "invited nobody, asked asha, short 1"
@@ -139,7 +139,7 @@ test "a recall leaves testers finished, and the next round asks again" with scen
 
 test "a recall keeps open requests, and reports of the build that's recalled" with scenarios {
   with_server(() => {
-    Four { asha, bala, .. } = play_first_build()
+    Cast { asha, bala, .. } = play_first_build()
     publish_for_phone(2, "b")
     expect report(asha, 2) == 204 and report(bala, 2, "could_not_play") == 204
     expect next_round() == "invited nobody, asked asha, short 1"
@@ -155,7 +155,7 @@ test "a recall keeps open requests, and reports of the build that's recalled" wi
 
 test "a tester whose last report is of the build that's newest again isn't behind" with scenarios {
   with_server(() => {
-    Four { asha, .. } = play_first_build()
+    Cast { asha, .. } = play_first_build()
     _ = enroll("gita", "a hi jio")
     publish_for_phone(2, "a")
     wait(72h)
@@ -175,7 +175,7 @@ test "a tester whose last report is of the build that's newest again isn't behin
 test "recalling the build that a tester couldn't play leaves only their last report"
     with scenarios {
   with_server(() => {
-    Four { asha, .. } = play_first_build()
+    Cast { asha, .. } = play_first_build()
     for number in [2, 3] { publish_for_phone(number, "a") }
 
     expect report(asha, 3, "could_not_play") == 204 and report(asha, 2) == 204
@@ -196,7 +196,7 @@ test "recalling the build that a tester couldn't play leaves only their last rep
 test "recalls, a report and a round at the same time recall one build, and leave no play of it"
     with scenarios {
   with_server(() => {
-    Four { asha, .. } = play_first_build()
+    Cast { asha, .. } = play_first_build()
     before = studio().get("/coverage").body
     publish(2)
     statuses = simulate(only: [], () => tasks.map_index(4, at => match at {
@@ -216,7 +216,7 @@ test "recalls, a report and a round at the same time recall one build, and leave
 
 test "whatever fails, a build is recalled with its plays or not at all" with scenarios {
   with_server(() => {
-    Four { asha, bala, chitra, .. } = play_first_build()
+    Cast { asha, bala, chitra, .. } = play_first_build()
     keys = [asha, bala, chitra].map(accept)
     publish(2)
     expect report(asha, 2) == 204

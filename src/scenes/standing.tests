@@ -2,7 +2,7 @@
 import tasks
 import server/scenarios { TestClient, day, wait }
 import ../main { with_server }
-import ./cast { Four, invite_two, play_first_build, start_two_testers }
+import ./cast { Cast, invite_two, play_first_build, start_two_testers }
 import ./helpers {
   accept, enroll, failing_pairs, invited_by_round, is_live, publish, publish_for_phone, report,
   restart, run_round, seated, set_policy, stale_pairs, try_to_run_round,
@@ -137,7 +137,7 @@ test "a tester who is behind no longer counts as failing" with scenarios {
 test "another is invited for the pairs of a tester who falls back to the previous build"
     with scenarios {
   with_server(() => {
-    Four { asha, .. } = play_first_build()
+    Cast { asha, .. } = play_first_build()
     _ = enroll("gita", "a hi jio")
     publish_for_phone(2, "a")
     expect report(asha, 2, "could_not_play") == 204 and report(asha, 1) == 204

@@ -1,7 +1,7 @@
 // The catalog, enrolment, profiles and tokens.
 import server/scenarios { anonymous, as_user, wait }
 import ../main { catalog, with_server }
-import ./cast { Four, invite_two, play_first_build }
+import ./cast { Cast, invite_two, play_first_build }
 import ./helpers {
   accept, describe, enroll, give_up, invited_by_round, leave, profile, restart, seated, set_policy,
   status, studio, try_to_enroll,
@@ -79,17 +79,17 @@ test "new traits end an invitation, and are refused with a key" with scenarios {
 test "an invitee who changes their traits and changes them back rests, and another is invited"
     with scenarios {
   with_server(() => {
-    Four { dev, .. } = play_first_build()
+    Cast { dev, .. } = play_first_build()
     gita = enroll("gita", "d hi jio")
     set_policy(`{"key_limit":6}`)
     expect invited_by_round() == "dev"
-    describe(dev, "d", [20, 21])
+    describe(dev, "d hi jio", [20, 21])
     expect status(dev) == "invited"
 
-    describe(dev, "a")
+    describe(dev, "a hi jio")
     expect status(dev) == "resting" and dev.get("/me").is_time_near("until", 48h)
     rest_end = dev.get("/me").text_at("until")
-    describe(dev, "d")
+    describe(dev, "d hi jio")
     expect dev.get("/me").text_at("until") == rest_end
     expect invited_by_round() == "gita"
 
