@@ -7,12 +7,14 @@ import server/two_worlds
 import ../main { with_server }
 import ./cast { Cast, ask_asha_and_bala, invite_two }
 import ./helpers {
-  accept, enroll, profile, publish, report, run_round, set_policy, studio, try_to_report,
+  accept, catalog_json, enroll, profile, publish, report, run_round, set_catalog, set_policy,
+  studio, try_to_report,
 }
 
 // Two night owls wait, who can only be invited while each tester needs one opponent.
 fn with_build(scene: fn()) {
   with_server(() => {
+    set_catalog(catalog_json("redmi galaxy", "hi ta", "jio wifi"))
     for name in ["owl", "bat"] { _ = enroll(name, "redmi ta jio", [23]) }
 
     publish(1)

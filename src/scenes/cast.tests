@@ -1,12 +1,13 @@
 // The people in the scenes, and the points from which scenes begin.
 import server/scenarios { TestClient }
 import ./helpers {
-  accept, catalog_json, enroll, invited_by_round, next_round, publish, report, run_round, seated,
-  set_catalog, set_policy, tested_count,
+  accept, catalog_json, enroll, invited_by_round, leave, next_round, publish, report, run_round,
+  seated, set_catalog, set_policy, tested_count,
 }
 
 // Publishes build 1, and fills both of two seats. Chitra has the same traits as Asha, and waits.
 pub fn invite_two() -> (TestClient, TestClient, TestClient) {
+  set_catalog(catalog_json("redmi galaxy", "hi ta", "jio wifi"))
   set_policy(`{"key_limit":2,"opponents":1}`)
   people = (
     enroll("asha", "redmi hi jio"),
@@ -39,7 +40,6 @@ pub fn Cast.first_three(self) -> List<TestClient> { [@asha, @bala, @chitra] }
 // Each has one of the catalog's four phones. There are three seats, and a tester needs one
 // opponent.
 pub fn enroll_cast() -> Cast {
-  set_catalog(catalog_json())
   set_policy(`{"key_limit":3,"opponents":1}`)
   Cast {
     asha: enroll("asha", "a hi jio"),
@@ -57,6 +57,9 @@ pub fn invite_three() -> Cast {
   cast
 }
 
+// Returns the keys of all but Dev. Those who are only invited accept now.
+pub fn Cast.keys(self) -> List<Text> { @first_three().map(accept) }
+
 // All but Dev have keys, and have played build 1.
 pub fn play_first_build() -> Cast {
   cast = invite_three()
@@ -67,6 +70,19 @@ pub fn play_first_build() -> Cast {
 
   expect tested_count() == 7
   cast
+}
+
+// Asha has a key but hasn't reported, and Bala and Chitra have played build 1. Dev has left, and
+// seven seats are free. Gita, who is returned too, and then Hari wait with Asha's traits.
+pub fn wait_behind_asha() -> (Cast, TestClient) {
+  cast = invite_three()
+  leave(cast.dev)
+  (gita, _) = (enroll("gita", "a hi jio"), enroll("hari", "a hi jio"))
+  set_policy(`{"key_limit":10}`)
+  expect invited_by_round() == "nobody"
+  _ = cast.keys()
+  expect report(cast.bala, 1) == 204 and report(cast.chitra, 1) == 204
+  (cast, gita)
 }
 
 // The cast have all four keys, and only Dev couldn't play. The catalog has phones up to h. Also

@@ -1,16 +1,17 @@
 // Builds, reports, and the pairs that they leave tested.
 import server/scenarios
 import ../main { with_server }
-import ./cast { invite_two }
+import ./cast { Cast, invite_three, play_first_build }
 import ./helpers {
-  accept, enroll, leave, publish, publish_for_phone, report, stale_pairs, studio, tested_count,
+  accept, add_ta_and_wifi, catalog_json, describe, enroll, invited_by_round, leave, publish,
+  publish_for_phone, report, run_round, set_catalog, set_policy, stale_pairs, studio, tested_count,
   try_to_publish,
 }
 
 test "a build needs a higher number than the last, and can only change listed traits"
     with scenarios {
   with_server(() => {
-    asha = enroll("asha", "redmi hi jio")
+    asha = enroll("asha", "a hi jio")
     expect asha.post("/builds", `{"number":7}`).status() == 403
     expect try_to_publish(7).status() == 204
     expect try_to_publish(7).status() == 409
@@ -23,8 +24,8 @@ test "a build needs a higher number than the last, and can only change listed tr
 
 test "a pair is tested only once someone with a key has played" with scenarios {
   with_server(() => {
-    (asha, _, chitra) = invite_two()
-    expect report(asha, 1) == 409 and report(chitra, 1) == 409
+    Cast { asha, dev, .. } = invite_three()
+    expect report(asha, 1) == 409 and report(dev, 1) == 409
     _ = accept(asha)
     expect report(asha, 2) == 400
     expect report(asha, 1, "could_not_play") == 204
@@ -40,20 +41,25 @@ test "a pair is tested only once someone with a key has played" with scenarios {
 
 test "every uncovered pair is reported, even one that nobody has" with scenarios {
   with_server(() => {
-    (asha, _, _) = invite_two()
-    _ = accept(asha)
+    add_ta_and_wifi()
+    Cast { asha, .. } = invite_three()
+    _ = enroll("esha", "c ta wifi")
+    set_policy(`{"key_limit":4}`)
+    expect invited_by_round() == "esha"
+    _ = (accept(asha), enroll("gita", "a hi jio"))
     expect report(asha, 1) == 204
-    publish_for_phone(2, "redmi")
+    publish_for_phone(2, "a")
+    set_catalog(catalog_json(phones: "a b", languages: "hi ta", networks: "jio wifi"))
 
     gaps = [
-      `{"phone":"redmi","language":"hi","is_stale":true,"volunteers":2,"testers":1,"failing":0}`,
-      `{"phone":"redmi","language":"ta","is_stale":false,"volunteers":0,"testers":0,"failing":0}`,
-      `{"phone":"galaxy","language":"hi","is_stale":false,"volunteers":0,"testers":0,"failing":0}`,
-      `{"phone":"galaxy","language":"ta","is_stale":false,"volunteers":1,"testers":1,"failing":0}`,
-      `{"phone":"redmi","network":"jio","is_stale":true,"volunteers":2,"testers":1,"failing":0}`,
-      `{"phone":"redmi","network":"wifi","is_stale":false,"volunteers":0,"testers":0,"failing":0}`,
-      `{"phone":"galaxy","network":"jio","is_stale":false,"volunteers":0,"testers":0,"failing":0}`,
-      `{"phone":"galaxy","network":"wifi","is_stale":false,"volunteers":1,"testers":1,"failing":0}`,
+      `{"phone":"a","language":"hi","is_stale":true,"volunteers":2,"testers":1,"failing":0}`,
+      `{"phone":"a","language":"ta","is_stale":false,"volunteers":0,"testers":0,"failing":0}`,
+      `{"phone":"b","language":"hi","is_stale":false,"volunteers":1,"testers":1,"failing":0}`,
+      `{"phone":"b","language":"ta","is_stale":false,"volunteers":0,"testers":0,"failing":0}`,
+      `{"phone":"a","network":"jio","is_stale":true,"volunteers":2,"testers":1,"failing":0}`,
+      `{"phone":"a","network":"wifi","is_stale":false,"volunteers":0,"testers":0,"failing":0}`,
+      `{"phone":"b","network":"jio","is_stale":false,"volunteers":1,"testers":1,"failing":0}`,
+      `{"phone":"b","network":"wifi","is_stale":false,"volunteers":0,"testers":0,"failing":0}`,
       `{"language":"hi","network":"wifi","is_stale":false,"volunteers":0,"testers":0,"failing":0}`,
       `{"language":"ta","network":"jio","is_stale":false,"volunteers":0,"testers":0,"failing":0}`,
       `{"language":"ta","network":"wifi","is_stale":false,"volunteers":1,"testers":1,"failing":0}`,
@@ -65,16 +71,20 @@ test "every uncovered pair is reported, even one that nobody has" with scenarios
 
 test "a build makes stale the pairs of each kind of trait that it names" with scenarios {
   with_server(() => {
-    (asha, bala, _) = invite_two()
-    _ = (accept(asha), accept(bala))
-    expect report(asha, 1) == 204 and report(bala, 1) == 204
+    add_ta_and_wifi()
+    Cast { dev, .. } = play_first_build()
+    describe(dev, "d ta wifi")
+    set_policy(`{"key_limit":4}`)
+    run_round()
+    _ = accept(dev)
+    expect report(dev, 1) == 204
     (changes, stale) = each(
-      (`{"phones":["redmi"]}`, "redmi+hi redmi+jio"),
-      (`{"languages":["hi"]}`, "redmi+hi hi+jio"),
-      (`{"networks":["jio"]}`, "redmi+jio hi+jio"),
-      (`{"languages":["ta"],"networks":["jio"]}`, "galaxy+ta redmi+jio hi+jio ta+wifi"),
-      ("\{}", ""),
-      ("null", "redmi+hi galaxy+ta redmi+jio galaxy+wifi hi+jio ta+wifi"),
+      (`{"phones":["a"]}`, "a+hi a+jio"),
+      (`{"languages":["hi"]}`, "a+hi b+hi c+hi hi+jio"),
+      (`{"networks":["jio"]}`, "a+jio b+jio c+jio hi+jio"),
+      (`{"languages":["ta"],"networks":["jio"]}`, "d+ta a+jio b+jio c+jio hi+jio ta+wifi"),
+      (`{}`, ""),
+      ("null", "a+hi b+hi c+hi d+ta a+jio b+jio c+jio d+wifi hi+jio ta+wifi"),
     )
 
     publish(2, changes)
@@ -84,7 +94,7 @@ test "a build makes stale the pairs of each kind of trait that it names" with sc
 
 test "a late report of an old build neither covers a pair nor uncovers it" with scenarios {
   with_server(() => {
-    (asha, _, _) = invite_two()
+    Cast { asha, .. } = invite_three()
     _ = accept(asha)
     publish(2)
     expect report(asha, 1) == 204 and tested_count() == 0

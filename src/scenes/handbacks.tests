@@ -10,10 +10,7 @@ import ./helpers {
 }
 
 // She enrolls before the cast, so she would win a tie. But nobody shares her hour until she moves.
-fn enroll_gita_early() -> TestClient {
-  set_catalog(catalog_json())
-  enroll("gita", "a hi jio", [5])
-}
+fn enroll_gita_early() -> TestClient { enroll("gita", "a hi jio", [5]) }
 
 test "the shortfall counts the seats that are wanted, less any that are free" with scenarios {
   with_server(() => {

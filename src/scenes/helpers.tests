@@ -43,6 +43,11 @@ pub fn catalog_json(phones: Str = "a b c d", languages: Str = "hi", networks: St
 
 pub fn set_catalog(catalog: Str) { expect studio().put("/catalog", catalog).status() == 204 }
 
+// For a scene that needs a second language and network.
+pub fn add_ta_and_wifi() {
+  set_catalog(catalog_json(languages: "hi ta", networks: "jio wifi"))
+}
+
 pub fn set_policy(changes: Str) { expect studio().patch("/policy", changes).status() == 200 }
 
 // `traits` is a phone, a language and a network, with spaces between them.

@@ -1,20 +1,22 @@
 // Whom a round invites, within the limit and with opponents.
 import tasks
-import server/scenarios { wait }
-import ../main { catalog, with_server }
-import ./cast { invite_two, start_two_testers }
+import server/scenarios { TestClient, wait }
+import ../main { with_server }
+import ./cast { Cast, invite_three, play_first_build, wait_behind_asha }
 import ./helpers {
-  accept, enroll, give_up, invited_by_round, leave, publish, publish_for_phone, report, run_round,
-  seated, set_policy, status, studio, try_to_run_round,
+  accept, add_ta_and_wifi, catalog_json, enroll, give_up, invited_by_round, leave, publish,
+  publish_for_phone, report, run_round, seated, set_catalog, set_policy, status, studio,
+  try_to_run_round,
 }
 
 test "invitations begin with the first build, and go to those who cover the most" with scenarios {
   with_server(() => {
+    add_ta_and_wifi()
     set_policy(`{"key_limit":2,"opponents":1}`)
-    _ = enroll("asha", "redmi hi jio")
-    _ = enroll("bala", "redmi hi wifi")
-    _ = enroll("chitra", "galaxy ta wifi")
-    _ = enroll("dev", "redmi hi jio")
+    _ = enroll("asha", "a hi jio")
+    _ = enroll("bala", "a hi wifi")
+    _ = enroll("chitra", "b ta wifi")
+    _ = enroll("dev", "a hi jio")
     wait(6m)
     expect seated() == "nobody"
 
@@ -31,31 +33,29 @@ test "invitations begin with the first build, and go to those who cover the most
 
 test "nobody is invited for a tested pair until a build makes it stale" with scenarios {
   with_server(() => {
-    (asha, bala, _) = invite_two()
-    _ = (accept(asha), accept(bala))
-    expect report(asha, 1) == 204 and asha.delete("/me").status() == 204
-    expect report(bala, 1) == 204 and bala.delete("/me").status() == 204
-    _ = enroll("dev", "galaxy ta wifi")
+    cast = play_first_build()
+    for person in [cast.dev] + cast.first_three() { leave(person) }
+
+    _ = (enroll("gita", "a hi jio"), enroll("hari", "b hi jio"))
     publish(2, `{}`)
     run_round()
     expect seated() == "nobody"
 
-    publish(3, `{"networks":["jio"]}`)
+    publish(3, each(`{"networks":["jio"]}`, `{"phones":["a"]}`))
     run_round()
-    expect seated() == "chitra dev"
+    expect seated() == "gita hari"
   })
 }
 
 test "nobody is invited for a phone, language or network that has left the catalog" with scenarios {
   with_server(() => {
-    for name in ["asha", "bala", "chitra"] { _ = enroll(name, "redmi hi jio") }
-    expect studio().put("/catalog", catalog.replace(each("redmi", "hi", "jio"), "new")).status()
-      == 204
+    for name in ["asha", "bala", "chitra"] { _ = enroll(name, "a hi jio") }
+    set_catalog(catalog_json().replace(each(`"a"`, `"hi"`, `"jio"`), `"new"`))
     publish(1)
     run_round()
     expect seated() == "nobody"
 
-    expect studio().put("/catalog", catalog).status() == 204
+    set_catalog(catalog_json())
     run_round()
     expect seated() == "asha bala chitra"
   })
@@ -64,51 +64,55 @@ test "nobody is invited for a phone, language or network that has left the catal
 test "nobody is invited without opponents, and a lost opponent is replaced" with scenarios {
   with_server(() => {
     publish(1)
-    asha = enroll("asha", "redmi hi jio", [2, 3])
-    _ = enroll("bala", "redmi hi jio", [3])
-    _ = enroll("chitra", "galaxy ta wifi", [4])
+    asha = enroll("asha", "a hi jio", [2, 3])
+    _ = enroll("bala", "a hi jio", [3])
+    _ = enroll("chitra", "c hi jio", [4])
     run_round()
     expect seated() == "nobody"
 
-    _ = enroll("dev", "redmi hi jio", [3, 4])
+    _ = enroll("dev", "a hi jio", [3, 4])
     run_round()
     expect seated() == "asha bala dev"
 
     leave(asha)
     expect studio().get("/testers").json_at("testers.0.has_opponents") == "false"
-    _ = enroll("esha", "redmi hi jio", [3])
+    _ = enroll("esha", "a hi jio", [3])
     run_round()
     expect seated() == "bala dev esha"
     expect studio().get("/testers").json_at("testers.0.has_opponents") == "true"
   })
 }
 
+// Asha has played, and the other testers have gone, so Gita is invited only as her opponent.
+fn invite_gita_as_opponent() -> (TestClient, TestClient) {
+  (Cast { asha, bala, chitra, .. }, gita) = wait_behind_asha()
+  expect report(asha, 1) == 204
+  give_up(bala)
+  give_up(chitra)
+  expect invited_by_round() == "gita"
+  (asha, gita)
+}
+
 test "an invitee's lost opponents are replaced only once they have a key or an uncovered pair"
     with scenarios {
   with_server(() => {
-    (asha, bala, chitra) = start_two_testers()
-    expect report(asha, 1) == 204 and bala.delete("/me/key").status() == 204
-    expect invited_by_round() == "chitra"
-
+    (asha, gita) = invite_gita_as_opponent()
     give_up(asha)
     expect invited_by_round() == "nobody"
-    expect seated() == "chitra" and status(chitra) == "invited"
+    expect seated() == "gita" and status(gita) == "invited"
     expect studio().get("/testers").json_at("testers.0.has_opponents") == "false"
 
-    if each(true, false) { _ = accept(chitra) } else { publish(2) }
-    expect invited_by_round() == "dev"
+    if each(true, false) { _ = accept(gita) } else { publish(2) }
+    expect invited_by_round() == "hari"
   })
 }
 
 test "an invitee isn't found opponents for stale pairs that have left the catalog" with scenarios {
   with_server(() => {
-    (asha, bala, _) = start_two_testers()
-    _ = enroll("esha", "galaxy ta wifi")
-    expect report(asha, 1) == 204 and bala.delete("/me/key").status() == 204
-    expect invited_by_round() == "chitra"
-
-    publish_for_phone(2, "redmi")
-    expect studio().put("/catalog", catalog.replace("redmi", "nokia")).status() == 204
+    (asha, _) = invite_gita_as_opponent()
+    _ = enroll("esha", "b hi jio")
+    publish_for_phone(2, "a")
+    set_catalog(catalog_json(phones: "b c d"))
     give_up(asha)
     expect invited_by_round() == "nobody"
   })
@@ -118,7 +122,7 @@ test "the limit can't go below what is out, and a pause stops invitations" with 
   with_server(() => {
     set_policy(`{"opponents":1,"is_paused":true}`)
     publish(1)
-    for name in ["asha", "bala"] { _ = enroll(name, "redmi hi jio") }
+    for name in ["asha", "bala"] { _ = enroll(name, "a hi jio") }
     run_round()
     expect seated() == "nobody"
 
@@ -134,15 +138,14 @@ test "the limit can't go below what is out, and a pause stops invitations" with 
 test "a round and a lower limit at the same time leave no more seats than the limit"
     with scenarios {
   with_server(() => {
-    _ = invite_two()
-    _ = enroll("dev", "galaxy hi wifi")
-    set_policy(`{"key_limit":3}`)
+    _ = invite_three()
+    set_policy(`{"key_limit":4}`)
     replies = simulate(only: [], () => tasks.map_index(2, at => {
-      if at == 0 { studio().patch("/policy", `{"key_limit":2}`) } else { try_to_run_round() }
+      if at == 0 { studio().patch("/policy", `{"key_limit":3}`) } else { try_to_run_round() }
     }))
 
     expect replies[1].status() == 200
     outcome = (replies[0].status(), seated())
-    expect outcome == (200, "asha bala") or outcome == (409, "asha bala dev")
+    expect outcome == (200, "asha bala chitra") or outcome == (409, "asha bala chitra dev")
   })
 }

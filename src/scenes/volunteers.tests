@@ -1,31 +1,35 @@
 // The catalog, enrolment, profiles and tokens.
+import json
 import server/scenarios { anonymous, as_user, wait }
-import ../main { catalog, with_server }
-import ./cast { Cast, invite_two, play_first_build }
+import ../main { with_server }
+import ./cast { Cast, invite_three, play_first_build }
 import ./helpers {
-  accept, describe, enroll, give_up, invited_by_round, leave, profile, restart, seated, set_policy,
-  status, studio, try_to_enroll,
+  accept, add_ta_and_wifi, catalog_json, describe, enroll, give_up, invited_by_round, leave,
+  profile, restart, seated, set_policy, status, studio, try_to_enroll,
 }
 
 test "the studio sets the catalog, and anyone can read it" with scenarios {
   with_server(() => {
-    expect anonymous().put("/catalog", catalog).status() == 401
-    for bad_name in ["redmi", "", " nokia"] {
-      expect studio().put("/catalog", catalog.replace("galaxy", bad_name)).status() == 400
+    expect anonymous().put("/catalog", catalog_json()).status() == 401
+    for bad_name in ["a", "", " z"] {
+      catalog = catalog_json().replace(`"b"`, json.quote(bad_name))
+      expect studio().put("/catalog", catalog).status() == 400
     }
 
     restart()
-    expect anonymous().get("/catalog").body == catalog
+    expect anonymous().get("/catalog").body
+      == `{"phones":["a","b","c","d"],"languages":["hi"],"networks":["jio"]}`
   })
 }
 
 test "a volunteer describes themselves, and can leave" with scenarios {
   with_server(() => {
-    (asha, bala) = (enroll("asha", "redmi hi jio"), enroll("bala", "redmi hi jio"))
-    expect asha.put("/me/profile", profile("galaxy ta wifi", [23, 0])).status() == 204
-    expect asha.get("/me").json_at("profile") == profile("galaxy ta wifi", [23, 0])
-    expect bala.get("/me").json_at("profile") == profile("redmi hi jio")
-    expect asha.put("/catalog", catalog).status() == 403
+    add_ta_and_wifi()
+    (asha, bala) = (enroll("asha", "a hi jio"), enroll("bala", "a hi jio"))
+    expect asha.put("/me/profile", profile("b ta wifi", [23, 0])).status() == 204
+    expect asha.get("/me").json_at("profile") == profile("b ta wifi", [23, 0])
+    expect bala.get("/me").json_at("profile") == profile("a hi jio")
+    expect asha.put("/catalog", catalog_json()).status() == 403
     expect studio().get("/me").status() == 404
 
     leave(asha)
@@ -35,15 +39,15 @@ test "a volunteer describes themselves, and can leave" with scenarios {
 
 test "a profile needs listed traits and real hours" with scenarios {
   with_server(() => {
-    asha = enroll("asha", "redmi hi jio")
+    asha = enroll("asha", "a hi jio")
     for bad in [
-      profile("nokia hi jio"),
-      profile("redmi bn jio"),
-      profile("redmi hi airtel"),
-      profile("redmi jio hi"),
-      profile("galaxy hi jio", []),
-      profile("galaxy hi jio", [24]),
-      profile("galaxy hi jio", [9, 9]),
+      profile("z hi jio"),
+      profile("a bn jio"),
+      profile("a hi airtel"),
+      profile("a jio hi"),
+      profile("b hi jio", []),
+      profile("b hi jio", [24]),
+      profile("b hi jio", [9, 9]),
     ] {
       expect try_to_enroll("bala", bad).status() == 400
       expect asha.put("/me/profile", bad).status() == 400
@@ -53,8 +57,9 @@ test "a profile needs listed traits and real hours" with scenarios {
 
 test "a contact is enrolled once, and a lost token is replaced" with scenarios {
   with_server(() => {
-    asha = enroll("asha", "redmi hi jio")
-    expect try_to_enroll("Asha", profile("galaxy ta wifi")).status() == 409
+    add_ta_and_wifi()
+    asha = enroll("asha", "a hi jio")
+    expect try_to_enroll("Asha", profile("b ta wifi")).status() == 409
     expect studio().post("/tokens", `{"contact":"bala"}`).status() == 404
 
     asha_again = as_user("asha").with_login(studio().post("/tokens", `{"contact":"ASHA"}`))
@@ -65,14 +70,15 @@ test "a contact is enrolled once, and a lost token is replaced" with scenarios {
 
 test "new traits end an invitation, and are refused with a key" with scenarios {
   with_server(() => {
-    (asha, bala, _) = invite_two()
+    add_ta_and_wifi()
+    Cast { asha, bala, .. } = invite_three()
     _ = accept(asha)
-    expect asha.put("/me/profile", profile("galaxy hi jio")).status() == 409
-    expect asha.put("/me/profile", profile("redmi hi jio", [20, 21])).status() == 204
-    expect bala.put("/me/profile", profile("galaxy ta wifi", [21])).status() == 204
-    expect seated() == "asha bala"
-    expect bala.put("/me/profile", profile("galaxy hi wifi")).status() == 204
-    expect seated() == "asha"
+    expect asha.put("/me/profile", profile("b hi jio")).status() == 409
+    describe(asha, "a hi jio", [20, 21])
+    describe(bala, "b hi jio", [21])
+    expect seated() == "asha bala chitra"
+    describe(bala, "b ta jio")
+    expect seated() == "asha chitra"
   })
 }
 
