@@ -5,17 +5,17 @@ import server/request_search
 import server/scenarios { anonymous }
 import server/two_worlds
 import ../main { with_server }
-import ./cast { Cast, ask_asha_and_bala, invite_two }
+import ./cast { Cast, ask_asha_and_bala, invite_three }
 import ./helpers {
-  accept, catalog_json, enroll, profile, publish, report, run_round, set_catalog, set_policy,
-  studio, try_to_report,
+  accept, add_ta_and_wifi, enroll, profile, publish, report, run_round, set_policy, studio,
+  try_to_report,
 }
 
 // Two night owls wait, who can only be invited while each tester needs one opponent.
 fn with_build(scene: fn()) {
   with_server(() => {
-    set_catalog(catalog_json("redmi galaxy", "hi ta", "jio wifi"))
-    for name in ["owl", "bat"] { _ = enroll(name, "redmi ta jio", [23]) }
+    add_ta_and_wifi()
+    for name in ["owl", "bat"] { _ = enroll(name, "a ta jio", [23]) }
 
     publish(1)
     scene()
@@ -26,7 +26,7 @@ fn with_build(scene: fn()) {
 // group has its own hour, so that the spares are needed as opponents.
 fn set_up_volunteer(name: Str) -> Customer {
   usual: List<Int> = [access_test.names.find_where(it => it == name) else panic("an unknown name")]
-  traits = if usual == [0] { "redmi hi jio" } else { "galaxy ta wifi" }
+  traits = if usual == [0] { "a hi jio" } else { "b ta wifi" }
   (tester, spare) = (enroll(name, traits, usual), enroll("{name}-spare", traits, usual))
   _ = enroll("{name}-third", traits, usual)
   key_limit = studio().get("/testers").int_at("testers.size") + 3
@@ -74,10 +74,10 @@ test "no sequence of requests breaks a rule" (seed: request_search.Seed) with sc
 // The store repeats a reply without running the change, so the proof of privacy doesn't see this.
 test "repeating another volunteer's idempotency key doesn't give their key away" with scenarios {
   with_server(() => {
-    (asha, bala, chitra) = invite_two()
+    Cast { asha, bala, dev, .. } = invite_three()
     key = accept(asha.with_header("idempotency-key", "the-same-for-everyone"))
     expect accept(bala.with_header("idempotency-key", "the-same-for-everyone")) != key
-    reply = chitra.with_header("idempotency-key", "the-same-for-everyone").post("/me/key", "")
+    reply = dev.with_header("idempotency-key", "the-same-for-everyone").post("/me/key", "")
     expect reply.status() == 409 and not reply.contains(key)
   })
 }
@@ -85,11 +85,11 @@ test "repeating another volunteer's idempotency key doesn't give their key away"
 // A key can't be the secret here, since the outsiders would be given it to try at /keys/check.
 test "nobody can tell that another volunteer has played" with scenarios {
   two_worlds.run(with_server, worlds => {
-    (asha, bala, chitra) = invite_two()
+    Cast { asha, bala, dev, .. } = invite_three()
     _ = accept(asha)
     _ = worlds.secretly(
       owner: asha,
-      outsiders: [bala, chitra, anonymous()],
+      outsiders: [bala, dev, anonymous()],
       () => try_to_report(asha, 1),
     )
   })
@@ -97,10 +97,10 @@ test "nobody can tell that another volunteer has played" with scenarios {
 
 test "nobody can tell that another volunteer has declined" with scenarios {
   two_worlds.run(with_server, worlds => {
-    (asha, bala, chitra) = invite_two()
+    Cast { asha, bala, dev, .. } = invite_three()
     _ = worlds.secretly(
       owner: asha,
-      outsiders: [bala, chitra, anonymous()],
+      outsiders: [bala, dev, anonymous()],
       () => asha.delete("/me/key"),
     )
   })
@@ -120,11 +120,12 @@ test "nobody can tell that another tester has refused" with scenarios {
 
 test "nobody can tell what another volunteer plays with, or when" with scenarios {
   two_worlds.run(with_server, worlds => {
-    (asha, bala, chitra) = invite_two()
+    add_ta_and_wifi()
+    Cast { asha, bala, dev, .. } = invite_three()
     _ = worlds.secretly(
-      owner: chitra,
+      owner: dev,
       outsiders: [asha, bala, anonymous()],
-      () => chitra.put("/me/profile", profile("galaxy hi wifi", [3])),
+      () => dev.put("/me/profile", profile("b hi wifi", [3])),
     )
   })
 }

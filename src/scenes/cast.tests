@@ -1,35 +1,9 @@
-// The people in the scenes, and the points from which scenes begin.
+// The people in the scenes, and the points in their story from which scenes begin. A scene that
+// needs someone else enrolls them itself.
 import server/scenarios { TestClient }
 import ./helpers {
-  accept, catalog_json, enroll, invited_by_round, leave, next_round, publish, report, run_round,
-  seated, set_catalog, set_policy, tested_count,
-}
-
-// Publishes build 1, and fills both of two seats. Chitra has the same traits as Asha, and waits.
-pub fn invite_two() -> (TestClient, TestClient, TestClient) {
-  set_catalog(catalog_json("redmi galaxy", "hi ta", "jio wifi"))
-  set_policy(`{"key_limit":2,"opponents":1}`)
-  people = (
-    enroll("asha", "redmi hi jio"),
-    enroll("bala", "galaxy ta wifi"),
-    enroll("chitra", "redmi hi jio"),
-  )
-  publish(1)
-  run_round()
-  expect seated() == "asha bala"
-  people
-}
-
-// Asha and Bala have keys, and Bala has played build 1. Eight seats are free, and Chitra and Dev,
-// who have Asha's traits, wait.
-pub fn start_two_testers() -> (TestClient, TestClient, TestClient) {
-  (asha, bala, chitra) = invite_two()
-  _ = enroll("dev", "redmi hi jio")
-  set_policy(`{"key_limit":10}`)
-  expect invited_by_round() == "nobody"
-  _ = (accept(asha), accept(bala))
-  expect report(bala, 1) == 204
-  (asha, bala, chitra)
+  accept, catalog_json, enroll, invited_by_round, leave, next_round, publish, report, set_catalog,
+  set_policy, tested_count,
 }
 
 pub data Cast { asha: TestClient, bala: TestClient, chitra: TestClient, dev: TestClient }

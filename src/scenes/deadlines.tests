@@ -2,7 +2,7 @@
 import json
 import server/scenarios { day, move_clock, wait }
 import ../main { with_server }
-import ./cast { Cast, invite_two, play_first_build }
+import ./cast { Cast, invite_three, play_first_build }
 import ./helpers {
   accept, invited_by_round, is_live, publish, recall, refusal, report, report_daily, restart,
   seated, set_policy, status, try_to_report,
@@ -10,13 +10,13 @@ import ./helpers {
 
 test "an unanswered invitation goes to someone else after 48 hours" with scenarios {
   with_server(() => {
-    (asha, bala, _) = invite_two()
+    Cast { asha, bala, chitra, .. } = invite_three()
     wait(47h)
-    _ = accept(bala)
-    expect seated() == "asha bala"
+    _ = (accept(bala), accept(chitra))
+    expect seated() == "asha bala chitra"
 
     wait(66m)
-    expect seated() == "bala chitra" and status(asha) == "resting"
+    expect seated() == "bala chitra dev" and status(asha) == "resting"
     expect asha.post("/me/key", "").status() == 409
   })
 }
@@ -25,7 +25,7 @@ test "an invitation is open for as long as the studio says" with scenarios {
   with_server(() => {
     hours = each(2, 100)
     set_policy(json.object().put("invitation_hours", hours).finish())
-    (asha, _, _) = invite_two()
+    Cast { asha, .. } = invite_three()
     wait(1h * hours - 1m)
     expect status(asha) == "invited"
 
@@ -36,10 +36,10 @@ test "an invitation is open for as long as the studio says" with scenarios {
 
 test "a silent tester's key is reclaimed, and an active one's isn't" with scenarios {
   with_server(() => {
-    (asha, bala, _) = invite_two()
-    (silent_key, active_key) = (accept(asha), accept(bala))
+    Cast { asha, bala, chitra, .. } = invite_three()
+    (silent_key, active_key, _) = (accept(asha), accept(bala), accept(chitra))
     wait(day * 6)
-    expect report(bala, 1, "could_not_play") == 204
+    expect report(bala, 1, "could_not_play") == 204 and report(chitra, 1) == 204
     expect accept(asha) == silent_key  // Accepting again isn't a report.
     wait(23h)
     expect is_live(silent_key)
@@ -47,7 +47,7 @@ test "a silent tester's key is reclaimed, and an active one's isn't" with scenar
     wait(66m)
     expect not is_live(silent_key) and is_live(active_key)
     expect report(asha, 1) == 409
-    expect seated() == "bala chitra"
+    expect seated() == "bala chitra dev"
   })
 }
 
@@ -55,7 +55,7 @@ test "a new key lasts as long as the studio says" with scenarios {
   with_server(() => {
     days = each(1, 9)
     set_policy(json.object().put("silence_days", days).finish())
-    (asha, _, _) = invite_two()
+    Cast { asha, .. } = invite_three()
     key = accept(asha)
     wait(day * days - 1m)
     expect is_live(key)
@@ -88,7 +88,7 @@ test "nobody loses a key while there's no build, and the next gives everyone the
 test "unused seats are still reclaimed after a clock that was a year wrong is put right"
     with scenarios {
   with_server(() => {
-    (asha, bala, _) = invite_two()
+    Cast { asha, bala, .. } = invite_three()
     key = accept(asha)
     wrong_by = each(365, -365)
     move_clock(day * wrong_by)
@@ -107,7 +107,7 @@ test "unused seats are still reclaimed after a clock that was a year wrong is pu
 test "a tester who accepts or reports while the clock is briefly behind keeps their key"
     with scenarios {
   with_server(() => {
-    (asha, bala, _) = invite_two()
+    Cast { asha, bala, .. } = invite_three()
     reporters_key = accept(asha)
     wait(6m)
     restart(after: day * -365)

@@ -4,7 +4,7 @@ import random
 import runtime
 import server/scenarios { TestClient, day, move_clock, wait }
 import ../main { with_server }
-import ./cast { Cast, enroll_cast, invite_two, play_first_build }
+import ./cast { Cast, enroll_cast, invite_three, play_first_build }
 import ./helpers {
   accept, ample_space, deadlines, invited_by_round, is_live, leave, listed_testers, publish, report,
   report_daily, restart, run_round, seated, set_free_bytes, set_policy, status, try_to_run_round,
@@ -12,7 +12,7 @@ import ./helpers {
 
 test "time that the service was down doesn't count as silence" with scenarios {
   with_server(() => {
-    (asha, bala, _) = invite_two()
+    Cast { asha, bala, .. } = invite_three()
     key = accept(asha)
     restart(after: each(7h, day * 3, day * 10))
     wait(47h)
@@ -111,8 +111,7 @@ test "a full disk is an outage even if the studio asks for rounds" with scenario
 test "nobody loses a key when rounds themselves use up the disk" with scenarios {
   with_server(() => {
     set_policy(`{"silence_days":1}`)
-    Cast { asha, bala, chitra, .. } = play_first_build()
-    keys = [asha, bala, chitra].map(accept)
+    keys = play_first_build().keys()
     set_policy(`{"key_limit":4}`)
     set_free_bytes(100 * each(0..25))
     wait(day * 2, jumps: 20)

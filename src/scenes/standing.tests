@@ -2,45 +2,41 @@
 import tasks
 import server/scenarios { TestClient, day, wait }
 import ../main { with_server }
-import ./cast { Cast, invite_two, play_first_build, start_two_testers }
+import ./cast { Cast, play_first_build, wait_behind_asha }
 import ./helpers {
-  accept, enroll, failing_pairs, invited_by_round, is_live, publish, publish_for_phone, report,
-  restart, run_round, seated, set_policy, stale_pairs, try_to_run_round,
+  accept, add_ta_and_wifi, enroll, failing_pairs, give_up, invited_by_round, is_live, publish,
+  publish_for_phone, report, restart, run_round, seated, set_policy, stale_pairs, try_to_run_round,
 }
 
 test "a tester who doesn't update keeps their key, and another is invited for their pairs"
     with scenarios {
   with_server(() => {
-    (asha, bala, _) = invite_two()
-    _ = (accept(asha), accept(bala))
-    set_policy(`{"key_limit":3}`)
+    (Cast { asha, .. }, _) = wait_behind_asha()
     publish(2)
     wait(71h)
     expect report(asha, 1) == 204
     run_round()
-    expect seated() == "asha bala"
+    expect seated() == "asha bala chitra"
 
     wait(1h)
     expect report(asha, 1) == 204
     run_round()
-    expect seated() == "asha bala chitra"
+    expect seated() == "asha bala chitra gita"
   })
 }
 
 test "with a build every day, a tester who never updates still falls behind" with scenarios {
   with_server(() => {
-    (asha, bala, _) = invite_two()
-    _ = (accept(asha), accept(bala))
-    set_policy(`{"key_limit":3}`)
+    (Cast { asha, .. }, _) = wait_behind_asha()
     for number in 2..=4 {
-      expect seated() == "asha bala"
+      expect seated() == "asha bala chitra"
       publish(number)
       wait(day)
       expect report(asha, 1) == 204
       run_round()
     }
 
-    expect seated() == "asha bala chitra"
+    expect seated() == "asha bala chitra gita"
   })
 }
 
@@ -48,13 +44,13 @@ test "with a build every day, a tester who never updates still falls behind" wit
 fn play_one_behind(tester: TestClient, newest: Int) {
   publish(newest)
   wait(1h)
-  expect seated() == "asha bala"
+  expect seated() == "asha bala chitra"
   expect report(tester, newest - 1) == 204
 }
 
 test "another is invited for the pairs of a tester who is always one build behind" with scenarios {
   with_server(() => {
-    (asha, _, _) = start_two_testers()
+    (Cast { asha, .. }, _) = wait_behind_asha()
     key = accept(asha)
     restarts = each(false, true)
     for newest in 2..=4 {
@@ -66,13 +62,13 @@ test "another is invited for the pairs of a tester who is always one build behin
     }
 
     play_one_behind(asha, 5)
-    expect invited_by_round() == "chitra" and is_live(key)
+    expect invited_by_round() == "gita" and is_live(key)
   })
 }
 
 test "a tester who reports the newest build has 72 hours again" with scenarios {
   with_server(() => {
-    (asha, _, _) = start_two_testers()
+    (Cast { asha, .. }, _) = wait_behind_asha()
     for newest in 2..=4 {
       play_one_behind(asha, newest)
       if newest == 4 { expect report(asha, 4) == 204 }
@@ -81,56 +77,62 @@ test "a tester who reports the newest build has 72 hours again" with scenarios {
 
     play_one_behind(asha, 5)
     run_round()
-    expect seated() == "asha bala"
+    expect seated() == "asha bala chitra"
   })
 }
 
-// Asha can't play build 1, and nor can Chitra, who is invited for a second opinion. Returns Asha.
-fn fail_twice() -> TestClient {
-  (asha, _, chitra) = start_two_testers()
-  key = accept(asha)
-  expect report(asha, 1, "could_not_play") == 204
-  expect invited_by_round() == "chitra"
+// Asha can't play build 1, and nor can Gita, who is invited for a second opinion.
+fn fail_twice() -> Cast {
+  (cast, gita) = wait_behind_asha()
+  key = accept(cast.asha)
+  expect report(cast.asha, 1, "could_not_play") == 204
+  expect invited_by_round() == "gita"
   expect invited_by_round() == "nobody" and is_live(key)
-  expect failing_pairs() == "redmi+hi 1/2, redmi+jio 1/2, hi+jio 1/2"
+  expect failing_pairs() == "a+hi 1/2, a+jio 1/2"
 
-  _ = accept(chitra)
-  expect report(chitra, 1, "could_not_play") == 204
-  asha
+  _ = accept(gita)
+  expect report(gita, 1, "could_not_play") == 204
+  cast
 }
 
 test "one tester who can't play gets a second opinion, and two get no third" with scenarios {
   with_server(() => {
     _ = fail_twice()
-    expect invited_by_round() == "nobody" and seated() == "asha bala chitra"
-    expect failing_pairs() == "redmi+hi 2/2, redmi+jio 2/2, hi+jio 2/2"
+    expect invited_by_round() == "nobody" and seated() == "asha bala chitra gita"
+    expect failing_pairs() == "a+hi 2/2, a+jio 2/2"
   })
 }
 
 test "a pair that failed twice on one phone is tried once on another" with scenarios {
   with_server(() => {
-    _ = fail_twice()
-    _ = (enroll("esha", "galaxy hi wifi"), enroll("farah", "galaxy ta jio"))
+    // After this, hi+jio is stale, and only the two who failed on phone a have it.
+    Cast { bala, chitra, .. } = fail_twice()
+    give_up(bala)
+    give_up(chitra)
+    publish(2)
+    expect invited_by_round() == "nobody"
+
+    add_ta_and_wifi()
+    _ = (enroll("esha", "b hi wifi"), enroll("farah", "b ta jio"))
     expect invited_by_round() == "esha farah"
 
-    (gita, _) = (enroll("gita", "galaxy hi jio"), enroll("hari", "galaxy hi jio"))
-    expect invited_by_round() == "gita"
-    _ = accept(gita)
-    expect report(gita, 1, "could_not_play") == 204
+    (indu, _) = (enroll("indu", "b hi jio"), enroll("jaya", "b hi jio"))
+    expect invited_by_round() == "indu"
+    _ = accept(indu)
+    expect report(indu, 2, "could_not_play") == 204
     expect invited_by_round() == "nobody"
-    expect failing_pairs()
-      == "redmi+hi 2/2, galaxy+hi 1/2, redmi+jio 2/2, galaxy+jio 1/2, hi+jio 3/3"
+    expect failing_pairs() == "a+hi 2/2, b+hi 1/2, a+jio 2/2, b+jio 1/2, hi+jio 3/3"
   })
 }
 
 test "a tester who is behind no longer counts as failing" with scenarios {
   with_server(() => {
-    asha = fail_twice()
+    Cast { asha, .. } = fail_twice()
     publish(2)
     wait(72h)
     expect report(asha, 1, "could_not_play") == 204
-    expect invited_by_round() == "dev"
-    expect failing_pairs() == "redmi+hi 1/3, redmi+jio 1/3, hi+jio 1/3"
+    expect invited_by_round() == "hari"
+    expect failing_pairs() == "a+hi 1/3, a+jio 1/3, hi+jio 1/5"
   })
 }
 
@@ -155,8 +157,8 @@ test "another is invited for the pairs of a tester who falls back to the previou
 
 test "failures and rounds at the same time get one second opinion each" with scenarios {
   with_server(() => {
-    (asha, bala, _) = start_two_testers()
-    _ = (enroll("esha", "galaxy ta wifi"), enroll("farah", "galaxy ta wifi"))
+    (Cast { asha, bala, .. }, _) = wait_behind_asha()
+    _ = (enroll("esha", "b hi jio"), enroll("farah", "b hi jio"))
     publish(2)
     statuses = simulate(only: [], () => tasks.map_index(4, at => match at {
       0 => report(asha, 2, "could_not_play")
@@ -166,6 +168,6 @@ test "failures and rounds at the same time get one second opinion each" with sce
 
     expect statuses == [204, 204, 200, 200]
     run_round()
-    expect seated() == "asha bala chitra esha"
+    expect seated() == "asha bala chitra gita esha"
   })
 }
