@@ -3,9 +3,9 @@ import server/scenarios
 import ../main { with_server }
 import ./cast { Cast, invite_three, play_first_build }
 import ./helpers {
-  accept, add_ta_and_wifi, catalog_json, describe, enroll, invited_by_round, leave, publish,
-  publish_for_phone, report, run_round, set_catalog, set_policy, stale_pairs, studio, tested_count,
-  try_to_publish,
+  accept, add_ta_and_wifi, catalog_json, describe, enroll, invited_by_round, is_live, leave,
+  pair_count, publish, publish_for_phone, refusal, report, run_round, set_catalog, set_policy,
+  stale_pairs, studio, tested_count, try_to_publish,
 }
 
 test "a build needs a higher number than the last, and can only change listed traits"
@@ -100,5 +100,19 @@ test "a late report of an old build neither covers a pair nor uncovers it" with 
     expect report(asha, 1) == 204 and tested_count() == 0
     expect report(asha, 2) == 204 and tested_count() == 3
     expect report(asha, 1) == 204 and tested_count() == 3
+  })
+}
+
+test "a phone that returns to the catalog brings its coverage back" with scenarios {
+  with_server(() => {
+    key = accept(play_first_build().asha)
+    set_catalog(catalog_json(phones: "b c d"))
+    expect pair_count() == 7 and tested_count() == 5 and is_live(key)
+    expect refusal(try_to_publish(2, `{"phones":["a"]}`)) == "400 unknown_trait"
+    publish_for_phone(2, "b")
+    expect tested_count() == 3
+
+    set_catalog(catalog_json())
+    expect pair_count() == 9 and tested_count() == 5 and stale_pairs() == "b+hi b+jio"
   })
 }

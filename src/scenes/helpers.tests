@@ -169,6 +169,8 @@ pub fn deadlines() -> List<(Text, Moment)> { listed_testers().map(it => (it.cont
 
 // What is covered
 
+pub fn pair_count() -> Int { studio().get("/coverage").int_at("pairs") }
+
 pub fn tested_count() -> Int { studio().get("/coverage").int_at("tested") }
 
 pub fn uncovered() -> List<Gap> {

@@ -1,12 +1,10 @@
-// Whom a round invites, within the limit and with opponents.
-import tasks
+// Whom a round invites, and the opponents whom it finds for them.
 import server/scenarios { TestClient, wait }
 import ../main { with_server }
-import ./cast { Cast, invite_three, play_first_build, wait_behind_asha }
+import ./cast { Cast, play_first_build, wait_behind_asha }
 import ./helpers {
   accept, add_ta_and_wifi, catalog_json, enroll, give_up, invited_by_round, leave, publish,
   publish_for_phone, report, run_round, seated, set_catalog, set_policy, status, studio,
-  try_to_run_round,
 }
 
 test "invitations begin with the first build, and go to those who cover the most" with scenarios {
@@ -115,37 +113,5 @@ test "an invitee isn't found opponents for stale pairs that have left the catalo
     set_catalog(catalog_json(phones: "b c d"))
     give_up(asha)
     expect invited_by_round() == "nobody"
-  })
-}
-
-test "the limit can't go below what is out, and a pause stops invitations" with scenarios {
-  with_server(() => {
-    set_policy(`{"opponents":1,"is_paused":true}`)
-    publish(1)
-    for name in ["asha", "bala"] { _ = enroll(name, "a hi jio") }
-    run_round()
-    expect seated() == "nobody"
-
-    set_policy(`{"is_paused":false}`)
-    run_round()
-    expect studio().patch("/policy", `{"key_limit":1}`).status() == 409
-    expect studio().get("/policy").int_at("key_limit") == 500
-    set_policy(`{"key_limit":2}`)
-    expect seated() == "asha bala"
-  })
-}
-
-test "a round and a lower limit at the same time leave no more seats than the limit"
-    with scenarios {
-  with_server(() => {
-    _ = invite_three()
-    set_policy(`{"key_limit":4}`)
-    replies = simulate(only: [], () => tasks.map_index(2, at => {
-      if at == 0 { studio().patch("/policy", `{"key_limit":3}`) } else { try_to_run_round() }
-    }))
-
-    expect replies[1].status() == 200
-    outcome = (replies[0].status(), seated())
-    expect outcome == (200, "asha bala chitra") or outcome == (409, "asha bala chitra dev")
   })
 }

@@ -2,12 +2,13 @@
 import json
 import random
 import runtime
-import server/scenarios { TestClient, day, move_clock, wait }
+import server/scenarios { TestClient, anonymous, day, move_clock, wait }
 import ../main { with_server }
 import ./cast { Cast, enroll_cast, invite_three, play_first_build }
 import ./helpers {
   accept, ample_space, deadlines, invited_by_round, is_live, leave, listed_testers, publish, report,
-  report_daily, restart, run_round, seated, set_free_bytes, set_policy, status, try_to_run_round,
+  report_daily, restart, run_round, seated, set_free_bytes, set_policy, status, studio,
+  try_to_run_round,
 }
 
 test "time that the service was down doesn't count as silence" with scenarios {
@@ -20,6 +21,35 @@ test "time that the service was down doesn't count as silence" with scenarios {
 
     wait(day * 5 + 2h)
     expect not is_live(key)
+  })
+}
+
+// Asha alone is silent, and the server stops for this long two hours before her deadline.
+fn stop_before_ashas_deadline(length: Duration) -> (Cast, Text) {
+  cast = play_first_build()
+  key = accept(cast.asha)
+  wait(day * 6)
+  expect report(cast.bala, 1) == 204 and report(cast.chitra, 1) == 204
+  wait(22h)
+  restart(after: length)
+  (cast, key)
+}
+
+test "an outage of five hours is too short to count for a key" with scenarios {
+  with_server(() => {
+    (Cast { asha, dev, .. }, _) = stop_before_ashas_deadline(5h)
+    wait(10m)
+    expect status(asha) == "resting" and status(dev) == "invited"
+  })
+}
+
+test "an outage of seven hours leaves a key the time that it had" with scenarios {
+  with_server(() => {
+    (Cast { asha, dev, .. }, key) = stop_before_ashas_deadline(7h)
+    wait(90m)
+    expect is_live(key)
+    wait(90m)
+    expect status(asha) == "resting" and status(dev) == "invited"
   })
 }
 
@@ -53,6 +83,24 @@ test "a short outage moves no longer invitation's deadline" with scenarios {
     before = stop_after_inviting(12)
     run_round()
     expect deadlines() == before
+  })
+}
+
+test "a full disk refuses reports and rounds, but not reads, until space is freed" with scenarios {
+  with_server(() => {
+    cast = play_first_build()
+    (keys, coverage) = (cast.keys(), studio().get("/coverage").body)
+    set_free_bytes(0)
+    wait(1h)
+    expect report(cast.asha, 1) == 507 and try_to_run_round().status() == 507
+    expect keys.all(is_live) and status(cast.asha) == "testing"
+    expect studio().get("/coverage").body == coverage
+    expect anonymous().get("/healthz").status() == 200
+
+    set_free_bytes(ample_space)
+    wait(10m)
+    expect report(cast.asha, 1) == 204
+    run_round()
   })
 }
 

@@ -38,6 +38,23 @@ test "a recalled number can be published again with other changes" with scenario
   })
 }
 
+test "a recall that's repeated under its idempotency key spares the build that now has its number"
+    with scenarios {
+  with_server(() => {
+    Cast { asha, .. } = play_first_build()
+    keyed = studio().with_header("idempotency-key", "the-recall-of-build-2")
+    publish(2)
+    expect keyed.delete("/builds/2").status() == 204
+    publish_for_phone(2, "a")
+    restart()
+
+    expect keyed.delete("/builds/2").status() == 204
+    expect asha.get("/me").int_at("newest_build") == 2 and tested_count() == 5
+    recall(2)
+    expect asha.get("/me").int_at("newest_build") == 1 and tested_count() == 7
+  })
+}
+
 test "builds are recalled newest first, and only by the studio" with scenarios {
   with_server(() => {
     Cast { asha, .. } = play_first_build()
@@ -190,6 +207,23 @@ test "recalling the build that a tester couldn't play leaves only their last rep
     expect failing_pairs() == "a+hi 1/1, a+jio 1/1"
     expect report(asha, 2) == 204
     expect stale_pairs() == "a+hi a+jio" and failing_pairs() == ""
+  })
+}
+
+test "recalling the highest build that a tester couldn't play forgets their earlier failures too"
+    with scenarios {
+  with_server(() => {
+    Cast { asha, .. } = play_first_build()
+    for number in [2, 3] { publish_for_phone(number, "a") }
+
+    for number in [2, 3] { expect report(asha, number, "could_not_play") == 204 }
+
+    expect report(asha, 1) == 204 and failing_pairs() == "a+hi 1/1, a+jio 1/1"
+    recall(3)
+    expect stale_pairs() == "a+hi a+jio" and failing_pairs() == ""
+
+    expect report(asha, 2, "could_not_play") == 204 and report(asha, 1) == 204
+    expect failing_pairs() == "a+hi 1/1, a+jio 1/1"
   })
 }
 

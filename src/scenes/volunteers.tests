@@ -4,8 +4,8 @@ import server/scenarios { anonymous, as_user, wait }
 import ../main { with_server }
 import ./cast { Cast, invite_three, play_first_build }
 import ./helpers {
-  accept, add_ta_and_wifi, catalog_json, describe, enroll, give_up, invited_by_round, leave,
-  profile, restart, seated, set_policy, status, studio, try_to_enroll,
+  accept, add_ta_and_wifi, catalog_json, describe, enroll, give_up, invited_by_round, is_live,
+  leave, profile, restart, seated, set_policy, status, studio, tested_count, try_to_enroll,
 }
 
 test "the studio sets the catalog, and anyone can read it" with scenarios {
@@ -65,6 +65,33 @@ test "a contact is enrolled once, and a lost token is replaced" with scenarios {
     asha_again = as_user("asha").with_login(studio().post("/tokens", `{"contact":"ASHA"}`))
     expect asha.get("/me").status() == 401
     expect asha_again.get("/me").text_at("contact") == "asha"
+  })
+}
+
+test "a new token leaves a tester's key as it is, and can give it back" with scenarios {
+  with_server(() => {
+    Cast { asha, .. } = play_first_build()
+    (key, before) = (accept(asha), asha.get("/me").body)
+    asha_again = as_user("asha").with_login(studio().post("/tokens", `{"contact":"asha"}`))
+    expect asha.get("/me").status() == 401 and is_live(key)
+    expect asha_again.get("/me").body == before
+
+    give_up(asha_again)
+    expect status(asha_again) == "resting" and not is_live(key) and tested_count() == 7
+  })
+}
+
+test "someone who leaves can enroll again, and what they tested still counts" with scenarios {
+  with_server(() => {
+    Cast { asha, .. } = play_first_build()
+    key = accept(asha)
+    leave(asha)
+    expect not is_live(key)
+
+    enrolled = try_to_enroll("asha", profile("a hi jio"))
+    expect enrolled.status() == 201 and asha.get("/me").status() == 401
+    expect status(as_user("asha").with_login(enrolled)) == "waiting" and tested_count() == 7
+    expect invited_by_round() == "dev"
   })
 }
 
