@@ -40,10 +40,10 @@ pub fn publish(edit state: State, sent: NewBuild, now: Moment) {
   }
 
   // It makes stale every pair with a trait that the studio named, and no other.
-  claim if succeeds and (old state).plays_are_of_published_builds() {
+  claim if succeeds and coverage.plays_are_of_published_builds(old state) {
     every pair: Pair {
-      state.is_tested(pair)
-        == ((old state).is_tested(pair)
+      coverage.is_tested(state, pair)
+        == (coverage.is_tested(old state, pair)
           and not says_it_changes(sent, pair.first)
           and not says_it_changes(sent, pair.second))
     }
@@ -105,9 +105,10 @@ pub fn recall(edit state: State, number: BuildNumber) {
   }
 
   // Its own plays count for nothing afterwards, and no other build's are lost.
-  claim if succeeds and (old state).plays_are_in_order() {
-    state.plays_are_in_order() and every player: Traits, build: BuildNumber {
-      state.has_played(player, build) == ((old state).has_played(player, build) and build != number)
+  claim if succeeds and coverage.plays_are_in_order(old state) {
+    coverage.plays_are_in_order(state) and every player: Traits, build: BuildNumber {
+      coverage.has_played(state, player, build)
+        == (coverage.has_played(old state, player, build) and build != number)
     }
   }
 
@@ -125,7 +126,7 @@ pub fn recall(edit state: State, number: BuildNumber) {
   }
 
   state.builds.remove(number)
-  state.forget_plays_of(number)
+  coverage.forget_plays_of(edit state, number)
   standing.allow_for_recall(edit state, number)
 }
 
@@ -137,8 +138,12 @@ pub fn unknown_build() -> error.Error {
 spec fn have_same_coverage(first: State, second: State) -> Bool {
   identical(first.catalogs, second.catalogs)
     and identical(first.volunteers, second.volunteers)
-    and (every player: Traits { first.plays.row(player) == second.plays.row(player) })
-    and (every pair: Pair { first.is_tested(pair) == second.is_tested(pair) })
+    and (every player: Traits {
+      coverage.newest_play(first, player) == coverage.newest_play(second, player)
+    })
+    and (every pair: Pair {
+      coverage.is_tested(first, pair) == coverage.is_tested(second, pair)
+    })
     and every id: Text { is_failing(first, id) == is_failing(second, id) }
 }
 
@@ -150,7 +155,7 @@ spec fn is_failing(state: State, id: Text) -> Bool? {
 // Proves that a build can be recalled straight away, and then leaves no mark. Nothing calls this.
 pub fn recall_undoes_publishing(edit state: State, sent: NewBuild, now: Moment) {
   claim succeeds == is_acceptable(old state, sent)
-  claim if (old state).plays_are_in_order()
+  claim if coverage.plays_are_in_order(old state)
       and standing.lags_are_of_replaced_builds(old state)
       and standing.failures_are_of_published_builds(old state) {
     have_same_coverage(state, old state)

@@ -1,9 +1,9 @@
 // Asking testers who have nothing left to test to hand their keys back.
 import error
 import server/saved_state { ChangeTime, Tx }
-import ./coverage
+import ./coverage { are_tested_pairs }
 import ./hours { Hour }
-import ./state { Seat, State, Volunteer, are_tested_pairs, plays_at }
+import ./state { Seat, State, Volunteer, plays_at }
 import ./traits { Listed, Pair, Traits }
 
 // Without this, the next round would ask someone who refused again.
@@ -20,7 +20,7 @@ pub spec fn has_finished(state: State, id: Text) -> Bool {
     and state.volunteers.row(id) is some(tester)
     and every pair: Pair {
       if traits.has_both(tester.traits, pair) and traits.is_wanted(state.catalog(), pair) {
-        state.is_tested(pair)
+        coverage.is_tested(state, pair)
       }
     }
 }

@@ -28,7 +28,7 @@ pub data Testers is Json {
 
 pub fn testers(state: State) -> Testers {
   crowd = state.crowd()
-  (in_catalog, tested) = (state.catalog().listed(), state.tested_pairs())
+  (in_catalog, tested) = (state.catalog().listed(), coverage.tested_pairs(state))
   listed = state.seats.all().to_list().map(((id, seat)) => {
     holder = state.holder(id)
     Tester {
@@ -80,15 +80,15 @@ spec fn lists(gaps: [Gap], pair: Pair) -> Bool {
 pub fn coverage_report(state: State) -> CoverageReport {
   claim every pair: Pair {
     lists(result.uncovered, pair)
-      == (traits.is_wanted(state.catalog(), pair) and not state.is_tested(pair))
+      == (traits.is_wanted(state.catalog(), pair) and not coverage.is_tested(state, pair))
   }
 
   catalog = state.catalog()
-  played = count_pairs(state.plays.all().keys())
+  played = count_pairs(coverage.players(state))
   volunteers = count_pairs(state.volunteers.all().values().map(volunteer => volunteer.traits))
   holders = count_pairs(state.seats.all().keys().map(id => state.holder(id).traits))
   failed = Failures.of(state)
-  uncovered = coverage.uncovered_pairs(catalog, state.tested_pairs()).map(pair => Gap {
+  uncovered = coverage.uncovered_pairs(catalog, coverage.tested_pairs(state)).map(pair => Gap {
     phone: name_in(pair, :phone),
     language: name_in(pair, :language),
     network: name_in(pair, :network),

@@ -2,14 +2,14 @@
 // those that are free. If it could use more, it asks finished testers for theirs.
 import json { Json }
 import server/saved_state { ChangeTime }
-import ./coverage { BuildNumber }
+import ./coverage { BuildNumber, are_tested_pairs }
 import ./failures { Failures }
 import ./handbacks { without_request }
 import ./hours { Hour }
 import ./planner { Candidate }
 import ./seats
 import ./standing
-import ./state { Seat, State, Volunteer, are_tested_pairs, plays_at }
+import ./state { Seat, State, Volunteer, plays_at }
 import ./traits { Catalog, Pair }
 
 // A longer gap between rounds means that the service was down, or couldn't save. For an invitation,
@@ -124,7 +124,7 @@ pub fn run(edit state: State, now: ChangeTime) -> Round {
 
   reschedule(edit state, now)
   withdrawn = withdraw_unused(edit state, now)
-  tested = state.tested_pairs()
+  tested = coverage.tested_pairs(state)
   invited = choose_invitees(state, tested, Size(state.policy.key_limit - state.seats.size()), now)
   term = state.policy.invitation_time()
   for done, id in invited {
@@ -212,7 +212,9 @@ fn withdraw_unused(edit state: State, now: Moment) -> List<Text> {
 // They have a key, or a pair that the coverage report lists as uncovered.
 spec fn is_useful(state: State, catalog: Catalog, id: Text) -> Bool {
   state.seats.row(id)?.key is not none or any pair: Pair {
-    has_pair(state, id, pair) and traits.is_wanted(catalog, pair) and not state.is_tested(pair)
+    has_pair(state, id, pair)
+      and traits.is_wanted(catalog, pair)
+      and not coverage.is_tested(state, pair)
   }
 }
 
@@ -310,7 +312,7 @@ spec fn has_pair(state: State, id: Text, pair: Pair) -> Bool {
 
 // The pair is untested, and nobody with a seat has it but this tester, who can't play or is behind.
 spec fn is_stuck_with(state: State, tester: Text, pair: Pair) -> Bool {
-  not state.is_tested(pair)
+  not coverage.is_tested(state, pair)
     and state.seats.row(tester) is some(seat)
     and (seat.failure is :on(_)
       or seat.last_report?.outcome == :could_not_play
@@ -404,7 +406,7 @@ fn pairs_taken_care_of(state: State, tested: Set<Pair>) -> Set<Pair> {
   for row in state.seats.all() {
     invariant every pair: Pair {
       pairs.has(pair)
-        == (state.is_tested(pair) or any id: Text {
+        == (coverage.is_tested(state, pair) or any id: Text {
           _rest.rows_left().get(id) is none and is_expected_to_test(state, id, pair)
         })
     }
@@ -418,7 +420,7 @@ fn pairs_taken_care_of(state: State, tested: Set<Pair>) -> Set<Pair> {
 }
 
 spec fn is_taken_care_of(state: State, pair: Pair) -> Bool {
-  state.is_tested(pair) or any id: Text { is_expected_to_test(state, id, pair) }
+  coverage.is_tested(state, pair) or any id: Text { is_expected_to_test(state, id, pair) }
 }
 
 spec fn is_expected_to_test(state: State, id: Text, pair: Pair) -> Bool {

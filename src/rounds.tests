@@ -105,9 +105,9 @@ test "the memory that rounds and reports need doesn't grow with the number of bu
     last_report: Report { build: 1, outcome: :played, at: start },
   })
 
-  state.plays.put(state.holder("a").traits, 10_000)
+  coverage.add_play(edit state, state.holder("a").traits, 10_000)
   tasks.isolated(limits: tasks.Limits { memory: 128 << 10 }, () => {
-    expect choose_invitees(state, state.tested_pairs(), 499, start) == ["b"]
+    expect choose_invitees(state, coverage.tested_pairs(state), 499, start) == ["b"]
     expect overview.coverage_report(state).tested == 3
     expect overview.testers(state).live_keys == 1
   })

@@ -56,7 +56,7 @@ pub State is saved_state.Stored {
     kept_seats = tx.keeps_rule("a recall takes nobody's seat", recall_keeps_seats(before, after))
     proved require kept_seats
     if not tx.skips_proof {
-      proved require if before.plays_are_in_order() { after.plays_are_in_order() }
+      proved require if coverage.plays_are_in_order(before) { coverage.plays_are_in_order(after) }
       proved require if standing.lags_are_of_replaced_builds(before) {
         standing.lags_are_of_replaced_builds(after)
       }
@@ -89,7 +89,7 @@ pub State is saved_state.Stored {
 
 pub proof fn starts_within_limit() { claim State {}.seats.size() <= State {}.policy.key_limit }
 
-pub proof fn starts_with_no_plays() { claim State {}.plays_are_in_order() }
+pub proof fn starts_with_no_plays() { claim coverage.plays_are_in_order(State {}) }
 
 pub proof fn starts_with_no_lags() { claim standing.lags_are_of_replaced_builds(State {}) }
 
@@ -178,25 +178,29 @@ fn keys_are_accepted(before: State, after: State, tx: Tx) -> Bool {
 fn plays_are_reported(before: State, after: State, tx: Tx) -> Bool {
   after.plays.all_changes(before.plays, (traits, old_build, new_build) => {
     if old_build is some(was) and is_recalled(before, after, was) {
-      return new_build == before.played_earlier(traits).max()
+      return new_build == earlier_plays_of(before, traits).max()
     }
 
     build = new_build else return false
     if reported_play(after, tx, traits) != build { return false }
     was = old_build else return true
-    was < build and after.played_earlier(traits).has(was)
+    was < build and earlier_plays_of(after, traits).has(was)
   })
     and after.earlier_plays.all_changes(before.earlier_plays, (traits, _, _) => {
       was = before.plays.get(traits) else return false
       if is_recalled(before, after, was) {
         newest = after.plays.get(traits) else return false
-        return after.played_earlier(traits)
-          == before.played_earlier(traits).filter(build => build != newest)
+        return earlier_plays_of(after, traits)
+          == earlier_plays_of(before, traits).filter(build => build != newest)
       }
 
       build = reported_play(after, tx, traits) else return false
-      after.played_earlier(traits) == before.played_earlier(traits) + [min(was, build)]
+      earlier_plays_of(after, traits) == earlier_plays_of(before, traits) + [min(was, build)]
     })
+}
+
+fn earlier_plays_of(state: State, traits: Traits) -> List<BuildNumber> {
+  state.earlier_plays.get(traits) else []
 }
 
 // The published build that the caller says they played, if they have a key and these traits.

@@ -80,7 +80,7 @@ pub fn report(edit state: State, tx: Tx, build: BuildNumber, outcome: Outcome) {
     == ((old state).seats.row(tx.user_id)?.key is not none and state.builds.row(build) is not none)
   claim if succeeds and outcome is :played {
     state.volunteers.row(tx.user_id) is some(tester)
-      and state.plays.row(tester.traits) is some(newest)
+      and coverage.newest_play(state, tester.traits) is some(newest)
       and newest >= build
   }
 
@@ -114,7 +114,9 @@ pub fn report(edit state: State, tx: Tx, build: BuildNumber, outcome: Outcome) {
     failure: standing.failure_after(state, seat, build, outcome),
   })
 
-  if outcome is :played { state.add_play(state.holder(tx.user_id).traits, build) }
+  if outcome is :played {
+    coverage.add_play(edit state, state.holder(tx.user_id).traits, build)
+  }
 }
 
 // Proves that no reports of older builds hide that a tester couldn't play. Nobody is kept from the

@@ -5,10 +5,10 @@ import error
 import json { Json }
 import server/saved_state { Tx }
 import server/store
-import ./coverage { BuildNumber, Changes, LastChanges, Play }
+import ./coverage { BuildNumber, Changes }
 import ./hours { Crowd, Hour, Hours, Opponents }
 import ./standing
-import ./traits { Catalog, Pair, Trait, Traits }
+import ./traits { Catalog, Traits }
 
 // How the studio reaches a volunteer, such as an email address or a phone number.
 pub type Contact = Text
@@ -106,8 +106,8 @@ pub type State {
   pub catalogs: store.Table<Text, Catalog> = store.Table(),
   pub volunteers: store.Table<Text, Volunteer, store.InMemory, VolunteerIndexes> = store.Table(),
   pub builds: store.Table<BuildNumber, Published> = store.Table(),  // by number
-  pub plays: store.Table<Traits, BuildNumber> = store.Table(),      // the newest played with each
-  // The other builds played with each. They only matter if the newest is recalled.
+  // Use these two through coverage.stet.
+  pub plays: store.Table<Traits, BuildNumber> = store.Table(),
   pub earlier_plays: store.Table<Traits, List<BuildNumber>> = store.Table(),
   pub seats: store.Table<Text, Seat, store.InMemory, SeatIndexes> = store.Table(),  // by volunteer
   pub policy: Policy = Policy {},
@@ -139,151 +139,6 @@ pub fn State.newest_build(self) -> BuildNumber? {
   }
 
   @builds.all().reversed().limit(1).keys().first()
-}
-
-spec fn State.qualifies(self, played: Int, item: Trait) -> Bool {
-  every number: BuildNumber {
-    if number > played and @builds.row(number) is some(later) {
-      not coverage.includes(later.changes, item)
-    }
-  }
-}
-
-// Builds pile up, so a copy of them all might not fit in a request's memory.
-fn State.last_changes(self) -> LastChanges {
-  claim every played: BuildNumber, item: Trait {
-    result.qualifies(played, item) == @qualifies(played, item)
-  }
-
-  var last = LastChanges()
-  for row in @builds.all() {
-    invariant every played: BuildNumber, item: Trait {
-      last.qualifies(played, item) == every number: BuildNumber {
-        if number > played
-            and _rest.rows_left().get(number) is none
-            and @builds.row(number) is some(later) {
-          not coverage.includes(later.changes, item)
-        }
-      }
-    }
-
-    last.add(row.key(), row.value().changes)
-  }
-
-  last
-}
-
-pub fn State.played_earlier(self, player: Traits) -> List<BuildNumber> {
-  @earlier_plays.get(player) else []
-}
-
-pub spec fn State.has_played(self, player: Traits, build: BuildNumber) -> Bool {
-  @plays.row(player) == build
-    or (@earlier_plays.row(player) is some(earlier) and earlier.has(build))
-}
-
-pub fn State.add_play(edit self, player: Traits, build: BuildNumber) {
-  claim every other: Traits, number: BuildNumber {
-    @has_played(other, number)
-      == ((old self).has_played(other, number) or (other == player and number == build))
-  }
-
-  newest = @plays.get(player) else return @plays.put(player, build)
-  earlier = @played_earlier(player)
-  if build == newest or (build < newest and earlier.has(build)) { return }
-  if build > newest { @plays.put(player, build) }
-  @earlier_plays.put(player, earlier + [min(build, newest)])
-}
-
-spec fn has_same_plays(state: State, was: State, player: Traits) -> Bool {
-  state.plays.row(player) == was.plays.row(player)
-    and state.earlier_plays.row(player) == was.earlier_plays.row(player)
-}
-
-// The newest of their earlier plays, if they have any, has taken the place of their newest.
-spec fn has_gone_back(state: State, was: State, player: Traits) -> Bool {
-  earlier = was.played_earlier(player)
-  newest = state.plays.row(player)
-    else return earlier.is_empty()
-      and state.earlier_plays.row(player) == was.earlier_plays.row(player)
-  earlier.max() == newest
-    and state.earlier_plays.row(player) == earlier.filter(build => build != newest)
-}
-
-// `recalled` was the newest build, so it's in no list of earlier plays.
-pub fn State.forget_plays_of(edit self, recalled: BuildNumber) {
-  claim every player: Traits {
-    if (old self).plays.row(player) == recalled {
-      has_gone_back(self, old self, player)
-    } else {
-      has_same_plays(self, old self, player)
-    }
-  }
-
-  players = @plays.all().keys()
-  for done, player in players {
-    invariant every other: Traits {
-      if players[..done].has(other) and (old self).plays.row(other) == recalled {
-        has_gone_back(self, old self, other)
-      } else {
-        has_same_plays(self, old self, other)
-      }
-    }
-
-    if @plays.get(player) != recalled { continue }
-    earlier = @played_earlier(player)
-    if earlier.max() is some(newest) {
-      @plays.put(player, newest)
-      @earlier_plays.put(player, earlier.filter(build => build != newest))
-    } else {
-      @plays.remove(player)
-    }
-  }
-}
-
-fn State.all_plays(self) -> List<Play> {
-  claim every play: Play { result.has(play) == (@plays.row(play.traits) == play.build) }
-
-  @plays.all().to_list().map(((traits, build)) => Play { traits, build })
-}
-
-// Someone with both traits has played a build, and no later build changes either trait.
-pub spec fn State.is_tested(self, pair: Pair) -> Bool {
-  any player: Traits {
-    @plays.row(player) is some(played)
-      and traits.has_both(player, pair)
-      and every number: BuildNumber {
-        if number > played and @builds.row(number) is some(later) {
-          not coverage.includes(later.changes, pair.first)
-            and not coverage.includes(later.changes, pair.second)
-        }
-      }
-  }
-}
-
-pub fn State.tested_pairs(self) -> Set<Pair> {
-  claim every pair: Pair { result.has(pair) == @is_tested(pair) }
-
-  coverage.tested_pairs(@last_changes(), @all_plays())
-}
-
-pub spec fn are_tested_pairs(state: State, tested: Set<Pair>) -> Bool {
-  every pair: Pair { tested.has(pair) == state.is_tested(pair) }
-}
-
-pub spec fn State.plays_are_of_published_builds(self) -> Bool {
-  every player: Traits {
-    if @plays.row(player) is some(played) { @builds.row(played) is not none }
-  }
-}
-
-// Every play is of a published build, and `plays` has the newest, which is all that coverage needs.
-pub spec fn State.plays_are_in_order(self) -> Bool {
-  @plays_are_of_published_builds() and every player: Traits, build: BuildNumber {
-    if @earlier_plays.row(player) is some(earlier) and earlier.has(build) {
-      @builds.row(build) is not none and @plays.row(player) is some(newest) and build < newest
-    }
-  }
 }
 
 pub spec fn State.is_held(self, key: Text) -> Bool {

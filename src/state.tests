@@ -53,7 +53,7 @@ fn save_play(edit state: State, id: Str, traits: Traits, build: BuildNumber, out
     seat.until = now + week
   })
 
-  state.add_play(traits, build)
+  coverage.add_play(edit state, traits, build)
 }
 
 test "the limit" {
@@ -266,7 +266,7 @@ fn state_after_playing(played: [BuildNumber]) -> State {
 
 test "each build that's played is kept once, in whatever order the plays come" {
   state = state_after_playing([2, 2, 4, 1, 2, 1, 4])
-  expect state.plays.get(redmi) == 4 and state.played_earlier(redmi) == [2, 1]
+  expect state.plays.get(redmi) == 4 and state.earlier_plays.get(redmi) == some([2, 1])
 }
 
 test "earlier plays" {
@@ -311,7 +311,7 @@ test "the studio's setup, and other people's seats" {
 
 fn recall(edit state: State, number: BuildNumber) {
   state.builds.remove(number)
-  state.forget_plays_of(number)
+  coverage.forget_plays_of(edit state, number)
 }
 
 test "published builds" {
@@ -339,7 +339,7 @@ test "plays after a recall" {
   rule = "a play comes from a tester's report"
   before = state_after_playing([2, 4, 1])
   expect broken_from(before, "studio", state => recall(edit state, 4)) == ""
-  expect broken_from(before, "studio", state => state.forget_plays_of(4)) == rule
+  expect broken_from(before, "studio", state => coverage.forget_plays_of(edit state, 4)) == rule
   for wrong in [1, 3] {
     expect broken_from(before, "studio", state => {
       recall(edit state, 4)
