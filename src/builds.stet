@@ -2,7 +2,7 @@
 import error
 import json { Json }
 import ./coverage { BuildNumber, Changes }
-import ./seats
+import ./deadlines
 import ./standing
 import ./state { Published, State }
 import ./traits { Names, Pair, Phones, Trait, Traits }
@@ -75,7 +75,7 @@ pub fn publish(edit state: State, sent: NewBuild, now: Moment) {
     }
   }
 
-  if state.newest_build() is none { seats.renew_keys(edit state, now) }
+  if state.newest_build() is none { deadlines.renew_keys(edit state, now) }
   state.builds.insert(sent.number, Published { changes, at: now })
 }
 

@@ -3,18 +3,14 @@
 import json { Json }
 import server/saved_state { ChangeTime }
 import ./coverage { BuildNumber, are_tested_pairs }
+import ./deadlines
 import ./failures { Failures }
 import ./handbacks { without_request }
 import ./hours { Hour }
 import ./planner { Candidate }
-import ./seats
 import ./standing
 import ./state { Seat, State, Volunteer, plays_at }
 import ./traits { Catalog, Pair }
-
-// A longer gap between rounds means that the service was down, or couldn't save. For an invitation,
-// so does one of over half its term.
-const outage_time = 6h
 
 // The ids of the volunteers whom a round affected, and how many more seats it could have used.
 pub data Round is Json {
@@ -22,24 +18,6 @@ pub data Round is Json {
   invited: List<Text>,
   asked: List<Text>,
   shortfall: Size,
-}
-
-// How much of the time before a round counts as an outage for this seat.
-spec fn downtime(state: State, seat: Seat, now: Moment) -> Duration {
-  gap = now - (state.last_round else now)
-  if gap > 6h or (seat.key is none and gap * 2 > seat.term) { gap } else { 0s }
-}
-
-spec fn rescheduled(state: State, id: Text, now: Moment) -> Seat? {
-  was = try state.seats.row(id)
-  delay = downtime(state, was, now)
-  is_too_far = was.until + delay > now + was.term + 6h
-  Seat { ..was, until: if is_too_far { now + was.term } else { was.until + delay } }
-}
-
-// No key runs out while there's no build to report.
-spec fn can_run_out(state: State, seat: Seat) -> Bool {
-  seat.key is none or any number: BuildNumber { state.builds.row(number) is not none }
 }
 
 spec fn may_be_invited(state: State, id: Text, now: Moment) -> Bool {
@@ -59,8 +37,8 @@ pub fn run(edit state: State, now: ChangeTime) -> Round {
   claim every id: Text {
     result.withdrawn.has(id)
       == ((old state).seats.row(id) is some(seat)
-        and can_run_out(old state, seat)
-        and seat.until + downtime(old state, seat, now) <= now)
+        and deadlines.can_run_out(old state, seat)
+        and seat.until + deadlines.downtime(old state, seat, now) <= now)
   }
 
   claim every id: Text {
@@ -69,7 +47,7 @@ pub fn run(edit state: State, now: ChangeTime) -> Round {
         == if result.withdrawn.has(id) {
           none
         } else {
-          without_request(rescheduled(old state, id, now))
+          without_request(deadlines.rescheduled(old state, id, now))
         }
     }
   }
@@ -122,15 +100,14 @@ pub fn run(edit state: State, now: ChangeTime) -> Round {
     }
   }
 
-  reschedule(edit state, now)
-  withdrawn = withdraw_unused(edit state, now)
+  deadlines.reschedule(edit state, now)
+  withdrawn = deadlines.withdraw_unused(edit state, now)
   tested = coverage.tested_pairs(state)
   invited = choose_invitees(state, tested, Size(state.policy.key_limit - state.seats.size()), now)
-  term = state.policy.invitation_time()
   for done, id in invited {
     invariant state.seats.size() + (invited.size - done) <= state.policy.key_limit
 
-    state.seats.insert(id, Seat { until: now + term, term })
+    state.seats.insert(id, deadlines.new_invitation(state, now))
     if state.holder(id).has_handed_back {
       _ = state.volunteers.update(id, volunteer => { volunteer.has_handed_back = false })
     }
@@ -153,60 +130,6 @@ fn find_shortfall(state: State, tested: Set<Pair>, now: Moment) -> Size {
 
   wanted = choose_invitees(state, tested, state.volunteers.size(), now)
   max(state.seats.size() + wanted.size - state.policy.key_limit, 0)
-}
-
-// Nobody could report or accept during an outage, so that time doesn't count against them. A clock
-// that was wrong looks like an outage too, so a deadline that's well beyond a full term from now is
-// brought back to that.
-fn reschedule(edit state: State, now: Moment) {
-  claim every id: Text { state.seats.row(id) == rescheduled(old state, id, now) }
-
-  claim state.last_round == now and state.seats.size() == (old state).seats.size()
-
-  gap = now - (state.last_round else now)
-  state.last_round = now
-  for id in state.seats.all().keys() {
-    seat = state.seats.get(id) else panic("it was just listed")
-    is_outage = gap > outage_time or (seat.key is none and gap * 2 > seat.term)
-    var until = if is_outage { seat.until + gap } else { seat.until }
-    if until > now + seat.term + outage_time { until = now + seat.term }
-    if until != seat.until { state.seats.put(id, Seat { ..seat, until }) }
-  }
-}
-
-// Withdraws the keys of silent testers, and the invitations that nobody answered.
-fn withdraw_unused(edit state: State, now: Moment) -> List<Text> {
-  claim every id: Text {
-    result.has(id)
-      == ((old state).seats.row(id) is some(seat)
-        and can_run_out(old state, seat)
-        and seat.until <= now)
-  }
-
-  claim every id: Text {
-    state.seats.row(id) == if result.has(id) { none } else { (old state).seats.row(id) }
-  }
-
-  claim every id: Text {
-    if result.has(id) and (old state).volunteers.row(id) is some(volunteer) {
-      state.volunteers.row(id)
-        == Volunteer { ..volunteer, rests_until: now + 24h * 14, has_lapsed: true }
-    } else {
-      state.volunteers.row(id) == (old state).volunteers.row(id)
-    }
-  }
-
-  can_report = state.newest_build() is not none
-  var withdrawn = List<Text>()
-  for id in state.seats.all().keys() {
-    seat = state.seats.get(id) else panic("it was just listed")
-    if now < seat.until or (seat.key is not none and not can_report) { continue }
-    seats.release(edit state, id, now)
-    _ = state.volunteers.update(id, volunteer => { volunteer.has_lapsed = true })
-    withdrawn.push(id)
-  }
-
-  withdrawn
 }
 
 // They have a key, or a pair that the coverage report lists as uncovered.

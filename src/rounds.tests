@@ -2,6 +2,7 @@ import tasks
 import server/saved_state
 import ./coverage { Changes }
 import ./overview
+import ./seats
 import ./state { Published, Report }
 import ./traits { Catalog, Kind, Name, Traits }
 

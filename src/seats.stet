@@ -2,21 +2,10 @@
 import error
 import server/saved_state { Tx }
 import ./coverage { BuildNumber }
+import ./deadlines
 import ./handbacks
 import ./standing
 import ./state { Outcome, Policy, Report, Seat, State }
-
-// Without a rest, the next round would invite the same person again.
-const rest_time = 24h * 14
-
-// A clock that's behind the last round may be about to jump forward again, and no round would have
-// seen that it was wrong.
-fn term_start(state: State, now: Moment) -> Moment { max(now, state.last_round else now) }
-
-spec fn is_full_term(seat: Seat, state: State, now: Moment) -> Bool {
-  seat.term == 24h * state.policy.silence_days
-    and seat.until == max(now, state.last_round else now) + seat.term
-}
 
 // Turns the caller's invitation into this key. Someone who already has a key keeps it as it is.
 pub fn accept(edit state: State, tx: Tx, key: Str) {
@@ -25,7 +14,7 @@ pub fn accept(edit state: State, tx: Tx, key: Str) {
   claim if succeeds {
     state.seats.row(tx.user_id) is some(seat)
       and if was?.key is none {
-        seat.key == key and seat.last_report is none and is_full_term(seat, state, tx.now)
+        seat.key == key and seat.last_report is none and deadlines.is_full_term(seat, state, tx.now)
       } else {
         was == seat
       }
@@ -35,32 +24,7 @@ pub fn accept(edit state: State, tx: Tx, key: Str) {
   if seat.key is not none { return }
   if tx.now >= seat.until { fail no_invitation() }
   term = state.policy.silence_time()
-  state.seats.put(tx.user_id, Seat { until: term_start(state, tx.now) + term, key, term })
-}
-
-// Gives every tester a full term from now, unless they have longer.
-pub fn renew_keys(edit state: State, now: Moment) {
-  claim every id: Text {
-    state.seats.row(id) == renewed(old state, (old state).seats.row(id), now)
-  }
-
-  claim state.seats.size() == (old state).seats.size()
-
-  term = state.policy.silence_time()
-  until = term_start(state, now) + term
-  for id in state.seats.all().keys() {
-    seat = state.seats.get(id) else panic("it was just listed")
-    if seat.key is not none and seat.until < until {
-      state.seats.put(id, Seat { ..seat, until, term })
-    }
-  }
-}
-
-spec fn renewed(state: State, seat: Seat?, now: Moment) -> Seat? {
-  was = try seat
-  term = state.policy.silence_time()
-  until = term_start(state, now) + term
-  if was.key is not none and was.until < until { Seat { ..was, until, term } } else { was }
+  state.seats.put(tx.user_id, Seat { until: deadlines.end_of_full_term(state, tx.now), key, term })
 }
 
 fn no_invitation() -> error.Error {
@@ -72,7 +36,7 @@ pub fn report(edit state: State, tx: Tx, build: BuildNumber, outcome: Outcome) {
   claim if succeeds {
     state.seats.row(tx.user_id) is some(seat)
       and seat.key is not none
-      and is_full_term(seat, state, tx.now)
+      and deadlines.is_full_term(seat, state, tx.now)
       and seat.last_report == Report { build, outcome, at: tx.now }
   }
 
@@ -107,7 +71,7 @@ pub fn report(edit state: State, tx: Tx, build: BuildNumber, outcome: Outcome) {
   term = state.policy.silence_time()
   state.seats.put(tx.user_id, Seat {
     ..seat,
-    until: term_start(state, tx.now) + term,
+    until: deadlines.end_of_full_term(state, tx.now),
     term,
     last_report: Report { build, outcome, at: tx.now },
     lag: standing.lag_after(state, seat, build),
@@ -157,12 +121,7 @@ pub fn give_up(edit state: State, tx: Tx) {
 
   if not state.seats.has(tx.user_id) { fail no_invitation() }
   if handbacks.is_asked(state, tx.user_id) { return handbacks.hand_back(edit state, tx) }
-  release(edit state, tx.user_id, tx.now)
-}
-
-pub fn release(edit state: State, id: Str, now: Moment) {
-  state.seats.remove(id)
-  _ = state.volunteers.update(id, volunteer => { volunteer.rests_until = now + rest_time })
+  deadlines.release(edit state, tx.user_id, tx.now)
 }
 
 pub fn set_policy(edit state: State, policy: Policy) {
