@@ -90,7 +90,7 @@ test "a clock that is set back withdraws nothing" {
   expect run(edit state, start) == quiet_round
 }
 
-// Builds are never removed, so whatever reads them mustn't hold them all at once.
+// Builds are kept unless they're recalled, so whatever reads them mustn't hold them all at once.
 test "the memory that rounds and reports need doesn't grow with the number of builds" {
   names = List.filled_by(8, number => Name("{number}".pad_start(80, 'x')))
   kind = each(none, some(Kind.phone), some(Kind.language), some(Kind.network))
@@ -108,7 +108,7 @@ test "the memory that rounds and reports need doesn't grow with the number of bu
 
   coverage.add_play(edit state, state.holder("a").traits, 10_000)
   tasks.isolated(limits: tasks.Limits { memory: 128 << 10 }, () => {
-    expect choose_invitees(state, coverage.tested_pairs(state), 499, start) == ["b"]
+    expect invitees.choose(state, coverage.tested_pairs(state), 499, start) == ["b"]
     expect overview.coverage_report(state).tested == 3
     expect overview.testers(state).live_keys == 1
   })
