@@ -144,12 +144,14 @@ spec fn have_same_coverage(first: State, second: State) -> Bool {
     and (every pair: Pair {
       coverage.is_tested(first, pair) == coverage.is_tested(second, pair)
     })
-    and every id: Text { is_failing(first, id) == is_failing(second, id) }
+    and every id: Text {
+      is_holder_failing(first, id) == is_holder_failing(second, id)
+    }
 }
 
 // This is none for someone who has no seat.
-spec fn is_failing(state: State, id: Text) -> Bool? {
-  standing.cannot_play(state, try state.seats.row(id))
+spec fn is_holder_failing(state: State, id: Text) -> Bool? {
+  standing.is_failing_spec(state, try state.seats.row(id))
 }
 
 // Proves that a build can be recalled straight away, and then leaves no mark. Nothing calls this.

@@ -1,7 +1,7 @@
 // Who is worth inviting. This works out from the stored data who may be invited and what each would
 // add, and planner.stet picks among them.
 import ./coverage { are_tested_pairs }
-import ./failures { Failures }
+import ./failed_pairs { FailedPairs }
 import ./hours { Hour }
 import ./planner { Candidate }
 import ./standing
@@ -133,7 +133,7 @@ spec fn describes(state: State, id: Text, candidate: Candidate) -> Bool {
       candidate.gaps.has(pair)
         == (traits.has_both(volunteer.traits, pair)
           and not is_taken_care_of(state, pair)
-          and not failures.is_ruled_out(state, pair, volunteer.traits))
+          and not failed_pairs.is_ruled_out(state, pair, volunteer.traits))
     }
 }
 
@@ -143,7 +143,7 @@ spec fn is_stuck_with(state: State, tester: Text, pair: Pair) -> Bool {
     and state.seats.row(tester) is some(seat)
     and (seat.failure is :on(_)
       or seat.last_report?.outcome == :could_not_play
-      or standing.last_report_was_overdue(state, seat))
+      or standing.is_behind_spec(state, seat))
     and every id: Text {
       if state.seats.row(id) is not none and has_pair(state, id, pair) { id == tester }
     }
@@ -169,8 +169,8 @@ fn find_candidates(state: State, tested: Set<Pair>, now: Moment) -> (List<Text>,
   // A pair counts for nobody once two failing testers with different third traits have it.
   claim every at in 0..result.0.size {
     every pair: Pair, one: Text, other: Text {
-      if failures.failed_with(state, one, pair) is some(first)
-          and failures.failed_with(state, other, pair) is some(second)
+      if failed_pairs.failed_with(state, one, pair) is some(first)
+          and failed_pairs.failed_with(state, other, pair) is some(second)
           and first != second {
         not result.1[at].gaps.has(pair)
       }
@@ -179,7 +179,7 @@ fn find_candidates(state: State, tested: Set<Pair>, now: Moment) -> (List<Text>,
 
   listed = state.catalog().listed()
   taken_care_of = pairs_taken_care_of(state, tested)
-  failed = Failures.of(state)
+  failed = FailedPairs.of(state)
   var ids = List<Text>(), candidates = List<Candidate>()
 
   // The table is in the order of enrolment, so a pass for each rank saves sorting the candidates.
@@ -220,8 +220,8 @@ spec fn is_expected_to_test(state: State, id: Text, pair: Pair) -> Bool {
   state.seats.row(id) is some(seat)
     and state.volunteers.row(id) is some(holder)
     and traits.has_both(holder.traits, pair)
-    and not standing.last_report_was_overdue(state, seat)
-    and not standing.cannot_play(state, seat)
+    and not standing.is_behind_spec(state, seat)
+    and not standing.is_failing_spec(state, seat)
 }
 
 spec fn is_taken_care_of(state: State, pair: Pair) -> Bool {

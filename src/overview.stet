@@ -1,7 +1,7 @@
 // What the studio is shown of its testers and its coverage.
 import json { Json }
 import ./coverage
-import ./failures { Failures }
+import ./failed_pairs { FailedPairs }
 import ./handbacks
 import ./state { Report, State, Status }
 import ./traits { Kind, Pair, Trait, Traits }
@@ -87,7 +87,7 @@ pub fn coverage_report(state: State) -> CoverageReport {
   played = count_pairs(coverage.players(state))
   volunteers = count_pairs(state.volunteers.all().values().map(volunteer => volunteer.traits))
   holders = count_pairs(state.seats.all().keys().map(id => state.holder(id).traits))
-  failed = Failures.of(state)
+  failed = FailedPairs.of(state)
   uncovered = coverage.uncovered_pairs(catalog, coverage.tested_pairs(state)).map(pair => Gap {
     phone: name_in(pair, :phone),
     language: name_in(pair, :language),

@@ -54,9 +54,9 @@ pub fn report(edit state: State, tx: Tx, build: BuildNumber, outcome: Outcome) {
       and (old state).seats.row(tx.user_id) is some(was)
       and state.seats.row(tx.user_id) is some(renewed) {
     every time: Moment {
-      standing.is_overdue(state, renewed, time)
+      standing.lag_has_run_out(state, renewed, time)
         == (not standing.is_newest(old state, build)
-          and (standing.is_overdue(old state, was, time) or any start: Moment {
+          and (standing.lag_has_run_out(old state, was, time) or any start: Moment {
             standing.was_replaced_at(old state, build, start) and time >= start + 72h
           }))
     }
@@ -93,7 +93,7 @@ pub fn falling_back_hides_no_failure(
 ) {
   claim if succeeds {
     state.seats.row(tx.user_id) is some(seat)
-      and (standing.cannot_play(state, seat) or standing.last_report_was_overdue(state, seat))
+      and (standing.is_failing_spec(state, seat) or standing.is_behind_spec(state, seat))
   }
 
   report(edit state, tx, failed, :could_not_play)

@@ -39,7 +39,7 @@ pub spec fn lags_are_of_replaced_builds(state: State) -> Bool {
 }
 
 // By `now`, 72 hours have passed since one of the builds in this seat's lag was replaced.
-pub spec fn is_overdue(state: State, seat: Seat, now: Moment) -> Bool {
+pub spec fn lag_has_run_out(state: State, seat: Seat, now: Moment) -> Bool {
   match seat.lag {
     :caught_up => false
     :since(start) => now >= start + 72h
@@ -51,7 +51,7 @@ pub spec fn is_overdue(state: State, seat: Seat, now: Moment) -> Bool {
 
 fn lag_start(state: State, seat: Seat) -> Moment? {
   claim every now: Moment {
-    is_overdue(state, seat, now) == (result is some(start) and now >= start + 72h)
+    lag_has_run_out(state, seat, now) == (result is some(start) and now >= start + 72h)
   }
 
   match seat.lag {
@@ -138,25 +138,25 @@ pub fn allow_for_recall(edit state: State, recalled: BuildNumber) {
   }
 }
 
-pub spec fn last_report_was_overdue(state: State, seat: Seat) -> Bool {
-  seat.last_report is some(report) and is_overdue(state, seat, report.at)
+pub spec fn is_behind_spec(state: State, seat: Seat) -> Bool {
+  seat.last_report is some(report) and lag_has_run_out(state, seat, report.at)
 }
 
 // A tester who doesn't catch up keeps their key, so they mustn't keep others from their pairs.
 pub fn is_behind(state: State, seat: Seat) -> Bool {
-  claim result == last_report_was_overdue(state, seat)
+  claim result == is_behind_spec(state, seat)
 
   report = seat.last_report else return false
   lag_start(state, seat) is some(start) and report.at >= start + time_to_update
 }
 
-pub spec fn cannot_play(state: State, seat: Seat) -> Bool {
+pub spec fn is_failing_spec(state: State, seat: Seat) -> Bool {
   (seat.failure is :on(_) or seat.last_report?.outcome == :could_not_play)
-    and not last_report_was_overdue(state, seat)
+    and not is_behind_spec(state, seat)
 }
 
 pub fn is_failing(state: State, seat: Seat) -> Bool {
-  claim result == cannot_play(state, seat)
+  claim result == is_failing_spec(state, seat)
 
   (seat.failure is :on(_) or seat.last_report?.outcome == :could_not_play)
     and not is_behind(state, seat)

@@ -6,13 +6,13 @@ import ./traits { Name, Pair, Traits }
 // The failing testers who have one pair. There's a `third` if they all have the same third trait.
 data Tally { count: Size, third: Name? }
 
-pub type Failures { by_pair: Map<Pair, Tally> }
+pub type FailedPairs { by_pair: Map<Pair, Tally> }
 
 // This volunteer's third trait, if they're a failing tester who has the pair.
 pub spec fn failed_with(state: State, id: Text, pair: Pair) -> Name? {
   seat = try state.seats.row(id)
   holder = try state.volunteers.row(id)
-  if standing.cannot_play(state, seat) and traits.has_both(holder.traits, pair) {
+  if standing.is_failing_spec(state, seat) and traits.has_both(holder.traits, pair) {
     holder.traits.third(pair)
   } else {
     none
@@ -37,41 +37,41 @@ pub spec fn is_ruled_out(state: State, pair: Pair, candidate: Traits) -> Bool {
   any one: Text, other: Text { rule_out_together(state, one, other, pair, candidate) }
 }
 
-pub fn Failures.of(state: State) -> Failures {
+pub fn FailedPairs.of(state: State) -> FailedPairs {
   claim every pair: Pair, candidate: Traits {
     result.rule_out(pair, candidate) == is_ruled_out(state, pair, candidate)
   }
 
-  var failures = Failures { by_pair: Map() }
+  var failed = FailedPairs { by_pair: Map() }
   for row in state.seats.all() {
     invariant every pair: Pair {
-      (failures.count(pair) == 0) == every id: Text {
+      (failed.count(pair) == 0) == every id: Text {
         if _rest.rows_left().get(id) is none { failed_with(state, id, pair) is none }
       }
     }
 
     invariant every pair: Pair, id: Text {
       if _rest.rows_left().get(id) is none and failed_with(state, id, pair) is some(third) {
-        failures.shared_third(pair) == third
-          or (failures.shared_third(pair) is none and failures.count(pair) >= 2)
+        failed.shared_third(pair) == third
+          or (failed.shared_third(pair) is none and failed.count(pair) >= 2)
       }
     }
 
     invariant every pair: Pair, candidate: Traits {
-      failures.rule_out(pair, candidate) == any one: Text, other: Text {
+      failed.rule_out(pair, candidate) == any one: Text, other: Text {
         _rest.rows_left().get(one) is none
           and _rest.rows_left().get(other) is none
           and rule_out_together(state, one, other, pair, candidate)
       }
     }
 
-    if standing.is_failing(state, row.value()) { failures.add(state.holder(row.key()).traits) }
+    if standing.is_failing(state, row.value()) { failed.add(state.holder(row.key()).traits) }
   }
 
-  failures
+  failed
 }
 
-fn Failures.add(edit self, tester: Traits) {
+fn FailedPairs.add(edit self, tester: Traits) {
   claim every pair: Pair {
     if traits.has_both(tester, pair) {
       @count(pair) == (old self).count(pair) + 1
@@ -86,16 +86,16 @@ fn Failures.add(edit self, tester: Traits) {
   }
 }
 
-pub fn Failures.count(self, pair: Pair) -> Size { @by_pair.get(pair)?.count else 0 }
+pub fn FailedPairs.count(self, pair: Pair) -> Size { @by_pair.get(pair)?.count else 0 }
 
-fn Failures.shared_third(self, pair: Pair) -> Name? { @by_pair.get(pair)?.third }
+fn FailedPairs.shared_third(self, pair: Pair) -> Name? { @by_pair.get(pair)?.third }
 
-fn Failures.third_shared_with(self, pair: Pair, tester: Traits) -> Name? {
+fn FailedPairs.third_shared_with(self, pair: Pair, tester: Traits) -> Name? {
   third = tester.third(pair)
   if @count(pair) == 0 or @shared_third(pair) == third { third } else { none }
 }
 
-pub fn Failures.rule_out(self, pair: Pair, candidate: Traits) -> Bool {
+pub fn FailedPairs.rule_out(self, pair: Pair, candidate: Traits) -> Bool {
   tally = @by_pair.get(pair) else return false
   tally.count >= 2 and (tally.third is none or tally.third == candidate.third(pair))
 }
