@@ -1,8 +1,15 @@
-// What a tester's reports say about whether they'll cover their pairs.
+// What a tester's reports say about whether they'll cover their pairs. One who is behind or failing
+// keeps their key, but mustn't keep others from being invited for those pairs.
+//
+// A function whose name ends in `_spec` is the rule that its namesake is proved to follow.
+part unrecorded
+
 import ./coverage { BuildNumber }
 import ./state { Failure, Lag, Outcome, Seat, State }
 
 const time_to_update = 72h
+
+// When builds were replaced
 
 // The build that came next after this one was published at that time.
 pub spec fn was_replaced_at(state: State, build: BuildNumber, at: Moment) -> Bool {
@@ -10,6 +17,12 @@ pub spec fn was_replaced_at(state: State, build: BuildNumber, at: Moment) -> Boo
     next > build and state.builds.row(next)?.at == at and every other: BuildNumber {
       if build < other < next { state.builds.row(other) is none }
     }
+  }
+}
+
+pub spec fn is_newest(state: State, build: BuildNumber) -> Bool {
+  every later: BuildNumber {
+    if later > build { state.builds.row(later) is none }
   }
 }
 
@@ -21,10 +34,28 @@ fn replaced_at(state: State, build: BuildNumber) -> Moment? {
   state.builds.get(next)?.at
 }
 
-pub spec fn is_newest(state: State, build: BuildNumber) -> Bool {
-  every later: BuildNumber {
-    if later > build { state.builds.row(later) is none }
-  }
+// Being behind
+
+// By `now`, 72 hours have passed since one of the builds in this seat's lag was replaced.
+pub spec fn lag_has_run_out(state: State, seat: Seat, now: Moment) -> Bool {
+  any start: Moment { lag_start_spec(state, seat, start) and now >= start + 72h }
+}
+
+pub spec fn is_behind_spec(state: State, seat: Seat) -> Bool {
+  seat.last_report is some(report) and lag_has_run_out(state, seat, report.at)
+}
+
+pub fn is_behind(state: State, seat: Seat) -> Bool {
+  claim result == is_behind_spec(state, seat)
+
+  report = seat.last_report else return false
+  lag_start(state, seat) is some(start) and report.at >= start + time_to_update
+}
+
+// This seat's lag once its tester has reported that build.
+pub fn lag_after(state: State, seat: Seat, build: BuildNumber) -> Lag {
+  replaced = replaced_at(state, build) else return :caught_up
+  :since(min(replaced, lag_start(state, seat) else replaced))
 }
 
 // Only a tester whose last report is of a replaced build has a lag that's running.
@@ -38,55 +69,21 @@ pub spec fn lags_are_of_replaced_builds(state: State) -> Bool {
   }
 }
 
-// By `now`, 72 hours have passed since one of the builds in this seat's lag was replaced.
-pub spec fn lag_has_run_out(state: State, seat: Seat, now: Moment) -> Bool {
-  match seat.lag {
-    :caught_up => false
-    :since(start) => now >= start + 72h
-    :unrecorded => seat.last_report is some(report) and any start: Moment {
-      was_replaced_at(state, report.build, start) and start <= report.at and now >= start + 72h
-    }
-  }
+// Failing
+
+pub spec fn is_failing_spec(state: State, seat: Seat) -> Bool {
+  (seat.failure is :on(_) or seat.last_report?.outcome == :could_not_play)
+    and not is_behind_spec(state, seat)
 }
 
-fn lag_start(state: State, seat: Seat) -> Moment? {
-  claim every now: Moment {
-    lag_has_run_out(state, seat, now) == (result is some(start) and now >= start + 72h)
-  }
+// Neither the failure nor the last report is enough. Only the failure remembers a build that the
+// tester couldn't play once they've played an older one. Only the last report shows that they
+// couldn't play after a recall has cleared the failure, or if the seat doesn't record one.
+pub fn is_failing(state: State, seat: Seat) -> Bool {
+  claim result == is_failing_spec(state, seat)
 
-  match seat.lag {
-    :caught_up => none
-    :since(start) => start
-    :unrecorded => {
-      report = try seat.last_report
-      start = try replaced_at(state, report.build)
-      if start <= report.at { start } else { none }
-    }
-  }
-}
-
-// This seat's lag once its tester has reported that build.
-pub fn lag_after(state: State, seat: Seat, build: BuildNumber) -> Lag {
-  replaced = replaced_at(state, build) else return :caught_up
-  :since(min(replaced, lag_start(state, seat) else replaced))
-}
-
-// The build that this seat's tester has yet to play, or play past. If that's unrecorded, it goes by
-// their last report, unless that was of a build that has since been recalled.
-fn failed_build(state: State, seat: Seat) -> BuildNumber? {
-  match seat.failure {
-    :cleared => none
-    :on(build) => build
-    :unrecorded => {
-      report = try seat.last_report
-      published = try state.builds.get(report.build)
-      if report.outcome is :could_not_play and published.at <= report.at {
-        report.build
-      } else {
-        none
-      }
-    }
-  }
+  (seat.failure is :on(_) or seat.last_report?.outcome == :could_not_play)
+    and not is_behind(state, seat)
 }
 
 // This seat's failure once its tester has made that report.
@@ -103,6 +100,8 @@ pub spec fn failures_are_of_published_builds(state: State) -> Bool {
   }
 }
 
+// Recalls
+
 // After a recall, a last report of the build that's newest again counts as one of the newest, and a
 // failure on the recalled build is forgotten.
 pub spec fn after_recall(state: State, seat: Seat?, recalled: BuildNumber) -> Seat? {
@@ -110,12 +109,10 @@ pub spec fn after_recall(state: State, seat: Seat?, recalled: BuildNumber) -> Se
   is_of_newest = was.last_report is some(report)
     and state.builds.row(report.build) is not none
     and is_newest(state, report.build)
-  is_forgotten = was.failure == :on(recalled)
-    or (was.failure is :unrecorded and was.last_report?.build == recalled)
   Seat {
     ..was,
     lag: if is_of_newest { :caught_up } else { was.lag },
-    failure: if is_forgotten { :cleared } else { was.failure },
+    failure: if failure_rests_on_spec(was, recalled) { :cleared } else { was.failure },
   }
 }
 
@@ -130,34 +127,7 @@ pub fn allow_for_recall(edit state: State, recalled: BuildNumber) {
     reported = was.last_report?.build
     var seat = copy was
     if reported is not none and reported == newest { seat.lag = :caught_up }
-    if was.failure == :on(recalled) or (was.failure is :unrecorded and reported == recalled) {
-      seat.failure = :cleared
-    }
-
+    if failure_rests_on(was, recalled) { seat.failure = :cleared }
     if seat != was { state.seats.put(id, seat) }
   }
-}
-
-pub spec fn is_behind_spec(state: State, seat: Seat) -> Bool {
-  seat.last_report is some(report) and lag_has_run_out(state, seat, report.at)
-}
-
-// A tester who doesn't catch up keeps their key, so they mustn't keep others from their pairs.
-pub fn is_behind(state: State, seat: Seat) -> Bool {
-  claim result == is_behind_spec(state, seat)
-
-  report = seat.last_report else return false
-  lag_start(state, seat) is some(start) and report.at >= start + time_to_update
-}
-
-pub spec fn is_failing_spec(state: State, seat: Seat) -> Bool {
-  (seat.failure is :on(_) or seat.last_report?.outcome == :could_not_play)
-    and not is_behind_spec(state, seat)
-}
-
-pub fn is_failing(state: State, seat: Seat) -> Bool {
-  claim result == is_failing_spec(state, seat)
-
-  (seat.failure is :on(_) or seat.last_report?.outcome == :could_not_play)
-    and not is_behind(state, seat)
 }
