@@ -48,8 +48,7 @@ pub fn renew_keys(edit state: State, now: Moment) {
 
   term = state.policy.silence_time()
   until = end_of_full_term(state, now)
-  for id in state.seats.all().keys() {
-    seat = state.seats.get(id) else panic("it was just listed")
+  for (id, seat) in state.seats.all().to_list() {
     if seat.key is not none and seat.until < until {
       state.seats.put(id, Seat { ..seat, until, term })
     }
@@ -81,8 +80,7 @@ pub fn reschedule(edit state: State, now: Moment) {
 
   gap = now - (state.last_round else now)
   state.last_round = now
-  for id in state.seats.all().keys() {
-    seat = state.seats.get(id) else panic("it was just listed")
+  for (id, seat) in state.seats.all().to_list() {
     is_outage = gap > outage_time or (seat.key is none and gap * 2 > seat.term)
     var until = if is_outage { seat.until + gap } else { seat.until }
     if until > now + seat.term + clock_allowance { until = now + seat.term }
@@ -121,8 +119,7 @@ pub fn withdraw_unused(edit state: State, now: Moment) -> List<Text> {
 
   can_report = state.newest_build() is not none
   var withdrawn = List<Text>()
-  for id in state.seats.all().keys() {
-    seat = state.seats.get(id) else panic("it was just listed")
+  for (id, seat) in state.seats.all().to_list() {
     if now < seat.until or (seat.key is not none and not can_report) { continue }
     release(edit state, id, now)
     _ = state.volunteers.update(id, volunteer => { volunteer.has_lapsed = true })

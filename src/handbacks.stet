@@ -230,8 +230,7 @@ fn set_requests(edit state: State, chosen: Set<Text>, deadline: Moment) {
   claim state.seats.size() == (old state).seats.size()
   claim every hour: Hour { players_at(state, hour) == players_at(old state, hour) }
 
-  for id in state.seats.all().keys() {
-    seat = state.seats.get(id) else panic("it was just listed")
+  for (id, seat) in state.seats.all().to_list() {
     hand_back_by = if chosen.has(id) { some(seat.hand_back_by else deadline) } else { none }
     if hand_back_by != seat.hand_back_by { state.seats.put(id, Seat { ..seat, hand_back_by }) }
   }

@@ -121,9 +121,10 @@ pub fn allow_for_recall(edit state: State, recalled: BuildNumber) {
     state.seats.row(id) == after_recall(state, (old state).seats.row(id), recalled)
   }
 
+  claim state.seats.size() == (old state).seats.size()
+
   newest = state.newest_build()
-  for id in state.seats.all().keys() {
-    was = state.seats.get(id) else panic("it was just listed")
+  for (id, was) in state.seats.all().to_list() {
     reported = was.last_report?.build
     var seat = copy was
     if reported is not none and reported == newest { seat.lag = :caught_up }
