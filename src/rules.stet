@@ -46,6 +46,10 @@ pub State is saved_state.Stored {
       tx.keeps_rule("a request follows the policy", requests_follow_policy(before, after, tx))
     proved require kept_requests
 
+    kept_records =
+      tx.keeps_rule("a seat's record is its holder's", records_are_the_holders(before, after, tx))
+    proved require kept_records
+
     kept_traits =
       tx.keeps_rule("a tester's traits stay the same", keeps_testers_traits(before, after))
     proved require kept_traits
@@ -124,33 +128,60 @@ fn invitees_rest(before: State, after: State, tx: Tx) -> Bool {
   })
 }
 
-// This doesn't call `invitation_time` or `silence_time`, or a slip there would change the rule too.
+// Each event that may set or move a deadline has a function below. They don't call deadlines.stet,
+// `invitation_time` or `silence_time`, or a slip there would change the rule too.
 fn deadlines_follow_policy(before: State, after: State, tx: Tx) -> Bool {
-  last_round = before.last_round else tx.now
-  gap = tx.now - last_round
   after.seats.all_changes(before.seats, (id, old_seat, new_seat) => {
     seat = new_seat else return true
-    was = old_seat
-      else return seat.term == 1h * after.policy.invitation_hours
-        and seat.until == tx.now + seat.term
+    was = old_seat else return is_newly_invited(after, tx, seat)
+    (seat.until == was.until and seat.term == was.term)
+      or is_accepted_or_reported(before, after, tx, id, seat)
+      or is_renewed_by_first_build(before, after, tx, was, seat)
+      or is_rescheduled_by_round(before, tx, was, seat)
+  })
+}
 
-    is_full_term = seat.key is not none
-      and seat.term == 24h * after.policy.silence_days
-      and seat.until == max(tx.now, last_round) + seat.term
-    if is_full_term and id == tx.user_id { return true }
-    is_put_off = seat.until > was.until
-      and seat == Seat { ..was, until: seat.until, term: seat.term }
-    if is_full_term and is_put_off and is_first_build(before, after) { return true }
-    if is_recall(before, after) and only_improves_standing(was, seat) { return true }
+fn is_newly_invited(after: State, tx: Tx, seat: Seat) -> Bool {
+  seat.term == 1h * after.policy.invitation_hours and seat.until == tx.now + seat.term
+}
 
-    // A request may begin or end while the rest of the seat stays as it is.
-    unmoved = Seat { ..was, hand_back_by: seat.hand_back_by }
-    if seat == unmoved { return true }
+fn is_accepted_or_reported(before: State, after: State, tx: Tx, id: Str, seat: Seat) -> Bool {
+  id == tx.user_id and is_key_with_full_term(before, after, tx, seat)
+}
 
-    is_outage = gap > 6h or (was.key is none and gap * 2 > was.term)
-    postponed = if is_outage { was.until + gap } else { was.until }
-    is_too_far = postponed > tx.now + was.term + 6h
-    seat == Seat { ..unmoved, until: if is_too_far { tx.now + was.term } else { postponed } }
+// A build that ends a time with none may put a key's deadline off, and leaves any request alone.
+fn is_renewed_by_first_build(before: State, after: State, tx: Tx, was: Seat, seat: Seat) -> Bool {
+  is_key_with_full_term(before, after, tx, seat)
+    and seat.until > was.until
+    and seat.hand_back_by == was.hand_back_by
+    and before.newest_build() is none
+    and after.newest_build() is not none
+}
+
+// A round puts a deadline off by an outage, or starts its term again after a wrong clock.
+fn is_rescheduled_by_round(before: State, tx: Tx, was: Seat, seat: Seat) -> Bool {
+  gap = tx.now - (before.last_round else tx.now)
+  is_outage = gap > 6h or (was.key is none and gap * 2 > was.term)
+  postponed = if is_outage { was.until + gap } else { was.until }
+  is_too_far = postponed > tx.now + was.term + 6h
+  seat.term == was.term and seat.until == if is_too_far { tx.now + was.term } else { postponed }
+}
+
+fn is_key_with_full_term(before: State, after: State, tx: Tx, seat: Seat) -> Bool {
+  seat.key is not none
+    and seat.term == 24h * after.policy.silence_days
+    and seat.until == max(tx.now, before.last_round else tx.now) + seat.term
+}
+
+// A seat's record is all of it but its deadline and its request: the key, the last report, the lag
+// and the failure. Only its holder changes that, except that a recall may improve their standing.
+fn records_are_the_holders(before: State, after: State, tx: Tx) -> Bool {
+  after.seats.all_changes(before.seats, (id, old_seat, new_seat) => {
+    seat = new_seat else return true
+    was = old_seat else return true
+    seat == Seat { ..was, until: seat.until, term: seat.term, hand_back_by: seat.hand_back_by }
+      or is_accepted_or_reported(before, after, tx, id, seat)
+      or (is_recall(before, after) and only_improves_standing(was, seat))
   })
 }
 
@@ -230,10 +261,6 @@ fn keeps_builds(before: State, after: State) -> Bool {
 
 fn is_recalled(before: State, after: State, number: BuildNumber) -> Bool {
   before.builds.has(number) and not after.builds.has(number)
-}
-
-fn is_first_build(before: State, after: State) -> Bool {
-  before.newest_build() is none and after.newest_build() is not none
 }
 
 fn is_recall(before: State, after: State) -> Bool {

@@ -380,7 +380,7 @@ test "seats after a recall" {
   }) == ""
 
   expect broken_by("studio", state => catch_up(edit state, "active"))
-    == "a deadline follows the policy"
+    == "a seat's record is its holder's"
 }
 
 fn set_failure(edit state: State, id: Str, failure: Failure) {
@@ -398,7 +398,30 @@ test "only a recall lets the studio change a tester's failure, and only to forge
     expect broken_from(before, "studio", state => {
       if is_recall { recall(edit state, 4) }
       set_failure(edit state, "active", failure)
-    }) == if is_allowed { "" } else { "a deadline follows the policy" }
+    }) == if is_allowed { "" } else { "a seat's record is its holder's" }
+  }
+}
+
+test "a seat's record only changes with its holder's own report" {
+  rule = "a seat's record is its holder's"
+  field = each("key", "last_report", "lag", "failure")
+  for (caller, until, expected) in [
+    ("", now, rule),
+    ("studio", now, rule),
+    ("silent", now, rule),
+    ("silent", now + week, if field == "key" { "a deadline follows the policy" } else { "" }),
+  ] {
+    expect broken_by(caller, state => {
+      _ = state.seats.update("silent", seat => {
+        seat.until = until
+        match field {
+          "key" => seat.key = none
+          "last_report" => seat.last_report = Report { build: 1, outcome: :played, at: now }
+          "lag" => seat.lag = :caught_up
+          else => seat.failure = :cleared
+        }
+      })
+    }) == expected
   }
 }
 
