@@ -1,5 +1,5 @@
 // A service that hands out a game's test keys to cover pairs of phone, language and network.
-// NOTES.md lists the rules that must always hold, and `State.rules` in state.stet enforces them.
+// NOTES.md lists the rules that must always hold, and `State.rules` in rules.stet enforces them.
 
 import codec
 import cores

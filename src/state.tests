@@ -304,7 +304,7 @@ test "the studio's setup, and other people's seats" {
   rule = "only the studio may change that"
   expect broken_by("active", state => { state.policy.key_limit = 9 }) == rule
   expect broken_by("active", state => state.set_catalog(state.catalog())) == rule
-  expect broken_by("active", state => state.seats.remove("invited")) == rule
+  expect broken_by("active", state => give_back(edit state, "invited")) == rule
   expect broken_by("", state => state.builds.insert(2, Published { changes: :everything, at: now }))
     == rule
 }
@@ -362,7 +362,7 @@ test "seats after a recall" {
   for id in ["silent", "invited"] {
     expect broken_by("studio", state => {
       recall(edit state, 1)
-      state.seats.remove(id)
+      give_back(edit state, id)
     }) == rule
   }
 
