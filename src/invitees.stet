@@ -23,9 +23,9 @@ spec fn has_useful_player(state: State, catalog: Catalog, invited: [Text], hour:
   }
 }
 
-pub fn choose(state: State, tested: Set<Pair>, room: Size, now: Moment) -> List<Text> {
+pub fn choose(state: State, tested: Set<Pair>, free_seats: Size, now: Moment) -> List<Text> {
   proved require are_tested_pairs(state, tested)
-  claim result.size <= room
+  claim result.size <= free_seats
   claim every id in result { may_be_invited(state, id, now) }
 
   // Nobody is invited in vain: they're useful, or could play against someone who is.
@@ -35,11 +35,12 @@ pub fn choose(state: State, tested: Set<Pair>, room: Size, now: Moment) -> List<
     }
   }
 
-  if room == 0 or state.policy.is_paused or state.newest_build() is none { return [] }
+  if free_seats == 0 or state.policy.is_paused or state.newest_build() is none { return [] }
 
   useful = useful_holders(state, tested).map(id => state.holder(id).hours)
   (ids, candidates) = find_candidates(state, tested, now)
-  picks = planner.choose(state.holders_hours(), useful, candidates, room, state.policy.opponents)
+  picks =
+    planner.choose(state.holders_hours(), useful, candidates, free_seats, state.policy.opponents)
   invited = picks.map(at => ids[at])
 
   // These restate the planner's claim about positions and hours as one about volunteers.
@@ -63,7 +64,7 @@ pub fn choose(state: State, tested: Set<Pair>, room: Size, now: Moment) -> List<
   invited
 }
 
-// How far over the limit the seats would be if another round ran now, with room for everyone.
+// How far over the limit the seats would be if another round ran now, with a seat for everyone.
 pub fn find_shortfall(state: State, tested: Set<Pair>, now: Moment) -> Size {
   proved require are_tested_pairs(state, tested)
 

@@ -336,12 +336,12 @@ fn Model.invitees(self, now: Moment, limit: Int) -> List<Text> {
 
   uncovered = @uncovered()
   useful = holders.filter(it => it.key is not none or it.pairs().any(pair => uncovered.has(pair)))
-  room = limit - holders.size
+  free_seats = limit - holders.size
   slow_planner.choose(
     holders.map(it => it.hours),
     useful.map(it => it.hours),
     candidates,
-    room,
+    free_seats,
     @policy.opponents,
   ).map(at => waiting[at].id)
 }

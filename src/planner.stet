@@ -7,7 +7,7 @@ pub data Candidate { traits: Traits, hours: Hours, gaps: List<Pair> }
 
 // Returns the positions of the candidates to invite. `holders` are the hours of those who already
 // have a key or an invitation, `useful` are those of the holders who are worth finding opponents
-// for, and `room` is how many more seats there may be.
+// for, and `free_seats` is how many more seats there may be.
 //
 // Useful holders who lack opponents get them first. Then it keeps picking whoever fills the most
 // gaps, along with any opponents whom they need, and of equals it picks the earliest.
@@ -15,10 +15,10 @@ pub fn choose(
   holders: [Hours],
   useful: [Hours],
   candidates: [Candidate],
-  room: Size,
+  free_seats: Size,
   opponents: Opponents,
 ) -> List<Size> {
-  claim result.size <= room
+  claim result.size <= free_seats
   claim are_different(result)
   claim every at in result {
     any hour in candidates[at].hours {
@@ -27,10 +27,10 @@ pub fn choose(
     }
   }
 
-  var draft = Draft.new(holders, useful, candidates, room, opponents)
+  var draft = Draft.new(holders, useful, candidates, free_seats, opponents)
   for usual in useful { draft.find_opponents_for(usual) }
 
-  // A pick never raises another's gain, or makes room for someone who didn't fit, so one pass for
+  // A pick never raises another's gain, or frees a seat for someone who didn't fit, so one pass for
   // each gain finds the same people as a new search after every pick.
   for gain in reverse 1..4 {
     for at, candidate in candidates {
@@ -64,7 +64,7 @@ type Draft {
   holders: [Hours],
   useful: [Hours],
   candidates: [Candidate],
-  room: Size,
+  free_seats: Size,
   opponents: Opponents,
   everyone: Crowd,  // the holders and all candidates
   seated: Crowd,    // the holders and the picks
@@ -85,18 +85,20 @@ spec fn Draft.is_for(
   holders: [Hours],
   useful: [Hours],
   candidates: [Candidate],
-  room: Size,
+  free_seats: Size,
   opponents: Opponents,
 ) -> Bool {
   @holders == holders
     and @useful == useful
     and @candidates == candidates
-    and @room == room
+    and @free_seats == free_seats
     and @opponents == opponents
 }
 
 spec fn Draft.continues(self, earlier: Draft) -> Bool {
-  @is_for(earlier.holders, earlier.useful, earlier.candidates, earlier.room, earlier.opponents)
+  @is_for(
+    earlier.holders, earlier.useful, earlier.candidates, earlier.free_seats, earlier.opponents,
+  )
 }
 
 spec fn Draft.needs(self, hour: Hour) -> Bool { is_needed(@useful, @candidates, @picks, hour) }
@@ -106,7 +108,7 @@ spec fn Draft.is_justified(self, at: Size) -> Bool {
 }
 
 spec fn Draft.is_sound(self) -> Bool {
-  @picks.size <= @room and every at in @picks { @is_justified(at) }
+  @picks.size <= @free_seats and every at in @picks { @is_justified(at) }
 }
 
 // Every pick is justified, or will be once this hour is filled.
@@ -118,7 +120,7 @@ fn Draft.new(
   holders: [Hours],
   useful: [Hours],
   candidates: [Candidate],
-  room: Size,
+  free_seats: Size,
   opponents: Opponents,
 ) -> Draft {
   seated = Crowd.of(holders)
@@ -129,7 +131,7 @@ fn Draft.new(
     holders,
     useful,
     candidates,
-    room,
+    free_seats,
     opponents,
     everyone,
     seated,
@@ -140,7 +142,7 @@ fn Draft.new(
   }
 }
 
-fn Draft.room_left(self) -> Int { @room - @picks.size }
+fn Draft.seats_left(self) -> Int { @free_seats - @picks.size }
 
 fn Draft.gain(self, candidate: Candidate) -> Int {
   candidate.gaps.count(gap => not @filled.has(gap))
@@ -161,29 +163,29 @@ fn Draft.find_opponents_for(edit self, usual: [Hour]) {
   claim @is_sound() and @continues(old self)
 
   hour = @best_hour(usual) else return
-  if @lacking(hour) <= @room_left() { @fill(hour) }
+  if @lacking(hour) <= @seats_left() { @fill(hour) }
 }
 
-// Picks this candidate if there's room for them and the opponents whom they need.
+// Picks this candidate if there are seats for them and the opponents whom they need.
 fn Draft.try_to_pick(edit self, at: Size) {
   proved require @is_sound() and at < @is_picked.size and not @is_picked[at]
   proved require @candidates[at].gaps.size > 0
   claim @is_sound() and @continues(old self)
 
   hour = @best_hour(@candidates[at].hours) else return
-  if max(@lacking(hour), 1) > @room_left() { return }
+  if max(@lacking(hour), 1) > @seats_left() { return }
   @pick_for(hour, at)
   @fill(hour)
 }
 
 // Picks people who play at this hour until it has enough.
 fn Draft.fill(edit self, hour: Hour) {
-  proved require @waits_only_for(hour) and @needs(hour) and @lacking(hour) <= @room_left()
+  proved require @waits_only_for(hour) and @needs(hour) and @lacking(hour) <= @seats_left()
   claim @is_sound() and @continues(old self)
 
   while @lacking(hour) > 0 {
     // Each pick takes one seat and leaves one fewer lacking, so the rest still fit.
-    invariant @lacking(hour) <= @room_left()
+    invariant @lacking(hour) <= @seats_left()
 
     at = @most_useful_at(hour) else panic("best_hour only gives an hour that can be filled")
     @pick_for(hour, at)

@@ -63,11 +63,11 @@ test "it picks the same people as a new search after every pick" (seed: u64) {
     Candidate { ..drawn, gaps: drawn.gaps.filter(_ => rng.below(4) > 0) }
   })
 
-  (room, opponents) = (rng.below(15), 1 + rng.below(3))
+  (free_seats, opponents) = (rng.below(15), 1 + rng.below(3))
   useful = holders.filter(_ => rng.below(3) > 0)
 
-  expect choose(holders, useful, people, room, opponents)
-    == slow_planner.choose(holders, useful, people, room, opponents)
+  expect choose(holders, useful, people, free_seats, opponents)
+    == slow_planner.choose(holders, useful, people, free_seats, opponents)
 }
 
 // With opponents to find for every hour, the planner searches the candidates 240 times.

@@ -1,6 +1,6 @@
-// Runs a round every five minutes. Each is a job, since a change can't check for room by itself.
+// Runs a round every five minutes. Each is a job, since a change can't check for space by itself.
 import server/jobs
-import ./room
+import ./storage
 import ./rounds
 import ./state { database }
 
@@ -28,7 +28,7 @@ pub fn run_rounds() {
     database,
     :exact,
     _ => {
-      room.check()
+      storage.check_space()
       Clock.now()
     },
     (state, tx, _, checked_at) => {

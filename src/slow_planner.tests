@@ -7,12 +7,12 @@ pub fn choose(
   holders: List<Hours>,
   useful: List<Hours>,
   people: List<Candidate>,
-  room: Int,
+  free_seats: Int,
   opponents: Int,
 ) -> List<Size> {
   var model = Model { holders, people }
-  for usual in useful { _ = model.add_group([], usual, room, opponents) }
-  while model.add_most_useful(room, opponents) {}
+  for usual in useful { _ = model.add_group([], usual, free_seats, opponents) }
+  while model.add_most_useful(free_seats, opponents) {}
 
   model.picks
 }
@@ -43,7 +43,13 @@ fn Model.waiting(self) -> List<Size> {
 }
 
 // Adds `first`, and the fewest others that give someone with these hours opponents, if they fit.
-fn Model.add_group(edit self, first: [Size], usual: [Hour], room: Int, opponents: Int) -> Bool {
+fn Model.add_group(
+  edit self,
+  first: [Size],
+  usual: [Hour],
+  free_seats: Int,
+  opponents: Int,
+) -> Bool {
   var options = List<Model>()
   for hour in usual.sorted_by(hour => -min(@seated(hour), opponents + 1)) {
     var option = Model { ..self, picks: @picks + first }
@@ -52,7 +58,7 @@ fn Model.add_group(edit self, first: [Size], usual: [Hour], room: Int, opponents
       option.picks.push(waiting.first_where(at => @people[at].hours.has(hour)) else break)
     }
 
-    if option.seated(hour) > opponents and option.picks.size <= room { options.push(option) }
+    if option.seated(hour) > opponents and option.picks.size <= free_seats { options.push(option) }
   }
 
   best = options.min_by(option => option.picks.size) else return false
@@ -60,10 +66,10 @@ fn Model.add_group(edit self, first: [Size], usual: [Hour], room: Int, opponents
   true
 }
 
-fn Model.add_most_useful(edit self, room: Int, opponents: Int) -> Bool {
+fn Model.add_most_useful(edit self, free_seats: Int, opponents: Int) -> Bool {
   for at in @waiting() {
     usual = copy @people[at].hours
-    if @gain(at) > 0 and @add_group([at], usual, room, opponents) { return true }
+    if @gain(at) > 0 and @add_group([at], usual, free_seats, opponents) { return true }
   }
 
   false

@@ -112,7 +112,7 @@ pub type State {
   pub seats: store.Table<Text, Seat, store.InMemory, SeatIndexes> = store.Table(),  // by volunteer
   pub policy: Policy = Policy {},
   pub last_round: Moment? = none,
-  pub probes: store.Table<Text, Text> = store.Table(),  // written only to see if there's room
+  pub probes: store.Table<Text, Text> = store.Table(),  // written only to see if there's space
 }
 
 pub State is store.Tables

@@ -7,7 +7,7 @@ import server/verbs { Verbs }
 import ./builds { NewBuild }
 import ./coverage { BuildNumber }
 import ./overview { CoverageReport, Testers }
-import ./room
+import ./storage
 import ./rounds
 import ./seats
 import ./state { Contact, Policy, State, Volunteer, database }
@@ -125,8 +125,8 @@ fn show_coverage(_: Staff<Text>, request: Request) -> CoverageReport {
 }
 
 fn run_round(studio: Staff<Text>, request: Request) -> Response {
-  claim before rounds.run(_, _) { room.check returned _ }
+  claim before rounds.run(_, _) { storage.check_space returned _ }
 
-  room.check()
+  storage.check_space()
   database.write(request, studio, (state, tx) => http.json_of(200, rounds.run(edit state, tx.now)))
 }

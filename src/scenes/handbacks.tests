@@ -151,7 +151,7 @@ test "a tester who is asked hands back by either route, and someone else is invi
   })
 }
 
-test "a key that's handed back can make room for two who need each other" with scenarios {
+test "a key that's handed back can seat two who need each other" with scenarios {
   with_server(() => {
     (Cast { asha, .. }, esha, farah) = stall_coverage()
     describe(esha, "e hi jio", [5])

@@ -167,7 +167,7 @@ test "nobody loses a key when rounds themselves use up the disk" with scenarios 
   })
 }
 
-// A disk that has no room for a report may still have a few bytes for something smaller.
+// A disk that has no space for a report may still have a few bytes for something smaller.
 type Shortage = memory | disk(free_bytes: Int)
 
 // Asha has a key, and Bala and Chitra have keys or invitations, which all run out within a day. Dev
@@ -189,7 +189,7 @@ fn draw_seats(edit rng: random.Rng) -> TestClient {
   asha
 }
 
-test "while there's no room for a report, no seat is lost and nobody's time runs" (seed: u64)
+test "while there's no space for a report, no seat is lost and nobody's time runs" (seed: u64)
     with scenarios {
   with_server(() => {
     var rng = random.new(seed)
@@ -200,7 +200,7 @@ test "while there's no room for a report, no seat is lost and nobody's time runs
       :disk(free_bytes) => set_free_bytes(free_bytes)
     }
 
-    while report(asha, 2) == 204 {}  // These use up any room that the journal had set aside.
+    while report(asha, 2) == 204 {}  // These use up any space that the journal had set aside.
 
     (before, began) = (deadlines(), Clock.now())
     for _ in 0..7 + rng.below(5) {

@@ -1,7 +1,8 @@
-// Holds rounds back while there's no room for a report, so that this time counts as an outage.
+// Holds rounds back while the disk or the memory has no space for a report, so that this time
+// counts as an outage.
 //
 // A store that refuses reports may still save a round, since it lets through changes by staff, and
-// those that add nothing or remove rows. So every round begins with `check`.
+// those that add nothing or remove rows. So every round begins with `check_space`.
 import codec
 import error
 import runtime
@@ -12,8 +13,8 @@ import ./state { database }
 // The store refuses reports from 75% of the memory limit. Memory is only sampled, so this is lower.
 const full_percent = 74
 
-// Fails with 507 unless there's room for a report.
-pub fn check() {
+// Fails with 507 unless the memory and the disk both have space for a report.
+pub fn check_space() {
   // Only a volunteer's change is held to that limit, so a probe would pass it. The store counts the
   // program's code too.
   code_pages = (runtime.read(:code_memory) else 0) / 4_096
