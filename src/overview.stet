@@ -5,7 +5,7 @@ import ./failed_pairs { FailedPairs }
 import ./handbacks
 import ./state { Report, State, Status }
 import ./traits { Kind, Pair, Trait, Traits }
-import ./volunteer_routes { Profile }
+import ./volunteers { Profile }
 
 pub data Tester is Json {
   id: Text,

@@ -12,8 +12,7 @@ import ./rounds
 import ./seats
 import ./state { Contact, Policy, State, Volunteer, database }
 import ./traits { Catalog }
-import ./volunteer_routes { Profile }
-import ./volunteers
+import ./volunteers { Profile }
 
 pub fn add_routes(edit router: http.Router<Text>) {
   claim before http.Router.adds(_, route, _) { route.entry is :staff }

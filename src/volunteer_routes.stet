@@ -9,11 +9,9 @@ import server/saved_state { Tx }
 import server/verbs { Verbs }
 import ./coverage { BuildNumber }
 import ./handbacks
-import ./hours { Hours }
 import ./seats
 import ./state { Outcome, State, Status, database }
-import ./traits { Name, Traits }
-import ./volunteers
+import ./volunteers { Profile }
 
 pub fn add_routes(edit router: http.Router<Text>) {
   // privacy.stet covers what these two send, so a new write needs a case in `Action`.
@@ -27,25 +25,6 @@ pub fn add_routes(edit router: http.Router<Text>) {
   router.write("DELETE /me/handback", refuse_to_hand_back)
   router.write("POST /me/reports", add_report)
   router.write("DELETE /me", leave)
-}
-
-pub data Profile is Json { phone: Name, language: Name, network: Name, hours: Hours }
-
-pub spec fn Profile.describes(self, traits: Traits, hours: Hours) -> Bool {
-  @phone == traits.phone
-    and @language == traits.language
-    and @network == traits.network
-    and @hours == hours
-}
-
-pub fn Profile.of(traits: Traits, hours: Hours) -> Profile {
-  claim result.describes(traits, hours)
-
-  Profile { phone: traits.phone, language: traits.language, network: traits.network, hours }
-}
-
-pub fn Profile.traits(self) -> Traits {
-  Traits { phone: @phone, language: @language, network: @network }
 }
 
 data Me is Json {

@@ -1,12 +1,33 @@
 // Enrolling volunteers, and keeping what they say about themselves.
 import error
+import json { Json }
 import server/saved_state { Tx }
 import ./hours { Hours }
 import ./state { Contact, State, Volunteer }
-import ./traits { Traits, lists_all }
+import ./traits { Name, Traits, lists_all }
 
 // Rounds were timed with this many.
 const max_volunteers = 100_000
+
+// What a volunteer says about themselves, as it's sent and shown.
+pub data Profile is Json { phone: Name, language: Name, network: Name, hours: Hours }
+
+pub spec fn Profile.describes(self, traits: Traits, hours: Hours) -> Bool {
+  @phone == traits.phone
+    and @language == traits.language
+    and @network == traits.network
+    and @hours == hours
+}
+
+pub fn Profile.of(traits: Traits, hours: Hours) -> Profile {
+  claim result.describes(traits, hours)
+
+  Profile { phone: traits.phone, language: traits.language, network: traits.network, hours }
+}
+
+pub fn Profile.traits(self) -> Traits {
+  Traits { phone: @phone, language: @language, network: @network }
+}
 
 // Returns the new volunteer's id. Ids sort in the order of enrolment.
 pub fn enroll(edit state: State, edit tx: Tx, take volunteer: Volunteer) -> Text {
