@@ -24,6 +24,8 @@ pub fn add_rounds() {
 }
 
 pub fn run_rounds() {
+  claim before rounds.run(_, _) { storage.check_space returned _ }
+
   Rounds {}.run(
     database,
     :exact,

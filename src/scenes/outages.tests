@@ -2,7 +2,7 @@
 import json
 import random
 import runtime
-import server/scenarios { TestClient, anonymous, day, move_clock, wait }
+import server/scenarios { TestClient, anonymous, day, move_clock, stored_rows, wait }
 import ../main { with_server }
 import ./cast { Cast, enroll_cast, invite_three, play_first_build }
 import ./helpers {
@@ -164,6 +164,19 @@ test "nobody loses a key when rounds themselves use up the disk" with scenarios 
     set_free_bytes(100 * each(0..25))
     wait(day * 2, jumps: 20)
     expect keys.all(is_live)
+  })
+}
+
+// The claim in schedule.stet would be content with one check before the first round.
+test "every scheduled round tries the disk first" with scenarios {
+  with_server(() => {
+    var probes = Set<Text>()
+    for _ in 0..3 {
+      wait(5m + 1s)
+      for row in stored_rows("probes") { probes.add(row.value) }
+    }
+
+    expect probes.size == 3
   })
 }
 
