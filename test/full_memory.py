@@ -2,23 +2,17 @@
 """Fills the built server's memory, and checks that it refuses a round once it refuses a report."""
 import os
 
-from full_size import call, send, start
+from server import call, enroll, profile, running, send
 
 PHONES = [f"phone {number}".rjust(80, "x") for number in range(2_000)]
 
 
-def enroll(phone):
-    profile = {"phone": phone, "language": "hi", "network": "jio", "hours": [20]}
-    return call("POST", "/volunteers", {"contact": phone, "profile": profile})["token"]
-
-
 def main():
     os.environ["STET_MEMORY"] = "64M"
-    server = start()
-    try:
+    with running():
         call("PUT", "/catalog", {"phones": PHONES, "languages": ["hi"], "networks": ["jio"]})
         call("PATCH", "/policy", {"key_limit": len(PHONES)})
-        tokens = [enroll(phone) for phone in PHONES]
+        tokens = [enroll(phone, profile(phone))["token"] for phone in PHONES]
         call("POST", "/builds", {"number": 1})
         call("POST", "/rounds")
         for token in tokens:
@@ -33,8 +27,6 @@ def main():
 
         assert status == 507, status
         assert send("POST", "/rounds")[0] == 507
-    finally:
-        server.kill()
 
 
 main()

@@ -3,48 +3,30 @@
 
 With --largest, it uses the largest sizes that the server allows, and waits for a scheduled round.
 """
-import http.client
 import itertools
-import json
-import os
 import random
-import subprocess
 import sys
-import threading
 import time
 from collections import Counter
 from concurrent.futures import ThreadPoolExecutor
+
+from server import KINDS, call, check_coverage, enroll, pairs_of, running, timed
 
 LARGEST = "--largest" in sys.argv
 VOLUNTEERS, KEYS, OPPONENTS = (100_000, 5_000, 10) if LARGEST else (40_000, 500, 2)
 SIZES = (2_000, 40, 40) if LARGEST else (300, 12, 8)
 HANDBACKS = 5_000 if LARGEST else 100
-KINDS = ("phone", "language", "network")
-STUDIO = "the-token-of-the-studio"
-connections = threading.local()
-
-
-def send(method, path, body=None, token=STUDIO):
-    if not hasattr(connections, "open"):
-        connections.open = http.client.HTTPConnection("127.0.0.1", int(os.environ["PORT"]), 60)
-    headers = {"authorization": f"Bearer {token}", "content-type": "application/json"}
-    connections.open.request(method, path, None if body is None else json.dumps(body), headers)
-    reply = connections.open.getresponse()
-    text = reply.read()
-    return reply.status, json.loads(text) if text else None
-
-
-def call(method, path, body=None, token=STUDIO):
-    status, reply = send(method, path, body, token)
-    assert status < 300, (method, path, status, reply)
-    return reply
-
-
-def timed(method, path, body=None):
-    began = time.monotonic()
-    reply = call(method, path, body)
-    print(f"{method} {path}: {time.monotonic() - began:.2f} s", flush=True)
-    return reply
+NAMES = {
+    kind: [f"{kind} {number}".rjust(80 if LARGEST else 20, "x") for number in range(size)]
+    for kind, size in zip(KINDS, SIZES)
+}
+WANTED = {
+    ((first, a), (second, b))
+    for first, second in itertools.combinations(KINDS, 2)
+    for a in NAMES[first]
+    for b in NAMES[second]
+}
+tokens = {}  # by volunteer's id
 
 
 def in_parallel(work, items):
@@ -52,27 +34,11 @@ def in_parallel(work, items):
         return list(pool.map(work, items))
 
 
-def start():
-    settings = {**os.environ, "STUDIO_TOKENS": f"studio:{STUDIO}"}
-    with open("server.log", "ab") as log:
-        server = subprocess.Popen(
-            [os.environ["PROGRAM"]], env=settings, stdout=subprocess.PIPE, stderr=log
-        )
-    assert server.stdout.readline(), "the server didn't start"
-    vars(connections).clear()
-    return server
-
-
-def pairs_of(described):
-    traits = [(kind, described[kind]) for kind in KINDS if kind in described]
-    return set(itertools.combinations(traits, 2))
-
-
-def draw_profiles(names):
+def draw_profiles():
     """The last few names of each kind are common, and most people play in the evening."""
     rng = random.Random(1)
     columns = [
-        rng.choices(names[kind], [1 / rank for rank in range(size, 0, -1)], k=VOLUNTEERS)
+        rng.choices(NAMES[kind], [1 / rank for rank in range(size, 0, -1)], k=VOLUNTEERS)
         for kind, size in zip(KINDS, SIZES)
     ]
     for traits in zip(*columns):
@@ -87,14 +53,6 @@ def check_seats():
     online = [sum(hour in it["profile"]["hours"] for it in testers) for hour in range(24)]
     assert all(any(online[hour] > OPPONENTS for hour in it["profile"]["hours"]) for it in testers)
     return testers
-
-
-def check_coverage(wanted, tested):
-    report = timed("GET", "/coverage")
-    assert (report["pairs"], report["tested"]) == (len(wanted), len(tested))
-    assert len(report["uncovered"]) == len(wanted - tested)
-    assert set().union(*map(pairs_of, report["uncovered"])) == wanted - tested
-    return report["uncovered"]
 
 
 def check_requests(refused=()):
@@ -120,128 +78,141 @@ def wait_for_scheduled_round():
         time.sleep(5)
 
 
+def ids_of(testers):
+    return {it["id"] for it in testers}
+
+
+def call_as_each(ids, method, path, body=None):
+    in_parallel(lambda id: call(method, path, body, tokens[id]), ids)
+
+
+def report(ids, build, outcome="played"):
+    call_as_each(ids, "POST", "/me/reports", {"build": build, "outcome": outcome})
+
+
+def accept_and_play(ids, build):
+    call_as_each(ids, "POST", "/me/key")
+    report(ids, build)
+
+
+def set_paused(is_paused):
+    """A pause keeps scheduled rounds from inviting anyone in the middle of a step."""
+    call("PATCH", "/policy", {"is_paused": is_paused})
+
+
+def check_key_holders(players):
+    assert ids_of(it for it in check_seats() if it["status"] == "testing") == ids_of(players)
+
+
+def enroll_everyone():
+    timed("PUT", "/catalog", {f"{kind}s": NAMES[kind] for kind in KINDS})
+    call("PATCH", "/policy", {"key_limit": KEYS, "opponents": OPPONENTS})
+    people = [(f"volunteer{number}@example.com", it) for number, it in enumerate(draw_profiles())]
+    for reply in in_parallel(lambda person: enroll(*person), people):
+        tokens[reply["id"]] = reply["token"]
+
+
+def play_first_build():
+    """Half of those invited play, and half decline. Returns the players and the pairs tested."""
+    call("POST", "/builds", {"number": 1})
+    timed("POST", "/rounds")
+    testers = check_seats()
+    check_coverage(WANTED, set())
+
+    players, decliners = testers[::2], testers[1::2]
+    set_paused(True)
+    accept_and_play(ids_of(players), 1)
+    call_as_each(ids_of(decliners), "DELETE", "/me/key")
+    tested = set().union(*(pairs_of(it["profile"]) for it in players))
+    assert len(tested) > 2 * len(players), "each player should add about two pairs or more"
+    check_coverage(WANTED, tested)
+    return players, tested
+
+
+def change_half_the_phones(tested):
+    """Publishes build 2, and fills the seats again. Returns the pairs that are still tested."""
+    changed = NAMES["phone"][::2]
+    timed("POST", "/builds", {"number": 2, "changes": {"phones": changed}})
+    set_paused(False)
+    if LARGEST:
+        wait_for_scheduled_round()
+    else:
+        timed("POST", "/rounds")
+    stale = {("phone", name) for name in changed}
+    return {pair for pair in tested if pair[0] not in stale}
+
+
+def fail_third_build(players):
+    """Nobody can play build 3, and the other seats are freed for second opinions."""
+    set_paused(True)
+    call("POST", "/builds", {"number": 3})
+    report(ids_of(players), 3, "could_not_play")
+    invited = ids_of(it for it in check_seats() if it["status"] == "invited")
+    call_as_each(invited, "DELETE", "/me/key")
+    set_paused(False)
+    timed("POST", "/rounds")
+    check_key_holders(players)
+    failing = Counter(pair for it in players for pair in pairs_of(it["profile"]))
+    for gap in check_coverage(WANTED, set()):
+        assert gap["failing"] == failing[pairs_of(gap).pop()]
+
+
+def ask_for_keys():
+    """Everyone finishes, so coverage stalls until some hand back. Returns who then has a seat."""
+    call("PATCH", "/policy", {"is_paused": True, "handback_limit": HANDBACKS})
+    accept_and_play(ids_of(check_seats()), 3)
+    set_paused(False)
+    asked = check_requests()
+    assert len(asked) > HANDBACKS // 4, "many should be asked, or this tests little"
+    agreeing, refusing = asked[::2], asked[1::2]
+    call_as_each(refusing, "DELETE", "/me/handback")
+    call_as_each(agreeing, "POST", "/me/handback")
+    assert set(check_requests(set(refusing))).isdisjoint(asked)
+    seated = ids_of(check_seats())
+    assert seated.issuperset(refusing) and seated.isdisjoint(agreeing)
+    return seated
+
+
+def recall_two_builds(seated, tested_at_build_2):
+    """Everyone plays a build that's then recalled. So is build 3, which came before it."""
+    set_paused(True)
+    accept_and_play(ids_of(check_seats()), 3)
+    coverage = call("GET", "/coverage")
+    call("POST", "/builds", {"number": 200})
+    report(ids_of(check_seats()), 200)
+    timed("DELETE", "/builds/200")
+    assert call("GET", "/coverage") == coverage
+    timed("DELETE", "/builds/3")
+    check_coverage(WANTED, tested_at_build_2)
+    assert ids_of(check_seats()) == seated
+
+
+def recall_the_rest():
+    """No build is left, so the next one puts off every key's deadline."""
+    timed("DELETE", "/builds/2")
+    timed("DELETE", "/builds/1")
+    latest = max(it["until"] for it in check_seats())
+    timed("POST", "/builds", {"number": 1})
+    (renewed,) = {it["until"] for it in check_seats()}
+    assert renewed > latest
+
+
 def main():
-    width = 80 if LARGEST else 20
-    names = {
-        kind: [f"{kind} {number}".rjust(width, "x") for number in range(size)]
-        for kind, size in zip(KINDS, SIZES)
-    }
-    wanted = {
-        ((first, a), (second, b))
-        for first, second in itertools.combinations(KINDS, 2)
-        for a in names[first]
-        for b in names[second]
-    }
+    with running():
+        enroll_everyone()
+        players, tested = play_first_build()
+        still_tested = change_half_the_phones(tested)
 
-    def enroll(numbered):
-        contact = f"volunteer{numbered[0]}@example.com"
-        reply = call("POST", "/volunteers", {"contact": contact, "profile": numbered[1]})
-        return reply["id"], reply["token"]
-
-    def play(tester):
-        call("POST", "/me/key", token=tokens[tester["id"]])
-        call("POST", "/me/reports", {"build": 1, "outcome": "played"}, tokens[tester["id"]])
-
-    def fail_to_play(tester):
-        call("POST", "/me/reports", {"build": 3, "outcome": "could_not_play"}, tokens[tester["id"]])
-
-    def finish(tester):
-        call("POST", "/me/key", token=tokens[tester["id"]])
-        call("POST", "/me/reports", {"build": 3, "outcome": "played"}, tokens[tester["id"]])
-
-    def play_mistake(tester):
-        call("POST", "/me/reports", {"build": 200, "outcome": "played"}, tokens[tester["id"]])
-
-    def answer(method, ids):
-        in_parallel(lambda id: call(method, "/me/handback", token=tokens[id]), ids)
-
-    def decline(invitee):
-        call("DELETE", "/me/key", token=tokens[invitee["id"]])
-
-    server = start()
-    try:
-        timed("PUT", "/catalog", {f"{kind}s": names[kind] for kind in KINDS})
-        call("PATCH", "/policy", {"key_limit": KEYS, "opponents": OPPONENTS})
-        tokens = dict(in_parallel(enroll, enumerate(draw_profiles(names))))
-        call("POST", "/builds", {"number": 1})
-        timed("POST", "/rounds")
-        testers = check_seats()
-        check_coverage(wanted, set())
-
-        players, decliners = testers[::2], testers[1::2]
-        call("PATCH", "/policy", {"is_paused": True})  # so that no scheduled round comes in between
-        in_parallel(play, players)
-        in_parallel(decline, decliners)
-        tested = set().union(*(pairs_of(it["profile"]) for it in players))
-        assert len(tested) > 2 * len(players), "each player should add about two pairs or more"
-        check_coverage(wanted, tested)
-
-        changed = names["phone"][::2]
-        timed("POST", "/builds", {"number": 2, "changes": {"phones": changed}})
-        call("PATCH", "/policy", {"is_paused": False})
-        if LARGEST:
-            wait_for_scheduled_round()
-        else:
-            timed("POST", "/rounds")
-
-        server.kill()
-        server.wait()
-        server = start()
-        with_keys = {it["id"] for it in check_seats() if it["status"] == "testing"}
-        assert with_keys == {it["id"] for it in players}
-        stale = {("phone", name) for name in changed}
-        check_coverage(wanted, {pair for pair in tested if pair[0] not in stale})
-
-        # Nobody can play the next build, and the other seats are freed for second opinions.
-        call("PATCH", "/policy", {"is_paused": True})
-        call("POST", "/builds", {"number": 3})
-        in_parallel(fail_to_play, players)
-        in_parallel(decline, [it for it in check_seats() if it["status"] == "invited"])
-        call("PATCH", "/policy", {"is_paused": False})
-        timed("POST", "/rounds")
-        assert {it["id"] for it in check_seats() if it["status"] == "testing"} == with_keys
-        failing = Counter(pair for it in players for pair in pairs_of(it["profile"]))
-        for gap in check_coverage(wanted, set()):
-            assert gap["failing"] == failing[pairs_of(gap).pop()]
-
-        # Everyone finishes, so coverage stalls until some of them hand back.
-        call("PATCH", "/policy", {"is_paused": True, "handback_limit": HANDBACKS})
-        in_parallel(finish, check_seats())
-        call("PATCH", "/policy", {"is_paused": False})
-        asked = check_requests()
-        assert len(asked) > HANDBACKS // 4, "many should be asked, or this tests little"
-        agreeing, refusing = asked[::2], asked[1::2]
-        answer("DELETE", refusing)
-        answer("POST", agreeing)
-        assert set(check_requests(set(refusing))).isdisjoint(asked)
-        seated = {it["id"] for it in check_seats()}
-        assert seated.issuperset(refusing) and seated.isdisjoint(agreeing)
-
-        # Everyone plays a build that's then recalled. So is the one before it.
-        call("PATCH", "/policy", {"is_paused": True})
-        in_parallel(finish, check_seats())
-        coverage = call("GET", "/coverage")
-        call("POST", "/builds", {"number": 200})
-        in_parallel(play_mistake, check_seats())
-        timed("DELETE", "/builds/200")
-        assert call("GET", "/coverage") == coverage
-        timed("DELETE", "/builds/3")
-        check_coverage(wanted, {pair for pair in tested if pair[0] not in stale})
-        assert {it["id"] for it in check_seats()} == seated
-
-        # No build is left, so the next one puts off every key's deadline.
-        timed("DELETE", "/builds/2")
-        timed("DELETE", "/builds/1")
-        latest = max(it["until"] for it in check_seats())
-        timed("POST", "/builds", {"number": 1})
-        (renewed,) = {it["until"] for it in check_seats()}
-        assert renewed > latest
-
-        server.terminate()
-        assert server.wait(30) == 0
-    finally:
-        server.kill()
+    # That server was killed, and this one has to carry on from its data.
+    with running() as process:
+        check_key_holders(players)
+        check_coverage(WANTED, still_tested)
+        fail_third_build(players)
+        seated = ask_for_keys()
+        recall_two_builds(seated, still_tested)
+        recall_the_rest()
+        process.terminate()
+        assert process.wait(30) == 0
 
 
-if __name__ == "__main__":
-    main()
+main()

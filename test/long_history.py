@@ -1,27 +1,19 @@
 #!/usr/bin/env python3
 """Checks that the built server still answers after a year of builds that each name most phones."""
-from full_size import call, check_coverage, pairs_of, start, timed
+from server import call, check_coverage, enroll, pairs_of, profile, running, timed
 
 BUILDS = 1_500
 PHONES = [f"phone {number}".rjust(24, "x") for number in range(2_000)]
 
 
-def profile(phone):
-    return {"phone": phone, "language": "hi", "network": "jio", "hours": [20]}
-
-
 def main():
-    server = start()
-    try:
+    with running():
         call("PUT", "/catalog", {"phones": PHONES, "languages": ["hi"], "networks": ["jio"]})
         for number in range(1, BUILDS + 1):
             call("POST", "/builds", {"number": number, "changes": {"phones": PHONES[200:]}})
 
         check_coverage(set().union(*(pairs_of(profile(phone)) for phone in PHONES)), set())
-        tokens = [
-            call("POST", "/volunteers", {"contact": phone, "profile": profile(phone)})["token"]
-            for phone in PHONES[:3]
-        ]
+        tokens = [enroll(phone, profile(phone))["token"] for phone in PHONES[:3]]
         timed("POST", "/rounds")
         assert call("GET", "/testers")["open_invitations"] == 3
 
@@ -34,8 +26,6 @@ def main():
         assert call("GET", "/coverage")["tested"] == 3
         call("DELETE", "/builds/1")
         assert call("GET", "/coverage")["tested"] == 0
-    finally:
-        server.kill()
 
 
 main()
