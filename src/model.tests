@@ -1,4 +1,5 @@
-// The rules in NOTES.md, written the slow and plain way. It shares only types with the service.
+// The rules in NOTES.md and README.md, the slow and plain way. It shares only types with the
+// service.
 import ./hours { Hours }
 import ./planner { Candidate }
 import ./rounds { Round }
