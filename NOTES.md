@@ -2,10 +2,10 @@
 
 ## Rules that must always hold
 1. Live keys and open invitations together never exceed the limit.
-2. A key is only taken for silence, and only from a tester who could have reported. Such a tester does
-   lose it. Being failing or behind, being asked for it, refusing, not answering and a recall never take
-   it. Nor is anyone silent while there's no build, or while reports are refused for lack of space,
-   unless that outage is too short to count (README.md).
+2. Unless they give it up themselves, a tester loses their key exactly when they could report and stay
+   silent. Being failing or behind, being asked for it, refusing, not answering and a recall never take
+   it. Nobody is silent while there's no build, or while reports are refused for lack of space, unless
+   that outage is too short to count (README.md).
 3. A pair counts as tested only after a tester who has both traits plays a qualifying build.
 4. Every uncovered pair is reported, even one that no volunteer has.
 5. Nobody is invited without possible opponents.

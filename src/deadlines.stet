@@ -1,6 +1,6 @@
 // When keys and invitations run out: setting their deadlines, moving them and enforcing them.
+import ./coverage { BuildNumber }
 import ./state { Seat, State, Volunteer }
-import ./coverage
 
 // A longer gap between rounds means that the service was down, or couldn't save. For an invitation,
 // so does one of over half its term.
@@ -92,7 +92,7 @@ pub fn reschedule(edit state: State, now: Moment) {
 
 // No key runs out while there's no build to report.
 pub spec fn can_run_out(state: State, seat: Seat) -> Bool {
-  seat.key is none or any number: coverage.BuildNumber { state.builds.row(number) is not none }
+  seat.key is none or any number: BuildNumber { state.builds.row(number) is not none }
 }
 
 // Withdraws the keys of silent testers, and the invitations that nobody answered.
